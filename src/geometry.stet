@@ -22,3 +22,36 @@ pub fn Point.stepped(self, right: Int, up: Int) -> Point {
 }
 
 pub fn nearest_foot(inches: Int) -> Int { (inches + foot / 2).floor_div(foot) }
+
+fn squared_distance(a: Point, b: Point) -> Size { (a.x - b.x).pow(2) + (a.y - b.y).pow(2) }
+
+// Distances are rounded down, so one is under a whole number of inches just when the true one is.
+pub fn distance(a: Point, b: Point) -> Size { squared_distance(a, b).isqrt() }
+
+pub data Segment { from: Point, to: Point }
+
+// Returns the distance from `point` to the nearest part of the segment, rounded down.
+pub fn Segment.distance_to(self, point: Point) -> Size {
+  (run, rise) = (@to.x - @from.x, @to.y - @from.y)
+  (dx, dy) = (point.x - @from.x, point.y - @from.y)
+  squared_length = squared_distance(@from, @to)
+  along = dx * run + dy * rise
+  if along <= 0 { return distance(@from, point) }
+  if along >= squared_length { return distance(@to, point) }
+
+  across = dx * rise - dy * run
+  (across * across / squared_length).isqrt()
+}
+
+// Returns the points that divide the segment into parts of about a foot, ending with `to`.
+pub fn Segment.foot_marks(self) -> List<Point> {
+  parts = max(nearest_foot(distance(@from, @to)), 1)
+  List.filled_by(parts, part => Point {
+    x: part_way(@from.x, @to.x, part + 1, parts),
+    y: part_way(@from.y, @to.y, part + 1, parts),
+  })
+}
+
+fn part_way(from: Int, to: Int, part: Int, parts: Int) -> Int {
+  from + (2 * (to - from) * part + parts).floor_div(2 * parts)
+}

@@ -1,0 +1,80 @@
+// The wood of a tree. A branch is kept as a chain of pieces that are each about a foot long, so a
+// limb can grow, and a cut can fall, at any joint between two of them.
+import ./geometry { Point, Segment, distance, origin }
+
+// A piece runs from its parent's tip to its own. The first has no parent, and stands on the ground.
+pub data Piece { parent: Size?, tip: Point }
+
+pub type Tree { pub readonly pieces: List<Piece> = [] }
+  // There's one trunk, and all other wood grows from wood that was drawn before it.
+  claim every at, piece in @pieces {
+    if piece.parent is some(parent) { parent < at } else { at == 0 }
+  }
+
+pub fn Tree.new() -> Tree { Tree {} }
+
+pub fn Tree.size(self) -> Size { @pieces.size }
+
+pub fn Tree.base(self, piece: Size) -> Point {
+  if @pieces[piece].parent is some(parent) { @pieces[parent].tip } else { origin }
+}
+
+pub fn Tree.segment(self, piece: Size) -> Segment {
+  Segment { from: @base(piece), to: @pieces[piece].tip }
+}
+
+// Draws a straight branch from the tip of `parent`. The trunk has none, and has to come first.
+pub fn Tree.grow(edit self, parent: Size?, to: Point) {
+  require if parent is some(piece) { piece < @pieces.size } else { @pieces.is_empty() }
+
+  claim @pieces.size >= old @pieces.size
+
+  from = if parent is some(piece) { @pieces[piece].tip } else { origin }
+  for at, tip in Segment { from, to }.foot_marks() {
+    @pieces.push(Piece { parent: if at == 0 { parent } else { some(@pieces.size - 1) }, tip })
+  }
+}
+
+// At a joint this picks the piece that begins there, which is the one that a cut there would sever.
+pub fn Tree.nearest_piece(self, point: Point) -> Size? {
+  List
+    .filled_by(@size(), piece => @segment(piece))
+    .find_min_by(segment => (segment.distance_to(point), distance(segment.from, point)))
+}
+
+// Returns how many pieces grow from the tip of each. Where two or more do, there's a fork.
+pub fn Tree.child_counts(self) -> List<Size> {
+  var counts = List<Size>.filled(@size(), 0)
+  for piece in @pieces {
+    if piece.parent is some(parent) { counts[parent] += 1 }
+  }
+
+  counts
+}
+
+// Returns the leaves on each piece, in inches of leafy wood. They grow on the wood that has no fork
+// beyond it.
+pub fn Tree.leaves(self) -> List<Size> {
+  claim result.size == @pieces.size
+
+  var is_bare = @child_counts().map(count => count >= 2)
+  for at, piece in reverse @pieces {
+    if is_bare[at] and piece.parent is some(parent) { is_bare[parent] = true }
+  }
+
+  List<Size>.filled_by(@size(), at => if is_bare[at] {
+    0
+  } else {
+    distance(@base(at), @pieces[at].tip)
+  })
+}
+
+// Returns the leaves on each piece and on all that grows from it.
+pub fn Tree.leaves_carried(self) -> List<Size> {
+  var carried = @leaves()
+  for at, piece in reverse @pieces {
+    if piece.parent is some(parent) { carried[parent] += carried[at] }
+  }
+
+  carried
+}

@@ -1,0 +1,32 @@
+import ./geometry { at_feet, foot }
+import ./samples { forked_tree }
+
+test "a branch is a chain of pieces from its parent's tip" {
+  wood = forked_tree()
+  expect wood.size() == 40
+  expect wood.segment(0) == Segment { from: origin, to: at_feet(0, 1) }
+  expect wood.pieces[20] == Piece { parent: 9, tip: at_feet(1, 10) }
+  expect wood.pieces[29] == Piece { parent: 28, tip: at_feet(10, 10) }
+}
+
+test "the nearest piece to a joint is the one that begins there" {
+  expect forked_tree().nearest_piece(at_feet(4, 9)) == 24
+  expect forked_tree().nearest_piece(at_feet(0, 30)) == 19
+  expect Tree.new().nearest_piece(origin) is none
+}
+
+test "leaves grow only past the last fork" {
+  for at, leaves in forked_tree().leaves() {
+    expect leaves == if at is 10..=19 | 30..=39 { foot } else { 0 }
+  }
+
+  carried = forked_tree().leaves_carried()
+  expect (carried[0], carried[20], carried[37]) == (20 * foot, 10 * foot, 3 * foot)
+}
+
+test "a bend isn't a fork" {
+  var wood = Tree.new()
+  wood.grow(none, at_feet(0, 2))
+  wood.grow(1, at_feet(2, 2))
+  expect wood.leaves() == [foot, foot, foot, foot]
+}
