@@ -1,8 +1,71 @@
 // The state of the editor, and what the foreman can do to it. It knows nothing about the screen.
-import ./geometry { Point, origin }
+import ./geometry { Point, distance, origin }
+import ./sketch { Sketch }
 
-pub type App { pub readonly cursor: Point = origin }
+pub type App {
+  pub readonly sketch: Sketch,
+  pub readonly cursor: Point = origin,
+  // The piece of wood that the cursor points to. It's none only if there's no tree.
+  pub readonly selected: Size? = none,
+  // The piece at whose tip a branch has been started.
+  anchor: Size? = none,
+  earlier: List<Frozen<Sketch>> = [],
+  // A reply to the last key.
+  pub notice: Text = "",
+}
 
-pub fn App.new() -> App { App {} }
+pub fn App.new(take sketch: Sketch) -> App {
+  App { selected: sketch.wood.nearest_piece(origin), sketch }
+}
 
-pub fn App.move_cursor(edit self, right: Int, up: Int) { @cursor = @cursor.stepped(right, up) }
+pub fn App.move_cursor(edit self, right: Int, up: Int) { @point_at(@cursor.stepped(right, up)) }
+
+fn App.point_at(edit self, point: Point) {
+  @cursor = point
+  @selected = @sketch.wood.nearest_piece(point)
+}
+
+// Every edit of the sketch goes through here, so that it can be undone.
+fn App.change(edit self, apply: fn(edit Sketch)) {
+  before = Frozen.of(@sketch)
+  apply(edit @sketch)
+  if @sketch != before.value { @earlier.push(before) }
+}
+
+pub fn App.undo(edit self) {
+  before = @earlier.pop() else return @notice.add("There's nothing to undo.")
+  @sketch = before.value
+  @anchor = none
+  @point_at(@cursor)
+}
+
+// Returns where the branch that's being drawn begins. Until there's a trunk, that's the ground.
+pub fn App.branch_start(self) -> Point? {
+  if @sketch.wood.size() == 0 { return origin }
+  @sketch.wood.pieces[try @anchor].tip
+}
+
+// Starts a branch at the nearer end of the selected piece, but not on the ground.
+pub fn App.start_branch(edit self) {
+  selected = @selected else return
+  piece = @sketch.wood.pieces[selected]
+  is_base_nearer = distance(@sketch.wood.base(selected), @cursor) < distance(piece.tip, @cursor)
+  anchor = if is_base_nearer { piece.parent else selected } else { selected }
+  @anchor = anchor
+  @point_at(@sketch.wood.pieces[anchor].tip)
+}
+
+// Ends the branch at the cursor. With `forks`, another one is started from the same joint.
+pub fn App.end_branch(edit self, forks: Bool) {
+  start = @branch_start() else return
+  if start == @cursor { return @notice.add("Move to where the branch ends first.") }
+
+  (anchor, end) = (@anchor, @cursor)
+  @change((edit draft) => draft.grow(anchor, end))
+  if forks and anchor is not none { return @point_at(start) }
+
+  @anchor = none
+  @selected = @sketch.wood.size() - 1
+}
+
+pub fn App.cancel_branch(edit self) { @anchor = none }

@@ -16,24 +16,52 @@ table Direction | arrow: Key | letter: Char | capital: Char | dx: Int | dy: Int 
 
 // This runs again after every key, so it changes the state only inside a handler.
 pub fn show(edit app: App) {
-  ui.canvas((edit frame) => picture.draw(edit frame, app.cursor))
-  ui.label(position(app.cursor))
-  ui.label("arrows move  q quit", style: Style { dim: true })
+  ui.canvas((edit frame) => picture.draw_editor(edit frame, app))
+  status_line(app)
+  ui.label("arrows move  Enter branch  u undo  q quit", style: Style { dim: true })
+
+  ui.intercept_keys(_ => {
+    app.notice.clear()
+    false
+  })
 
   movement_keys(edit app)
-  if ui.is_pressed(:char('q')) { ui.quit() }
+  if app.branch_start() is none { wood_keys(edit app) } else { drawing_keys(edit app) }
+  if is_typed('u') { app.undo() }
+  if is_typed('q') { ui.quit() }
+}
+
+fn is_typed(char: Char) -> Bool { ui.is_pressed(:char(char)) }
+
+fn wood_keys(edit app: App) {
+  if ui.is_pressed(:enter) { app.start_branch() }
+}
+
+fn drawing_keys(edit app: App) {
+  if ui.is_pressed(:enter) { app.end_branch(forks: false) }
+  if is_typed('f') { app.end_branch(forks: true) }
+  if ui.is_pressed(:escape) { app.cancel_branch() }
 }
 
 fn movement_keys(edit app: App) {
   for way in Direction.all {
-    if ui.is_pressed(way.arrow) or ui.is_pressed(:char(way.letter)) {
-      app.move_cursor(way.dx, way.dy)
-    }
+    if ui.is_pressed(way.arrow) or is_typed(way.letter) { app.move_cursor(way.dx, way.dy) }
 
-    if ui.is_pressed(way.arrow, mods: :shift) or ui.is_pressed(:char(way.capital)) {
+    if ui.is_pressed(way.arrow, mods: :shift) or is_typed(way.capital) {
       app.move_cursor(way.dx * long_step_feet, way.dy * long_step_feet)
     }
   }
+}
+
+fn status_line(app: App) {
+  if not app.notice.is_empty() { return ui.label(app.notice, style: Style { color: :yellow }) }
+  ui.label("{position(app.cursor)}. {hint(app)}")
+}
+
+fn hint(app: App) -> Text {
+  if app.sketch.wood.size() == 0 { return "Move to the top of the trunk, and press Enter." }
+  if app.branch_start() is not none { return "Enter ends it, f ends it and forks, Esc cancels." }
+  ""
 }
 
 fn position(point: Point) -> Text {

@@ -1,0 +1,61 @@
+// Draws lines with braille characters, which have eight dots in each cell of the terminal.
+import math { tau }
+import extra/tui { Frame, Style }
+import ./viewport { Spot }
+
+// With these, the dots are about square.
+pub const dots_across = 2
+pub const dots_down = 4
+
+const blank_braille = 0x2800
+const dot_bits: [[u8; 2]; 4] = [[0x01, 0x08], [0x02, 0x10], [0x04, 0x20], [0x40, 0x80]]
+
+// A cell has one style, so the last dot that's drawn in it decides.
+type Cell { dots: u8 = 0, style: Style = Style {} }
+
+pub type Canvas { columns: Size, rows: Size, cells: List<Cell> }
+
+pub fn Canvas.new(columns: Size, rows: Size) -> Canvas {
+  Canvas { columns, rows, cells: List.filled(columns * rows, Cell {}) }
+}
+
+// A dot that's off the canvas is left out.
+pub fn Canvas.dot(edit self, spot: Spot, style: Style) {
+  (x, y) = nearest_dot(spot)
+  if not (0 <= x < @columns * dots_across and 0 <= y < @rows * dots_down) { return }
+
+  edit cell = @cells[y / dots_down * @columns + x / dots_across]
+  cell = Cell { dots: cell.dots | dot_bits[y % dots_down][x % dots_across], style }
+}
+
+pub fn Canvas.line(edit self, from: Spot, to: Spot, style: Style) {
+  way = to - from
+  steps = max(way.x.abs(), way.y.abs()).ceil().to_int_clamped(low: 1)
+  for step in 0..=steps { @dot(from + way * (F64(step) / F64(steps)), style) }
+}
+
+pub fn Canvas.dotted_circle(edit self, center: Spot, radius: F64, style: Style) {
+  count = (tau * radius / 2.5).to_int_clamped(low: 8)
+  for index in 0..count {
+    angle = tau * F64(index) / F64(count)
+    @dot(center + Spot { x: angle.cos(), y: angle.sin() } * radius, style)
+  }
+}
+
+pub fn Canvas.paint(self, edit frame: Frame) {
+  for at, cell in @cells {
+    if cell.dots == 0 { continue }
+    char = Char.of(blank_braille + u32(cell.dots)) else panic("all 256 patterns are characters")
+    frame.put(at % @columns, at / @columns, "{char}", cell.style)
+  }
+}
+
+// Returns the column and the row of the cell that holds a spot.
+pub fn cell_at(spot: Spot) -> (Int, Int) {
+  (x, y) = nearest_dot(spot)
+  (x.floor_div(dots_across), y.floor_div(dots_down))
+}
+
+fn nearest_dot(spot: Spot) -> (Int, Int) {
+  (spot.x.round().to_int_clamped(), spot.y.round().to_int_clamped())
+}
