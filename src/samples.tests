@@ -13,3 +13,30 @@ pub fn forked_tree() -> Tree {
   wood.grow(29, at_feet(15, 10))
   wood
 }
+
+// Generated branches are short, so that they crowd each other and the wires.
+pub type Step = Int where -6 <= it <= 6
+pub data Branch { from: u8, right: Step, up: Step }
+pub type Branches = List<Branch> where it.size <= 30
+
+pub fn grown_tree(branches: Branches) -> Tree {
+  var wood = Tree.new()
+  wood.grow(none, at_feet(0, 4))
+  for branch in branches {
+    parent = wood.size() - 1 - branch.from % wood.size()
+    wood.grow(parent, wood.pieces[parent].tip.stepped(branch.right, branch.up))
+  }
+
+  wood
+}
+
+// A plain version of rule 1, which walks down to the ground from a piece.
+pub fn crosses_a_cut(wood: Tree, piece: Size, cuts: [Size]) -> Bool {
+  var next: Size? = piece
+  while next is some(below) {
+    if cuts.has(below) { return true }
+    next = wood.pieces[below].parent
+  }
+
+  false
+}

@@ -78,3 +78,45 @@ pub fn Tree.leaves_carried(self) -> List<Size> {
 
   carried
 }
+
+// A cut severs a piece at its base. Wood is beyond it if its way down to the ground crosses the
+// cut.
+pub spec fn Tree.is_beyond(self, piece: Int, cut: Int) -> Bool {
+  decreases max(piece, 0)
+
+  if not 0 <= piece < @pieces.size { return false }
+  piece == cut
+    or (@pieces[piece].parent is some(parent) and parent < piece and @is_beyond(parent, cut))
+}
+
+pub spec fn Tree.falls(self, piece: Int, cuts: [Size]) -> Bool {
+  any cut in cuts { @is_beyond(piece, cut) }
+}
+
+// Returns whether each piece falls.
+pub fn Tree.fallen(self, cuts: [Size]) -> List<Bool> {
+  // Rule 1: a cut removes exactly the wood that grows beyond it.
+  claim result.size == @pieces.size
+  claim every piece in 0..@pieces.size { result[piece] == @falls(piece, cuts) }
+
+  var has_fallen = List<Bool>()
+  for at, piece in @pieces {
+    invariant has_fallen.size == at
+    invariant every done in 0..at { has_fallen[done] == @falls(done, cuts) }
+
+    has_fallen.push(cuts.has(at) or (piece.parent is some(parent) and has_fallen[parent]))
+  }
+
+  has_fallen
+}
+
+// What's beyond a falling piece falls too.
+pub proof fn falls_with(wood: Tree, piece: Int, lower: Int, cuts: [Size]) {
+  decreases max(piece, 0)
+
+  claim if wood.is_beyond(piece, lower) and wood.falls(lower, cuts) { wood.falls(piece, cuts) }
+
+  if 0 <= piece < wood.pieces.size and wood.pieces[piece].parent is some(parent) {
+    falls_with(wood, parent, lower, cuts)
+  }
+}

@@ -30,3 +30,16 @@ test "a bend isn't a fork" {
   wood.grow(1, at_feet(2, 2))
   expect wood.leaves() == [foot, foot, foot, foot]
 }
+
+fn fallen_pieces(wood: Tree, cuts: [Size]) -> List<Int> {
+  has_fallen = wood.fallen(cuts)
+  List.filled_by(wood.size(), piece => Int(piece)).filter(piece => has_fallen[piece])
+}
+
+test "a cut takes what's beyond it, and not the other limb of its fork" {
+  expect fallen_pieces(forked_tree(), []).is_empty()
+  expect fallen_pieces(forked_tree(), [30]) == [30, 31, 32, 33, 34]
+  expect fallen_pieces(forked_tree(), [18, 38]) == [18, 19, 38, 39]
+  expect fallen_pieces(forked_tree(), [20]) == List.filled_by(20, piece => 20 + piece)
+  expect fallen_pieces(forked_tree(), [0]).size == 40
+}
