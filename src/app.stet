@@ -69,3 +69,37 @@ pub fn App.end_branch(edit self, forks: Bool) {
 }
 
 pub fn App.cancel_branch(edit self) { @anchor = none }
+
+fn App.select(edit self, piece: Size) {
+  @selected = piece
+  @cursor = @sketch.wood.base(piece)
+}
+
+pub fn App.slide_inward(edit self) {
+  selected = @selected else return
+  @select(@sketch.wood.pieces[selected].parent else selected)
+}
+
+pub fn App.slide_outward(edit self) {
+  selected = @selected else return
+  @select(@sketch.wood.first_child(selected) else selected)
+}
+
+// Goes around the limbs at every fork and the cuts between them. A fork's limbs come together.
+pub fn App.hop(edit self, is_backward: Bool) {
+  selected = @selected else return
+  wood = @sketch.wood
+  var stops = wood.limbs() + @sketch.cuts + [selected]
+  stops.sort_by(piece => (wood.pieces[piece].parent else 0, piece))
+  stops.dedup()
+  here = stops.find(selected) else panic("the selected piece was added to the stops")
+  @select(stops[(here + if is_backward { -1 } else { 1 }).floor_mod(stops.size)])
+}
+
+pub fn App.toggle_cut(edit self) {
+  selected = @selected else return
+  @change((edit draft) => draft.toggle_cut(selected))
+  @select(selected)
+}
+
+pub fn App.clear_cuts(edit self) { @change((edit draft) => draft.clear_cuts()) }

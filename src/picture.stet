@@ -7,10 +7,18 @@ import ./scene { Ink, Scene }
 import ./viewport { Spot, Viewport }
 
 const pen_style = Style { color: :cyan, bold: true }
+const cut_style = Style { color: :yellow, bold: true }
+
+// This many pieces are lit up at the cursor, to show which limb of a fork it points to.
+const lit_pieces = 3
+
+// A character that's drawn over the dots.
+data Mark { cell: (Int, Int), char: Char, style: Style }
 
 table style_of(ink: Ink) -> Style {
-  :leaf => Style { color: :green }
-  :wood => Style { color: :numbered(137) }
+  :fallen => Style { color: :numbered(244), dim: true }
+  :leaf   => Style { color: :green }
+  :wood   => Style { color: :numbered(137) }
 }
 
 pub fn draw_editor(edit frame: Frame, editor: App) {
@@ -21,13 +29,29 @@ pub fn draw_editor(edit frame: Frame, editor: App) {
   var canvas = Canvas.new(frame.columns, frame.rows - 1)
   view = fit(shown, frame)
   draw_strokes(edit canvas, shown, view)
-  if editor.branch_start() is some(start) {
-    canvas.line(view.spot(start), view.spot(editor.cursor), pen_style)
-  }
-
+  draw_pen(edit canvas, editor, view)
   canvas.paint(edit frame)
   draw_ground(edit frame, view)
-  put_mark(edit frame, view.spot(editor.cursor), "+", Style { ..pen_style, reverse: true })
+
+  var marks = marks_of(shown, view)
+  cell = cell_at(view.spot(editor.cursor))
+  char = marks.last_where(mark => mark.cell == cell)?.char else '+'
+  marks.push(Mark { cell, char, style: Style { ..pen_style, reverse: true } })
+  put_marks(edit frame, marks)
+}
+
+fn draw_pen(edit canvas: Canvas, editor: App, view: Viewport) {
+  if editor.branch_start() is some(start) {
+    return canvas.line(view.spot(start), view.spot(editor.cursor), pen_style)
+  }
+
+  var next = editor.selected
+  for _ in 0..lit_pieces {
+    piece = next else return
+    line = editor.sketch.wood.segment(piece)
+    canvas.line(view.spot(line.from), view.spot(line.to), pen_style)
+    next = editor.sketch.wood.first_child(piece)
+  }
 }
 
 // The ground and its ruler take the bottom row.
@@ -39,6 +63,12 @@ fn draw_strokes(edit canvas: Canvas, shown: Scene, view: Viewport) {
   for stroke in shown.strokes {
     (from, to) = (view.spot(stroke.line.from), view.spot(stroke.line.to))
     style = style_of(stroke.ink)
+
+    // Fallen wood is only a trail of dots, so that it fades on a terminal with no colors too.
+    if stroke.ink is :fallen {
+      canvas.dot(to, style)
+      continue
+    }
 
     // Thick wood is several lines side by side.
     way = to - from
@@ -61,7 +91,16 @@ fn draw_ground(edit frame: Frame, view: Viewport) {
   }
 }
 
-fn put_mark(edit frame: Frame, spot: Spot, mark: Str, style: Style) {
-  (column, row) = cell_at(spot)
-  frame.put(column, row, mark, style)
+fn marks_of(shown: Scene, view: Viewport) -> List<Mark> {
+  shown.cuts.map(cut => Mark {
+    cell: cell_at(view.spot(cut.piece.from)),
+    char: 'X',
+    style: if cut.is_needed { cut_style } else { style_of(:fallen) },
+  })
+}
+
+fn put_marks(edit frame: Frame, marks: [Mark]) {
+  for mark in marks {
+    frame.put(mark.cell.0, mark.cell.1, "{mark.char}", mark.style)
+  }
 }

@@ -1,9 +1,32 @@
 // All that the foreman has drawn and chosen for one job.
 import ./geometry { Point }
+import ./leaf_loss { LeafLoss }
 import ./tree { Tree }
 
-pub type Sketch { pub readonly wood: Tree = Tree.new() }
+pub type Sketch { pub readonly wood: Tree = Tree.new(), pub readonly cuts: List<Size> = [] }
+  claim every cut in @cuts { cut < @wood.pieces.size }
 
 pub fn Sketch.new() -> Sketch { Sketch {} }
 
 pub fn Sketch.grow(edit self, parent: Size?, to: Point) { @wood.grow(parent, to) }
+
+// Cuts at the base of a piece, or takes back the cut that's there.
+pub fn Sketch.toggle_cut(edit self, piece: Size) {
+  require piece < @wood.pieces.size
+
+  claim @cuts.has(piece) != (old @cuts).has(piece)
+  claim every other: Size { other == piece or @cuts.has(other) == (old @cuts).has(other) }
+
+  if @cuts.has(piece) { @cuts.retain(cut => cut != piece) } else { @cuts.push(piece) }
+}
+
+pub fn Sketch.clear_cuts(edit self) { @cuts.clear() }
+
+pub fn Sketch.leaf_loss(self) -> LeafLoss { LeafLoss.of(@wood, @cuts) }
+
+// Returns the cuts that a crew would have to make, which leaves out those on wood that falls
+// anyway.
+pub fn Sketch.needed_cuts(self) -> List<Size> {
+  has_fallen = @wood.fallen(@cuts)
+  @cuts.filter(cut => not (@wood.pieces[cut].parent is some(parent) and has_fallen[parent]))
+}

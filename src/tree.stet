@@ -52,6 +52,21 @@ pub fn Tree.child_counts(self) -> List<Size> {
   counts
 }
 
+// Returns the first piece of each limb that leaves a fork.
+pub fn Tree.limbs(self) -> List<Size> {
+  counts = @child_counts()
+  var limbs = List<Size>()
+  for at, piece in @pieces {
+    if piece.parent is some(parent) and counts[parent] >= 2 { limbs.push(at) }
+  }
+
+  limbs
+}
+
+pub fn Tree.first_child(self, parent: Size) -> Size? {
+  @pieces.find_where(piece => piece.parent == some(parent))
+}
+
 // Returns the leaves on each piece, in inches of leafy wood. They grow on the wood that has no fork
 // beyond it.
 pub fn Tree.leaves(self) -> List<Size> {

@@ -3,9 +3,14 @@ import extra/term_ui as ui
 import extra/tui { Key, Style }
 import ./app { App }
 import ./geometry { Point, nearest_foot }
+import ./leaf_loss { LeafLoss }
 import ./picture
+import ./report
+import ./sketch { Sketch }
 
 const long_step_feet = 5
+const sidebar_columns = 27
+const warning_style = Style { color: :red, bold: true }
 
 table Direction | arrow: Key | letter: Char | capital: Char | dx: Int | dy: Int {
   left          | :left      | 'h'          | 'H'           | -1      | 0
@@ -16,9 +21,15 @@ table Direction | arrow: Key | letter: Char | capital: Char | dx: Int | dy: Int 
 
 // This runs again after every key, so it changes the state only inside a handler.
 pub fn show(edit app: App) {
-  ui.canvas((edit frame) => picture.draw_editor(edit frame, app))
+  ui.row(gap: 1, () => {
+    ui.canvas((edit frame) => picture.draw_editor(edit frame, app))
+    ui.column(width: :fixed(sidebar_columns), () => report_lines(app.sketch))
+  })
+
   status_line(app)
-  ui.label("arrows move  Enter branch  u undo  q quit", style: Style { dim: true })
+  ui.label("arrows move  Enter branch  Tab forks  x cut  u undo  q quit", style: Style {
+    dim: true,
+  })
 
   ui.intercept_keys(_ => {
     app.notice.clear()
@@ -35,6 +46,12 @@ fn is_typed(char: Char) -> Bool { ui.is_pressed(:char(char)) }
 
 fn wood_keys(edit app: App) {
   if ui.is_pressed(:enter) { app.start_branch() }
+  if ui.is_pressed(:tab) { app.hop(is_backward: false) }
+  if ui.is_pressed(:tab, mods: :shift) { app.hop(is_backward: true) }
+  if is_typed('[') { app.slide_inward() }
+  if is_typed(']') { app.slide_outward() }
+  if is_typed('x') { app.toggle_cut() }
+  if is_typed('X') { app.clear_cuts() }
 }
 
 fn drawing_keys(edit app: App) {
@@ -53,6 +70,12 @@ fn movement_keys(edit app: App) {
   }
 }
 
+fn report_lines(job: Sketch) {
+  for line in report.lines(job) {
+    ui.text(line.text, style: if line.is_warning { warning_style } else { Style { bold: true } })
+  }
+}
+
 fn status_line(app: App) {
   if not app.notice.is_empty() { return ui.label(app.notice, style: Style { color: :yellow }) }
   ui.label("{position(app.cursor)}. {hint(app)}")
@@ -61,7 +84,9 @@ fn status_line(app: App) {
 fn hint(app: App) -> Text {
   if app.sketch.wood.size() == 0 { return "Move to the top of the trunk, and press Enter." }
   if app.branch_start() is not none { return "Enter ends it, f ends it and forks, Esc cancels." }
-  ""
+  selected = app.selected else panic("a tree always has a selected piece")
+  if app.sketch.cuts.has(selected) { return "x takes this cut back." }
+  "{LeafLoss.of(app.sketch.wood, [selected]).percent()}% of the leaves grow beyond here."
 }
 
 fn position(point: Point) -> Text {

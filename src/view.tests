@@ -61,3 +61,46 @@ test "u takes back one branch at a time" {
   expect app_after("{tree_keys}\ruuuuu").sketch == Sketch.new()
   expect screen_after("u").contains("nothing to undo")
 }
+
+test "each trial cut updates the share of leaves lost" {
+  expect screen_after(tree_keys).contains("Leaves lost: 0%")
+  expect screen_after("{tree_keys}hhx").contains("Leaves lost: 10%")
+  expect screen_after("{tree_keys}hhxHx").contains("Leaves lost: 50%")
+  expect screen_after("{tree_keys}hhxHx").contains("Cuts: 1 (1 not at a fork)")
+  expect screen_after("{tree_keys}hhxHxx").contains("Leaves lost: 10%")
+  expect screen_after("{tree_keys}hhxHxX").contains("Leaves lost: 0%")
+}
+
+test "a cut fades the wood beyond it" {
+  var app = app_after("{tree_keys}\t\txJJ"), session = ui.Session.new((80, 24))
+  frame = session.render((edit provider) => with ui.View = edit provider { show(edit app) })
+  expect app.sketch.cuts == [20]
+
+  // Right of the cut, there's only the wood that fell.
+  column = frame.text().lines().filter_map(line => line.char_list().find('X'))[0]
+  var faded = 0
+  for runs in frame.runs()[..21] {
+    var at = 0
+    for run in runs {
+      for char in run.text.chars {
+        if at > column + 1 and char is '⠁'..='⣿' {
+          expect run.style.dim
+          faded += 1
+        }
+
+        at += 1
+      }
+    }
+  }
+
+  expect faded >= 10
+}
+
+test "Tab visits the limbs of each fork and the cuts, and brackets slide along the wood" {
+  expect [1, 2, 3, 4, 5].map(tabs => app_after(tree_keys + "\t".repeat(tabs)).selected)
+    == [10, 20, 30, 35, 10]
+  expect app_after("{tree_keys}\x1b[Z").selected == 35
+  expect app_after("{tree_keys}\t]]]x\t\x1b[Z").selected == 13
+  expect app_after("{tree_keys}\t\t[[").selected == 8
+  expect app_after("{tree_keys}]").selected == 39
+}
