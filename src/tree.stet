@@ -23,6 +23,10 @@ pub fn Tree.segment(self, piece: Size) -> Segment {
   Segment { from: @base(piece), to: @pieces[piece].tip }
 }
 
+pub fn Tree.distance_to(self, piece: Size, point: Point) -> Size {
+  @segment(piece).distance_to(point)
+}
+
 // Draws a straight branch from the tip of `parent`. The trunk has none, and has to come first.
 pub fn Tree.grow(edit self, parent: Size?, to: Point) {
   require if parent is some(piece) { piece < @pieces.size } else { @pieces.is_empty() }

@@ -1,0 +1,57 @@
+// The numbers that the foreman sets for a job.
+import ./geometry { foot, paper_size }
+import ./leaf_loss { Percent }
+
+pub type Clearance = Int where 6 <= it <= paper_size
+pub type Growth = Int where 3 <= it <= paper_size
+
+// Lengths are in inches.
+pub data Settings {
+  clearance: Clearance = 10 * foot,
+  yearly_growth: Growth = 2 * foot,
+  allowed_percent: Percent = 25,
+}
+
+pub table Setting | title: Str {
+  clearance       | "Clearance"
+  yearly_growth   | "Growth/year"
+  allowed_percent | "Leaf limit"
+}
+
+// Moves a setting up or down by steps of its own size. It stays put at the end of its range.
+pub fn Settings.adjust(edit self, setting: Setting, steps: Int) {
+  match setting {
+    :clearance => @clearance = Clearance.of(@clearance + 6 * steps) else @clearance
+    :yearly_growth => @yearly_growth = Growth.of(@yearly_growth + 3 * steps) else @yearly_growth
+    :allowed_percent =>
+      @allowed_percent = Percent.of(@allowed_percent + steps) else @allowed_percent
+  }
+}
+
+pub fn Settings.value_text(self, setting: Setting) -> Text {
+  match setting {
+    :clearance => length_text(@clearance)
+    :yearly_growth => length_text(@yearly_growth)
+    :allowed_percent => "{@allowed_percent}%"
+  }
+}
+
+pub fn length_text(inches: Size) -> Text {
+  if inches < foot { return "{inches} in" }
+  if inches % foot == 0 { "{inches / foot} ft" } else { "{inches / foot} ft {inches % foot} in" }
+}
+
+test length_text {
+  9   => "9 in"
+  24  => "2 ft"
+  126 => "10 ft 6 in"
+}
+
+test "a setting stops at the end of its range" {
+  var settings = Settings {}
+  for _ in 0..200 {
+    for setting in Setting.all { settings.adjust(setting, -1) }
+  }
+
+  expect settings == Settings { clearance: 6, yearly_growth: 3, allowed_percent: 0 }
+}
