@@ -1,5 +1,6 @@
 // The state of the editor, and what the foreman can do to it. It knows nothing about the screen.
 import ./geometry { Point, distance, origin }
+import ./job_settings { Setting }
 import ./sketch { Sketch }
 
 pub type App {
@@ -103,3 +104,12 @@ pub fn App.toggle_cut(edit self) {
 }
 
 pub fn App.clear_cuts(edit self) { @change((edit draft) => draft.clear_cuts()) }
+
+pub fn App.toggle_wire(edit self) {
+  point = @cursor
+  @change((edit draft) => draft.toggle_wire(point))
+}
+
+pub fn App.adjust(edit self, setting: Setting, steps: Int) {
+  @change((edit draft) => draft.settings.adjust(setting, steps))
+}

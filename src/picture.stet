@@ -7,6 +7,8 @@ import ./scene { Ink, Scene }
 import ./viewport { Spot, Viewport }
 
 const pen_style = Style { color: :cyan, bold: true }
+const wire_style = Style { color: :numbered(39), bold: true }
+const regrowth_style = Style { color: :magenta }
 const cut_style = Style { color: :yellow, bold: true }
 
 // This many pieces are lit up at the cursor, to show which limb of a fork it points to.
@@ -16,9 +18,10 @@ const lit_pieces = 3
 data Mark { cell: (Int, Int), char: Char, style: Style }
 
 table style_of(ink: Ink) -> Style {
-  :fallen => Style { color: :numbered(244), dim: true }
-  :leaf   => Style { color: :green }
-  :wood   => Style { color: :numbered(137) }
+  :fallen    => Style { color: :numbered(244), dim: true }
+  :leaf      => Style { color: :green }
+  :wood      => Style { color: :numbered(137) }
+  :too_close => Style { color: :red, bold: true }
 }
 
 pub fn draw_editor(edit frame: Frame, editor: App) {
@@ -28,6 +31,7 @@ pub fn draw_editor(edit frame: Frame, editor: App) {
   shown.extent.include(editor.cursor, foot)
   var canvas = Canvas.new(frame.columns, frame.rows - 1)
   view = fit(shown, frame)
+  draw_guides(edit canvas, shown, view)
   draw_strokes(edit canvas, shown, view)
   draw_pen(edit canvas, editor, view)
   canvas.paint(edit frame)
@@ -57,6 +61,12 @@ fn draw_pen(edit canvas: Canvas, editor: App, view: Viewport) {
 // The ground and its ruler take the bottom row.
 fn fit(shown: Scene, frame: Frame) -> Viewport {
   shown.extent.fit(F64(frame.columns * dots_across - 1), F64((frame.rows - 1) * dots_down - 1))
+}
+
+fn draw_guides(edit canvas: Canvas, shown: Scene, view: Viewport) {
+  radius = F64(shown.clearance) * view.scale
+  for wire in shown.wires { canvas.dotted_circle(view.spot(wire), radius, wire_style) }
+  for point in shown.regrowth { canvas.dot(view.spot(point), regrowth_style) }
 }
 
 fn draw_strokes(edit canvas: Canvas, shown: Scene, view: Viewport) {
@@ -92,11 +102,14 @@ fn draw_ground(edit frame: Frame, view: Viewport) {
 }
 
 fn marks_of(shown: Scene, view: Viewport) -> List<Mark> {
-  shown.cuts.map(cut => Mark {
+  cuts = shown.cuts.map(cut => Mark {
     cell: cell_at(view.spot(cut.piece.from)),
     char: 'X',
     style: if cut.is_needed { cut_style } else { style_of(:fallen) },
   })
+
+  cuts
+    + shown.wires.map(wire => Mark { cell: cell_at(view.spot(wire)), char: 'O', style: wire_style })
 }
 
 fn put_marks(edit frame: Frame, marks: [Mark]) {

@@ -1,10 +1,42 @@
 // Puts the result of a sketch's cuts into words.
+import ./regrowth { Visit }
 import ./sketch { Sketch }
 
-pub data Line { text: Text, is_warning: Bool = false }
+pub fn figures(job: Sketch) -> List<Text> {
+  [
+    cut_count(job),
+    "Leaves lost: {job.leaf_loss().percent()}%",
+    "Next visit: {visit_text(job.next_visit())}",
+  ]
+}
 
-pub fn lines(job: Sketch) -> List<Line> {
-  [Line { text: cut_count(job) }, Line { text: "Leaves lost: {job.leaf_loss().percent()}%" }]
+pub type Warning = too_many_leaves | inside_clearance
+
+pub fn warnings(job: Sketch) -> List<Warning> {
+  // Rule 5.
+  claim result.has(:too_many_leaves)
+    == (job.leaf_loss().lost * 100 > job.settings.allowed_percent * job.leaf_loss().total)
+
+  var found = List<Warning>()
+  if job.leaf_loss().exceeds(job.settings.allowed_percent) { found.push(:too_many_leaves) }
+  if job.next_visit() is :overdue { found.push(:inside_clearance) }
+  found
+}
+
+pub fn Warning.sentence(self, job: Sketch) -> Text {
+  match self {
+    :too_many_leaves =>
+      "These cuts take more than the allowed {job.settings.allowed_percent}% of the leaves."
+    :inside_clearance => "Wood is inside the clearance."
+  }
+}
+
+pub fn visit_text(visit: Visit) -> Text {
+  match visit {
+    :not_needed => "not needed"
+    :overdue | :after(0) => "now"
+    :after(tenths) => "{tenths / 10}.{tenths % 10} years"
+  }
 }
 
 fn cut_count(job: Sketch) -> Text {

@@ -1,36 +1,79 @@
 // What a drawing of a sketch has in it, whether it's for the terminal or for paper.
-import ./geometry { Segment, foot }
+import ./geometry { Point, Segment, distance, foot }
+import ./regrowth
 import ./sketch { Sketch }
 import ./viewport { Extent }
 
 // Later inks are drawn over earlier ones.
-pub type Ink = fallen | leaf | wood
+pub type Ink = fallen | leaf | wood | too_close
 
 // The width is in inches.
-pub data Stroke { line: Segment, width: F64, ink: Ink }
+pub data Stroke { line: Segment, width: F64, ink: Ink, has_leaves: Bool }
 
 // A cut is across the start of its piece. One that isn't needed is on wood that falls anyway.
 pub data CutMark { piece: Segment, is_needed: Bool }
 
-pub data Scene { strokes: List<Stroke>, cuts: List<CutMark>, extent: Extent }
+pub data Scene {
+  strokes: List<Stroke>,
+  cuts: List<CutMark>,
+  wires: List<Point>,
+  clearance: Size,
+  // A trail from the standing wood that will grow back first, as far as the clearance.
+  regrowth: List<Point>,
+  extent: Extent,
+}
 
 pub fn Scene.new(job: Sketch) -> Scene {
-  var strokes = List<Stroke>(), extent = Extent.new()
+  var extent = Extent.new()
+  for piece in job.wood.pieces { extent.include(piece.tip, foot) }
+  for wire in job.wires { extent.include(wire, job.settings.clearance) }
+
+  Scene {
+    strokes: strokes(job),
+    cuts: cut_marks(job),
+    wires: job.wires,
+    clearance: job.settings.clearance,
+    regrowth: first_regrowth(job),
+    extent,
+  }
+}
+
+fn strokes(job: Sketch) -> List<Stroke> {
   (leaves, carried) = (job.wood.leaves(), job.wood.leaves_carried())
-  has_fallen = job.wood.fallen(job.cuts)
-  for piece in 0..job.wood.size() {
-    line = job.wood.segment(piece)
-    extent.include(line.to, foot)
-    ink: Ink = if has_fallen[piece] { :fallen } else if leaves[piece] > 0 { :leaf } else { :wood }
-    strokes.push(Stroke { line, width: thickness(carried[piece]), ink })
+  var drawn = List<Stroke>()
+  for piece, has_fallen in job.wood.fallen(job.cuts) {
+    is_too_close = job.wood.is_within(piece, job.settings.clearance, job.wires)
+    has_leaves = leaves[piece] > 0
+    drawn.push(Stroke {
+      line: job.wood.segment(piece),
+      width: thickness(carried[piece]),
+      ink: ink(has_fallen, is_too_close, has_leaves),
+      has_leaves,
+    })
   }
 
-  strokes.sort_by(stroke => Int(stroke.ink))
-  needed = job.needed_cuts()
-  cuts = job.cuts.map(cut => CutMark { piece: job.wood.segment(cut), is_needed: needed.has(cut) })
-  Scene { strokes, cuts: cuts.sorted_by(cut => cut.is_needed), extent }
+  drawn.sorted_by(stroke => Int(stroke.ink))
+}
+
+table ink(has_fallen: Bool, is_too_close: Bool, has_leaves: Bool) -> Ink {
+  true  | _     | _     => :fallen
+  false | true  | _     => :too_close
+  false | false | true  => :leaf
+  false | false | false => :wood
 }
 
 // A limb's cross-section is in proportion to the leaves that it feeds. This is only for looks, so
 // it stops at a width that still leaves room for the rest of the drawing.
 fn thickness(leaves_carried: Size) -> F64 { min(0.4 * F64(leaves_carried).sqrt(), 24) }
+
+fn cut_marks(job: Sketch) -> List<CutMark> {
+  needed = job.needed_cuts()
+  marks = job.cuts.map(cut => CutMark { piece: job.wood.segment(cut), is_needed: needed.has(cut) })
+  marks.sorted_by(mark => mark.is_needed)
+}
+
+fn first_regrowth(job: Sketch) -> List<Point> {
+  gap = regrowth.narrowest_gap(job.wood, job.cuts, job.wires) else return []
+  way = Segment { from: job.wood.pieces[gap.piece].tip, to: gap.wire }
+  way.foot_marks().filter(mark => distance(mark, gap.wire) >= job.settings.clearance)
+}

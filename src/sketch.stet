@@ -1,14 +1,31 @@
 // All that the foreman has drawn and chosen for one job.
-import ./geometry { Point }
+import ./geometry { Point, distance, foot }
+import ./job_settings { Settings }
 import ./leaf_loss { LeafLoss }
+import ./regrowth { Visit }
 import ./tree { Tree }
 
-pub type Sketch { pub readonly wood: Tree = Tree.new(), pub readonly cuts: List<Size> = [] }
+pub type Sketch {
+  pub readonly wood: Tree = Tree.new(),
+  pub readonly cuts: List<Size> = [],
+  // The sketch looks along the line, so each wire is a point.
+  pub readonly wires: List<Point> = [],
+  pub settings: Settings = Settings {},
+}
   claim every cut in @cuts { cut < @wood.pieces.size }
 
 pub fn Sketch.new() -> Sketch { Sketch {} }
 
 pub fn Sketch.grow(edit self, parent: Size?, to: Point) { @wood.grow(parent, to) }
+
+pub fn Sketch.wire_at(self, point: Point) -> Size? {
+  @wires.find_where(wire => distance(wire, point) < foot)
+}
+
+// Places a wire, or removes the one that's there.
+pub fn Sketch.toggle_wire(edit self, point: Point) {
+  if @wire_at(point) is some(at) { _ = @wires.remove(at) } else { @wires.push(point) }
+}
 
 // Cuts at the base of a piece, or takes back the cut that's there.
 pub fn Sketch.toggle_cut(edit self, piece: Size) {
@@ -23,6 +40,8 @@ pub fn Sketch.toggle_cut(edit self, piece: Size) {
 pub fn Sketch.clear_cuts(edit self) { @cuts.clear() }
 
 pub fn Sketch.leaf_loss(self) -> LeafLoss { LeafLoss.of(@wood, @cuts) }
+
+pub fn Sketch.next_visit(self) -> Visit { regrowth.next_visit(@wood, @cuts, @wires, @settings) }
 
 // Returns the cuts that a crew would have to make, which leaves out those on wood that falls
 // anyway.

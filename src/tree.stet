@@ -27,6 +27,10 @@ pub fn Tree.distance_to(self, piece: Size, point: Point) -> Size {
   @segment(piece).distance_to(point)
 }
 
+pub fn Tree.is_within(self, piece: Size, inches: Int, wires: [Point]) -> Bool {
+  wires.any(wire => @distance_to(piece, wire) < inches)
+}
+
 // Draws a straight branch from the tip of `parent`. The trunk has none, and has to come first.
 pub fn Tree.grow(edit self, parent: Size?, to: Point) {
   require if parent is some(piece) { piece < @pieces.size } else { @pieces.is_empty() }

@@ -3,6 +3,7 @@ import extra/term_ui as ui
 import extra/tui { Key, Style }
 import ./app { App }
 import ./geometry { Point, nearest_foot }
+import ./job_settings { Setting }
 import ./leaf_loss { LeafLoss }
 import ./picture
 import ./report
@@ -19,15 +20,22 @@ table Direction | arrow: Key | letter: Char | capital: Char | dx: Int | dy: Int 
   down          | :down      | 'j'          | 'J'           | 0       | -1
 }
 
+// The first key lowers the setting, and the second raises it.
+table keys_of(setting: Setting) -> (Char, Char) {
+  :clearance       => ('c', 'C')
+  :yearly_growth   => ('g', 'G')
+  :allowed_percent => ('a', 'A')
+}
+
 // This runs again after every key, so it changes the state only inside a handler.
 pub fn show(edit app: App) {
   ui.row(gap: 1, () => {
     ui.canvas((edit frame) => picture.draw_editor(edit frame, app))
-    ui.column(width: :fixed(sidebar_columns), () => report_lines(app.sketch))
+    ui.column(width: :fixed(sidebar_columns), gap: 1, () => sidebar(app.sketch))
   })
 
   status_line(app)
-  ui.label("arrows move  Enter branch  Tab forks  x cut  u undo  q quit", style: Style {
+  ui.label("arrows move  Enter branch  w wire  Tab forks  x cut  u undo  q quit", style: Style {
     dim: true,
   })
 
@@ -38,6 +46,8 @@ pub fn show(edit app: App) {
 
   movement_keys(edit app)
   if app.branch_start() is none { wood_keys(edit app) } else { drawing_keys(edit app) }
+  setting_keys(edit app)
+  if is_typed('w') { app.toggle_wire() }
   if is_typed('u') { app.undo() }
   if is_typed('q') { ui.quit() }
 }
@@ -70,10 +80,28 @@ fn movement_keys(edit app: App) {
   }
 }
 
-fn report_lines(job: Sketch) {
-  for line in report.lines(job) {
-    ui.text(line.text, style: if line.is_warning { warning_style } else { Style { bold: true } })
+fn setting_keys(edit app: App) {
+  for setting in Setting.all {
+    (less, more) = keys_of(setting)
+    if is_typed(less) { app.adjust(setting, -1) }
+    if is_typed(more) { app.adjust(setting, 1) }
   }
+}
+
+// The warnings come before the settings, so that a short screen still has room for them.
+fn sidebar(job: Sketch) {
+  ui.column(() => {
+    for figure in report.figures(job) { ui.label(figure, style: Style { bold: true }) }
+  })
+
+  for warning in report.warnings(job) { ui.text(warning.sentence(job), style: warning_style) }
+  ui.spacer()
+  ui.column(
+    () => for setting in Setting.all {
+      (less, more) = keys_of(setting)
+      ui.label("{less}/{more} {setting.title.pad_end(12)}{job.settings.value_text(setting)}")
+    }
+  )
 }
 
 fn status_line(app: App) {
@@ -84,6 +112,8 @@ fn status_line(app: App) {
 fn hint(app: App) -> Text {
   if app.sketch.wood.size() == 0 { return "Move to the top of the trunk, and press Enter." }
   if app.branch_start() is not none { return "Enter ends it, f ends it and forks, Esc cancels." }
+  if app.sketch.wire_at(app.cursor) is not none { return "w removes this wire." }
+
   selected = app.selected else panic("a tree always has a selected piece")
   if app.sketch.cuts.has(selected) { return "x takes this cut back." }
   "{LeafLoss.of(app.sketch.wood, [selected]).percent()}% of the leaves grow beyond here."

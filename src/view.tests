@@ -104,3 +104,27 @@ test "Tab visits the limbs of each fork and the cuts, and brackets slide along t
   expect app_after("{tree_keys}\t\t[[").selected == 8
   expect app_after("{tree_keys}]").selected == 39
 }
+
+test "w places a wire, and removes it again" {
+  expect screen_after(tree_keys).contains("Next visit: not needed")
+  expect screen_after("{tree_keys}LLLw").contains("Next visit: 2.5 years")
+  expect app_after("{tree_keys}LLLwlw").sketch.wires == [at_feet(30, 10), at_feet(31, 10)]
+  expect app_after("{tree_keys}LLLwlwhw").sketch.wires == [at_feet(31, 10)]
+}
+
+test "the clearance and the growth change the next visit" {
+  expect screen_after("{tree_keys}LLLwCC").contains("Next visit: 2.0 years")
+  expect screen_after("{tree_keys}LLLwgggg").contains("Next visit: 5.0 years")
+  expect screen_after("{tree_keys}LLLwcG").contains("9 ft 6 in")
+}
+
+test "wood inside the clearance brings a warning until it's cut" {
+  expect screen_after("{tree_keys}Lw").contains("Wood is inside")
+  expect screen_after("{tree_keys}Lw").contains("Next visit: now")
+  expect not screen_after("{tree_keys}Lw\t\tx").contains("Wood is inside")
+}
+
+test "trial cuts that take too many leaves bring a warning" {
+  expect not screen_after("{tree_keys}\x1b[Zx").contains("allowed")
+  expect screen_after("{tree_keys}\x1b[Zxa").contains("allowed 24%")
+}
