@@ -1,0 +1,184 @@
+// Finds the cuts at forks that remove some unwanted wood, and as little else as they can.
+import ./tree { Tree }
+
+// Rule 3: the cut is where its limb leaves a fork, and another limb of that fork is left growing.
+pub spec fn is_at_suitable_fork(wood: Tree, cut: Int, cuts: [Size]) -> Bool {
+  0 <= cut < wood.pieces.size
+    and wood.pieces[cut].parent is not none
+    and any other in 0..wood.pieces.size {
+      other != cut
+        and wood.pieces[other].parent == wood.pieces[cut].parent
+        and not wood.falls(other, cuts)
+    }
+}
+
+pub spec fn does_the_job(wood: Tree, unwanted: [Bool], cuts: [Size]) -> Bool {
+  unwanted.size == wood.pieces.size
+    and (every cut in cuts { is_at_suitable_fork(wood, cut, cuts) })
+    and every piece in 0..unwanted.size { not unwanted[piece] or wood.falls(piece, cuts) }
+}
+
+// Returns none if no cuts at suitable forks can remove all of the unwanted pieces.
+pub fn find(wood: Tree, unwanted: [Bool]) -> List<Size>? {
+  require unwanted.size == wood.pieces.size
+
+  claim if result is some(cuts) { does_the_job(wood, unwanted, cuts) }
+
+  // If any other cuts do the job, these are found, and they take no wood that those would spare.
+  claim every other: [Size] {
+    if does_the_job(wood, unwanted, other) {
+      result is some(cuts) and every piece in 0..wood.pieces.size {
+        not wood.falls(piece, cuts) or wood.falls(piece, other)
+      }
+    }
+  }
+
+  doomed = doomed_pieces(wood, unwanted)
+  prove every other: [Size] {
+    if does_the_job(wood, unwanted, other) {
+      every piece in 0..doomed.size { not doomed[piece] or wood.falls(piece, other) }
+    }
+  } by {
+    doomed_wood_falls(wood, unwanted, doomed, other, 0)
+  }
+
+  if doomed.first() == true { return none }
+
+  cuts = lowest_cuts(wood, doomed)
+  prove every cut in cuts { is_at_suitable_fork(wood, cut, cuts) } by {
+    cut_is_suitable(wood, unwanted, doomed, cuts, cut)
+  }
+
+  prove every other: [Size] {
+    every piece in 0..doomed.size {
+      if does_the_job(wood, unwanted, other) and wood.falls(piece, cuts) {
+        wood.falls(piece, other)
+      }
+    }
+  } by {
+    tree.falls_with_all(wood, piece, cuts, other)
+  }
+
+  cuts
+}
+
+spec fn has_fallen_parent(wood: Tree, piece: Int, cuts: [Size]) -> Bool {
+  0 <= piece < wood.pieces.size
+    and wood.pieces[piece].parent is some(parent)
+    and wood.falls(parent, cuts)
+}
+
+spec fn are_lowest_cuts(wood: Tree, doomed: [Bool], cuts: [Size]) -> Bool {
+  (every cut in cuts {
+    cut < doomed.size and doomed[cut] and not has_fallen_parent(wood, cut, cuts)
+  }) and every piece in 0..doomed.size { not doomed[piece] or wood.falls(piece, cuts) }
+}
+
+// Cuts each doomed piece, unless it falls with one below it.
+fn lowest_cuts(wood: Tree, doomed: [Bool]) -> List<Size> {
+  require doomed.size == wood.pieces.size
+
+  claim are_lowest_cuts(wood, doomed, result)
+
+  var cuts = List<Size>(), is_gone = List<Bool>()
+  for at, piece in wood.pieces {
+    invariant is_gone.size == at
+    invariant every done in 0..at {
+      is_gone[done]
+        == (cuts.has(done) or (wood.pieces[done].parent is some(below) and is_gone[below]))
+    }
+
+    invariant every done in 0..at { not doomed[done] or is_gone[done] }
+    invariant every cut in cuts {
+      cut < at and doomed[cut] and not (wood.pieces[cut].parent is some(below) and is_gone[below])
+    }
+
+    is_parent_gone = piece.parent is some(parent) and is_gone[parent]
+    if doomed[at] and not is_parent_gone { cuts.push(at) }
+    is_gone.push(doomed[at] or is_parent_gone)
+  }
+
+  proof gone_wood_falls(wood, is_gone, cuts, is_gone.size)
+  cuts
+}
+
+// A piece has to go if it's unwanted, or if all that grows from it goes, which would leave a stub.
+spec fn is_doomed_list(wood: Tree, unwanted: [Bool], doomed: [Bool], from: Int) -> Bool {
+  unwanted.size == wood.pieces.size
+    and doomed.size == wood.pieces.size
+    and 0 <= from
+    and every piece in from..doomed.size {
+      doomed[piece]
+        == (unwanted[piece]
+          or (has_child(wood, doomed, piece, from, true)
+            and not has_child(wood, doomed, piece, from, false)))
+    }
+}
+
+spec fn has_child(wood: Tree, doomed: [Bool], piece: Int, from: Int, is_doomed: Bool) -> Bool {
+  any child in 0..min(doomed.size, wood.pieces.size) {
+    child >= from
+      and wood.pieces[child].parent is some(parent)
+      and parent == piece
+      and doomed[child] == is_doomed
+  }
+}
+
+fn doomed_pieces(wood: Tree, unwanted: [Bool]) -> List<Bool> {
+  require unwanted.size == wood.pieces.size
+
+  claim is_doomed_list(wood, unwanted, result, 0)
+
+  var doomed = List.filled(wood.size(), false)
+  var loses_a_child = List.filled(wood.size(), false)
+  var keeps_a_child = List.filled(wood.size(), false)
+  for at, piece in reverse wood.pieces {
+    invariant is_doomed_list(wood, unwanted, doomed, at)
+    invariant loses_a_child.size == doomed.size and keeps_a_child.size == doomed.size
+    invariant every each_piece in 0..doomed.size {
+      loses_a_child[each_piece] == has_child(wood, doomed, each_piece, at, true)
+        and keeps_a_child[each_piece] == has_child(wood, doomed, each_piece, at, false)
+    }
+
+    doomed[at] = unwanted[at] or (loses_a_child[at] and not keeps_a_child[at])
+    parent = piece.parent else continue
+    if doomed[at] { loses_a_child[parent] = true } else { keeps_a_child[parent] = true }
+  }
+
+  doomed
+}
+
+proof fn gone_wood_falls(wood: Tree, is_gone: [Bool], cuts: [Size], count: Size) {
+  require count <= is_gone.size and is_gone.size == wood.pieces.size
+  require every piece in 0..is_gone.size {
+    is_gone[piece]
+      == (cuts.has(piece) or (wood.pieces[piece].parent is some(below) and is_gone[below]))
+  }
+
+  claim every piece in 0..count { is_gone[piece] == wood.falls(piece, cuts) }
+
+  if count > 0 { gone_wood_falls(wood, is_gone, cuts, count - 1) }
+}
+
+// The piece below a lowest cut isn't doomed, so it has a child that isn't either.
+proof fn cut_is_suitable(wood: Tree, unwanted: [Bool], doomed: [Bool], cuts: [Size], cut: Size) {
+  require is_doomed_list(wood, unwanted, doomed, 0) and are_lowest_cuts(wood, doomed, cuts)
+  require cuts.has(cut) and not doomed[0]
+
+  claim is_at_suitable_fork(wood, cut, cuts)
+
+  if wood.pieces[cut].parent is some(parent) {
+    prove has_child(wood, doomed, parent, 0, true)
+    prove has_child(wood, doomed, parent, 0, false)
+  }
+}
+
+// Any cuts that do the job bring down every doomed piece. This goes from the tips to the trunk.
+proof fn doomed_wood_falls(wood: Tree, unwanted: [Bool], doomed: [Bool], cuts: [Size], from: Size) {
+  require is_doomed_list(wood, unwanted, doomed, 0) and does_the_job(wood, unwanted, cuts)
+  decreases max(doomed.size - from, 0)
+
+  claim every piece in from..doomed.size { not doomed[piece] or wood.falls(piece, cuts) }
+
+  if from < doomed.size { doomed_wood_falls(wood, unwanted, doomed, cuts, from + 1) }
+}

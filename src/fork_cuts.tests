@@ -1,0 +1,62 @@
+import ./geometry { at_feet }
+import ./samples { Branches, crosses_a_cut, forked_tree, grown_tree }
+
+fn cuts_to_remove(wood: Tree, pieces: [Size]) -> List<Size>? {
+  find(wood, List.filled_by(wood.size(), piece => pieces.has(piece)))
+}
+
+test "a limb is cut back to the nearest fork" {
+  expect cuts_to_remove(forked_tree(), []) == some([])
+  expect cuts_to_remove(forked_tree(), [39]) == some([35])
+  expect cuts_to_remove(forked_tree(), [15, 39]) == some([10, 35])
+}
+
+test "if both limbs of a fork have to go, the cut moves down to the next fork" {
+  expect cuts_to_remove(forked_tree(), [34, 39]) == some([20])
+}
+
+test "wood that falls anyway gets no cut of its own" {
+  expect cuts_to_remove(forked_tree(), [25, 39]) == some([20])
+}
+
+test "the trunk is never cut, and nor is every limb" {
+  expect cuts_to_remove(forked_tree(), [5]) is none
+  expect cuts_to_remove(forked_tree(), [19, 25]) is none
+  expect cuts_to_remove(Tree.new(), []) == some([])
+}
+
+test "a bend is no place for a cut" {
+  var wood = forked_tree()
+  wood.grow(39, at_feet(15, 15))
+  expect cuts_to_remove(wood, [44]) == some([35])
+}
+
+// Returns the pieces that the cuts bring down, if they're allowed and remove all of `pieces`.
+fn felled_if_allowed(wood: Tree, cuts: [Size], pieces: [Size]) -> List<Size>? {
+  all_pieces = List.filled_by(wood.size(), piece => Size(piece))
+  felled = all_pieces.filter(piece => crosses_a_cut(wood, piece, cuts))
+  leaves_a_limb = cuts.all(cut => all_pieces.any(other => {
+    wood.pieces[other].parent == wood.pieces[cut].parent and not felled.has(other)
+  }))
+
+  if leaves_a_limb and pieces.all(piece => felled.has(piece)) { felled } else { none }
+}
+
+test "no other choice of forks removes less" (branches: Branches, picks: (u8, u8, u8)) {
+  wood = grown_tree(branches.first_items(4))
+  pieces = [picks.0, picks.1, picks.2].map(pick => Size(wood.size() - 1 - pick % wood.size()))[..]
+  found = cuts_to_remove(wood, pieces)
+  least = if found is some(cuts) { felled_if_allowed(wood, cuts, pieces) } else { none }
+  expect (least is none) == (found is none)
+
+  limbs = wood.limbs()
+  for choice in 0..1 << limbs.size {
+    var other = List<Size>()
+    for bit, limb in limbs {
+      if (choice >> bit) % 2 == 1 { other.push(limb) }
+    }
+
+    felled = felled_if_allowed(wood, other, pieces) else continue
+    expect least is some(needed) and needed.all(piece => felled.has(piece))
+  }
+}
