@@ -1,6 +1,6 @@
 // The state of the editor, and what the foreman can do to it. It knows nothing about the screen.
 import ./geometry { Point, distance, origin }
-import ./job_settings { Setting }
+import ./job_settings { Setting, Years }
 import ./sketch { Sketch }
 
 pub type App {
@@ -104,6 +104,23 @@ pub fn App.toggle_cut(edit self) {
 }
 
 pub fn App.clear_cuts(edit self) { @change((edit draft) => draft.clear_cuts()) }
+
+pub fn App.propose_cuts(edit self) {
+  if @sketch.wires.is_empty() { return @notice.add("Place a wire first, with w.") }
+
+  var lasts: Years? = none
+  @change((edit draft) => lasts = draft.propose_cuts())
+  years = lasts else return @notice.add(
+    "No cuts at forks can clear the wires. The trunk or every limb is too close."
+  )
+  @notice = if years < @sketch.settings.years_wanted {
+    "No forks give {@sketch.settings.value_text(:years_wanted)}, so these cuts will need an earlier visit."
+  } else if @sketch.cuts.is_empty() {
+    "No cuts are needed."
+  } else {
+    "Proposed {@sketch.cuts.size.with_noun("cut at a fork", "cuts at forks")}."
+  }
+}
 
 pub fn App.toggle_wire(edit self) {
   point = @cursor

@@ -4,18 +4,22 @@ import ./leaf_loss { Percent }
 
 pub type Clearance = Int where 6 <= it <= paper_size
 pub type Growth = Int where 3 <= it <= paper_size
+pub type Years = Int where 0 <= it <= 99
 
 // Lengths are in inches.
 pub data Settings {
   clearance: Clearance = 10 * foot,
   yearly_growth: Growth = 2 * foot,
   allowed_percent: Percent = 25,
+  // Proposed cuts leave room for this much regrowth outside the clearance.
+  years_wanted: Years = 1,
 }
 
 pub table Setting | title: Str {
   clearance       | "Clearance"
   yearly_growth   | "Growth/year"
   allowed_percent | "Leaf limit"
+  years_wanted    | "Should last"
 }
 
 // Moves a setting up or down by steps of its own size. It stays put at the end of its range.
@@ -25,6 +29,7 @@ pub fn Settings.adjust(edit self, setting: Setting, steps: Int) {
     :yearly_growth => @yearly_growth = Growth.of(@yearly_growth + 3 * steps) else @yearly_growth
     :allowed_percent =>
       @allowed_percent = Percent.of(@allowed_percent + steps) else @allowed_percent
+    :years_wanted => @years_wanted = Years.of(@years_wanted + steps) else @years_wanted
   }
 }
 
@@ -33,6 +38,7 @@ pub fn Settings.value_text(self, setting: Setting) -> Text {
     :clearance => length_text(@clearance)
     :yearly_growth => length_text(@yearly_growth)
     :allowed_percent => "{@allowed_percent}%"
+    :years_wanted => @years_wanted.with_noun("year", "years")
   }
 }
 
@@ -53,5 +59,6 @@ test "a setting stops at the end of its range" {
     for setting in Setting.all { settings.adjust(setting, -1) }
   }
 
-  expect settings == Settings { clearance: 6, yearly_growth: 3, allowed_percent: 0 }
+  expect settings
+    == Settings { clearance: 6, yearly_growth: 3, allowed_percent: 0, years_wanted: 0 }
 }

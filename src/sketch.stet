@@ -1,7 +1,8 @@
 // All that the foreman has drawn and chosen for one job.
 import ./geometry { Point, distance, foot }
-import ./job_settings { Settings }
+import ./job_settings { Settings, Years }
 import ./leaf_loss { LeafLoss }
+import ./proposal
 import ./regrowth { Visit }
 import ./tree { Tree }
 
@@ -38,6 +39,19 @@ pub fn Sketch.toggle_cut(edit self, piece: Size) {
 }
 
 pub fn Sketch.clear_cuts(edit self) { @cuts.clear() }
+
+// Replaces the trial cuts with proposed ones, and returns the years that those are sure to last.
+pub fn Sketch.propose_cuts(edit self) -> Years? {
+  claim identical(self, Sketch { ..old self, cuts: @cuts })
+  claim match proposal.propose(@wood, @wires, @settings) {
+    some(plan) => @cuts == plan.cuts and result == plan.years
+    none => @cuts == old @cuts and result is none
+  }
+
+  plan = try proposal.propose(@wood, @wires, @settings)
+  @cuts = plan.cuts
+  plan.years
+}
 
 pub fn Sketch.leaf_loss(self) -> LeafLoss { LeafLoss.of(@wood, @cuts) }
 

@@ -25,6 +25,7 @@ table keys_of(setting: Setting) -> (Char, Char) {
   :clearance       => ('c', 'C')
   :yearly_growth   => ('g', 'G')
   :allowed_percent => ('a', 'A')
+  :years_wanted    => ('y', 'Y')
 }
 
 // This runs again after every key, so it changes the state only inside a handler.
@@ -35,9 +36,10 @@ pub fn show(edit app: App) {
   })
 
   status_line(app)
-  ui.label("arrows move  Enter branch  w wire  Tab forks  x cut  u undo  q quit", style: Style {
-    dim: true,
-  })
+  ui.label(
+    "arrows move  Enter branch  w wire  Tab forks  x cut  s suggest  u undo  q quit",
+    style: Style { dim: true },
+  )
 
   ui.intercept_keys(_ => {
     app.notice.clear()
@@ -62,6 +64,7 @@ fn wood_keys(edit app: App) {
   if is_typed(']') { app.slide_outward() }
   if is_typed('x') { app.toggle_cut() }
   if is_typed('X') { app.clear_cuts() }
+  if is_typed('s') { app.propose_cuts() }
 }
 
 fn drawing_keys(edit app: App) {

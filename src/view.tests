@@ -128,3 +128,25 @@ test "trial cuts that take too many leaves bring a warning" {
   expect not screen_after("{tree_keys}\x1b[Zx").contains("allowed")
   expect screen_after("{tree_keys}\x1b[Zxa").contains("allowed 24%")
 }
+
+test "s replaces the trial cuts with cuts at forks, and u brings them back" {
+  keys = "{tree_keys}\t]xJLLLLKlllw"
+  expect app_after("{keys}s").sketch.cuts == [35]
+  expect screen_after("{keys}s").contains("Proposed 1 cut at a fork.")
+  expect screen_after("{keys}s").contains("Next visit: 1.5 years")
+  expect not screen_after("{keys}s").contains("allowed")
+  expect app_after("{keys}su").sketch.cuts == [11]
+}
+
+test "it says so if the proposed cuts take more than the allowed share" {
+  screen = screen_after("{tree_keys}Lws")
+  expect screen.contains("Leaves lost: 50%") and screen.contains("allowed 25%")
+}
+
+test "it says so if no cuts are needed, or none will do" {
+  expect screen_after("{tree_keys}s").contains("Place a wire first")
+  expect screen_after("{tree_keys}LLLws").contains("No cuts are needed.")
+  expect screen_after("{tree_keys}LwYYYYYs").contains("No forks give 6 years")
+  expect screen_after("{tree_keys}xHHws").contains("No cuts at forks can clear the wires.")
+  expect app_after("{tree_keys}xHHws").sketch.cuts == [39]
+}

@@ -1,0 +1,45 @@
+import ./geometry { at_feet, foot }
+import ./regrowth { next_visit }
+import ./samples { Branches, Step, forked_tree, grown_tree }
+
+// The clearance is 10 ft, and the tree grows 2 ft a year.
+fn proposal_for(wire: Point, years_wanted: Years) -> Proposal? {
+  propose(forked_tree(), [wire], Settings { years_wanted })
+}
+
+test "the more years are wanted, the further back the cuts go" {
+  expect proposal_for(at_feet(25, 10), 0) == Proposal { cuts: [], years: 0 }
+  expect proposal_for(at_feet(25, 10), 1) == Proposal { cuts: [35], years: 1 }
+  expect proposal_for(at_feet(25, 10), 3) == Proposal { cuts: [20], years: 3 }
+}
+
+test "if the trunk is too near for the years wanted, it settles for fewer" {
+  expect proposal_for(at_feet(25, 10), 20) == Proposal { cuts: [20], years: 7 }
+  expect proposal_for(at_feet(10, 5), 1) == Proposal { cuts: [20], years: 0 }
+}
+
+test "nothing is proposed if the trunk is inside the clearance" {
+  expect proposal_for(at_feet(9, 5), 1) is none
+}
+
+test "a wire over the crown takes the limb below it" {
+  expect proposal_for(at_feet(-3, 27), 0) == Proposal { cuts: [10], years: 0 }
+}
+
+test "a proposal lasts as long as it says, and leaves some leaves" (
+  branches: Branches,
+  places: (Step, Step, Step, Step),
+) {
+  wood = grown_tree(branches)
+  wires = [at_feet(2 * places.0, 12 + places.1), at_feet(3 * places.2, 9 + places.3)]
+  settings = Settings { clearance: 2 * foot, yearly_growth: foot, years_wanted: 3 }
+  plan = propose(wood, wires, settings) else return
+  expect next_visit(wood, plan.cuts, wires, settings) is :after(tenths)
+    and tenths >= 10 * plan.years
+
+  // Some twig is still whole.
+  (has_fallen, child_counts) = (wood.fallen(plan.cuts), wood.child_counts())
+  expect List
+    .filled_by(wood.size(), piece => child_counts[piece] == 0 and not has_fallen[piece])
+    .has(true)
+}
