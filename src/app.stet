@@ -71,6 +71,13 @@ pub fn App.end_branch(edit self, forks: Bool) {
 
 pub fn App.cancel_branch(edit self) { @anchor = none }
 
+pub fn App.erase(edit self) {
+  selected = @selected else return
+  base = @sketch.wood.base(selected)
+  @change((edit draft) => draft.erase(selected))
+  @point_at(base)
+}
+
 fn App.select(edit self, piece: Size) {
   @selected = piece
   @cursor = @sketch.wood.base(piece)

@@ -19,6 +19,11 @@ pub fn Sketch.new() -> Sketch { Sketch {} }
 
 pub fn Sketch.grow(edit self, parent: Size?, to: Point) { @wood.grow(parent, to) }
 
+pub fn Sketch.erase(edit self, first: Size) {
+  numbers = @wood.erase(first)
+  @cuts = @cuts.filter_map(cut => numbers[cut])
+}
+
 pub fn Sketch.wire_at(self, point: Point) -> Size? {
   @wires.find_where(wire => distance(wire, point) < foot)
 }

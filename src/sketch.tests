@@ -1,4 +1,4 @@
-import ./samples { forked_tree }
+import ./samples { Branches, crosses_a_cut, forked_tree, grown_tree }
 
 test "a nested cut isn't needed until the cut below it is taken back" {
   var job = Sketch { wood: forked_tree() }
@@ -7,4 +7,23 @@ test "a nested cut isn't needed until the cut below it is taken back" {
   expect job.needed_cuts() == [20] and job.leaf_loss().percent() == 50
   job.toggle_cut(20)
   expect job.needed_cuts() == [33] and job.leaf_loss().percent() == 10
+}
+
+test "erasing leaves the other wood and its cuts where they were" (
+  branches: Branches,
+  picks: List<u8>,
+  pick: u8,
+) {
+  wood = grown_tree(branches)
+  cuts = picks.map(each_pick => Size(each_pick % wood.size()))
+  first = pick % wood.size()
+  var job = Sketch { wood, cuts }
+  job.erase(first)
+
+  left = List
+    .filled_by(wood.size(), piece => Size(piece))
+    .filter(piece => not crosses_a_cut(wood, piece, [first]))
+  expect List.filled_by(job.wood.size(), piece => job.wood.segment(piece))
+    == left.map(piece => wood.segment(piece))
+  expect job.cuts.map(cut => left[cut]) == cuts.filter(cut => left.has(cut))
 }

@@ -43,6 +43,32 @@ pub fn Tree.grow(edit self, parent: Size?, to: Point) {
   }
 }
 
+// Rubs out a piece and all that's beyond it. Returns the new number of each piece that's left.
+pub fn Tree.erase(edit self, first: Size) -> List<Size?> {
+  claim result.size == (old @pieces).size
+  claim every piece in 0..result.size {
+    (result[piece] is none) == (old self).is_beyond(piece, first)
+  }
+
+  claim every number in result { not (number is some(at) and at >= @pieces.size) }
+
+  is_erased = @fallen([first])
+  var kept = List<Piece>(), numbers = List<Size?>()
+  for at, piece in @pieces {
+    if is_erased[at] {
+      numbers.push(none)
+      continue
+    }
+
+    parent = if piece.parent is some(below) { numbers[below] } else { none }
+    numbers.push(kept.size)
+    kept.push(Piece { parent, tip: piece.tip })
+  }
+
+  @pieces = kept
+  numbers
+}
+
 // At a joint this picks the piece that begins there, which is the one that a cut there would sever.
 pub fn Tree.nearest_piece(self, point: Point) -> Size? {
   List

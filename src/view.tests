@@ -150,3 +150,9 @@ test "it says so if no cuts are needed, or none will do" {
   expect screen_after("{tree_keys}xHHws").contains("No cuts at forks can clear the wires.")
   expect app_after("{tree_keys}xHHws").sketch.cuts == [39]
 }
+
+test "d rubs out the wood beyond the cursor, and a new trunk can follow the old" {
+  expect app_after("{tree_keys}x\td").sketch.wood.size() == 30
+  expect app_after("{tree_keys}x\td").sketch.cuts == [29]
+  expect app_after("{tree_keys}HHHJJdK\r").sketch.wood.size() == 5
+}
