@@ -1,7 +1,10 @@
 // The state of the editor, and what the foreman can do to it. It knows nothing about the screen.
+import ./example
 import ./geometry { Point, distance, origin }
 import ./job_settings { Setting, Years }
 import ./sketch { Sketch }
+
+pub type Page = editor | help
 
 pub type App {
   pub readonly sketch: Sketch,
@@ -11,6 +14,7 @@ pub type App {
   // The piece at whose tip a branch has been started.
   anchor: Size? = none,
   earlier: List<Frozen<Sketch>> = [],
+  pub page: Page = :editor,
   // A reply to the last key.
   pub notice: Text = "",
 }
@@ -67,6 +71,13 @@ pub fn App.end_branch(edit self, forks: Bool) {
 
   @anchor = none
   @selected = @sketch.wood.size() - 1
+}
+
+// This does nothing once there's a tree, or wires, that it would replace.
+pub fn App.load_example(edit self) {
+  if not @sketch.is_blank() { return }
+  @change((edit draft) => draft = example.street_tree())
+  @point_at(@cursor)
 }
 
 pub fn App.cancel_branch(edit self) { @anchor = none }

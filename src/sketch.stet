@@ -17,6 +17,8 @@ pub type Sketch {
 
 pub fn Sketch.new() -> Sketch { Sketch {} }
 
+pub fn Sketch.is_blank(self) -> Bool { @wood.size() == 0 and @wires.is_empty() }
+
 pub fn Sketch.grow(edit self, parent: Size?, to: Point) { @wood.grow(parent, to) }
 
 pub fn Sketch.erase(edit self, first: Size) {

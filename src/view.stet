@@ -11,6 +11,8 @@ import ./sketch { Sketch }
 
 const long_step_feet = 5
 const sidebar_columns = 27
+const help: Str = embed "help.txt"
+const key_style = Style { dim: true }
 const warning_style = Style { color: :red, bold: true }
 
 table Direction | arrow: Key | letter: Char | capital: Char | dx: Int | dy: Int {
@@ -30,6 +32,20 @@ table keys_of(setting: Setting) -> (Char, Char) {
 
 // This runs again after every key, so it changes the state only inside a handler.
 pub fn show(edit app: App) {
+  ui.intercept_keys(_ => {
+    app.notice.clear()
+    false
+  })
+
+  match app.page {
+    :editor => editor_page(edit app)
+    :help => help_page(edit app)
+  }
+
+  if is_typed('q') { ui.quit() }
+}
+
+fn editor_page(edit app: App) {
   ui.row(gap: 1, () => {
     ui.canvas((edit frame) => picture.draw_editor(edit frame, app))
     ui.column(width: :fixed(sidebar_columns), gap: 1, () => sidebar(app.sketch))
@@ -37,21 +53,23 @@ pub fn show(edit app: App) {
 
   status_line(app)
   ui.label(
-    "arrows move  Enter branch  w wire  Tab forks  x cut  s suggest  u undo  q quit",
-    style: Style { dim: true },
+    "? help  Enter branch  w wire  Tab forks  x cut  s suggest  u undo  q quit",
+    style: key_style,
   )
-
-  ui.intercept_keys(_ => {
-    app.notice.clear()
-    false
-  })
 
   movement_keys(edit app)
   if app.branch_start() is none { wood_keys(edit app) } else { drawing_keys(edit app) }
   setting_keys(edit app)
   if is_typed('w') { app.toggle_wire() }
+  if is_typed('e') { app.load_example() }
   if is_typed('u') { app.undo() }
-  if is_typed('q') { ui.quit() }
+  if is_typed('?') { app.page = :help }
+}
+
+fn help_page(edit app: App) {
+  ui.scroll("help", () => ui.text(help))
+  ui.label("Esc back  q quit", style: key_style)
+  if ui.is_pressed(:escape) or is_typed('?') { app.page = :editor }
 }
 
 fn is_typed(char: Char) -> Bool { ui.is_pressed(:char(char)) }
@@ -114,6 +132,10 @@ fn status_line(app: App) {
 }
 
 fn hint(app: App) -> Text {
+  if app.sketch.is_blank() {
+    return "Move up and press Enter for a trunk, or e for an example."
+  }
+
   if app.sketch.wood.size() == 0 { return "Move to the top of the trunk, and press Enter." }
   if app.branch_start() is not none { return "Enter ends it, f ends it and forks, Esc cancels." }
   if app.sketch.wire_at(app.cursor) is not none { return "w removes this wire." }

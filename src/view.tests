@@ -156,3 +156,31 @@ test "d rubs out the wood beyond the cursor, and a new trunk can follow the old"
   expect app_after("{tree_keys}x\td").sketch.cuts == [29]
   expect app_after("{tree_keys}HHHJJdK\r").sketch.wood.size() == 5
 }
+
+test "e gives a blank sketch the example, and leaves any other alone" {
+  expect screen_after("e").contains("Wood is inside")
+  expect app_after("{tree_keys}e").sketch.wood == forked_tree()
+}
+
+test "the help fits a standard screen, and its keys don't edit the sketch" {
+  expect screen_after("?").contains("Move") and screen_after("?").contains("dotted ring")
+  expect app_after("?ew\x1bK\r").sketch == app_after("K\r").sketch
+}
+
+test "any keys leave a tree with a selection, and can all be undone" (
+  choices: List<u8>,
+  has_example: Bool,
+) {
+  var app = app_after(if has_example { "e" } else { "" }), session = ui.Session.new((60, 16))
+  _ = session.render((edit provider) => with ui.View = edit provider { show(edit app) })
+  for choice in choices.first_items(60) {
+    events = session.active_events()
+    session.send_event(events[choice % events.size])
+    _ = session.render((edit provider) => with ui.View = edit provider { show(edit app) })
+    size = app.sketch.wood.size()
+    expect if app.selected is some(piece) { piece < size } else { size == 0 }
+  }
+
+  for _ in 0..=choices.size { app.undo() }
+  expect app.sketch == Sketch.new()
+}
