@@ -28,17 +28,22 @@ pub fn Canvas.dot(edit self, spot: Spot, style: Style) {
   cell = Cell { dots: cell.dots | dot_bits[y % dots_down][x % dots_across], style }
 }
 
-pub fn Canvas.line(edit self, from: Spot, to: Spot, style: Style) {
+// With a `spacing` of 2, the line is dotted.
+pub fn Canvas.line(edit self, from: Spot, to: Spot, style: Style, spacing: F64 = 1) {
   way = to - from
-  steps = max(way.x.abs(), way.y.abs()).ceil().to_int_clamped(low: 1)
+  steps = (max(way.x.abs(), way.y.abs()) / spacing).ceil().to_int_clamped(low: 1)
   for step in 0..=steps { @dot(from + way * (F64(step) / F64(steps)), style) }
 }
 
-pub fn Canvas.dotted_circle(edit self, center: Spot, radius: F64, style: Style) {
+// Draws a dotted line around the area that the circles cover together.
+pub fn Canvas.outline_circles(edit self, centers: [Spot], radius: F64, style: Style) {
   count = (tau * radius / 2.5).to_int_clamped(low: 8)
-  for index in 0..count {
-    angle = tau * F64(index) / F64(count)
-    @dot(center + Spot { x: angle.cos(), y: angle.sin() } * radius, style)
+  for center in centers {
+    for index in 0..count {
+      angle = tau * F64(index) / F64(count)
+      spot = center + Spot { x: angle.cos(), y: angle.sin() } * radius
+      if centers.all(other => (spot - other).length() > radius - 0.01) { @dot(spot, style) }
+    }
   }
 }
 

@@ -13,7 +13,14 @@ test "a line has a dot at each step, and is clipped at the edge" {
 
 test "a circle's dots surround its center" {
   var canvas = Canvas.new(3, 3), frame = Frame.new((3, 3))
-  canvas.dotted_circle(Spot { x: 3, y: 5 }, 2, Style {})
+  canvas.outline_circles([Spot { x: 3, y: 5 }], 2, Style {})
   canvas.paint(edit frame)
   expect frame.text().lines()[1] == "⠐⢅⠕"
+}
+
+test "circles that overlap have one outline" {
+  var canvas = Canvas.new(15, 5), frame = Frame.new((15, 5))
+  canvas.outline_circles([Spot { x: 10, y: 10 }, Spot { x: 18, y: 10 }], 9, Style {})
+  canvas.paint(edit frame)
+  expect frame.text().lines()[2].char_list()[2..12].all(char => char == ' ')
 }

@@ -18,7 +18,7 @@ const lit_pieces = 3
 data Mark { cell: (Int, Int), char: Char, style: Style }
 
 table style_of(ink: Ink) -> Style {
-  :fallen    => Style { color: :numbered(244), dim: true }
+  :fallen    => Style { dim: true }
   :leaf      => Style { color: :green }
   :wood      => Style { color: :numbered(137) }
   :too_close => Style { color: :red, bold: true }
@@ -65,7 +65,7 @@ fn fit(shown: Scene, frame: Frame) -> Viewport {
 
 fn draw_guides(edit canvas: Canvas, shown: Scene, view: Viewport) {
   radius = F64(shown.clearance) * view.scale
-  for wire in shown.wires { canvas.dotted_circle(view.spot(wire), radius, wire_style) }
+  canvas.outline_circles(shown.wires.map(wire => view.spot(wire)), radius, wire_style)
   for point in shown.regrowth { canvas.dot(view.spot(point), regrowth_style) }
 }
 
@@ -76,9 +76,11 @@ fn draw_strokes(edit canvas: Canvas, shown: Scene, view: Viewport) {
 
     // Fallen wood is only a trail of dots, so that it fades on a terminal with no colors too.
     if stroke.ink is :fallen {
-      canvas.dot(to, style)
+      canvas.line(from, to, style, spacing: 2.5)
       continue
     }
+
+    if stroke.leaf_tip(view) is some(tip) { canvas.line(from, tip, style) }
 
     // Thick wood is several lines side by side.
     way = to - from

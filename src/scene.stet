@@ -2,13 +2,25 @@
 import ./geometry { Point, Segment, distance, foot }
 import ./regrowth
 import ./sketch { Sketch }
-import ./viewport { Extent }
+import ./viewport { Extent, Spot, Viewport }
 
 // Later inks are drawn over earlier ones.
 pub type Ink = fallen | leaf | wood | too_close
 
 // The width is in inches.
-pub data Stroke { line: Segment, width: F64, ink: Ink, has_leaves: Bool }
+pub data Stroke { line: Segment, width: F64, ink: Ink, leaf: Side? }
+pub type Side = left | right
+
+const leaf_inches = 11.0
+
+// A leaf slants forward from the start of its piece, so that it doesn't reach past the twig's end.
+pub fn Stroke.leaf_tip(self, view: Viewport) -> Spot? {
+  side = try @leaf
+  from = view.spot(@line.from)
+  way = view.spot(@line.to) - from
+  across = Spot { x: -way.y, y: way.x } * if side is :left { -1.0 } else { 1.0 }
+  from + (way + across) * (leaf_inches * view.scale / (way + across).length())
+}
 
 // A cut is across the start of its piece. One that isn't needed is on wood that falls anyway.
 pub data CutMark { piece: Segment, is_needed: Bool }
@@ -48,7 +60,7 @@ fn strokes(job: Sketch) -> List<Stroke> {
       line: job.wood.segment(piece),
       width: thickness(carried[piece]),
       ink: ink(has_fallen, is_too_close, has_leaves),
-      has_leaves,
+      leaf: if not has_leaves { none } else if piece % 2 == 0 { :left } else { :right },
     })
   }
 

@@ -41,8 +41,9 @@ test "a screen of any size can be drawn" (columns: u8, rows: u8) {
 test "a tree is drawn branch by branch" {
   expect app_after(tree_keys).sketch.wood == forked_tree()
 
-  // The last branch is level, and ends at the cursor.
-  expect ["⠉", "⠒", "⠤", "⣀"].any(level => screen_after(tree_keys).contains("{level.repeat(3)}+"))
+  // The bare limb is a level line, in the cursor's row.
+  row = screen_after(tree_keys).lines().filter(line => line.contains("+"))[0]
+  expect ["⠉", "⠒", "⠤", "⣀"].any(level => row.contains(level.repeat(6)))
 }
 
 test "a branch can start from the middle of another" {

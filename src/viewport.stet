@@ -5,6 +5,8 @@ import ./geometry { Point, foot }
 pub data Spot { x: F64, y: F64 }
 pub Spot is vector
 
+pub fn Spot.length(self) -> F64 { (@x * @x + @y * @y).sqrt() }
+
 // The part of the paper to show, in inches. It always begins at the ground. It starts with room for
 // a garden tree, and grows in steps so that the picture doesn't shift at every key.
 pub type Extent { left: Int = -20 * foot, right: Int = 30 * foot, top: Int = 40 * foot }
