@@ -15,6 +15,7 @@ pub type App {
   anchor: Size? = none,
   earlier: List<Frozen<Sketch>> = [],
   pub page: Page = :editor,
+  pub save_problem: Text? = none,
   // A reply to the last key.
   pub notice: Text = "",
 }

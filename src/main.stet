@@ -1,27 +1,44 @@
-// pruning
+// pruning [FILE]
 //
-// Sketches a tree beside a power line, and tries cuts on it.
+// Sketches a tree beside a power line, and tries cuts on it. The sketch is saved as it changes.
 import cli
 import io
+import json
 import screen_io { ScreenIo }
 import terminal
 import extra/term_ui as ui
 import ./app { App }
-import ./sketch { Sketch }
+import ./sketch_file { SketchFile }
 import ./view
 
-// Sketches a tree beside a power line, and tries cuts on it.
-data Options is cli.Cli {}
+// Sketches a tree beside a power line, and tries cuts on it. Press ? inside for the keys.
+data Options {
+  file: cli.File?,  // where the sketch is kept, or else in sketch.json
+}
+
+Options is cli.Cli { file as "FILE" }
 
 // How long the program has to finish after a signal such as SIGTERM.
 const time_to_stop = 5s
+const save_interval = 250ms
+
+type State { app: App, file: SketchFile }
+
+// Drawing goes on after a failure, and the save is tried again.
+fn autosave(path: Path, edit state: State) {
+  if not state.file.is_current(state.app.sketch) and ui.every("save", save_interval) {
+    state.app.save_problem = none
+    state.file.save(path, state.app.sketch) catch e { state.app.save_problem = "Not saved: {e}" }
+  }
+}
 
 // Takes over the terminal, runs the view until it ends, and then puts the terminal back.
-fn run_on_screen(edit app: App) -> ui.Ending {
+fn run_on_screen(path: Path, edit state: State) -> ui.Ending {
   keys_only = ui.Options { uses_mouse: false, uses_alt: false }
   (ending, received) = terminal.full_screen(time_to_stop, screen => with ScreenIo = screen.io() {
-    ui.run(edit app, keys_only, (edit draft, edit provider) => with ui.View = edit provider {
-      view.show(edit draft)
+    ui.run(edit state, keys_only, (edit draft, edit provider) => with ui.View = edit provider {
+      view.show(edit draft.app)
+      autosave(path, edit draft)
     })
   })
 
@@ -31,15 +48,28 @@ fn run_on_screen(edit app: App) -> ui.Ending {
 }
 
 fn main() -> u8 {
-  _ = cli.read<Options>("pruning") catch e { return cli.report(e) }
-  var app = App.new(Sketch.new())
-  ending = run_on_screen(edit app) catch e {
-    return io.report(1, "pruning: can't use the terminal: {e}")
+  options = cli.read<Options>("pruning") catch e { return cli.report(e) }
+  path: Path = if options.file is some(named) { named.path() } else { "sketch.json" }
+  file = SketchFile.open(path) catch e {
+    return match e {
+      io.Error(problem) => io.report(1, "pruning: can't read the sketch: {problem}")
+      json.Error(problem) => io.report(1, "pruning: that file isn't a sketch: {problem}")
+    }
   }
 
-  // Save the user's work however it ended, but act on what they chose only after a quit.
-  match ending {
+  var state = State { app: App.new(file.saved), file }
+  code: u8 = match run_on_screen(path, edit state) {
     :quit => 0
     :interrupted => 130  // as a shell reports Ctrl-C
+  } catch e {
+    io.report(1, "pruning: can't use the terminal: {e}")
   }
+
+  // The work is saved however the screen ended.
+  state.file.save(path, state.app.sketch) catch e {
+    Console.print(json.encode(state.app.sketch))
+    return io.report(1, "pruning: can't save the sketch, so it's printed above: {e}")
+  }
+
+  code
 }

@@ -1,14 +1,20 @@
 // These tests run the real main on a fake terminal. Time is simulated, so waiting takes no time.
 import sockets { FakeSignals }
-import system { FakeEnv, FakeLog, FakeStdin, FakeStdout }
+import system { FakeDisk, FakeEnv, FakeLog, FakeStdin, FakeStdout }
+import tasks
 import unix { FakeTerminal }
+import ./example
+import ./sketch { Sketch }
 
-with Env = FakeEnv.new(),
+with Env = FakeEnv { vars: Map(), arguments: ["oak.json"] },
+  Fs, Disk, FileInfo, FileControl = FakeDisk.new(),
   Log = FakeLog.new(),
   Signals = FakeSignals.new(),
   Stdin = FakeStdin { input: [], stays_open: true },
   Stdout, Console = FakeStdout.new(),
   Terminal = FakeTerminal.new()
+
+fn saved_sketch() -> Sketch { SketchFile.open("oak.json").saved }
 
 test "q quits, and the terminal is put back" {
   // If the q were lost, the program would rightly keep running.
@@ -17,22 +23,86 @@ test "q quits, and the terminal is put back" {
   Stdin.after(2s, "q")
   expect main() == 0 and Terminal.mode is :normal
   expect Stdout.out.contains("quit")
+  expect not Fs.files.has("oak.json")
 }
 
-test "Ctrl-C isn't a success" {
+test "Ctrl-C isn't a success, but keeps the sketch" {
   run_as_written()
-  Stdin.after(1s, "\x03")
-  expect main() == 130
+  Stdin.after(1s, "e\x03")
+  expect main() == 130 and saved_sketch() == example.street_tree()
 }
 
-test "the terminal is put back after SIGTERM" {
+test "the terminal is put back and the sketch is kept after SIGTERM" {
   run_as_written()  // If the signal were lost, the program would rightly keep running.
+  Stdin.after(990ms, "e")
   Signals.after(1s, :term)
   _ = main()
   expect Terminal.mode is :normal and Signals.exit_signal == :term
+  expect saved_sketch() == example.street_tree()
 }
 
 test "it says so if there's no terminal" {
   Terminal.attached = false
   expect main() == 1 and Log.lines.any(line => line.contains("can't use the terminal"))
+}
+
+test "a sketch opens as it was left" {
+  run_as_written()
+  Stdin.after(1s, "esCq")
+  expect main() == 0
+  Stdin.after(1s, "Gq")
+  expect main() == 0
+
+  var expected = example.street_tree()
+  _ = expected.propose_cuts()
+  expected.settings.clearance = 126
+  expected.settings.yearly_growth = 27
+  expect saved_sketch() == expected
+}
+
+test "a change is saved without waiting for the end" {
+  run_as_written()
+  Stdin.after(1s, "e")
+  Stdin.after(3s, "q")
+  _ = tasks.all(
+    () => main(),
+    () => {
+      _ = tasks.sleep(2s)
+      expect saved_sketch() == example.street_tree()
+    },
+  )
+}
+
+test "a file that isn't a sketch is left alone" {
+  run_as_written()
+  contents = each(
+    "",
+    "shopping list",
+    `{}`,
+    `{"wood":{"pieces":[]},"color":"red"}`,
+    `{"wood":{"pieces":[]},"cuts":[0]}`,
+    `{"wood":{"pieces":[]},"settings":{"yearly_growth":0}}`,
+    `{"wood":{"pieces":[{"parent":0,"tip":{"x":0,"y":12}}]}}`,
+    `{"wood":{"pieces":[{"tip":{"x":0,"y":12}},{"tip":{"x":0,"y":24}}]}}`,
+    `{"wood":{"pieces":[{"tip":{"x":0,"y":-12}}]}}`,
+  )
+  Fs.files["oak.json"] = copy contents.bytes
+  expect main() == 1 and Fs.files["oak.json"] == contents
+  expect Log.lines.any(line => line.contains("isn't a sketch"))
+}
+
+test "a sketch that was written by hand may have pieces of any length, and a cut twice" {
+  Fs.files["oak.json"] = copy `{"wood":{"pieces":[{"tip":{"x":0,"y":0}},{"parent":0,"tip":{"x":0,"y":240}},{"parent":0,"tip":{"x":240,"y":240}}]},"cuts":[1,1],"wires":[{"x":300,"y":250}]}`.bytes
+  Stdin.after(1s, "\t\t")
+  Stdin.after(2s, "sq")
+  expect main() == 0 and saved_sketch().cuts == [2]
+}
+
+test "a sketch that can't be saved is printed at the end" {
+  run_as_written()
+  Fs.free_bytes = 0
+  Stdin.after(1s, "e")
+  Stdin.after(2s, "q")
+  expect main() == 1
+  expect Stdout.out.contains("saved:") and Stdout.out.contains(json.encode(example.street_tree()))
 }

@@ -1,4 +1,5 @@
 // All that the foreman has drawn and chosen for one job.
+import json { Json }
 import ./geometry { Point, distance, foot }
 import ./job_settings { Settings, Years }
 import ./leaf_loss { LeafLoss }
@@ -7,7 +8,7 @@ import ./regrowth { Visit }
 import ./tree { Tree }
 
 pub type Sketch {
-  pub readonly wood: Tree = Tree.new(),
+  pub readonly wood: Tree,
   pub readonly cuts: List<Size> = [],
   // The sketch looks along the line, so each wire is a point.
   pub readonly wires: List<Point> = [],
@@ -15,7 +16,9 @@ pub type Sketch {
 }
   claim every cut in @cuts { cut < @wood.pieces.size }
 
-pub fn Sketch.new() -> Sketch { Sketch {} }
+pub Sketch is Json { is_saved = true }
+
+pub fn Sketch.new() -> Sketch { Sketch { wood: Tree.new() } }
 
 pub fn Sketch.is_blank(self) -> Bool { @wood.size() == 0 and @wires.is_empty() }
 
@@ -70,3 +73,6 @@ pub fn Sketch.needed_cuts(self) -> List<Size> {
   has_fallen = @wood.fallen(@cuts)
   @cuts.filter(cut => not (@wood.pieces[cut].parent is some(parent) and has_fallen[parent]))
 }
+
+// Rule 7, as far as the file's format goes.
+claim every job: Sketch { json.try_decode<Sketch>(json.encode(job)) == job }

@@ -1,5 +1,6 @@
 // The wood of a tree. A branch is kept as a chain of pieces that are each about a foot long, so a
 // limb can grow, and a cut can fall, at any joint between two of them.
+import json { Json }
 import ./geometry { Point, Segment, distance, origin }
 
 // A piece runs from its parent's tip to its own. The first has no parent, and stands on the ground.
@@ -10,6 +11,8 @@ pub type Tree { pub readonly pieces: List<Piece> = [] }
   claim every at, piece in @pieces {
     if piece.parent is some(parent) { parent < at } else { at == 0 }
   }
+
+pub Tree is Json
 
 pub fn Tree.new() -> Tree { Tree {} }
 

@@ -51,6 +51,7 @@ fn editor_page(edit app: App) {
     ui.column(width: :fixed(sidebar_columns), gap: 1, () => sidebar(app.sketch))
   })
 
+  if app.save_problem is some(problem) { ui.label(problem, style: warning_style) }
   status_line(app)
   ui.label(
     "? help  Enter branch  w wire  Tab forks  x cut  s suggest  u undo  q quit",

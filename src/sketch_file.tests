@@ -1,0 +1,36 @@
+import system { FakeDisk }
+import tasks
+import ./example
+import ./geometry { at_feet }
+
+with Fs, Disk, FileInfo, FileControl = FakeDisk.new()
+
+fn with_wire_at(feet: Int) -> Sketch {
+  var job = Sketch.new()
+  job.toggle_wire(at_feet(feet, 20))
+  job
+}
+
+test "of three editors that save at once, one wins and the others are told" {
+  opened = SketchFile.open("oak.json")
+  results = simulate(only: [], () => tasks.map([1, 2, 3], feet => {
+    var file = copy opened
+    file.save("oak.json", with_wire_at(feet)) catch ChangedElsewhere(_) { return none }
+    some(feet)
+  }))
+
+  winners = results.filter_map(feet => feet)
+  expect winners.size == 1 and SketchFile.open("oak.json").saved == with_wire_at(winners[0])
+}
+
+test "a failed save leaves a whole sketch, and doesn't stop the next one" {
+  var file = SketchFile.open("oak.json")
+  file.save("oak.json", with_wire_at(1))
+  simulate(() => file.save("oak.json", with_wire_at(2)) catch _ {})
+  expect [with_wire_at(1), with_wire_at(2)].has(SketchFile.open("oak.json").saved)
+
+  // The first of these is an undo, back to what was last known to be saved.
+  job = each(with_wire_at(1), example.street_tree())
+  file.save("oak.json", job)
+  expect SketchFile.open("oak.json").saved == job
+}
