@@ -15,6 +15,8 @@ Set    c C, g G           less or more clearance, yearly growth
        a A                less or more of the leaves allowed to go
        y Y                fewer or more years for suggested cuts to last
 
+Show   p                  write a before and after sheet to print
+
 Also   u undo, q quit
 
 O is a wire seen end on, and its dotted ring is the clearance. Red wood is

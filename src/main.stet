@@ -8,6 +8,7 @@ import screen_io { ScreenIo }
 import terminal
 import extra/term_ui as ui
 import ./app { App }
+import ./sheet
 import ./sketch_file { SketchFile }
 import ./view
 
@@ -32,12 +33,30 @@ fn autosave(path: Path, edit state: State) {
   }
 }
 
+// The sheet for jobs/oak.json is oak-sheet.svg, in the working folder.
+fn job_name(file: cli.File?) -> Text {
+  named = file else return "sketch"
+  (whole, last_part) = named.text().cut_last('/')
+  (last_part else whole).trim_suffix(".json")
+}
+
+fn print_sheet(name: Str, edit editor: App) {
+  if editor.sketch.wood.size() == 0 { return editor.notice.add("Draw a tree first.") }
+
+  io.save("./{name}-sheet.svg", sheet.svg(editor.sketch, name)) catch e {
+    return editor.notice.add("Can't write the sheet: {e}")
+  }
+
+  editor.notice = "Wrote {name}-sheet.svg. Open it in a browser to print it."
+}
+
 // Takes over the terminal, runs the view until it ends, and then puts the terminal back.
-fn run_on_screen(path: Path, edit state: State) -> ui.Ending {
+fn run_on_screen(path: Path, name: Str, edit state: State) -> ui.Ending {
   keys_only = ui.Options { uses_mouse: false, uses_alt: false }
   (ending, received) = terminal.full_screen(time_to_stop, screen => with ScreenIo = screen.io() {
     ui.run(edit state, keys_only, (edit draft, edit provider) => with ui.View = edit provider {
       view.show(edit draft.app)
+      if ui.is_pressed(:char('p')) { print_sheet(name, edit draft.app) }
       autosave(path, edit draft)
     })
   })
@@ -58,7 +77,7 @@ fn main() -> u8 {
   }
 
   var state = State { app: App.new(file.saved), file }
-  code: u8 = match run_on_screen(path, edit state) {
+  code: u8 = match run_on_screen(path, job_name(options.file), edit state) {
     :quit => 0
     :interrupted => 130  // as a shell reports Ctrl-C
   } catch e {

@@ -106,3 +106,17 @@ test "a sketch that can't be saved is printed at the end" {
   expect main() == 1
   expect Stdout.out.contains("saved:") and Stdout.out.contains(json.encode(example.street_tree()))
 }
+
+test "p writes the sheet, named after the sketch" {
+  run_as_written()
+  Stdin.after(1s, "espq")
+  expect main() == 0
+  expect Fs.files["oak-sheet.svg"] == sheet.svg(saved_sketch(), "oak")
+}
+
+test "it says so if the sheet can't be written" {
+  var editor = App.new(example.street_tree())
+  Fs.free_bytes = 0
+  print_sheet("oak", edit editor)
+  expect editor.notice.starts_with("Can't write the sheet")
+}

@@ -50,6 +50,21 @@ pub fn Scene.new(job: Sketch) -> Scene {
   }
 }
 
+// The tree as it stands today, with marks where the cuts will go.
+pub fn Scene.before(job: Sketch) -> Scene {
+  var uncut = copy job
+  uncut.clear_cuts()
+  Scene { ..Scene.new(uncut), cuts: cut_marks(job) }
+}
+
+// The tree as the crew will leave it, at the same scale.
+pub fn Scene.after(job: Sketch) -> Scene {
+  var shown = Scene.new(job)
+  shown.strokes.retain(stroke => stroke.ink is not :fallen)
+  shown.cuts.clear()
+  shown
+}
+
 fn strokes(job: Sketch) -> List<Stroke> {
   (leaves, carried) = (job.wood.leaves(), job.wood.leaves_carried())
   var drawn = List<Stroke>()

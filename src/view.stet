@@ -54,7 +54,7 @@ fn editor_page(edit app: App) {
   if app.save_problem is some(problem) { ui.label(problem, style: warning_style) }
   status_line(app)
   ui.label(
-    "? help  Enter branch  w wire  Tab forks  x cut  s suggest  u undo  q quit",
+    "? help  Enter branch  w wire  Tab forks  x cut  s suggest  p print  q quit",
     style: key_style,
   )
 

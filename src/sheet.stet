@@ -1,0 +1,118 @@
+// The printed sheet: before and after drawings on one page, as an SVG file.
+import markup
+import ./job_settings { Setting }
+import ./report
+import ./scene { Ink, Scene }
+import ./sketch { Sketch }
+import ./viewport { Spot, Viewport }
+
+// The page is US Letter on its side, and lengths on it are in hundredths of an inch.
+const drawing_width = 480.0
+const drawing_height = 430.0
+const line_height = 24
+
+const wire_color = "#1565c0"
+const regrowth_color = "#8e24aa"
+const warning_color = "#c62828"
+
+table color_of(ink: Ink) -> Str {
+  :fallen    => "#cccccc"
+  :leaf      => "#3f8f3a"
+  :wood      => "#6d4c2f"
+  :too_close => warning_color
+}
+
+pub fn svg(job: Sketch, name: Str) -> Text {
+  // The years wanted are left out, so that a homeowner can't take them for the estimate.
+  settings = Setting.all
+    .filter(setting => setting is not :years_wanted)
+    .map(setting => "{setting.title}: {job.settings.value_text(setting)}")
+  warnings = report.warnings(job).map(warning => warning.sentence(job))
+  page: Html = """
+    <svg xmlns="http://www.w3.org/2000/svg" width="11in" height="8.5in" viewBox="0 0 1100 850" font-family="sans-serif" font-size="16" stroke-linecap="round">
+    <rect width="1100" height="850" fill="#ffffff"/>
+    <text x="50" y="70" font-size="26" font-weight="bold">Pruning plan: {name}</text>
+    <g transform="translate(50 150)">{drawing("Before", Scene.before(job))}</g>
+    <g transform="translate(570 150)">{drawing("After", Scene.after(job))}</g>
+    <g transform="translate(50 645)">{text_lines(settings)}</g>
+    <g transform="translate(570 645)" font-weight="bold">{text_lines(report.figures(job))}</g>
+    <g transform="translate(570 717)" fill="{warning_color}">{text_lines(warnings)}</g>
+    <text x="50" y="785" font-size="13">Blue dots are wires seen end on, inside their shaded clearance. Red wood is too close. Black bars are cuts.</text>
+    <text x="50" y="803" font-size="13">The next visit is an estimate of when the first regrowth (purple dots) reaches the clearance.</text>
+    </svg>
+    """
+  page.xml()
+}
+
+fn text_lines(lines: [Text]) -> List<Html> {
+  var elements = List<Html>()
+  for at, line in lines {
+    elements.push("<text y='{at * line_height}'>{line}</text>\n")
+  }
+
+  elements
+}
+
+fn drawing(title: Str, shown: Scene) -> List<Html> {
+  view = shown.extent.fit(drawing_width, drawing_height)
+  var parts: List<Html> = ["<text y='-25' font-size='20' font-weight='bold'>{title}</text>\n"]
+  for wire in shown.wires {
+    parts.push(disk(view.spot(wire), F64(shown.clearance) * view.scale, "#dcebfa"))
+  }
+
+  parts.append(ground(view))
+
+  for stroke in shown.strokes {
+    (from, color) = (view.spot(stroke.line.from), color_of(stroke.ink))
+    if stroke.leaf_tip(view) is some(tip) {
+      parts.push(line((from + tip) / 2, tip, 5 * view.scale, color))
+    }
+
+    parts.push(line(from, view.spot(stroke.line.to), max(stroke.width * view.scale, 1), color))
+  }
+
+  for cut in shown.cuts {
+    if cut.is_needed {
+      parts.push(cut_bar(view.spot(cut.piece.from), view.spot(cut.piece.to)))
+    }
+  }
+
+  for point in shown.regrowth { parts.push(disk(view.spot(point), 2, regrowth_color)) }
+  for wire in shown.wires { parts.push(disk(view.spot(wire), 4, wire_color)) }
+  parts
+}
+
+// The white rectangle hides any clearance that reaches below the ground.
+fn ground(view: Viewport) -> List<Html> {
+  (left, right) = (Spot { x: 0, y: drawing_height }, Spot { x: drawing_width, y: drawing_height })
+  var parts: List<Html> = [
+    "<rect y='{number(drawing_height)}' width='{number(drawing_width)}' height='270' fill='#ffffff'/>\n",
+    line(left, right, 1.5, "#444444"),
+  ]
+  for (feet, x) in view.ticks(drawing_width, 50) {
+    parts.push(line(Spot { x, y: drawing_height }, Spot { x, y: drawing_height + 6 }, 1, "#444444"))
+    parts.push(
+      "<text x='{number(x)}' y='{number(drawing_height + 22)}' font-size='12' text-anchor='middle'>{feet.abs()} ft</text>\n"
+    )
+  }
+
+  parts
+}
+
+// The bar is a little way along its piece, to show which limb of the fork goes.
+fn cut_bar(from: Spot, to: Spot) -> Html {
+  length = (to - from).length()
+  way = if length == 0 { Spot { x: 0, y: -1 } } else { (to - from) / length }
+  (middle, half) = (from + way * 6, Spot { x: -way.y, y: way.x } * 8)
+  line(middle - half, middle + half, 3, "#000000")
+}
+
+fn line(from: Spot, to: Spot, width: F64, color: Str) -> Html {
+  "<line x1='{number(from.x)}' y1='{number(from.y)}' x2='{number(to.x)}' y2='{number(to.y)}' stroke-width='{number(width)}' stroke='{color}'/>\n"
+}
+
+fn disk(center: Spot, radius: F64, color: Str) -> Html {
+  "<circle cx='{number(center.x)}' cy='{number(center.y)}' r='{number(radius)}' fill='{color}'/>\n"
+}
+
+fn number(value: F64) -> Text { value.to_fixed(1) }

@@ -1,0 +1,46 @@
+import ./example
+import ./geometry { at_feet }
+
+// Returns the before drawing, and the rest of the page from the after drawing on.
+fn halves(job: Sketch) -> (Text, Text) {
+  page = svg(job, "oak")
+  (before, after) = page.cut_text(">After<")
+  (before, after else panic("a sheet has an after drawing"))
+}
+
+fn pruned_example() -> Sketch {
+  var job = example.street_tree()
+  _ = job.propose_cuts()
+  job
+}
+
+test "before has the wood that's too close and the cuts, and after has neither" {
+  (before, after) = halves(pruned_example())
+  (red_wood, cut_bar) = ("stroke='{warning_color}'", "stroke='#000000'")
+  expect before.contains(red_wood) and before.count(cut_bar) == 3
+  expect not after.contains(red_wood) and not after.contains(cut_bar)
+}
+
+test "after leaves out just the wood that falls" {
+  var job = Sketch.new()
+  job.grow(none, at_feet(0, 10))
+  job.toggle_cut(7)
+
+  // Each piece is a line for its wood and one for its leaf.
+  (before, after) = halves(job)
+  expect (before.count(color_of(:leaf)), after.count(color_of(:leaf))) == (20, 14)
+}
+
+test "the sheet has the years until the next visit, and any warning" {
+  var job = pruned_example()
+  expect svg(job, "oak").contains("Next visit: 1.2 years")
+    and not svg(job, "oak").contains("allowed")
+  job.settings.allowed_percent = 17
+  expect svg(job, "oak").contains("more than the allowed 17% of the leaves")
+  job.clear_cuts()
+  expect svg(job, "oak").contains("Wood is inside the clearance.")
+}
+
+test "a job's name can't add markup" {
+  expect svg(Sketch.new(), "<Lee & Sons>").contains("&lt;Lee &amp; Sons&gt;")
+}
