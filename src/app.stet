@@ -4,7 +4,7 @@ import ./geometry { Point, distance, origin }
 import ./job_settings { Setting, Years }
 import ./sketch { Sketch }
 
-pub type Page = editor | help
+pub type Page = editor | comparison | help
 
 pub type App {
   pub readonly sketch: Sketch,

@@ -15,7 +15,7 @@ Set    c C, g G           less or more clearance, yearly growth
        a A                less or more of the leaves allowed to go
        y Y                fewer or more years for suggested cuts to last
 
-Show   p                  write a before and after sheet to print
+Show   v, p               view before and after, write them on a sheet to print
 
 Also   u undo, q quit
 

@@ -43,6 +43,7 @@ fn job_name(file: cli.File?) -> Text {
 fn print_sheet(name: Str, edit editor: App) {
   if editor.sketch.wood.size() == 0 { return editor.notice.add("Draw a tree first.") }
 
+  editor.page = :comparison
   io.save("./{name}-sheet.svg", sheet.svg(editor.sketch, name)) catch e {
     return editor.notice.add("Can't write the sheet: {e}")
   }

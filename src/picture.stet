@@ -24,24 +24,38 @@ table style_of(ink: Ink) -> Style {
   :too_close => Style { color: :red, bold: true }
 }
 
-pub fn draw_editor(edit frame: Frame, editor: App) {
-  if frame.rows < 2 or frame.columns == 0 { return }
+pub fn draw_scene(edit frame: Frame, shown: Scene) {
+  view = fit(shown, frame) else return
+  paint(edit frame, dots_of(shown, view, frame), marks_of(shown, view), view)
+}
 
+// Draws the sketch with the cursor, and with the branch or the wood that the next key will affect.
+pub fn draw_editor(edit frame: Frame, editor: App) {
   var shown = Scene.new(editor.sketch)
   shown.extent.include(editor.cursor, foot)
-  var canvas = Canvas.new(frame.columns, frame.rows - 1)
-  view = fit(shown, frame)
-  draw_guides(edit canvas, shown, view)
-  draw_strokes(edit canvas, shown, view)
+  view = fit(shown, frame) else return
+  var canvas = dots_of(shown, view, frame), marks = marks_of(shown, view)
   draw_pen(edit canvas, editor, view)
-  canvas.paint(edit frame)
-  draw_ground(edit frame, view)
 
-  var marks = marks_of(shown, view)
   cell = cell_at(view.spot(editor.cursor))
   char = marks.last_where(mark => mark.cell == cell)?.char else '+'
   marks.push(Mark { cell, char, style: Style { ..pen_style, reverse: true } })
-  put_marks(edit frame, marks)
+  paint(edit frame, canvas, marks, view)
+}
+
+fn dots_of(shown: Scene, view: Viewport, frame: Frame) -> Canvas {
+  var canvas = Canvas.new(frame.columns, frame.rows - 1)
+  draw_guides(edit canvas, shown, view)
+  draw_strokes(edit canvas, shown, view)
+  canvas
+}
+
+fn paint(edit frame: Frame, canvas: Canvas, marks: [Mark], view: Viewport) {
+  canvas.paint(edit frame)
+  draw_ground(edit frame, view)
+  for mark in marks {
+    frame.put(mark.cell.0, mark.cell.1, "{mark.char}", mark.style)
+  }
 }
 
 fn draw_pen(edit canvas: Canvas, editor: App, view: Viewport) {
@@ -58,8 +72,9 @@ fn draw_pen(edit canvas: Canvas, editor: App, view: Viewport) {
   }
 }
 
-// The ground and its ruler take the bottom row.
-fn fit(shown: Scene, frame: Frame) -> Viewport {
+// The ground and its ruler take the bottom row. Returns none if that leaves no room.
+fn fit(shown: Scene, frame: Frame) -> Viewport? {
+  if frame.rows < 2 or frame.columns == 0 { return none }
   shown.extent.fit(F64(frame.columns * dots_across - 1), F64((frame.rows - 1) * dots_down - 1))
 }
 
@@ -112,10 +127,4 @@ fn marks_of(shown: Scene, view: Viewport) -> List<Mark> {
 
   cuts
     + shown.wires.map(wire => Mark { cell: cell_at(view.spot(wire)), char: 'O', style: wire_style })
-}
-
-fn put_marks(edit frame: Frame, marks: [Mark]) {
-  for mark in marks {
-    frame.put(mark.cell.0, mark.cell.1, "{mark.char}", mark.style)
-  }
 }

@@ -7,6 +7,7 @@ import ./job_settings { Setting }
 import ./leaf_loss { LeafLoss }
 import ./picture
 import ./report
+import ./scene { Scene }
 import ./sketch { Sketch }
 
 const long_step_feet = 5
@@ -39,6 +40,7 @@ pub fn show(edit app: App) {
 
   match app.page {
     :editor => editor_page(edit app)
+    :comparison => comparison_page(edit app)
     :help => help_page(edit app)
   }
 
@@ -51,10 +53,9 @@ fn editor_page(edit app: App) {
     ui.column(width: :fixed(sidebar_columns), gap: 1, () => sidebar(app.sketch))
   })
 
-  if app.save_problem is some(problem) { ui.label(problem, style: warning_style) }
-  status_line(app)
+  status_line(app, "{position(app.cursor)}. {hint(app)}")
   ui.label(
-    "? help  Enter branch  w wire  Tab forks  x cut  s suggest  p print  q quit",
+    "? help  Enter draw  w wire  Tab fork  x cut  s suggest  v view  p print  q quit",
     style: key_style,
   )
 
@@ -64,7 +65,30 @@ fn editor_page(edit app: App) {
   if is_typed('w') { app.toggle_wire() }
   if is_typed('e') { app.load_example() }
   if is_typed('u') { app.undo() }
+  if is_typed('v') { app.page = :comparison }
   if is_typed('?') { app.page = :help }
+}
+
+fn comparison_page(edit app: App) {
+  ui.row(() => {
+    ui.panel(
+      "Before",
+      () => ui.canvas((edit frame) => picture.draw_scene(edit frame, Scene.before(app.sketch))),
+    )
+    ui.panel(
+      "After",
+      () => ui.canvas((edit frame) => picture.draw_scene(edit frame, Scene.after(app.sketch))),
+    )
+  })
+
+  ui.label(report.figures(app.sketch).join("   "), style: Style { bold: true })
+  for warning in report.warnings(app.sketch) {
+    ui.text(warning.sentence(app.sketch), style: warning_style)
+  }
+
+  status_line(app, "")
+  ui.label("Esc back  p print  q quit", style: key_style)
+  if ui.is_pressed(:escape) or is_typed('v') { app.page = :editor }
 }
 
 fn help_page(edit app: App) {
@@ -127,9 +151,13 @@ fn sidebar(job: Sketch) {
   )
 }
 
-fn status_line(app: App) {
-  if not app.notice.is_empty() { return ui.label(app.notice, style: Style { color: :yellow }) }
-  ui.label("{position(app.cursor)}. {hint(app)}")
+fn status_line(app: App, usual: Str) {
+  if app.save_problem is some(problem) { ui.text(problem, style: warning_style) }
+  if app.notice.is_empty() {
+    ui.label(usual)
+  } else {
+    ui.text(app.notice, style: Style { color: :yellow })
+  }
 }
 
 fn hint(app: App) -> Text {

@@ -35,7 +35,7 @@ test "the cursor stays in sight, however far it goes" {
 
 test "a screen of any size can be drawn" (columns: u8, rows: u8) {
   var app = App.new(Sketch.new())
-  _ = type_keys(edit app, tree_keys, (Int(columns), Int(rows)))
+  _ = type_keys(edit app, "{tree_keys}Lws{each("", "v", "?")}", (Int(columns), Int(rows)))
 }
 
 test "a tree is drawn branch by branch" {
@@ -184,4 +184,13 @@ test "any keys leave a tree with a selection, and can all be undone" (
 
   for _ in 0..=choices.size { app.undo() }
   expect app.sketch == Sketch.new()
+}
+
+test "v shows before and after side by side, with the estimate" {
+  screen = screen_after("esv")
+  expect screen.contains("Before") and screen.contains("After") and screen.count("X") == 3
+  expect screen.contains("Leaves lost: 18%   Next visit: 1.2 years")
+  expect screen_after("eYsv").contains("These cuts take more than the allowed 25% of the leaves.")
+  expect screen_after("esv\x1b") == screen_after("esvv")
+    and not screen_after("esvv").contains("Before")
 }
