@@ -1,6 +1,6 @@
 // What the screen shows, and what each key does.
 import extra/term_ui as ui
-import extra/tui { Key, Style }
+import extra/tui { Key, Run, Style }
 import ./app { App }
 import ./geometry { Point, nearest_foot }
 import ./job_settings { Setting }
@@ -50,7 +50,7 @@ pub fn show(edit app: App) {
 fn editor_page(edit app: App) {
   ui.row(gap: 1, () => {
     ui.canvas((edit frame) => picture.draw_editor(edit frame, app))
-    ui.column(width: :fixed(sidebar_columns), gap: 1, () => sidebar(app.sketch))
+    sidebar(app.sketch)
   })
 
   status_line(app, "{position(app.cursor)}. {hint(app)}")
@@ -135,20 +135,22 @@ fn setting_keys(edit app: App) {
   }
 }
 
-// The warnings come before the settings, so that a short screen still has room for them.
+// One block of text, so that a short screen loses the settings at its end and keeps the results.
 fn sidebar(job: Sketch) {
-  ui.column(() => {
-    for figure in report.figures(job) { ui.label(figure, style: Style { bold: true }) }
-  })
+  var runs =
+    report.figures(job).map(figure => Run { text: "{figure}\n", style: Style { bold: true } })
+  for warning in report.warnings(job) {
+    runs.push(Run { text: "\n{warning.sentence(job)}\n", style: warning_style })
+  }
 
-  for warning in report.warnings(job) { ui.text(warning.sentence(job), style: warning_style) }
-  ui.spacer()
-  ui.column(
-    () => for setting in Setting.all {
-      (less, more) = keys_of(setting)
-      ui.label("{less}/{more} {setting.title.pad_end(12)}{job.settings.value_text(setting)}")
-    }
-  )
+  for setting in Setting.all {
+    (less, more) = keys_of(setting)
+    runs.push(Run {
+      text: "\n{less}/{more} {setting.title.pad_end(12)}{job.settings.value_text(setting)}",
+    })
+  }
+
+  ui.styled_text(runs, width: :fixed(sidebar_columns))
 }
 
 fn status_line(app: App, usual: Str) {

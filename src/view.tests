@@ -194,3 +194,9 @@ test "v shows before and after side by side, with the estimate" {
   expect screen_after("esv\x1b") == screen_after("esvv")
     and not screen_after("esvv").contains("Before")
 }
+
+test "a short screen still has the estimate and the warning" {
+  var app = App.new(Sketch.new())
+  screen = type_keys(edit app, "eYs", (50, 10))
+  expect screen.contains("Next visit: 2.0 years") and screen.contains("allowed 25%")
+}
