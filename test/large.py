@@ -1,0 +1,59 @@
+#!/usr/bin/env python3
+"""Runs the built program on a tree far larger than anyone would draw by hand, and checks the
+proposed cuts in the saved file with geometry of its own."""
+import fcntl, json, math, os, pty, select, struct, subprocess, termios, time
+import xml.etree.ElementTree as xml
+
+pieces = []
+
+
+def grow(parent, x, y, angle, depth):
+    for _ in range(2 + depth):
+        x, y = x + 12 * math.sin(angle), y + 12 * math.cos(angle)
+        pieces.append({"parent": parent, "tip": {"x": round(x), "y": max(round(y), 0)}})
+        parent = len(pieces) - 1
+    if depth:
+        for turn in (-0.3, 0.27):
+            grow(parent, x, y, angle + turn, depth - 1)
+
+
+grow(None, 0, 0, 0, 11)
+wires = [{"x": 600, "y": y} for y in (640, 700, 760)]
+with open("giant.json", "w") as file:
+    json.dump({"wood": {"pieces": pieces}, "wires": wires}, file)
+
+keyboard, screen = pty.openpty()
+fcntl.ioctl(screen, termios.TIOCSWINSZ, struct.pack("HHHH", 60, 200, 0, 0))
+started = time.monotonic()
+program = subprocess.Popen(
+    [os.environ["PROGRAM"], "giant.json"], stdin=screen, stdout=screen, start_new_session=True
+)
+try:
+    output, has_typed = b"", False
+    while program.poll() is None:
+        assert time.monotonic() - started < 50, "it didn't finish"
+        if select.select([keyboard], [], [], 0.05)[0]:
+            output += os.read(keyboard, 1 << 16)
+        if b"quit" in output and not has_typed:
+            os.write(keyboard, b"KKK\t\txsvpq")
+            has_typed = True
+finally:
+    program.kill()
+assert program.returncode == 0, program.returncode
+print(f"{len(pieces)} feet of wood in {time.monotonic() - started:.1f} s")
+
+with open("giant.json") as file:
+    cuts = set(json.load(file)["cuts"])
+fallen = []
+for at, piece in enumerate(pieces):
+    fallen.append(at in cuts or (at > 0 and fallen[piece["parent"]]))
+standing = [piece for piece, has_fallen in zip(pieces, fallen) if not has_fallen]
+
+assert cuts
+assert {pieces[cut]["parent"] for cut in cuts} <= {piece["parent"] for piece in standing}
+clearance_and_a_year = 144
+for piece in standing:
+    for wire in wires:
+        assert math.dist(piece["tip"].values(), wire.values()) >= clearance_and_a_year
+
+assert "Next visit: 1.0 years" in xml.parse("giant-sheet.svg").getroot().itertext()
