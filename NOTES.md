@@ -18,3 +18,24 @@
 5. If the cuts take more than the allowed share of leaves, I'm told.
 6. The next visit is never put later than the regrowth comes back.
 7. My sketch isn't lost: it opens as I left it, and a file that isn't my sketch isn't overwritten.
+
+## Other rules
+- The view looks along the line, so a wire is a point and its clearance is a circle. Wood exactly at
+  the clearance is outside it.
+- Lengths are in feet and inches. A sketch has one trunk, and reaches 500 ft up and to each side.
+  The drawing zooms out to fit.
+- Branches start and cuts fall at joints about a foot apart. A trial cut may be at any joint.
+- A new sketch has 10 ft of clearance, 2 ft of growth a year and a leaf limit of 25%. The clearance
+  is at least 6 in, and the growth at least 3 in.
+- Proposed cuts leave room for the years of growth that they should last: 1 at first, and from 0 to
+  99. If no forks allow that many, it uses the most whole years that they do, and says so.
+- Proposed cuts aren't scaled back to meet the leaf limit, since the clearance comes first.
+- If no cuts at forks can clear the wires, nothing is proposed and the trial cuts stay.
+- The share of leaves lost is rounded up. A loss exactly at the limit is allowed.
+- The count of cuts leaves out those on wood that falls anyway.
+- With no wires, or no wood left standing, no visit is needed.
+- The sheet shows the cuts as they are, whether proposed or trial. It goes in the working folder,
+  and replaces an earlier sheet of the same name.
+- Undo goes back as far as when the sketch was opened.
+- If the file can't be saved, or another program has changed it, the screen says so and drawing goes
+  on. If that's still so at the end, the sketch is printed as JSON and the exit code is 1.
