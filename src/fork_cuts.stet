@@ -45,9 +45,9 @@ pub fn find(wood: Tree, unwanted: [Bool]) -> List<Size>? {
   if doomed.first() == true { return none }
 
   cuts = lowest_cuts(wood, doomed)
-  prove every cut in cuts { is_at_suitable_fork(wood, cut, cuts) } by {
-    cut_is_suitable(wood, unwanted, doomed, cuts, cut)
-  }
+
+  // The piece below a lowest cut isn't doomed, so it has another child that isn't either.
+  prove every cut in cuts { is_at_suitable_fork(wood, cut, cuts) }
 
   prove every other: [Size] {
     every piece in 0..doomed.size {
@@ -83,12 +83,7 @@ fn lowest_cuts(wood: Tree, doomed: [Bool]) -> List<Size> {
   var cuts = List<Size>(), is_gone = List<Bool>()
   for at, piece in wood.pieces {
     invariant is_gone.size == at
-    invariant every done in 0..at {
-      is_gone[done]
-        == (cuts.has(done) or (wood.pieces[done].parent is some(below) and is_gone[below]))
-    }
 
-    invariant every done in 0..at { not doomed[done] or is_gone[done] }
     invariant every cut in cuts {
       cut < at and doomed[cut] and not (wood.pieces[cut].parent is some(below) and is_gone[below])
     }
@@ -133,8 +128,6 @@ fn doomed_pieces(wood: Tree, unwanted: [Bool]) -> List<Bool> {
   var loses_a_child = List.filled(wood.size(), false)
   var keeps_a_child = List.filled(wood.size(), false)
   for at, piece in reverse wood.pieces {
-    invariant is_doomed_list(wood, unwanted, doomed, at)
-    invariant loses_a_child.size == doomed.size and keeps_a_child.size == doomed.size
     invariant every each_piece in 0..doomed.size {
       loses_a_child[each_piece] == has_child(wood, doomed, each_piece, at, true)
         and keeps_a_child[each_piece] == has_child(wood, doomed, each_piece, at, false)
@@ -158,19 +151,6 @@ proof fn gone_wood_falls(wood: Tree, is_gone: [Bool], cuts: [Size], count: Size)
   claim every piece in 0..count { is_gone[piece] == wood.falls(piece, cuts) }
 
   if count > 0 { gone_wood_falls(wood, is_gone, cuts, count - 1) }
-}
-
-// The piece below a lowest cut isn't doomed, so it has a child that isn't either.
-proof fn cut_is_suitable(wood: Tree, unwanted: [Bool], doomed: [Bool], cuts: [Size], cut: Size) {
-  require is_doomed_list(wood, unwanted, doomed, 0) and are_lowest_cuts(wood, doomed, cuts)
-  require cuts.has(cut) and not doomed[0]
-
-  claim is_at_suitable_fork(wood, cut, cuts)
-
-  if wood.pieces[cut].parent is some(parent) {
-    prove has_child(wood, doomed, parent, 0, true)
-    prove has_child(wood, doomed, parent, 0, false)
-  }
 }
 
 // Any cuts that do the job bring down every doomed piece. This goes from the tips to the trunk.

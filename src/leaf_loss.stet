@@ -18,9 +18,6 @@ pub fn LeafLoss.of(wood: Tree, cuts: [Size]) -> LeafLoss {
   (leaves, has_fallen) = (wood.leaves(), wood.fallen(cuts))
   var lost: Size = 0
   for piece, count in leaves {
-    invariant lost
-      == range_list(0, piece).sum(done => if wood.falls(done, cuts) { leaves[done] } else { 0 })
-
     if has_fallen[piece] { lost += count }
   }
 

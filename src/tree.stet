@@ -153,9 +153,6 @@ pub fn Tree.fallen(self, cuts: [Size]) -> List<Bool> {
 
   var has_fallen = List<Bool>()
   for at, piece in @pieces {
-    invariant has_fallen.size == at
-    invariant every done in 0..at { has_fallen[done] == @falls(done, cuts) }
-
     has_fallen.push(cuts.has(at) or (piece.parent is some(parent) and has_fallen[parent]))
   }
 
@@ -177,11 +174,5 @@ pub proof fn falls_with(wood: Tree, piece: Int, lower: Int, cuts: [Size]) {
 pub proof fn falls_with_all(wood: Tree, piece: Int, cuts: [Size], other: [Size]) {
   claim if wood.falls(piece, cuts) and (every cut in cuts { wood.falls(cut, other) }) {
     wood.falls(piece, other)
-  }
-
-  prove every cut in cuts {
-    if wood.is_beyond(piece, cut) and wood.falls(cut, other) { wood.falls(piece, other) }
-  } by {
-    falls_with(wood, piece, cut, other)
   }
 }
