@@ -1,4 +1,5 @@
 // Places in the side view. Every length is in whole inches, and the trunk stands at (0, 0).
+part proofs/geometry
 
 pub const foot = 12
 
@@ -26,20 +27,54 @@ pub fn nearest_foot(inches: Int) -> Int { (inches + foot / 2).floor_div(foot) }
 fn squared_distance(a: Point, b: Point) -> Size { (a.x - b.x).pow(2) + (a.y - b.y).pow(2) }
 
 // Distances are rounded down, so one is under a whole number of inches just when the true one is.
-pub fn distance(a: Point, b: Point) -> Size { squared_distance(a, b).isqrt() }
+pub fn distance(a: Point, b: Point) -> Size {
+  claim square(result) <= square(a.x - b.x) + square(a.y - b.y) < square(result + 1)
+
+  squared_distance(a, b).isqrt()
+}
+
+pub spec fn square(n: Int) -> Int { n * n }
 
 pub data Segment { from: Point, to: Point }
 
+// Whether the place that's `part / whole` of the way along is nearer to `point` than `inches`.
+// Every length is multiplied by `whole`, so that nothing is rounded.
+pub spec fn Segment.is_near_at(self, part: Int, whole: Int, inches: Int, point: Point) -> Bool {
+  opaque
+
+  x = @from.x * whole + (@to.x - @from.x) * part
+  y = @from.y * whole + (@to.y - @from.y) * part
+  0 <= part <= whole
+    and inches > 0
+    and square(x - point.x * whole) + square(y - point.y * whole) < square(inches * whole)
+}
+
+// Whether any place on the segment is nearer to `point` than `inches`.
+pub spec fn Segment.comes_within(self, inches: Int, point: Point) -> Bool {
+  any part: Int {
+    any whole: Int { @is_near_at(part, whole, inches, point) }
+  }
+}
+
 // Returns the distance from `point` to the nearest part of the segment, rounded down.
 pub fn Segment.distance_to(self, point: Point) -> Size {
+  claim every inches: Int { (result < inches) == @comes_within(inches, point) } by {
+    nearest_place_decides(self, point, result, inches)
+  }
+
   (run, rise) = (@to.x - @from.x, @to.y - @from.y)
   (dx, dy) = (point.x - @from.x, point.y - @from.y)
   squared_length = squared_distance(@from, @to)
   along = dx * run + dy * rise
+  spec terms = terms_of(self, point)
+  prove terms.length == squared_length and terms.along == along
+  prove terms.start == square(@from.x - point.x) + square(@from.y - point.y)
+  prove terms.length - 2 * along + terms.start == square(@to.x - point.x) + square(@to.y - point.y)
   if along <= 0 { return distance(@from, point) }
   if along >= squared_length { return distance(@to, point) }
 
   across = dx * rise - dy * run
+  proof gap_at_the_foot(terms, across, squared_length)
   (across * across / squared_length).isqrt()
 }
 

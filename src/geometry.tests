@@ -21,20 +21,39 @@ test "a distance across the whole paper is exact" {
   expect diagonal.distance_to(at_feet(-500, 500)) == 5366
 }
 
-test "the distance agrees with a walk along the segment" (from: Point, to: Point, point: Point) {
-  steps = 2000
-  var nearest = F64.infinity()
-  for step in 0..=steps {
-    share = F64(step) / F64(steps)
-    dx = F64(from.x) + F64(to.x - from.x) * share - F64(point.x)
-    dy = F64(from.y) + F64(to.y - from.y) * share - F64(point.y)
-    nearest = min(nearest, (dx * dx + dy * dy).sqrt())
+// Walks the segment, and then again in shorter strides around the nearest place, until a stride is
+// under a billionth of an inch.
+fn distance_by_walking(line: Segment, point: Point) -> F64 {
+  var nearest = F64.infinity(), best_share = 0.5, reach = 0.5
+  for _ in 0..8 {
+    middle = best_share
+    for step in -50..=50 {
+      share = (middle + reach * F64(step) / 50).clamp(0, 1)
+      dx = F64(line.from.x) + F64(line.to.x - line.from.x) * share - F64(point.x)
+      dy = F64(line.from.y) + F64(line.to.y - line.from.y) * share - F64(point.y)
+      inches = (dx * dx + dy * dy).sqrt()
+      if inches < nearest { (nearest, best_share) = (inches, share) }
+    }
+
+    reach /= 50
   }
 
-  // The walk can miss the nearest part by half a stride, and the answer is rounded down.
-  stride = F64(distance(from, to) + 1) / F64(steps)
-  found = F64(Segment { from, to }.distance_to(point))
-  expect nearest - stride / 2 - 1 < found <= nearest + 0.000001
+  nearest
+}
+
+// The answer is rounded down, and the millionth is for the walk's floats.
+fn agrees_with_a_walk(line: Segment, point: Point) -> Bool {
+  found = F64(line.distance_to(point))
+  found - 0.000001 <= distance_by_walking(line, point) < found + 1
+}
+
+test "the distance agrees with a walk along the segment" (line: Segment, point: Point) {
+  expect agrees_with_a_walk(line, point)
+}
+
+test "a wire that nearly touches a long segment is measured to the inch" {
+  line = Segment { from: at_feet(-500, 0), to: at_feet(500, 499) }
+  expect agrees_with_a_walk(line, Point { x: each(-3..=3), y: 2994 + each(-3..=3) })
 }
 
 test "foot marks are about a foot apart, and reach the end" (from: Point, to: Point) {

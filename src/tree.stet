@@ -22,15 +22,37 @@ pub fn Tree.base(self, piece: Size) -> Point {
   if @pieces[piece].parent is some(parent) { @pieces[parent].tip } else { origin }
 }
 
+// The tip of a piece, or the foot of the trunk if there's no such piece.
+pub spec fn Tree.joint(self, piece: Int) -> Point {
+  if 0 <= piece < @pieces.size { @pieces[piece].tip } else { origin }
+}
+
+// This is -1 for the foot of the trunk.
+pub spec fn Tree.parent_of(self, piece: Int) -> Int {
+  if 0 <= piece < @pieces.size and @pieces[piece].parent is some(parent) { parent } else { -1 }
+}
+
+pub spec fn Tree.line_of(self, piece: Int) -> Segment {
+  Segment { from: @joint(@parent_of(piece)), to: @joint(piece) }
+}
+
 pub fn Tree.segment(self, piece: Size) -> Segment {
+  claim result == @line_of(piece)
+
   Segment { from: @base(piece), to: @pieces[piece].tip }
 }
 
 pub fn Tree.distance_to(self, piece: Size, point: Point) -> Size {
+  claim every inches: Int {
+    (result < inches) == @line_of(piece).comes_within(inches, point)
+  }
+
   @segment(piece).distance_to(point)
 }
 
 pub fn Tree.is_within(self, piece: Size, inches: Int, wires: [Point]) -> Bool {
+  claim result == any wire in wires { @line_of(piece).comes_within(inches, wire) }
+
   wires.any(wire => @distance_to(piece, wire) < inches)
 }
 
