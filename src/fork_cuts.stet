@@ -23,6 +23,9 @@ pub fn find(wood: Tree, unwanted: [Bool]) -> List<Size>? {
   require unwanted.size == wood.pieces.size
 
   claim if result is some(cuts) { does_the_job(wood, unwanted, cuts) }
+  claim if result is some(cuts) {
+    every at in 1..cuts.size { cuts[at - 1] < cuts[at] }
+  }
 
   // If any other cuts do the job, these are found, and they take no wood that those would spare.
   claim every other: [Size] {
@@ -79,6 +82,7 @@ fn lowest_cuts(wood: Tree, doomed: [Bool]) -> List<Size> {
   require doomed.size == wood.pieces.size
 
   claim are_lowest_cuts(wood, doomed, result)
+  claim every at in 1..result.size { result[at - 1] < result[at] }
 
   var cuts = List<Size>(), is_gone = List<Bool>()
   for at, piece in wood.pieces {
