@@ -1,5 +1,7 @@
 // The wood of a tree. A branch is kept as a chain of pieces that are each about a foot long, so a
 // limb can grow, and a cut can fall, at any joint between two of them.
+part proofs/tree
+
 import json { Json }
 import ./geometry { Point, Segment, distance, origin }
 
@@ -101,10 +103,25 @@ pub fn Tree.nearest_piece(self, point: Point) -> Size? {
     .find_min_by(segment => (segment.distance_to(point), distance(segment.from, point)))
 }
 
-// Returns how many pieces grow from the tip of each. Where two or more do, there's a fork.
+pub spec fn Tree.child_count(self, piece: Int) -> Int {
+  @pieces.count(child => child.parent is some(parent) and parent == piece)
+}
+
+// There's a fork at the tip of a piece if two or more grow from it.
+pub spec fn Tree.forks_at(self, piece: Int) -> Bool { @child_count(piece) >= 2 }
+
+// Returns how many pieces grow from the tip of each.
 pub fn Tree.child_counts(self) -> List<Size> {
+  claim result.size == @pieces.size
+  claim every piece in 0..result.size { result[piece] == @child_count(piece) }
+
   var counts = List<Size>.filled(@size(), 0)
-  for piece in @pieces {
+  for at, piece in @pieces {
+    invariant every lower in 0..counts.size {
+      counts[lower]
+        == @pieces[..at].count(child => child.parent is some(parent) and parent == lower)
+    }
+
     if piece.parent is some(parent) { counts[parent] += 1 }
   }
 
@@ -113,9 +130,15 @@ pub fn Tree.child_counts(self) -> List<Size> {
 
 // Returns the first piece of each limb that leaves a fork.
 pub fn Tree.limbs(self) -> List<Size> {
+  claim every piece: Size {
+    result.has(piece) == (@parent_of(piece) >= 0 and @forks_at(@parent_of(piece)))
+  }
+
   counts = @child_counts()
   var limbs = List<Size>()
   for at, piece in @pieces {
+    invariant every limb in limbs { @parent_of(limb) >= 0 and counts[@parent_of(limb)] >= 2 }
+
     if piece.parent is some(parent) and counts[parent] >= 2 { limbs.push(at) }
   }
 
@@ -126,21 +149,58 @@ pub fn Tree.first_child(self, parent: Size) -> Size? {
   @pieces.find_where(piece => piece.parent == some(parent))
 }
 
+pub spec fn Tree.has_fork_beyond(self, piece: Int) -> Bool {
+  any fork in 0..@pieces.size { @forks_at(fork) and @is_beyond(fork, piece) }
+}
+
 // Returns the leaves on each piece, in inches of leafy wood. They grow on the wood that has no fork
 // beyond it.
 pub fn Tree.leaves(self) -> List<Size> {
+  // A piece has only its own leaves, and none of those on the wood that grows from it.
   claim result.size == @pieces.size
-
-  var is_bare = @child_counts().map(count => count >= 2)
-  for at, piece in reverse @pieces {
-    if is_bare[at] and piece.parent is some(parent) { is_bare[parent] = true }
+  claim every piece in 0..result.size {
+    result[piece]
+      == if @has_fork_beyond(piece) {
+        0
+      } else {
+        distance(@line_of(piece).from, @line_of(piece).to)
+      }
   }
 
+  is_bare = @bare_pieces()
   List<Size>.filled_by(@size(), at => if is_bare[at] {
     0
   } else {
     distance(@base(at), @pieces[at].tip)
   })
+}
+
+fn Tree.bare_pieces(self) -> List<Bool> {
+  claim result.size == @pieces.size
+  claim every piece in 0..result.size { result[piece] == @has_fork_beyond(piece) }
+
+  var is_bare = @child_counts().map(count => count >= 2)
+  for at, piece in reverse @pieces {
+    invariant is_bare.size == @pieces.size
+    invariant every lower in 0..is_bare.size { not is_bare[lower] or @has_fork_beyond(lower) }
+    invariant every fork in 0..is_bare.size { not @forks_at(fork) or is_bare[fork] }
+    invariant every upper in at..is_bare.size {
+      if is_bare[upper] and @pieces[upper].parent is some(below) { is_bare[below] }
+    }
+
+    proof fork_beyond_parent(self, at)
+    if is_bare[at] and piece.parent is some(parent) { is_bare[parent] = true }
+  }
+
+  prove every fork in 0..is_bare.size {
+    every piece in 0..is_bare.size {
+      if is_bare[fork] and @is_beyond(fork, piece) { is_bare[piece] }
+    }
+  } by {
+    bare_to_the_ground(self, is_bare, fork, piece)
+  }
+
+  is_bare
 }
 
 // Returns the leaves on each piece and on all that grows from it.

@@ -1,5 +1,5 @@
 import ./geometry { at_feet, foot }
-import ./samples { forked_tree }
+import ./samples { Branches, forked_tree, grown_tree }
 
 test "a branch is a chain of pieces from its parent's tip" {
   wood = forked_tree()
@@ -22,6 +22,22 @@ test "leaves grow only past the last fork" {
 
   carried = forked_tree().leaves_carried()
   expect (carried[0], carried[20], carried[37]) == (20 * foot, 10 * foot, 3 * foot)
+}
+
+test "the leaves are those between each twig's end and its fork" (branches: Branches) {
+  wood = grown_tree(branches)
+  var expected = List.filled(wood.size(), 0)
+  for end in 0..wood.size() {
+    if wood.first_child(end) is not none { continue }
+
+    var next: Size? = end
+    while next is some(at) and wood.pieces.count(piece => piece.parent == some(at)) < 2 {
+      expected[at] += distance(wood.base(at), wood.pieces[at].tip)
+      next = wood.pieces[at].parent
+    }
+  }
+
+  expect wood.leaves().map(count => Int(count)) == expected
 }
 
 test "a bend isn't a fork" {
