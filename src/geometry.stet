@@ -80,6 +80,8 @@ pub fn Segment.distance_to(self, point: Point) -> Size {
 
 // Returns the points that divide the segment into parts of about a foot, ending with `to`.
 pub fn Segment.foot_marks(self) -> List<Point> {
+  claim result.last() == @to
+
   parts = max(nearest_foot(distance(@from, @to)), 1)
   List.filled_by(parts, part => Point {
     x: part_way(@from.x, @to.x, part + 1, parts),

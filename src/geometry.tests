@@ -56,10 +56,14 @@ test "a wire that nearly touches a long segment is measured to the inch" {
   expect agrees_with_a_walk(line, Point { x: each(-3..=3), y: 2994 + each(-3..=3) })
 }
 
-test "foot marks are about a foot apart, and reach the end" (from: Point, to: Point) {
+test "foot marks are about a foot apart, keep to the line, and reach the end" (
+  from: Point,
+  to: Point,
+) {
   marks = Segment { from, to }.foot_marks()
   expect marks.last() == to
   for at, mark in marks {
     expect distance(if at == 0 { from } else { marks[at - 1] }, mark) <= 18
+    expect Segment { from, to }.distance_to(mark) == 0
   }
 }

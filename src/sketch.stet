@@ -22,9 +22,29 @@ pub fn Sketch.new() -> Sketch { Sketch { wood: Tree.new() } }
 
 pub fn Sketch.is_blank(self) -> Bool { @wood.size() == 0 and @wires.is_empty() }
 
-pub fn Sketch.grow(edit self, parent: Size?, to: Point) { @wood.grow(parent, to) }
+pub fn Sketch.grow(edit self, parent: Size?, to: Point) {
+  claim @wood.has_grown_from(old @wood, parent, to)
+  claim identical(self, Sketch { ..old self, wood: @wood })
+
+  @wood.grow(parent, to)
+}
 
 pub fn Sketch.erase(edit self, first: Size) {
+  claim @wood.remains_of(old @wood, first)
+  claim @wires == old @wires and @settings == old @settings
+
+  // The cuts on the wood that's left stay on the same pieces, and no cut is added.
+  claim every cut in old @cuts {
+    (old @wood).is_beyond(cut, first)
+      or any moved in @cuts { moved == (old @wood).count_left(cut, first) }
+  }
+
+  claim every moved in @cuts {
+    any cut in old @cuts {
+      not (old @wood).is_beyond(cut, first) and moved == (old @wood).count_left(cut, first)
+    }
+  }
+
   numbers = @wood.erase(first)
   @cuts = @cuts.filter_map(cut => numbers[cut])
 }
@@ -44,6 +64,7 @@ pub fn Sketch.toggle_cut(edit self, piece: Size) {
 
   claim @cuts.has(piece) != (old @cuts).has(piece)
   claim every other: Size { other == piece or @cuts.has(other) == (old @cuts).has(other) }
+  claim identical(self, Sketch { ..old self, cuts: @cuts })
 
   if @cuts.has(piece) { @cuts.retain(cut => cut != piece) } else { @cuts.push(piece) }
 }
