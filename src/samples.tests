@@ -14,6 +14,9 @@ pub fn forked_tree() -> Tree {
   wood
 }
 
+// A file that was written by hand, with one fork.
+pub const cut_twice = `{"wood":{"pieces":[{"tip":{"x":0,"y":96}},{"parent":0,"tip":{"x":0,"y":240}},{"parent":0,"tip":{"x":96,"y":240}}]},"cuts":[1,1]}`
+
 // Generated branches are short, so that they crowd each other and the wires.
 pub type Step = Int where -6 <= it <= 6
 pub data Branch { from: u8, right: Step, up: Step }

@@ -95,7 +95,8 @@ fn thickness(leaves_carried: Size) -> F64 { min(0.4 * F64(leaves_carried).sqrt()
 
 fn cut_marks(job: Sketch) -> List<CutMark> {
   needed = job.needed_cuts()
-  marks = job.cuts.map(cut => CutMark { piece: job.wood.segment(cut), is_needed: needed.has(cut) })
+  marks = Set.of(job.cuts)
+    .map(cut => CutMark { piece: job.wood.segment(cut), is_needed: needed.has(cut) })
   marks.sorted_by(mark => mark.is_needed)
 }
 

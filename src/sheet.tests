@@ -1,5 +1,7 @@
+import json
 import ./example
 import ./geometry { at_feet }
+import ./samples { cut_twice }
 
 // Returns the before drawing, and the rest of the page from the after drawing on.
 fn halves(job: Sketch) -> (Text, Text) {
@@ -19,6 +21,11 @@ test "before has the wood that's too close and the cuts, and after has neither" 
   (red_wood, cut_bar) = ("stroke='{warning_color}'", "stroke='#000000'")
   expect before.contains(red_wood) and before.count(cut_bar) == 3
   expect not after.contains(red_wood) and not after.contains(cut_bar)
+}
+
+test "a cut that a file lists twice is drawn and counted once" {
+  (before, after) = halves(json.decode_saved<Sketch>(cut_twice))
+  expect before.count("stroke='#000000'") == 1 and after.contains(">Cuts: 1<")
 }
 
 test "after leaves out just the wood that falls" {

@@ -91,8 +91,37 @@ pub fn Sketch.next_visit(self) -> Visit { regrowth.next_visit(@wood, @cuts, @wir
 // Returns the cuts that a crew would have to make, which leaves out those on wood that falls
 // anyway.
 pub fn Sketch.needed_cuts(self) -> List<Size> {
+  claim every piece: Size {
+    result.has(piece) == (@cuts.has(piece) and not @wood.falls(@wood.parent_of(piece), @cuts))
+  }
+
+  // Each is given once, though a file that was written by hand may list it twice.
+  claim every at in 1..result.size { result[at - 1] < result[at] }
+
+  // A crew that makes just these brings down the same wood as the sketch shows.
+  claim every piece in 0..@wood.pieces.size {
+    @wood.falls(piece, result) == @wood.falls(piece, @cuts)
+  } by {
+    tree.lowest_cuts_suffice(@wood, piece, @cuts, result)
+  }
+
   has_fallen = @wood.fallen(@cuts)
-  @cuts.filter(cut => not (@wood.pieces[cut].parent is some(parent) and has_fallen[parent]))
+  var needed = List<Size>()
+  for at, piece in @wood.pieces {
+    invariant every cut in needed {
+      cut < at and @cuts.has(cut) and not @wood.falls(@wood.parent_of(cut), @cuts)
+    }
+
+    invariant every cut in @cuts {
+      cut >= at or @wood.falls(@wood.parent_of(cut), @cuts) or needed.has(cut)
+    }
+
+    if has_fallen[at] and not (piece.parent is some(parent) and has_fallen[parent]) {
+      needed.push(at)
+    }
+  }
+
+  needed
 }
 
 // Rule 7, as far as the file's format goes.

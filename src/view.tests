@@ -1,6 +1,7 @@
 // A Session runs the view with no terminal.
+import json
 import ./geometry { at_feet }
-import ./samples { forked_tree }
+import ./samples { cut_twice, forked_tree }
 import ./sketch { Sketch }
 
 // These keys draw `forked_tree`, and leave the cursor at its right end.
@@ -70,6 +71,12 @@ test "each trial cut updates the share of leaves lost" {
   expect screen_after("{tree_keys}hhxHx").contains("Cuts: 1 (1 not at a fork)")
   expect screen_after("{tree_keys}hhxHxx").contains("Leaves lost: 10%")
   expect screen_after("{tree_keys}hhxHxX").contains("Leaves lost: 0%")
+}
+
+test "a cut that a file lists twice is one cut, and x takes it back" {
+  var app = App.new(json.decode_saved<Sketch>(cut_twice))
+  expect type_keys(edit app, "").contains("Cuts: 1")
+  expect type_keys(edit app, "\tx").contains("Cuts: 0") and app.sketch.cuts.is_empty()
 }
 
 test "a cut fades the wood beyond it" {

@@ -37,3 +37,16 @@ proof fn bare_to_the_ground(wood: Tree, is_bare: [Bool], piece: Int, lower: Int)
 
   if wood.pieces[piece].parent is some(parent) { bare_to_the_ground(wood, is_bare, parent, lower) }
 }
+
+// Leaving out the cuts on wood that falls anyway changes nothing that falls.
+pub proof fn lowest_cuts_suffice(wood: Tree, piece: Int, cuts: [Size], lowest: [Size]) {
+  require every cut in lowest { cuts.has(cut) }
+  require every cut in cuts { lowest.has(cut) or wood.falls(wood.parent_of(cut), cuts) }
+  decreases max(piece, 0)
+
+  claim wood.falls(piece, lowest) == wood.falls(piece, cuts)
+
+  if wood.parent_of(piece) >= 0 {
+    lowest_cuts_suffice(wood, wood.parent_of(piece), cuts, lowest)
+  }
+}
