@@ -17,6 +17,8 @@ pub fn warnings(job: Sketch) -> List<Warning> {
   claim result.has(:too_many_leaves)
     == (job.leaf_loss().lost * 100 > job.settings.allowed_percent * job.leaf_loss().total)
 
+  claim result.has(:inside_clearance) == job.stands_within(job.settings.clearance)
+
   var found = List<Warning>()
   if job.leaf_loss().exceeds(job.settings.allowed_percent) { found.push(:too_many_leaves) }
   if job.next_visit() is :overdue { found.push(:inside_clearance) }
@@ -37,6 +39,14 @@ pub fn visit_text(visit: Visit) -> Text {
     :overdue | :after(0) => "now"
     :after(tenths) => "{tenths / 10}.{tenths % 10} years"
   }
+}
+
+test visit_text {
+  :overdue     => "now"
+  :after(0)    => "now"
+  :after(1)    => "0.1 years"
+  :after(19)   => "1.9 years"
+  :after(1205) => "120.5 years"
 }
 
 fn cut_count(job: Sketch) -> Text {

@@ -79,14 +79,52 @@ pub fn Sketch.propose_cuts(edit self) -> Years? {
     none => @cuts == old @cuts and result is none
   }
 
+  // The estimate that's then shown is at least the years that were promised.
+  claim if result is some(years) {
+    match @next_visit() {
+      :not_needed => true
+      :overdue => false
+      :after(tenths) => tenths >= 10 * years
+    }
+  }
+
   plan = try proposal.propose(@wood, @wires, @settings)
   @cuts = plan.cuts
   plan.years
 }
 
-pub fn Sketch.leaf_loss(self) -> LeafLoss { LeafLoss.of(@wood, @cuts) }
+pub fn Sketch.leaf_loss(self) -> LeafLoss {
+  claim result.lost == leaf_loss.leaves_beyond(@wood, @wood.leaves(), @cuts)
+  claim result.total == @wood.leaves().sum()
 
-pub fn Sketch.next_visit(self) -> Visit { regrowth.next_visit(@wood, @cuts, @wires, @settings) }
+  LeafLoss.of(@wood, @cuts)
+}
+
+// Whether any of the wood that the cuts leave is nearer to a wire than `inches`.
+pub spec fn Sketch.stands_within(self, inches: Int) -> Bool {
+  any piece in 0..@wood.pieces.size {
+    not @wood.falls(piece, @cuts)
+      and any wire in @wires { @wood.line_of(piece).comes_within(inches, wire) }
+  }
+}
+
+// The clearance and some tenths of a year of growth, rounded up to an inch.
+pub spec fn Sketch.reach(self, tenths: Int) -> Int {
+  @settings.clearance + (tenths * @settings.yearly_growth).ceil_div(10)
+}
+
+pub fn Sketch.next_visit(self) -> Visit {
+  // Rule 6. The regrowth hasn't reached the clearance by the visit, and a tenth of a year later it
+  // has, or is within an inch of it.
+  claim match result {
+    :not_needed => @wires.is_empty()
+      or every piece in 0..@wood.pieces.size { @wood.falls(piece, @cuts) }
+    :overdue => @stands_within(@settings.clearance)
+    :after(tenths) => not @stands_within(@reach(tenths)) and @stands_within(@reach(tenths + 1))
+  }
+
+  regrowth.next_visit(@wood, @cuts, @wires, @settings)
+}
 
 // Returns the cuts that a crew would have to make, which leaves out those on wood that falls
 // anyway.
