@@ -2,6 +2,7 @@
 import ./example
 import ./geometry { Point, distance, origin }
 import ./job_settings { Setting, Years }
+import ./proposal
 import ./sketch { Sketch }
 
 pub type Page = editor | comparison | help
@@ -124,14 +125,30 @@ pub fn App.toggle_cut(edit self) {
 
 pub fn App.clear_cuts(edit self) { @change((edit draft) => draft.clear_cuts()) }
 
+const no_cuts_will_do =
+  "No cuts at forks can clear the wires. The trunk or every limb is too close."
+
 pub fn App.propose_cuts(edit self) {
+  // Rules 3 and 4 hold for the key: the sketch gets just the proposed cuts, or the foreman is told.
+  claim identical(@sketch.wood, old @sketch.wood)
+    and @sketch.wires == old @sketch.wires
+    and @sketch.settings == old @sketch.settings
+  claim if not @sketch.wires.is_empty() {
+    match proposal.propose(@sketch.wood, @sketch.wires, @sketch.settings) {
+      some(plan) => @sketch.cuts == plan.cuts
+      none => @sketch.cuts == old @sketch.cuts and @notice == no_cuts_will_do
+    }
+  }
+
   if @sketch.wires.is_empty() { return @notice.add("Place a wire first, with w.") }
 
   var lasts: Years? = none
   @change((edit draft) => lasts = draft.propose_cuts())
-  years = lasts else return @notice.add(
-    "No cuts at forks can clear the wires. The trunk or every limb is too close."
-  )
+  years = lasts else {
+    @notice = no_cuts_will_do
+    return
+  }
+
   @notice = if years < @sketch.settings.years_wanted {
     "No forks give {@sketch.settings.value_text(:years_wanted)}, so these cuts will need an earlier visit."
   } else if @sketch.cuts.is_empty() {

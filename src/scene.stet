@@ -35,7 +35,30 @@ pub data Scene {
   extent: Extent,
 }
 
+// The stroke is along the piece. It's faded just if the piece falls, and red just if the piece is
+// left inside the clearance.
+pub spec fn Stroke.shows(self, job: Sketch, piece: Int) -> Bool {
+  (line, falls) = (job.wood.line_of(piece), job.wood.falls(piece, job.cuts))
+  @line == line
+    and (@ink is :fallen) == falls
+    and (@ink is :too_close)
+      == (not falls and any wire in job.wires { line.comes_within(job.settings.clearance, wire) })
+}
+
+pub spec fn show_all_wood(drawn: [Stroke], job: Sketch) -> Bool {
+  drawn.size == job.wood.pieces.size
+    and (every piece in 0..drawn.size {
+      any stroke in drawn { stroke.shows(job, piece) }
+    })
+    and every stroke in drawn {
+      any piece in 0..drawn.size { stroke.shows(job, piece) }
+    }
+}
+
 pub fn Scene.new(job: Sketch) -> Scene {
+  // Rule 1, as it's drawn.
+  claim show_all_wood(result.strokes, job)
+
   var extent = Extent.new()
   for piece in job.wood.pieces { extent.include(piece.tip, foot) }
   for wire in job.wires { extent.include(wire, job.settings.clearance) }
@@ -52,6 +75,12 @@ pub fn Scene.new(job: Sketch) -> Scene {
 
 // The tree as it stands today, with marks where the cuts will go.
 pub fn Scene.before(job: Sketch) -> Scene {
+  claim every piece in 0..job.wood.pieces.size {
+    any stroke in result.strokes {
+      stroke.line == job.wood.line_of(piece) and stroke.ink is not :fallen
+    }
+  }
+
   var uncut = copy job
   uncut.clear_cuts()
   Scene { ..Scene.new(uncut), cuts: cut_marks(job) }
@@ -59,6 +88,16 @@ pub fn Scene.before(job: Sketch) -> Scene {
 
 // The tree as the crew will leave it, at the same scale.
 pub fn Scene.after(job: Sketch) -> Scene {
+  claim every piece in 0..job.wood.pieces.size {
+    job.wood.falls(piece, job.cuts) or any stroke in result.strokes { stroke.shows(job, piece) }
+  }
+
+  claim every stroke in result.strokes {
+    any piece in 0..job.wood.pieces.size {
+      stroke.shows(job, piece) and not job.wood.falls(piece, job.cuts)
+    }
+  }
+
   var shown = Scene.new(job)
   shown.strokes.retain(stroke => stroke.ink is not :fallen)
   shown.cuts.clear()
@@ -66,9 +105,13 @@ pub fn Scene.after(job: Sketch) -> Scene {
 }
 
 fn strokes(job: Sketch) -> List<Stroke> {
+  claim show_all_wood(result, job)
+
   (leaves, carried) = (job.wood.leaves(), job.wood.leaves_carried())
   var drawn = List<Stroke>()
   for piece, has_fallen in job.wood.fallen(job.cuts) {
+    invariant drawn.size == piece and every done in 0..piece { drawn[done].shows(job, done) }
+
     is_too_close = job.wood.is_within(piece, job.settings.clearance, job.wires)
     has_leaves = leaves[piece] > 0
     drawn.push(Stroke {
