@@ -1,7 +1,8 @@
 // A Session runs the view with no terminal.
 import json
 import ./geometry { at_feet }
-import ./samples { cut_twice, forked_tree }
+import ./samples { Branches, Step, crosses_a_cut, cut_twice, forked_tree, grown_tree }
+import ./sheet
 import ./sketch { Sketch }
 
 // These keys draw `forked_tree`, and leave the cursor at its right end.
@@ -206,4 +207,88 @@ test "a short screen still has the estimate and the warning" {
   var app = App.new(Sketch.new())
   screen = type_keys(edit app, "eYs", (50, 10))
   expect screen.contains("Next visit: 2.0 years") and screen.contains("allowed 25%")
+}
+
+// What the foreman should be told, worked out from the notes one piece at a time.
+data Findings { cuts: Text, lost: Text, visit: Text, is_over_limit: Bool, is_inside: Bool }
+
+fn plain_findings(job: Sketch) -> Findings {
+  var cuts = 0, stubs = 0, lost = 0, total = 0, gaps = List<Int>()
+  for at, leaves in job.wood.leaves() {
+    total += leaves
+    if not crosses_a_cut(job.wood, at, job.cuts) {
+      for wire in job.wires { gaps.push(job.wood.distance_to(at, wire)) }
+      continue
+    }
+
+    lost += leaves
+    parent = job.wood.pieces[at].parent
+    if parent is some(below) and crosses_a_cut(job.wood, below, job.cuts) { continue }
+    cuts += 1
+    if job.wood.pieces.count(piece => piece.parent == parent) == 1 { stubs += 1 }
+  }
+
+  var percent = 0, visit = "not needed"
+  while percent * total < 100 * lost { percent += 1 }
+  if gaps.min() is some(gap) {
+    tenths = 10 * (gap - job.settings.clearance) / job.settings.yearly_growth
+    visit = if tenths <= 0 { "now" } else { "{(F64(tenths) / 10).to_fixed(1)} years" }
+  }
+
+  Findings {
+    cuts: if stubs == 0 { "Cuts: {cuts}" } else { "Cuts: {cuts} ({stubs} not at a fork)" },
+    lost: "Leaves lost: {percent}%",
+    visit: "Next visit: {visit}",
+    is_over_limit: 100 * lost > job.settings.allowed_percent * total,
+    is_inside: gaps.any(gap => gap < job.settings.clearance),
+  }
+}
+
+fn expect_told(shown: Str, job: Sketch) {
+  found = plain_findings(job)
+  expect shown.contains(found.cuts) and shown.contains(found.lost) and shown.contains(found.visit)
+  expect shown.contains("allowed {job.settings.allowed_percent}%") == found.is_over_limit
+  expect shown.contains("Wood is inside") == found.is_inside
+}
+
+table Edit       | keys: Str {
+  cut_limb       | "\tx"
+  cut_further    | "\t]x"
+  cut_lower      | "[x"
+  suggest        | "s"
+  erase          | "\td"
+  branch         | "\rkll\r"
+  wire           | "Lw"
+  less_clearance | "c"
+  more_clearance | "C"
+  faster_growth  | "G"
+  lower_limit    | "a"
+  more_years     | "Y"
+}
+
+type Edits = List<Edit> where it.size <= 8
+
+test "both screens and the sheet tell the truth after each edit, and undo retraces them" (
+  branches: Branches,
+  wire: (Step, Step),
+  edits: Edits,
+) {
+  var job = Sketch.new()
+  for piece in grown_tree(branches.first_items(8)).pieces { job.grow(piece.parent, piece.tip) }
+  job.toggle_wire(at_feet(2 * wire.0, 8 + wire.1))
+  job.settings.clearance = 36
+
+  var app = App.new(job), history: List<Sketch> = [job]
+  for change in edits {
+    expect_told(type_keys(edit app, change.keys), app.sketch)
+    expect_told(type_keys(edit app, "v"), app.sketch)
+    _ = type_keys(edit app, "v")
+    if history.last() != app.sketch { history.push(app.sketch) }
+  }
+
+  expect_told(sheet.svg(app.sketch, "oak"), app.sketch)
+  for earlier in reverse history {
+    expect app.sketch == earlier
+    _ = type_keys(edit app, "u")
+  }
 }
