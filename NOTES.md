@@ -39,3 +39,5 @@
 - Undo goes back as far as when the sketch was opened.
 - If the file can't be saved, or another program has changed it, the screen says so and drawing goes
   on. If that's still so at the end, the sketch is printed as JSON and the exit code is 1.
+- The file is looked at with each change to the sketch, and at the end. One that has been removed is
+  written again then.

@@ -86,7 +86,7 @@ fn main() -> u8 {
   }
 
   // The work is saved however the screen ended.
-  state.file.save(path, state.app.sketch) catch e {
+  state.file.save_finally(path, state.app.sketch) catch e {
     Console.print(json.encode(state.app.sketch))
     return io.report(1, "pruning: can't save the sketch, so it's printed above: {e}")
   }

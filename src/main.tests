@@ -4,6 +4,7 @@ import system { FakeDisk, FakeEnv, FakeLog, FakeStdin, FakeStdout }
 import tasks
 import unix { FakeTerminal }
 import ./example
+import ./samples { cut_twice }
 import ./sketch { Sketch }
 
 with Env = FakeEnv { vars: Map(), arguments: ["oak.json"] },
@@ -71,6 +72,50 @@ test "a change is saved without waiting for the end" {
       expect saved_sketch() == example.street_tree()
     },
   )
+}
+
+// Runs the program, and does something else two seconds in.
+fn run_with_meddling(meddle: fn()) -> u8 {
+  (code, _) = tasks.all(
+    () => main(),
+    () => {
+      _ = tasks.sleep(2s)
+      meddle()
+    },
+  )
+  code
+}
+
+test "if another program changes the file, that's kept, and the sketch is printed at the end" {
+  run_as_written()
+  edits_again = each(false, true)
+  Stdin.after(1s, "e")
+  Stdin.after(3s, if edits_again { "C" } else { "k" })
+  Stdin.after(4s, "q")
+  expect run_with_meddling(() => Fs.files["oak.json"] = copy "shopping list".bytes) == 1
+  expect Fs.files["oak.json"] == "shopping list"
+  expect Log.lines.any(line => line.contains("another program has changed the file"))
+  expect Stdout.out.contains("saved:") == edits_again
+
+  var expected = example.street_tree()
+  if edits_again { expected.settings.clearance = 126 }
+  expect Stdout.out.contains(json.encode(expected))
+}
+
+test "a file that's removed while the sketch is open is put back at the end" {
+  run_as_written()
+  Stdin.after(1s, "e")
+  Stdin.after(4s, "q")
+  expect run_with_meddling(() => _ = Fs.files.swap_remove("oak.json")) == 0
+  expect saved_sketch() == example.street_tree()
+}
+
+test "a sketch that's only looked at isn't written again" {
+  run_as_written()
+  Fs.files["oak.json"] = copy cut_twice.bytes
+  Fs.free_bytes = 0
+  Stdin.after(1s, "kvq")
+  expect main() == 0 and Fs.files["oak.json"] == cut_twice
 }
 
 test "a file that isn't a sketch is left alone" {

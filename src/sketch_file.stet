@@ -29,8 +29,20 @@ pub fn SketchFile.open(path: Path) -> SketchFile {
 pub fn SketchFile.is_current(self, job: Sketch) -> Bool { job == @saved and not @has_failed }
 
 pub fn SketchFile.save(edit self, path: Path, job: Sketch) {
-  if @is_current(job) { return }
+  if not @is_current(job) { @write(path, job) }
+}
 
+// Before the sketch leaves memory, this also makes sure that the file still has what was saved.
+pub fn SketchFile.save_finally(edit self, path: Path, job: Sketch) {
+  if not @is_current(job) or not @is_intact(path) { @write(path, job) }
+}
+
+// If the file can't be read, a write either puts it back or says what's wrong.
+fn SketchFile.is_intact(self, path: Path) -> Bool {
+  @own_contents.is_empty() or (@own_contents.has(io.read(path)) catch _ { false })
+}
+
+fn SketchFile.write(edit self, path: Path, job: Sketch) {
   contents = json.encode(job).into_bytes()
   @has_failed = true  // Until the update returns.
   @own_contents.push_unique(contents)
