@@ -3,6 +3,7 @@ import sockets { FakeSignals }
 import system { FakeDisk, FakeEnv, FakeLog, FakeStdin, FakeStdout }
 import tasks
 import unix { FakeTerminal }
+import extra/tui
 import ./example
 import ./samples { cut_twice }
 import ./sketch { Sketch }
@@ -16,6 +17,12 @@ with Env = FakeEnv { vars: Map(), arguments: ["oak.json"] },
   Terminal = FakeTerminal.new()
 
 fn saved_sketch() -> Sketch { SketchFile.open("oak.json").saved }
+
+fn screen() -> Text {
+  var pane = tui.Pane.new(80, 24, 0)
+  _ = pane.push(Stdout.out)
+  pane.frame(0).text()
+}
 
 test "q quits, and the terminal is put back" {
   // If the q were lost, the program would rightly keep running.
@@ -150,6 +157,49 @@ test "a sketch that can't be saved is printed at the end" {
   Stdin.after(2s, "q")
   expect main() == 1
   expect Stdout.out.contains("saved:") and Stdout.out.contains(json.encode(example.street_tree()))
+}
+
+test "a save that failed is tried again, with no key pressed" {
+  run_as_written()
+  Fs.free_bytes = 0
+  Stdin.after(1s, "e")
+  Signals.after(4s, :term)
+  _ = run_with_meddling(() => {
+    expect screen().contains("Not saved:")
+    Fs.free_bytes = 1_000_000
+    _ = tasks.sleep(1s)
+    expect not screen().contains("Not saved:") and saved_sketch() == example.street_tree()
+  })
+}
+
+test "a file that can't be read isn't taken for a blank sketch" {
+  run_as_written()
+  Fs.files["oak.json"] = copy cut_twice.bytes
+  Fs.denied.push("oak.json")
+  expect main() == 1 and Fs.files["oak.json"] == cut_twice
+  expect Log.lines.any(line => line.contains("can't read the sketch"))
+}
+
+test "the sketch goes where it's named or in sketch.json, and the sheet in the working folder" {
+  run_as_written()
+  io.make_folders("jobs")
+  has_name = each(false, true)
+  Env.arguments = if has_name { ["jobs/elm.json"] } else { [] }
+  Stdin.after(1s, "epq")
+  expect main() == 0
+  expect Fs.files.keys().sorted()
+    == if has_name {
+      ["elm-sheet.svg", "jobs/elm.json"]
+    } else {
+      ["sketch-sheet.svg", "sketch.json"]
+    }
+}
+
+test "p doesn't replace a sheet with an empty one" {
+  run_as_written()
+  Fs.files["oak-sheet.svg"] = copy "the last sheet".bytes
+  Stdin.after(1s, "pq")
+  expect main() == 0 and Fs.files["oak-sheet.svg"] == "the last sheet"
 }
 
 test "p writes the sheet, named after the sketch" {

@@ -47,6 +47,11 @@ fn SketchFile.write(edit self, path: Path, job: Sketch) {
   @has_failed = true  // Until the update returns.
   @own_contents.push_unique(contents)
   io.update(path, wait: 1s, found => {
+    // Rule 7: what's replaced is something that this editor read or wrote.
+    claim if succeeds and found is some(held) {
+      any own in @own_contents { own == held }
+    }
+
     if found is some(held) and not @own_contents.any(own => own == held) {
       fail ChangedElsewhere {}
     }

@@ -34,3 +34,25 @@ test "a failed save leaves a whole sketch, and doesn't stop the next one" {
   file.save("oak.json", job)
   expect SketchFile.open("oak.json").saved == job
 }
+
+test "a power cut after a save keeps it, and one during a save leaves a whole sketch" {
+  var file = SketchFile.open("oak.json")
+  file.save("oak.json", with_wire_at(1))
+
+  changes = each(0..=12)
+  Disk.power_loss_after = changes
+  is_saved = {
+    file.save("oak.json", with_wire_at(2))
+    true
+  } catch _ {
+    false
+  }
+
+  Disk.restart(each(0..9))
+
+  // The cuts reach from the start of the save to past its end.
+  if changes is 0 | 12 { expect is_saved == (changes == 12) }
+
+  found = SketchFile.open("oak.json").saved
+  expect found == with_wire_at(2) or (not is_saved and found == with_wire_at(1))
+}
