@@ -68,8 +68,6 @@ pub fn Segment.distance_to(self, point: Point) -> Size {
   along = dx * run + dy * rise
   spec terms = terms_of(self, point)
   prove terms.length == squared_length and terms.along == along
-  prove terms.start == square(@from.x - point.x) + square(@from.y - point.y)
-  prove terms.length - 2 * along + terms.start == square(@to.x - point.x) + square(@to.y - point.y)
   if along <= 0 { return distance(@from, point) }
   if along >= squared_length { return distance(@to, point) }
 

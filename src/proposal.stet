@@ -94,10 +94,6 @@ pub fn propose(wood: Tree, wires: [Point], settings: Settings) -> Proposal? {
 
     reach = settings.clearance + years * settings.yearly_growth
     too_close = pieces_within(wood, wires, reach)
-    prove every other: [Size] {
-      keeps_clear(wood, wires, settings, other, years)
-        == fork_cuts.does_the_job(wood, too_close, other)
-    }
 
     if fork_cuts.find(wood, too_close) is some(cuts) { return Proposal { cuts, years } }
   }

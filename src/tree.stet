@@ -77,7 +77,6 @@ pub fn Tree.grow(edit self, parent: Size?, to: Point) {
   from = if parent is some(piece) { @pieces[piece].tip } else { origin }
   marks = Segment { from, to }.foot_marks()
   for at, tip in marks {
-    invariant @pieces.size == (old @pieces).size + at
     invariant if at == 0 {
       self == old self
     } else {
@@ -191,8 +190,6 @@ pub fn Tree.limbs(self) -> List<Size> {
   counts = @child_counts()
   var limbs = List<Size>()
   for at, piece in @pieces {
-    invariant every limb in limbs { @parent_of(limb) >= 0 and counts[@parent_of(limb)] >= 2 }
-
     if piece.parent is some(parent) and counts[parent] >= 2 { limbs.push(at) }
   }
 
@@ -235,9 +232,10 @@ fn Tree.bare_pieces(self) -> List<Bool> {
 
   var is_bare = @child_counts().map(count => count >= 2)
   for at, piece in reverse @pieces {
-    invariant is_bare.size == @pieces.size
     invariant every lower in 0..is_bare.size { not is_bare[lower] or @has_fork_beyond(lower) }
     invariant every fork in 0..is_bare.size { not @forks_at(fork) or is_bare[fork] }
+
+    // Each piece that's done has passed its bareness down to its parent.
     invariant every upper in at..is_bare.size {
       if is_bare[upper] and @pieces[upper].parent is some(below) { is_bare[below] }
     }

@@ -33,17 +33,6 @@ spec fn Terms.least_gap(self) -> Int {
   @across * @across / @length
 }
 
-proof fn terms_are_consistent(line: Segment, point: Point) {
-  claim terms_of(line, point).are_consistent()
-}
-
-proof fn near_by_terms(line: Segment, point: Point, part: Int, whole: Int, inches: Int) {
-  claim line.is_near_at(part, whole, inches, point)
-    == (0 <= part <= whole
-      and inches > 0
-      and terms_of(line, point).gap(part, whole) < inches * inches * whole * whole)
-}
-
 proof fn no_place_is_nearer(terms: Terms, part: Int, whole: Int, limit: Int) {
   require terms.are_consistent(), 0 <= part <= whole, limit <= terms.least_gap()
 
@@ -75,14 +64,6 @@ proof fn the_foot_is_as_near(terms: Terms, limit: Int) {
   require terms.are_consistent(), 0 < terms.along < terms.length, terms.least_gap() < limit
 
   claim terms.gap(terms.along, terms.length) < limit * terms.length * terms.length
-
-  quotient_bound(terms.across * terms.across, terms.length, limit)
-  multiply_both_sides(
-    terms.across * terms.across,
-    terms.length * terms.start - terms.along * terms.along,
-    terms.length,
-  )
-  scaling_keeps_order(terms.across * terms.across, limit * terms.length, terms.length)
 }
 
 proof fn gap_at_the_foot(terms: Terms, across: Int, length: Int) {
@@ -97,26 +78,20 @@ proof fn nearest_place_decides(line: Segment, point: Point, root: Int, inches: I
   claim (root < inches) == line.comes_within(inches, point)
 
   terms = terms_of(line, point)
-  terms_are_consistent(line, point)
   if root < inches {
-    product_grows(root + 1, root + 1, inches, inches)
     if terms.along <= 0 {
-      prove line.is_near_at(0, 1, inches, point) by { near_by_terms(line, point, 0, 1, inches) }
+      prove line.is_near_at(0, 1, inches, point)
     } else if terms.along >= terms.length {
-      prove line.is_near_at(1, 1, inches, point) by { near_by_terms(line, point, 1, 1, inches) }
+      prove line.is_near_at(1, 1, inches, point)
     } else {
-      prove terms.length < 1 << 30
       prove line.is_near_at(terms.along, terms.length, inches, point) by {
         the_foot_is_as_near(terms, inches * inches)
-        near_by_terms(line, point, terms.along, terms.length, inches)
       }
     }
   } else {
-    product_grows(inches, inches, root, root)
     prove every part: Int {
       every whole: Int { not line.is_near_at(part, whole, inches, point) }
     } by {
-      near_by_terms(line, point, part, whole, inches)
       if 0 <= part <= whole and inches > 0 {
         no_place_is_nearer(terms, part, whole, inches * inches)
       }

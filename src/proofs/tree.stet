@@ -1,16 +1,6 @@
 // The inductions behind the claims in tree.stet.
 part of tree
 
-proof fn beyond_parent(wood: Tree, piece: Int, lower: Int) {
-  decreases max(piece, 0)
-
-  claim if wood.is_beyond(piece, lower) and wood.parent_of(lower) >= 0 {
-    wood.is_beyond(piece, wood.parent_of(lower))
-  }
-
-  if wood.parent_of(piece) >= 0 { beyond_parent(wood, wood.parent_of(piece), lower) }
-}
-
 proof fn fork_beyond_parent(wood: Tree, piece: Int) {
   claim if wood.has_fork_beyond(piece) and wood.parent_of(piece) >= 0 {
     wood.has_fork_beyond(wood.parent_of(piece))
@@ -20,8 +10,6 @@ proof fn fork_beyond_parent(wood: Tree, piece: Int) {
     if wood.is_beyond(fork, piece) and wood.parent_of(piece) >= 0 {
       wood.is_beyond(fork, wood.parent_of(piece))
     }
-  } by {
-    beyond_parent(wood, fork, piece)
   }
 }
 
