@@ -35,28 +35,45 @@ a branch, move, and press Enter to end it. Move to where a wire passes, and pres
 | `u`, `?`, `q` | Undo, help, quit |
 
 ## What's proved
-- A cut removes exactly the wood that grows beyond it.
-- The leaves lost are those on the wood that falls, each counted once, and a cut on wood that's
-  already falling adds none. Where the leaves grow is only tested.
+- A cut removes exactly the wood that grows beyond it. In the list of lines that a drawing is made
+  from, just that wood is faded, "after" leaves just that out, and "before" has it all.
+- Drawing a branch adds one chain of wood from its joint to its end, and erasing takes just what's
+  beyond the piece. The other wood keeps its place, its joints and its cuts.
+- A piece with no fork beyond it has leaves for its own length, and other wood has none. The leaves
+  lost are those on the wood that falls, each counted once, however the cuts are nested.
+- The cuts that are counted are those that aren't on wood that falls anyway, each once. They bring
+  down the same wood as all the cuts do.
+- The distance from wood to a wire is that of its nearest part, rounded down to an inch.
 - Every proposed cut is at a fork that keeps another limb, and the foot of the trunk never falls.
 - After the proposed cuts, no wood is inside the clearance. The program gives up only if no cuts at
-  such forks could do that.
-- Of all the cuts at such forks that remove the wood that's too close, none spares any wood that the
-  chosen ones take. That a proposal lasts as many of the wanted years as it can is only tested.
-- The warning about leaves is raised exactly when the cuts take more than the allowed share.
-- The next visit is when the nearest standing wood, at the yearly growth, would reach the clearance,
-  rounded down to a tenth of a year.
+  such forks could do that, and then it keeps the trial cuts and sets a notice that says so.
+- A proposal lasts as many of the wanted years as any cuts at such forks could. Of all those that
+  last as long, none spares any wood that the proposal takes.
+- The warning about leaves is raised exactly when the cuts take more than the allowed share, and the
+  one about the clearance exactly when standing wood is inside it.
+- The next visit is when the nearest standing wood, at the yearly growth, would reach the clearance.
+  The gap is rounded down to an inch, and the time to a tenth of a year, so it's never late.
 - A sketch reads back from its JSON unchanged.
 
+The proofs are about calls that return. The program isn't proved never to panic.
+
+## What's checked as it runs
+- A file is checked when it's opened, and refused if it isn't a valid sketch.
+- Each save checks that the file is missing, or holds what this editor read or wrote. The compiler
+  checks that only the sheet is written in any other way. Two copies of this program take turns, but
+  a write by another program in the instant before a save can be lost.
+
 ## What's only tested
-The distance from a piece of wood to a wire, which the proofs about clearance rely on, is compared
-with a plain walk along the wood. The keys, the screen, the printed sheet and saving are tested,
-including a failing disk and editors that save at once. The program isn't proved never to panic. A
-file is checked when it's opened, and refused if it isn't a valid sketch.
+- Which key does what, which piece the cursor picks, and undo.
+- That a new branch is straight, with joints about a foot apart.
+- Turning the figures, the warnings and the lines into the screen and the sheet. After generated
+  edits, the figures and the warnings on both are compared with a plain model's.
+- Saving, with a failing disk, power cuts, editors that save at once, and a file that's replaced or
+  removed while it's open.
 
 The estimate is only as good as a flat sketch and steady growth. NOTES.md has its assumptions.
 
 ## The code
 In src/, tree, leaf_loss, regrowth, fork_cuts and proposal have the rules, and sketch puts them
 together. app is the editor's state, and view has its keys and layout. scene says what's in a
-drawing, which picture draws on the terminal and sheet draws as SVG.
+drawing, which picture draws on the terminal and sheet draws as SVG. src/proofs/ has lemmas.
