@@ -1,6 +1,7 @@
 // A Session runs the view with no terminal.
 import json
 import ./geometry { at_feet }
+import ./job_settings { Settings }
 import ./samples { Branches, Step, crosses_a_cut, cut_twice, forked_tree, grown_tree }
 import ./sheet
 import ./sketch { Sketch }
@@ -169,6 +170,13 @@ test "d rubs out the wood beyond the cursor, and a new trunk can follow the old"
 test "e gives a blank sketch the example, and leaves any other alone" {
   expect screen_after("e").contains("Wood is inside")
   expect app_after("{tree_keys}e").sketch.wood == forked_tree()
+}
+
+test "e keeps the settings that were chosen before it" {
+  app = app_after("CCCCGGaYe")
+  expect app.sketch.wood == app_after("e").sketch.wood
+  expect app.sketch.settings
+    == Settings { clearance: 144, yearly_growth: 30, allowed_percent: 24, years_wanted: 2 }
 }
 
 test "the help fits a standard screen, and its keys don't edit the sketch" {
