@@ -202,6 +202,48 @@ test "any keys leave a tree with a selection, and can all be undone" (
   expect app.sketch == Sketch.new()
 }
 
+// Each setting counts as a part of its own.
+fn changed_parts(before: Sketch, after: Sketch) -> List<Text> {
+  var parts = List<Text>()
+  if before.wood != after.wood { parts.push("wood") }
+  if before.cuts != after.cuts { parts.push("cuts") }
+  if before.wires != after.wires { parts.push("wires") }
+  for setting in Setting.all {
+    if before.settings.value_text(setting) != after.settings.value_text(setting) {
+      parts.push(setting.name)
+    }
+  }
+
+  parts
+}
+
+fn parts_for(key: Char) -> List<Text> {
+  match key {
+    '\r' | 'f' => ["wood"]
+    'd' => ["wood", "cuts"]
+    'e' => ["wood", "wires"]
+    'w' => ["wires"]
+    'x' | 'X' | 's' => ["cuts"]
+    'c' | 'C' => ["clearance"]
+    'g' | 'G' => ["yearly_growth"]
+    'a' | 'A' => ["allowed_percent"]
+    'y' | 'Y' => ["years_wanted"]
+    else => []
+  }
+}
+
+test "undo aside, a key changes only the parts of the sketch that it's for" (settings: Settings) {
+  var job = Sketch.new()
+  job.settings = settings
+  var app = App.new(job)
+  _ = type_keys(edit app, each("", "Lw", "{tree_keys}Lw\tx", "{tree_keys}Lw\tx\rll"))
+  for key in "\r\t\x1b[]hjklHJKLfdewxXscCgGaAyYv?q".chars {
+    var pressed = copy app
+    _ = type_keys(edit pressed, "{key}")
+    expect changed_parts(app.sketch, pressed.sketch).all(part => parts_for(key).has(part))
+  }
+}
+
 test "v shows before and after side by side, with the estimate" {
   screen = screen_after("esv")
   expect screen.contains("Before") and screen.contains("After") and screen.count("X") == 3
