@@ -27,6 +27,7 @@
 - Branches start and cuts fall at joints about a foot apart. A trial cut may be at any joint.
 - A new sketch has 10 ft of clearance, 2 ft of growth a year and a leaf limit of 25%. The clearance
   is at least 6 in, and the growth at least 3 in.
+- The example gives a blank sketch a tree and wires, and leaves its settings as they are.
 - Proposed cuts leave room for the years of growth that they should last: 1 at first, and from 0 to
   99. If no forks allow that many, it uses the most whole years that they do, and says so.
 - Proposed cuts aren't scaled back to meet the leaf limit, since the clearance comes first.

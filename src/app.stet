@@ -78,7 +78,10 @@ pub fn App.end_branch(edit self, forks: Bool) {
 // This does nothing once there's a tree, or wires, that it would replace.
 pub fn App.load_example(edit self) {
   if not @sketch.is_blank() { return }
-  @change((edit draft) => draft = example.street_tree())
+
+  var job = example.street_tree()
+  job.settings = @sketch.settings
+  @change((edit draft) => draft = copy job)
   @point_at(@cursor)
 }
 
