@@ -23,6 +23,16 @@ test "of three editors that save at once, one wins and the others are told" {
   expect winners.size == 1 and SketchFile.open("oak.json").saved == with_wire_at(winners[0])
 }
 
+test "a save that was refused gives no right to replace the same sketch from another editor" {
+  var mine = SketchFile.open("oak.json"), theirs = SketchFile.open("oak.json")
+  theirs.save("oak.json", with_wire_at(1))
+  expect mine.save("oak.json", with_wire_at(2)) fails ChangedElsewhere {}
+
+  theirs.save_finally("oak.json", with_wire_at(2))
+  expect mine.save("oak.json", with_wire_at(3)) fails ChangedElsewhere {}
+  expect SketchFile.open("oak.json").saved == with_wire_at(2)
+}
+
 test "a failed save leaves a whole sketch, and doesn't stop the next one" {
   var file = SketchFile.open("oak.json")
   file.save("oak.json", with_wire_at(1))
