@@ -33,6 +33,26 @@ test "a save that was refused gives no right to replace the same sketch from ano
   expect SketchFile.open("oak.json").saved == with_wire_at(2)
 }
 
+// This tries every order of four saves, by two editors, of three sketches.
+test "an editor replaces just the sketch that it last opened or saved" {
+  var first = SketchFile.open("oak.json")
+  first.save("oak.json", with_wire_at(0))
+
+  var editors = List.filled(2, SketchFile.open("oak.json")), last_seen = [0, 0], in_file = 0
+  for _ in 0..4 {
+    (editor, feet) = (each(0..2), each(0..3))
+    edit file = editors[editor]
+    if in_file == last_seen[editor] or in_file == feet {
+      file.save_finally("oak.json", with_wire_at(feet))
+      (in_file, last_seen[editor]) = (feet, feet)
+    } else {
+      expect file.save_finally("oak.json", with_wire_at(feet)) fails ChangedElsewhere {}
+    }
+
+    expect SketchFile.open("oak.json").saved == with_wire_at(in_file)
+  }
+}
+
 test "a failed save leaves a whole sketch, and doesn't stop the next one" {
   var file = SketchFile.open("oak.json")
   file.save("oak.json", with_wire_at(1))
