@@ -5,9 +5,10 @@ import ./sketch { Sketch }
 
 pub type SketchFile {
   pub readonly saved: Sketch,
-  // What the file may hold if nobody else has changed it. A save that fails may still have been
-  // written, so there can be more than one.
-  own_contents: List<List<u8>>,
+  // The last of this editor's contents that the file is known to have held.
+  known: List<u8>? = none,
+  // What the last write was to put there. One that fails may still have been written.
+  attempted: List<u8>? = none,
   has_failed: Bool = false,
 }
 
@@ -20,10 +21,10 @@ ChangedElsewhere is Shown {
 // A missing file stands for a blank sketch, and isn't created until there's something to save.
 pub fn SketchFile.open(path: Path) -> SketchFile {
   contents = io.read(path) catch io.Error { reason: :missing, .. } {
-    return SketchFile { saved: Sketch.new(), own_contents: [] }
+    return SketchFile { saved: Sketch.new() }
   }
 
-  SketchFile { saved: json.decode_saved<Sketch>(contents), own_contents: [contents] }
+  SketchFile { saved: json.decode_saved<Sketch>(contents), known: contents }
 }
 
 pub fn SketchFile.is_current(self, job: Sketch) -> Bool { job == @saved and not @has_failed }
@@ -39,25 +40,39 @@ pub fn SketchFile.save_finally(edit self, path: Path, job: Sketch) {
 
 // If the file can't be read, a write either puts it back or says what's wrong.
 fn SketchFile.is_intact(self, path: Path) -> Bool {
-  @own_contents.is_empty() or (@own_contents.has(io.read(path)) catch _ { false })
+  known = @known else return true
+  (io.read(path) == known) catch _ { false }
 }
 
 fn SketchFile.write(edit self, path: Path, job: Sketch) {
   contents = json.encode(job).into_bytes()
   @has_failed = true  // Until the update returns.
-  @own_contents.push_unique(contents)
   io.update(path, wait: 1s, found => {
-    // Rule 7: what's replaced is something that this editor read or wrote.
-    claim if succeeds and found is some(held) {
-      any own in @own_contents { own == held }
-    }
+    claim if succeeds { SketchFile.begin_write(found: found) returned _ }
 
-    if found is some(held) and not @own_contents.any(own => own == held) {
-      fail ChangedElsewhere {}
-    }
-
+    @begin_write(found, contents)
     contents
   })
 
-  self = SketchFile { saved: job, own_contents: [contents] }
+  self = SketchFile { saved: job, known: contents }
+}
+
+// Fails unless `contents` may replace what was found in the file.
+fn SketchFile.begin_write(edit self, found: [u8]?, contents: [u8]) {
+  // Rule 7: the file is changed only if it's missing, or holds what this editor read or wrote.
+  claim succeeds
+    == (found is none or found == old @known or found == old @attempted or found == contents)
+
+  // A save that's refused makes nothing this editor's own.
+  claim if fails { self == old self }
+  claim if succeeds {
+    @attempted == contents and @known == if found is none { old @known } else { found }
+  }
+
+  if found is some(held) {
+    if held != @known and held != @attempted and held != contents { fail ChangedElsewhere {} }
+    @known = held
+  }
+
+  @attempted = contents
 }

@@ -65,6 +65,18 @@ test "a failed save leaves a whole sketch, and doesn't stop the next one" {
   expect SketchFile.open("oak.json").saved == job
 }
 
+test "saves that fail one after another don't make the file look like someone else's" {
+  var file = SketchFile.open("oak.json")
+  simulate(() => {
+    for feet in 1..=3 {
+      file.save("oak.json", with_wire_at(feet)) catch io.Error(_) {}
+    }
+  })
+
+  file.save("oak.json", with_wire_at(4))
+  expect SketchFile.open("oak.json").saved == with_wire_at(4)
+}
+
 test "a power cut after a save keeps it, and one during a save leaves a whole sketch" {
   var file = SketchFile.open("oak.json")
   file.save("oak.json", with_wire_at(1))
