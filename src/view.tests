@@ -106,6 +106,30 @@ test "a cut fades the wood beyond it" {
   expect faded >= 10
 }
 
+// Returns the style of each cell of the drawing that has dots in it, by its column and row.
+fn dotted_cells(edit app: App) -> Map<(Int, Int), Style> {
+  var session = ui.Session.new((80, 24)), cells = Map<(Int, Int), Style>()
+  frame = session.render((edit provider) => with ui.View = edit provider { show(edit app) })
+  for row, runs in frame.runs() {
+    var column = 0
+    for run in runs {
+      for char in run.text.chars {
+        if char is '⠁'..='⣿' { cells[(column, row)] = run.style }
+        column += 1
+      }
+    }
+  }
+
+  cells
+}
+
+test "a cut fades the wood at once, while the cursor is still on it" {
+  // The trunk is in column 20, and right of it there's only the 3 ft twig that's cut.
+  var app = app_after("KK\r\rKKflll\r\t\tx")
+  twig = dotted_cells(edit app).filter((cell, _) => cell.0 > 22)
+  expect not twig.is_empty() and twig.all((_, style) => style.dim)
+}
+
 test "Tab visits the limbs of each fork and the cuts, and brackets slide along the wood" {
   expect [1, 2, 3, 4, 5].map(tabs => app_after(tree_keys + "\t".repeat(tabs)).selected)
     == [10, 20, 30, 35, 10]
