@@ -107,9 +107,9 @@ test "a cut fades the wood beyond it" {
 }
 
 // Returns the style of each cell of the drawing that has dots in it, by its column and row.
-fn dotted_cells(edit app: App) -> Map<(Int, Int), Style> {
-  var session = ui.Session.new((80, 24)), cells = Map<(Int, Int), Style>()
-  frame = session.render((edit provider) => with ui.View = edit provider { show(edit app) })
+fn dotted_cells(draw: fn(edit tui.Frame)) -> Map<(Int, Int), Style> {
+  var frame = tui.Frame.new((52, 22)), cells = Map<(Int, Int), Style>()
+  draw(edit frame)
   for row, runs in frame.runs() {
     var column = 0
     for run in runs {
@@ -125,9 +125,33 @@ fn dotted_cells(edit app: App) -> Map<(Int, Int), Style> {
 
 test "a cut fades the wood at once, while the cursor is still on it" {
   // The trunk is in column 20, and right of it there's only the 3 ft twig that's cut.
-  var app = app_after("KK\r\rKKflll\r\t\tx")
-  twig = dotted_cells(edit app).filter((cell, _) => cell.0 > 22)
+  app = app_after("KK\r\rKKflll\r\t\tx")
+  twig = dotted_cells((edit frame) => picture.draw_editor(edit frame, app))
+    .filter((cell, _) => cell.0 > 22)
   expect not twig.is_empty() and twig.all((_, style) => style.dim)
+}
+
+test "wherever the cursor is on the tree, only the wood that stands is bright" (
+  branches: Branches,
+  picks: (u8, u8),
+) {
+  var job = Sketch.new()
+  for piece in grown_tree(branches.first_items(4)).pieces { job.grow(piece.parent, piece.tip) }
+  for pick in [picks.0, picks.1] { job.toggle_cut(pick % job.wood.size()) }
+  standing = dotted_cells((edit frame) => picture.draw_scene(edit frame, Scene.after(job)))
+
+  var app = App.new(job)
+  for _ in 0..job.wood.limbs().size + job.cuts.size {
+    app.hop(is_backward: false)
+    var sliding = copy app
+    for _ in 0..3 {
+      for cell, style in dotted_cells((edit frame) => picture.draw_editor(edit frame, sliding)) {
+        expect style.dim or standing.has(cell)
+      }
+
+      sliding.slide_inward()
+    }
+  }
 }
 
 test "Tab visits the limbs of each fork and the cuts, and brackets slide along the wood" {
