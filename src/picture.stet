@@ -7,12 +7,16 @@ import ./scene { Ink, Scene }
 import ./viewport { Spot, Viewport }
 
 const pen_style = Style { color: :cyan, bold: true }
+const faded_pen_style = Style { color: :cyan, dim: true }
 const wire_style = Style { color: :numbered(39), bold: true }
 const regrowth_style = Style { color: :magenta }
 const cut_style = Style { color: :yellow, bold: true }
 
 // This many pieces are lit up at the cursor, to show which limb of a fork it points to.
 const lit_pieces = 3
+
+// Fallen wood is only a trail of dots, so that it fades on a terminal with no colors too.
+const fallen_spacing = 2.5
 
 // A character that's drawn over the dots.
 data Mark { cell: (Int, Int), char: Char, style: Style }
@@ -63,11 +67,18 @@ fn draw_pen(edit canvas: Canvas, editor: App, view: Viewport) {
     return canvas.line(view.spot(start), view.spot(editor.cursor), pen_style)
   }
 
+  has_fallen = editor.sketch.wood.fallen(editor.sketch.cuts)
   var next = editor.selected
   for _ in 0..lit_pieces {
     piece = next else return
     line = editor.sketch.wood.segment(piece)
-    canvas.line(view.spot(line.from), view.spot(line.to), pen_style)
+    (from, to) = (view.spot(line.from), view.spot(line.to))
+    if has_fallen[piece] {
+      canvas.line(from, to, faded_pen_style, spacing: fallen_spacing)
+    } else {
+      canvas.line(from, to, pen_style)
+    }
+
     next = editor.sketch.wood.first_child(piece)
   }
 }
@@ -89,9 +100,8 @@ fn draw_strokes(edit canvas: Canvas, shown: Scene, view: Viewport) {
     (from, to) = (view.spot(stroke.line.from), view.spot(stroke.line.to))
     style = style_of(stroke.ink)
 
-    // Fallen wood is only a trail of dots, so that it fades on a terminal with no colors too.
     if stroke.ink is :fallen {
-      canvas.line(from, to, style, spacing: 2.5)
+      canvas.line(from, to, style, spacing: fallen_spacing)
       continue
     }
 
