@@ -187,6 +187,12 @@ test "trial cuts that take too many leaves bring a warning" {
   expect screen_after("{tree_keys}\x1b[Zxa").contains("allowed 24%")
 }
 
+test "a slanting twig's leaves count in full toward the limit" {
+  // The twigs are 21 ft straight up and 7.07 ft on a slant, so the second has 25.2% of the leaves.
+  screen = screen_after("KK\r\rKKKKkfKL\r\x1b[Zx")
+  expect screen.contains("Leaves lost: 26%") and screen.contains("allowed 25%")
+}
+
 test "s replaces the trial cuts with cuts at forks, and u brings them back" {
   keys = "{tree_keys}\t]xJLLLLKlllw"
   expect app_after("{keys}s").sketch.cuts == [35]
