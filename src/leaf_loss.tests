@@ -25,3 +25,24 @@ test "the loss agrees with a walk down from each leaf" (branches: Branches, pick
 
   expect LeafLoss.of(wood, cuts).lost == lost
 }
+
+// The tolerance is what an error of a thousandth in each piece's leaves could add up to.
+test "the share lost is that of the leafy wood's true length, at any slant" (
+  branches: Branches,
+  pick: u8,
+) {
+  wood = grown_tree(branches)
+  cut = pick % wood.size()
+  var lost = 0.0, total = 0.0
+  for piece, count in wood.leaves() {
+    if count == 0 { continue }
+    line = wood.segment(piece)
+    inches = F64((line.to.x - line.from.x).pow(2) + (line.to.y - line.from.y).pow(2)).sqrt()
+    total += inches
+    if crosses_a_cut(wood, piece, [cut]) { lost += inches }
+  }
+
+  loss = LeafLoss.of(wood, [cut])
+  expect (F64(loss.lost) * total - lost * F64(loss.total)).abs()
+    <= 0.00025 * total * F64(loss.total)
+}
