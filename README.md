@@ -13,7 +13,7 @@ terminal of at least 80 by 24, with a font that has braille characters.
 ## Try it
 Press `e` for an example tree, `s` for suggested cuts, and `p` to see before and after and write
 them to oak-sheet.svg, which a browser can print. The cuts take 18% of the leaves, and the next
-visit is in 1.2 years. Press Esc, `Y` and `s` to ask for two years, and it warns that this takes 31%.
+visit is in 1.2 years. Press Esc, `Y` and `s` to ask for two years, and it warns that this takes 32%.
 
 To draw your own in a blank sketch, move up and press Enter for the trunk. Then press Enter to start
 a branch, move, and press Enter to end it. Move to where a wire passes, and press `w`.
@@ -39,8 +39,9 @@ a branch, move, and press Enter to end it. Move to where a wire passes, and pres
   from, just that wood is faded, "after" leaves just that out, and "before" has it all.
 - Drawing a branch adds one chain of wood from its joint to its end, and erasing takes just what's
   beyond the piece. The other wood keeps its place, its joints and its cuts.
-- A piece with no fork beyond it has leaves for its own length, and other wood has none. The leaves
-  lost are those on the wood that falls, each counted once, however the cuts are nested.
+- A piece with no fork beyond it has leaves for its own length, to a thousandth of an inch, and
+  other wood has none. The leaves lost are those on the wood that falls, each counted once, however
+  the cuts are nested.
 - The cuts that are counted are those that aren't on wood that falls anyway, each once. They bring
   down the same wood as all the cuts do.
 - The distance from wood to a wire is that of its nearest part, rounded down to an inch.

@@ -1,7 +1,8 @@
-// Places in the side view. Every length is in whole inches, and the trunk stands at (0, 0).
+// Places in the side view. Lengths are in whole inches, and the trunk stands at (0, 0).
 part proofs/geometry
 
 pub const foot = 12
+pub const mils_per_inch = 1000
 
 // The paper is larger than any tree. Its edge keeps squared distances exact in an Int.
 pub const paper_size = 500 * foot
@@ -36,6 +37,15 @@ pub fn distance(a: Point, b: Point) -> Size {
 pub spec fn square(n: Int) -> Int { n * n }
 
 pub data Segment { from: Point, to: Point }
+
+// This is for lengths that are added up, since whole inches would lose part of each slanting one.
+pub fn Segment.length_in_mils(self) -> Size {
+  claim square(result)
+    <= 1_000_000 * (square(@from.x - @to.x) + square(@from.y - @to.y))
+    < square(result + 1)
+
+  (squared_distance(@from, @to) * mils_per_inch * mils_per_inch).isqrt()
+}
 
 // Whether the place that's `part / whole` of the way along is nearer to `point` than `inches`.
 // Every length is multiplied by `whole`, so that nothing is rounded.
@@ -87,6 +97,8 @@ pub fn Segment.foot_marks(self) -> List<Point> {
   })
 }
 
+// Halves are rounded away from `from`, so that a branch is as long as its mirror image.
 fn part_way(from: Int, to: Int, part: Int, parts: Int) -> Int {
-  from + (2 * (to - from) * part + parts).floor_div(2 * parts)
+  way = (2 * (to - from).abs() * part + parts) / (2 * parts)
+  if to < from { from - way } else { from + way }
 }

@@ -1,5 +1,5 @@
 // What a drawing of a sketch has in it, whether it's for the terminal or for paper.
-import ./geometry { Point, Segment, distance, foot }
+import ./geometry { Point, Segment, distance, foot, mils_per_inch }
 import ./regrowth
 import ./sketch { Sketch }
 import ./viewport { Extent, Spot, Viewport }
@@ -134,7 +134,9 @@ table ink(has_fallen: Bool, is_too_close: Bool, has_leaves: Bool) -> Ink {
 
 // A limb's cross-section is in proportion to the leaves that it feeds. This is only for looks, so
 // it stops at a width that still leaves room for the rest of the drawing.
-fn thickness(leaves_carried: Size) -> F64 { min(0.4 * F64(leaves_carried).sqrt(), 24) }
+fn thickness(leaves_carried: Size) -> F64 {
+  min(0.4 * F64(leaves_carried / mils_per_inch).sqrt(), 24)
+}
 
 fn cut_marks(job: Sketch) -> List<CutMark> {
   needed = job.needed_cuts()

@@ -204,26 +204,17 @@ pub spec fn Tree.has_fork_beyond(self, piece: Int) -> Bool {
   any fork in 0..@pieces.size { @forks_at(fork) and @is_beyond(fork, piece) }
 }
 
-// Returns the leaves on each piece, in inches of leafy wood. They grow on the wood that has no fork
-// beyond it.
+// Returns the leaves on each piece, in thousandths of an inch of leafy wood. They grow on the wood
+// that has no fork beyond it.
 pub fn Tree.leaves(self) -> List<Size> {
   // A piece has only its own leaves, and none of those on the wood that grows from it.
   claim result.size == @pieces.size
   claim every piece in 0..result.size {
-    result[piece]
-      == if @has_fork_beyond(piece) {
-        0
-      } else {
-        distance(@line_of(piece).from, @line_of(piece).to)
-      }
+    result[piece] == if @has_fork_beyond(piece) { 0 } else { @line_of(piece).length_in_mils() }
   }
 
   is_bare = @bare_pieces()
-  List<Size>.filled_by(@size(), at => if is_bare[at] {
-    0
-  } else {
-    distance(@base(at), @pieces[at].tip)
-  })
+  List<Size>.filled_by(@size(), at => if is_bare[at] { 0 } else { @segment(at).length_in_mils() })
 }
 
 fn Tree.bare_pieces(self) -> List<Bool> {

@@ -1,5 +1,7 @@
-import ./geometry { at_feet, foot }
+import ./geometry { at_feet, foot, mils_per_inch }
 import ./samples { Branches, forked_tree, grown_tree }
+
+const leafy_foot = foot * mils_per_inch
 
 test "a branch is a chain of pieces from its parent's tip" {
   wood = forked_tree()
@@ -17,11 +19,12 @@ test "the nearest piece to a joint is the one that begins there" {
 
 test "leaves grow only past the last fork" {
   for at, leaves in forked_tree().leaves() {
-    expect leaves == if at is 10..=19 | 30..=39 { foot } else { 0 }
+    expect leaves == if at is 10..=19 | 30..=39 { leafy_foot } else { 0 }
   }
 
   carried = forked_tree().leaves_carried()
-  expect (carried[0], carried[20], carried[37]) == (20 * foot, 10 * foot, 3 * foot)
+  expect (carried[0], carried[20], carried[37])
+    == (20 * leafy_foot, 10 * leafy_foot, 3 * leafy_foot)
 }
 
 test "the leaves are those between each twig's end and its fork" (branches: Branches) {
@@ -32,7 +35,7 @@ test "the leaves are those between each twig's end and its fork" (branches: Bran
 
     var next: Size? = end
     while next is some(at) and wood.pieces.count(piece => piece.parent == some(at)) < 2 {
-      expected[at] += distance(wood.base(at), wood.pieces[at].tip)
+      expected[at] += wood.segment(at).length_in_mils()
       next = wood.pieces[at].parent
     }
   }
@@ -40,11 +43,19 @@ test "the leaves are those between each twig's end and its fork" (branches: Bran
   expect wood.leaves().map(count => Int(count)) == expected
 }
 
+test "a branch has as many leaves as its mirror image" {
+  (right, up) = (each(1..=15), each(1..=15))
+  var wood = Tree.new(), mirrored = Tree.new()
+  wood.grow(none, at_feet(right, up))
+  mirrored.grow(none, at_feet(-right, up))
+  expect wood.leaves() == mirrored.leaves()
+}
+
 test "a bend isn't a fork" {
   var wood = Tree.new()
   wood.grow(none, at_feet(0, 2))
   wood.grow(1, at_feet(2, 2))
-  expect wood.leaves() == [foot, foot, foot, foot]
+  expect wood.leaves() == List.filled(4, leafy_foot)
 }
 
 fn fallen_pieces(wood: Tree, cuts: [Size]) -> List<Int> {
