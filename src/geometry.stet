@@ -86,15 +86,25 @@ pub fn Segment.distance_to(self, point: Point) -> Size {
   (across * across / squared_length).isqrt()
 }
 
+// Returns the place on the segment that's nearest to `point`, to the nearest inch.
+pub fn Segment.nearest_place(self, point: Point) -> Point {
+  squared_length = squared_distance(@from, @to)
+  along = (point.x - @from.x) * (@to.x - @from.x) + (point.y - @from.y) * (@to.y - @from.y)
+  if along <= 0 { return @from }
+  if along >= squared_length { return @to }
+  @place_at(along, squared_length)
+}
+
 // Returns the points that divide the segment into parts of about a foot, ending with `to`.
 pub fn Segment.foot_marks(self) -> List<Point> {
   claim result.last() == @to
 
   parts = max(nearest_foot(distance(@from, @to)), 1)
-  List.filled_by(parts, part => Point {
-    x: part_way(@from.x, @to.x, part + 1, parts),
-    y: part_way(@from.y, @to.y, part + 1, parts),
-  })
+  List.filled_by(parts, part => @place_at(part + 1, parts))
+}
+
+fn Segment.place_at(self, part: Int, parts: Int) -> Point {
+  Point { x: part_way(@from.x, @to.x, part, parts), y: part_way(@from.y, @to.y, part, parts) }
 }
 
 // Halves are rounded away from `from`, so that a branch is as long as its mirror image.

@@ -147,6 +147,6 @@ fn cut_marks(job: Sketch) -> List<CutMark> {
 
 fn first_regrowth(job: Sketch) -> List<Point> {
   gap = regrowth.narrowest_gap(job.wood, job.cuts, job.wires) else return []
-  way = Segment { from: job.wood.pieces[gap.piece].tip, to: gap.wire }
+  way = Segment { from: job.wood.segment(gap.piece).nearest_place(gap.wire), to: gap.wire }
   way.foot_marks().filter(mark => distance(mark, gap.wire) >= job.settings.clearance)
 }
