@@ -22,6 +22,9 @@ Options is cli.Cli { file as "FILE" }
 // Rule 7: the sheet aside, files are only written by an update, which first looks at what's there.
 claim never uses files except [files.read, io.update, print_sheet]
 
+// Nothing else updates a file, since only these two check whose it is.
+claim never uses files except [files.read, SketchFile.save, SketchFile.save_finally, print_sheet]
+
 // How long the program has to finish after a signal such as SIGTERM.
 const time_to_stop = 5s
 const save_interval = 250ms

@@ -81,6 +81,13 @@ pub fn Scene.before(job: Sketch) -> Scene {
     }
   }
 
+  claim every stroke in result.strokes {
+    (any piece in 0..job.wood.pieces.size { stroke.line == job.wood.line_of(piece) })
+      and stroke.ink is not :fallen
+      and (stroke.ink is :too_close)
+        == any wire in job.wires { stroke.line.comes_within(job.settings.clearance, wire) }
+  }
+
   var uncut = copy job
   uncut.clear_cuts()
   Scene { ..Scene.new(uncut), cuts: cut_marks(job) }

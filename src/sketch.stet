@@ -164,3 +164,8 @@ pub fn Sketch.needed_cuts(self) -> List<Size> {
 
 // Rule 7, as far as the file's format goes.
 claim every job: Sketch { json.try_decode<Sketch>(json.encode(job)) == job }
+
+// That's also so for the stricter reader that opens the file.
+claim every job: Sketch {
+  (json.decode_saved<Sketch>(json.encode(job)) == job) catch _ { false }
+}
