@@ -4,11 +4,19 @@
 - **When is the next visit due?** The spec doesn't say whether regrowth may go as far as the wire,
   or only as far as the clearance. We took the safer reading: the visit is due when it reaches the
   clearance. All standing wood, even the trunk, is taken to sprout straight toward the nearest wire,
-  and no faster after a cut than before.
+  and no faster after a cut than before. A tree that's felled at the ground doesn't sprout. Gaps are
+  rounded down to an inch, so at 3 in of growth a year a visit can be 0.4 years early.
 - **Where are the leaves?** The foreman draws only wood. We put leaves evenly along the wood that
-  has no fork beyond it, and measure the clearance to the wood.
+  has no fork beyond it, and measure the clearance to the wood. So one small twig can change the
+  share a lot: of two 20 ft limbs, cutting one takes 50%, but only 10% if it has a 1 ft twig near its
+  end, and then there's no warning. Should leaves instead cover the last few feet of every twig?
 - **Which forks are suitable?** We took any fork at which another limb is left growing. A sketch has
   no diameters, so the trade's rule that this limb be a third as thick as the cut one isn't applied.
+  Even a 1 ft twig counts, or one that's hidden because a branch was drawn along another, so a
+  proposal can top a tree. Should the limb that's left need some share of the leaves?
+- **Should a copy that only looked at a sketch protect it?** We took rule 7 to say so. If another
+  copy has edited the file, quitting prints the old sketch and exits with 1, and if the file was
+  renamed or removed, quitting writes it again. The alternative is to quit quietly.
 
 ## Rules that always hold
 1. A cut removes exactly the wood that grows beyond it.

@@ -36,7 +36,8 @@ a branch, move, and press Enter to end it. Move to where a wire passes, and pres
 
 ## What's proved
 - A cut removes exactly the wood that grows beyond it. In the list of lines that a drawing is made
-  from, just that wood is faded, "after" leaves just that out, and "before" has it all.
+  from, just that wood is faded, "after" leaves just that out, and "before" has it all. In each,
+  just the standing wood that's inside the clearance is red.
 - Drawing a branch adds one chain of wood from its joint to its end, and erasing takes just what's
   beyond the piece. The other wood keeps its place, its joints and its cuts.
 - A piece with no fork beyond it has leaves for its own length, to a thousandth of an inch, and
@@ -60,17 +61,19 @@ The proofs are about calls that return. The program isn't proved never to panic.
 
 ## What's checked as it runs
 - A file is checked when it's opened, and refused if it isn't a valid sketch.
-- Each save checks that the file is missing, or holds what this editor read or wrote. The compiler
-  checks that only the sheet is written in any other way. Two copies of this program take turns, but
-  a write by another program in the instant before a save can be lost.
+- A save changes the file only if that's missing, or holds what this editor read, wrote or last began
+  to write. The compiler checks that only the code for saving and for the sheet writes to files. Two
+  copies of this program take turns, but a write by another program in the instant before a save can
+  be lost.
 
 ## What's only tested
-- Which key does what, which piece the cursor picks, and undo.
+- Which key does what and that it changes nothing else, which piece the cursor picks, and undo.
 - That a new branch is straight, with joints about a foot apart.
+- Where the cuts and the regrowth are drawn, and that fallen wood stays faded at the cursor.
 - Turning the figures, the warnings and the lines into the screen and the sheet. After generated
   edits, the figures and the warnings on both are compared with a plain model's.
-- Saving, with a failing disk, power cuts, editors that save at once, and a file that's replaced or
-  removed while it's open.
+- Saving, with a failing disk, power cuts, editors that save at once or in turn, and a file that's
+  replaced or removed while it's open.
 
 The estimate is only as good as a flat sketch and steady growth. NOTES.md has its assumptions.
 
