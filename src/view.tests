@@ -193,6 +193,17 @@ test "a slanting twig's leaves count in full toward the limit" {
   expect screen.contains("Leaves lost: 26%") and screen.contains("allowed 25%")
 }
 
+// A 10 ft trunk with a 20 ft limb to each side. The cursor is left at the end of the left one.
+const two_limb_keys = "KK\r\rLLllKKKkfHHhhKKKk\r"
+
+test "a twig near the end of a limb doesn't hide the warning when that limb is cut" {
+  // The cut takes 21 ft of 41.
+  keys = "{two_limb_keys}LLLLljjjj\rl\rHHJJjjlk[x"
+  shown = each(screen_after(keys), sheet.svg(app_after(keys).sketch, "oak"))
+  expect shown.contains("Leaves lost: 52%") and shown.contains("allowed 25%")
+  expect screen_after("{keys}x").contains("52% of the leaves grow beyond here.")
+}
+
 test "s replaces the trial cuts with cuts at forks, and u brings them back" {
   keys = "{tree_keys}\t]xJLLLLKlllw"
   expect app_after("{keys}s").sketch.cuts == [35]
