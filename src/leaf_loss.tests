@@ -1,4 +1,4 @@
-import ./samples { Branches, crosses_a_cut, forked_tree, grown_tree }
+import ./samples { Branch, Branches, crosses_a_cut, forked_tree, grown_tree, plain_leaves }
 
 test "nested and repeated cuts count their leaves once" {
   expect LeafLoss.of(forked_tree(), [30]).percent() == 25
@@ -19,11 +19,34 @@ test "the loss agrees with a walk down from each leaf" (branches: Branches, pick
   wood = grown_tree(branches)
   cuts = picks.map(pick => Size(pick % wood.size()))
   var lost = 0
-  for piece, count in wood.leaves() {
+  for piece, count in plain_leaves(wood) {
     if crosses_a_cut(wood, piece, cuts) { lost += count }
   }
 
-  expect LeafLoss.of(wood, cuts).lost == lost
+  expect LeafLoss.of(wood, cuts) == LeafLoss { lost, total: plain_leaves(wood).sum() }
+}
+
+test "drawing more wood beyond a cut never lowers the share that it takes" (
+  branches: Branches,
+  picks: (u8, List<u8>),
+  added: Branch,
+) {
+  var wood = grown_tree(branches)
+  cuts = ([picks.0] + picks.1.first_items(2)).map(pick => Size(pick % wood.size()))
+  before = LeafLoss.of(wood, cuts)
+
+  falling = List
+    .filled_by(wood.size(), piece => Size(piece))
+    .filter(piece => crosses_a_cut(wood, piece, cuts))
+  parent = falling[added.from % falling.size]
+  start = wood.pieces[parent].tip
+  end = start.stepped(added.right, added.up)
+  if end == start { return }  // The editor refuses a branch with no length.
+
+  wood.grow(parent, end)
+  after = LeafLoss.of(wood, cuts)
+  expect after.lost * before.total >= before.lost * after.total
+  expect after.percent() >= before.percent()
 }
 
 // The tolerance is what an error of a thousandth in each piece's leaves could add up to.
@@ -34,7 +57,7 @@ test "the share lost is that of the leafy wood's true length, at any slant" (
   wood = grown_tree(branches)
   cut = pick % wood.size()
   var lost = 0.0, total = 0.0
-  for piece, count in wood.leaves() {
+  for piece, count in plain_leaves(wood) {
     if count == 0 { continue }
     line = wood.segment(piece)
     inches = F64((line.to.x - line.from.x).pow(2) + (line.to.y - line.from.y).pow(2)).sqrt()

@@ -43,3 +43,14 @@ pub fn crosses_a_cut(wood: Tree, piece: Size, cuts: [Size]) -> Bool {
 
   false
 }
+
+// A plain version of the leaves on each piece. The crown's wood has a fork on its way to the
+// ground, unless there's no fork at all.
+pub fn plain_leaves(wood: Tree) -> List<Size> {
+  pieces = List.filled_by(wood.size(), piece => Size(piece))
+  forks = pieces.filter(fork => wood.pieces.count(child => child.parent == some(fork)) >= 2)
+  pieces.map(piece => {
+    is_past_a_fork = wood.pieces[piece].parent is some(below) and crosses_a_cut(wood, below, forks)
+    if is_past_a_fork or forks.is_empty() { wood.segment(piece).length_in_mils() } else { 0 }
+  })
+}

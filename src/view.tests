@@ -2,7 +2,7 @@
 import json
 import ./geometry { at_feet }
 import ./job_settings { Settings }
-import ./samples { Branches, Step, crosses_a_cut, cut_twice, forked_tree, grown_tree }
+import ./samples { Branches, Step, crosses_a_cut, cut_twice, forked_tree, grown_tree, plain_leaves }
 import ./sheet
 import ./sketch { Sketch }
 
@@ -329,7 +329,7 @@ data Findings { cuts: Text, lost: Text, visit: Text, is_over_limit: Bool, is_ins
 
 fn plain_findings(job: Sketch) -> Findings {
   var cuts = 0, stubs = 0, lost = 0, total = 0, gaps = List<Int>()
-  for at, leaves in job.wood.leaves() {
+  for at, leaves in plain_leaves(job.wood) {
     total += leaves
     if not crosses_a_cut(job.wood, at, job.cuts) {
       for wire in job.wires { gaps.push(job.wood.distance_to(at, wire)) }
