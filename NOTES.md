@@ -6,10 +6,6 @@
   clearance. All standing wood, even the trunk, is taken to sprout straight toward the nearest wire,
   and no faster after a cut than before. A tree that's felled at the ground doesn't sprout. Gaps are
   rounded down to an inch, so at 3 in of growth a year a visit can be 0.4 years early.
-- **Where are the leaves?** The foreman draws only wood. We put leaves evenly along the wood that
-  has no fork beyond it, and measure the clearance to the wood. So one small twig can change the
-  share a lot: of two 20 ft limbs, cutting one takes 50%, but only 10% if it has a 1 ft twig near its
-  end, and then there's no warning. Should leaves instead cover the last few feet of every twig?
 - **Which forks are suitable?** We took any fork at which another limb is left growing. A sketch has
   no diameters, so the trade's rule that this limb be a third as thick as the cut one isn't applied.
   Even a 1 ft twig counts, or one that's hidden because a branch was drawn along another, so a
@@ -20,7 +16,8 @@
 
 ## Rules that always hold
 1. A cut removes exactly the wood that grows beyond it.
-2. No leaf is counted twice, however the cuts are nested.
+2. No leaf is counted twice, however the cuts are nested, and drawing more wood beyond a cut never
+   lowers the share of leaves that it takes.
 3. Proposed cuts fall only at forks, and never leave a bare stump there.
 4. After the proposed cuts, no wood is inside the clearance. If no cuts at forks can do that, I'm told.
 5. If the cuts take more than the allowed share of leaves, I'm told.
@@ -40,6 +37,8 @@
   99. If no forks allow that many, it uses the most whole years that they do, and says so.
 - Proposed cuts aren't scaled back to meet the leaf limit, since the clearance comes first.
 - If no cuts at forks can clear the wires, nothing is proposed and the trial cuts stay.
+- Drawings show leaves only on wood that has no fork beyond it. A limb's drawn thickness follows all
+  the leaves that it carries. The clearance is measured to the wood.
 - The share of leaves lost is rounded up. A loss exactly at the limit is allowed.
 - The count of cuts leaves out those on wood that falls anyway.
 - With no wires, or no wood left standing, no visit is needed.

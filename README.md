@@ -12,8 +12,8 @@ terminal of at least 80 by 24, with a font that has braille characters.
 
 ## Try it
 Press `e` for an example tree, `s` for suggested cuts, and `p` to see before and after and write
-them to oak-sheet.svg, which a browser can print. The cuts take 18% of the leaves, and the next
-visit is in 1.2 years. Press Esc, `Y` and `s` to ask for two years, and it warns that this takes 32%.
+them to oak-sheet.svg, which a browser can print. The cuts take 13% of the leaves, and the next
+visit is in 1.2 years. Press Esc, `Y` and `s` to ask for two years, and it warns that this takes 28%.
 
 To draw your own in a blank sketch, move up and press Enter for the trunk. Then press Enter to start
 a branch, move, and press Enter to end it. Move to where a wire passes, and press `w`.
@@ -34,14 +34,19 @@ a branch, move, and press Enter to end it. Move to where a wire passes, and pres
 | `v`, `p` | View before and after, write the sheet to print |
 | `u`, `?`, `q` | Undo, help, quit |
 
+## The share of leaves
+The share is an estimate by length. The crown is all the wood beyond the tree's lowest fork, or the
+whole tree if it has no fork. Every foot of it stands for the same amount of leaves, and the trunk
+below it has none. So a twig low on the trunk makes the trunk above it count.
+
 ## What's proved
 - A cut removes exactly the wood that grows beyond it. In the list of lines that a drawing is made
   from, just that wood is faded, "after" leaves just that out, and "before" has it all. In each,
   just the standing wood that's inside the clearance is red.
 - Drawing a branch adds one chain of wood from its joint to its end, and erasing takes just what's
   beyond the piece. The other wood keeps its place, its joints and its cuts.
-- A piece with no fork beyond it has leaves for its own length, to a thousandth of an inch, and
-  other wood has none. The leaves lost are those on the wood that falls, each counted once, however
+- A piece of the crown has leaves for its own length, to a thousandth of an inch, and the trunk
+  below it has none. The leaves lost are those on the wood that falls, each counted once, however
   the cuts are nested.
 - The cuts that are counted are those that aren't on wood that falls anyway, each once. They bring
   down the same wood as all the cuts do.
@@ -69,7 +74,8 @@ The proofs are about calls that return. The program isn't proved never to panic.
 ## What's only tested
 - Which key does what and that it changes nothing else, which piece the cursor picks, and undo.
 - That a new branch is straight, with joints about a foot apart.
-- Where the cuts and the regrowth are drawn, and that fallen wood stays faded at the cursor.
+- Where the leaves, the cuts and the regrowth are drawn, how thick the wood is, and that fallen wood
+  stays faded at the cursor.
 - Turning the figures, the warnings and the lines into the screen and the sheet. After generated
   edits, the figures and the warnings on both are compared with a plain model's.
 - Saving, with a failing disk, power cuts, editors that save at once or in turn, and a file that's

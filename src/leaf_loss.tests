@@ -1,9 +1,9 @@
 import ./samples { Branch, Branches, crosses_a_cut, forked_tree, grown_tree, plain_leaves }
 
 test "nested and repeated cuts count their leaves once" {
-  expect LeafLoss.of(forked_tree(), [30]).percent() == 25
-  expect LeafLoss.of(forked_tree(), [30, 30, 33]).percent() == 25
-  expect LeafLoss.of(forked_tree(), [30, 20, 37]).percent() == 50
+  expect LeafLoss.of(forked_tree(), [30]).percent() == 17
+  expect LeafLoss.of(forked_tree(), [30, 30, 33]).percent() == 17
+  expect LeafLoss.of(forked_tree(), [30, 20, 37]).percent() == 67
   expect LeafLoss.of(forked_tree(), [0, 10, 20]).percent() == 100
 }
 

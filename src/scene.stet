@@ -114,15 +114,16 @@ pub fn Scene.after(job: Sketch) -> Scene {
 fn strokes(job: Sketch) -> List<Stroke> {
   claim show_all_wood(result, job)
 
-  (leaves, carried) = (job.wood.leaves(), job.wood.leaves_carried())
+  (is_bare, carried) = (job.wood.bare_pieces(), job.wood.leaves_carried())
   var drawn = List<Stroke>()
   for piece, has_fallen in job.wood.fallen(job.cuts) {
     invariant drawn.size == piece and every done in 0..piece { drawn[done].shows(job, done) }
 
     is_too_close = job.wood.is_within(piece, job.settings.clearance, job.wires)
-    has_leaves = leaves[piece] > 0
+    line = job.wood.segment(piece)
+    has_leaves = not is_bare[piece] and line.from != line.to
     drawn.push(Stroke {
-      line: job.wood.segment(piece),
+      line,
       width: thickness(carried[piece]),
       ink: ink(has_fallen, is_too_close, has_leaves),
       leaf: if not has_leaves { none } else if piece % 2 == 0 { :left } else { :right },

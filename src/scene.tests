@@ -1,4 +1,27 @@
 import json
+import ./samples { forked_tree }
+
+test "leaves are drawn only on the outer twigs, and a limb is as thick as all that it carries" {
+  var job = Sketch.new()
+  for piece in forked_tree().pieces { job.grow(piece.parent, piece.tip) }
+  drawn = Scene.new(job).strokes
+  by_piece = List.filled_by(job.wood.size(), piece => {
+    drawn.first_where(stroke => stroke.line == job.wood.segment(piece)) else panic("it's drawn")
+  })
+
+  for piece, stroke in by_piece {
+    is_twig = piece is 10..=19 | 30..=39
+    expect (stroke.leaf is not none) == is_twig and (stroke.ink is :leaf) == is_twig
+  }
+
+  expect [0, 9, 10, 20, 29].map(piece => by_piece[piece].width)
+    == [30, 30, 10, 20, 11].map(feet => thickness(feet * foot * mils_per_inch))
+}
+
+test "a piece with no length has no leaf, which would have no way to point" {
+  job = json.decode_saved<Sketch>(`{"wood":{"pieces":[{"tip":{"x":0,"y":0}}]}}`)
+  expect Scene.new(job).strokes[0].leaf is none
+}
 
 test "the regrowth starts from the side of a long piece, if that's nearest" {
   job = json.decode_saved<Sketch>(

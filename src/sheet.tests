@@ -42,8 +42,8 @@ test "the sheet has the years until the next visit, and any warning" {
   var job = pruned_example()
   expect svg(job, "oak").contains("Next visit: 1.2 years")
     and not svg(job, "oak").contains("allowed")
-  job.settings.allowed_percent = 17
-  expect svg(job, "oak").contains("more than the allowed 17% of the leaves")
+  job.settings.allowed_percent = 12
+  expect svg(job, "oak").contains("more than the allowed 12% of the leaves")
   job.clear_cuts()
   expect svg(job, "oak").contains("Wood is inside the clearance.")
 }

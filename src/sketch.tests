@@ -4,9 +4,9 @@ test "a nested cut isn't needed until the cut below it is taken back" {
   var job = Sketch { wood: forked_tree() }
   job.toggle_cut(33)
   job.toggle_cut(20)
-  expect job.needed_cuts() == [20] and job.leaf_loss().percent() == 50
+  expect job.needed_cuts() == [20] and job.leaf_loss().percent() == 67
   job.toggle_cut(20)
-  expect job.needed_cuts() == [33] and job.leaf_loss().percent() == 10
+  expect job.needed_cuts() == [33] and job.leaf_loss().percent() == 7
 }
 
 test "erasing leaves the other wood and its cuts where they were" (

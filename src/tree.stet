@@ -200,24 +200,33 @@ pub fn Tree.first_child(self, parent: Size) -> Size? {
   @pieces.find_where(piece => piece.parent == some(parent))
 }
 
-pub spec fn Tree.has_fork_beyond(self, piece: Int) -> Bool {
-  any fork in 0..@pieces.size { @forks_at(fork) and @is_beyond(fork, piece) }
+// The crown is all the wood beyond the lowest fork, or the whole tree if it has no fork.
+pub spec fn Tree.is_in_crown(self, piece: Int) -> Bool {
+  (any fork in 0..@pieces.size { @forks_at(fork) and @is_beyond(@parent_of(piece), fork) })
+    or every fork in 0..@pieces.size { not @forks_at(fork) }
 }
 
-// Returns the leaves on each piece, in thousandths of an inch of leafy wood. They grow on the wood
-// that has no fork beyond it.
+// Returns the leaves on each piece, in thousandths of an inch of the crown's wood.
 pub fn Tree.leaves(self) -> List<Size> {
   // A piece has only its own leaves, and none of those on the wood that grows from it.
   claim result.size == @pieces.size
   claim every piece in 0..result.size {
-    result[piece] == if @has_fork_beyond(piece) { 0 } else { @line_of(piece).length_in_mils() }
+    result[piece] == if @is_in_crown(piece) { @line_of(piece).length_in_mils() } else { 0 }
   }
 
-  is_bare = @bare_pieces()
-  List<Size>.filled_by(@size(), at => if is_bare[at] { 0 } else { @segment(at).length_in_mils() })
+  // Wood comes after what it grows from, so the pieces up to the first fork are just the trunk.
+  lowest_fork = @child_counts().find_where(count => count >= 2)
+  List<Size>.filled_by(@size(), at => {
+    if lowest_fork is some(fork) and at <= fork { 0 } else { @segment(at).length_in_mils() }
+  })
 }
 
-fn Tree.bare_pieces(self) -> List<Bool> {
+pub spec fn Tree.has_fork_beyond(self, piece: Int) -> Bool {
+  any fork in 0..@pieces.size { @forks_at(fork) and @is_beyond(fork, piece) }
+}
+
+// Returns whether each piece is drawn without leaves, as all but the outer twigs are.
+pub fn Tree.bare_pieces(self) -> List<Bool> {
   claim result.size == @pieces.size
   claim every piece in 0..result.size { result[piece] == @has_fork_beyond(piece) }
 

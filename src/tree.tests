@@ -17,30 +17,32 @@ test "the nearest piece to a joint is the one that begins there" {
   expect Tree.new().nearest_piece(origin) is none
 }
 
-test "leaves grow only past the last fork" {
+test "every foot of the crown has the same leaves, and the trunk has none" {
   for at, leaves in forked_tree().leaves() {
-    expect leaves == if at is 10..=19 | 30..=39 { leafy_foot } else { 0 }
+    expect leaves == if at >= 10 { leafy_foot } else { 0 }
   }
 
   carried = forked_tree().leaves_carried()
   expect (carried[0], carried[20], carried[37])
-    == (20 * leafy_foot, 10 * leafy_foot, 3 * leafy_foot)
+    == (30 * leafy_foot, 20 * leafy_foot, 3 * leafy_foot)
 }
 
-test "the leaves are those between each twig's end and its fork" (branches: Branches) {
+test "only the wood between each twig's end and its fork is drawn with leaves" (
+  branches: Branches,
+) {
   wood = grown_tree(branches)
-  var expected = List.filled(wood.size(), 0)
+  var expected = List.filled(wood.size(), true)
   for end in 0..wood.size() {
     if wood.first_child(end) is not none { continue }
 
     var next: Size? = end
     while next is some(at) and wood.pieces.count(piece => piece.parent == some(at)) < 2 {
-      expected[at] += wood.segment(at).length_in_mils()
+      expected[at] = false
       next = wood.pieces[at].parent
     }
   }
 
-  expect wood.leaves().map(count => Int(count)) == expected
+  expect wood.bare_pieces() == expected
 }
 
 test "a branch has as many leaves as its mirror image" {

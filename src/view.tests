@@ -68,10 +68,10 @@ test "u takes back one branch at a time" {
 
 test "each trial cut updates the share of leaves lost" {
   expect screen_after(tree_keys).contains("Leaves lost: 0%")
-  expect screen_after("{tree_keys}hhx").contains("Leaves lost: 10%")
-  expect screen_after("{tree_keys}hhxHx").contains("Leaves lost: 50%")
+  expect screen_after("{tree_keys}hhx").contains("Leaves lost: 7%")
+  expect screen_after("{tree_keys}hhxHx").contains("Leaves lost: 40%")
   expect screen_after("{tree_keys}hhxHx").contains("Cuts: 1 (1 not at a fork)")
-  expect screen_after("{tree_keys}hhxHxx").contains("Leaves lost: 10%")
+  expect screen_after("{tree_keys}hhxHxx").contains("Leaves lost: 7%")
   expect screen_after("{tree_keys}hhxHxX").contains("Leaves lost: 0%")
 }
 
@@ -183,8 +183,11 @@ test "wood inside the clearance brings a warning until it's cut" {
 }
 
 test "trial cuts that take too many leaves bring a warning" {
-  expect not screen_after("{tree_keys}\x1b[Zx").contains("allowed")
-  expect screen_after("{tree_keys}\x1b[Zxa").contains("allowed 24%")
+  // The limbs are 15 ft and 5 ft long, so the second has just the allowed share.
+  keys = "KK\r\rKKKfL\r\x1b[Zx"
+  expect screen_after(keys).contains("Leaves lost: 25%")
+  expect not screen_after(keys).contains("allowed")
+  expect screen_after("{keys}a").contains("allowed 24%")
 }
 
 test "a slanting twig's leaves count in full toward the limit" {
@@ -204,6 +207,12 @@ test "a twig near the end of a limb doesn't hide the warning when that limb is c
   expect screen_after("{keys}x").contains("52% of the leaves grow beyond here.")
 }
 
+test "a twig low on the trunk makes the trunk above it count, and so does having no fork" {
+  // These take 20 ft of 46, and 4 ft of 10.
+  expect screen_after("{two_limb_keys}LLllJJJJj\rl\rKk[x").contains("Leaves lost: 44%")
+  expect screen_after("KK\rjjjjx").contains("Leaves lost: 40%")
+}
+
 test "s replaces the trial cuts with cuts at forks, and u brings them back" {
   keys = "{tree_keys}\t]xJLLLLKlllw"
   expect app_after("{keys}s").sketch.cuts == [35]
@@ -215,7 +224,7 @@ test "s replaces the trial cuts with cuts at forks, and u brings them back" {
 
 test "it says so if the proposed cuts take more than the allowed share" {
   screen = screen_after("{tree_keys}Lws")
-  expect screen.contains("Leaves lost: 50%") and screen.contains("allowed 25%")
+  expect screen.contains("Leaves lost: 67%") and screen.contains("allowed 25%")
 }
 
 test "it says so if no cuts are needed, or none will do" {
@@ -312,7 +321,7 @@ test "undo aside, a key changes only the parts of the sketch that it's for" (set
 test "v shows before and after side by side, with the estimate" {
   screen = screen_after("esv")
   expect screen.contains("Before") and screen.contains("After") and screen.count("X") == 3
-  expect screen.contains("Leaves lost: 18%   Next visit: 1.2 years")
+  expect screen.contains("Leaves lost: 13%   Next visit: 1.2 years")
   expect screen_after("eYsv").contains("These cuts take more than the allowed 25% of the leaves.")
   expect screen_after("esv\x1b") == screen_after("esvv")
     and not screen_after("esvv").contains("Before")
