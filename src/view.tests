@@ -222,6 +222,16 @@ test "s replaces the trial cuts with cuts at forks, and u brings them back" {
   expect app_after("{keys}su").sketch.cuts == [11]
 }
 
+// A 30 ft stem with a 1 ft twig 10 ft up, under a wire that's 35 ft up.
+const twig_keys = "KKKKKK\rJJJJ\rl\rhKKKKKw"
+
+test "s doesn't top a stem back to a twig" {
+  screen = screen_after("{twig_keys}s")
+  expect screen.contains("Cuts: 0") and screen.contains("Leaves lost: 0%")
+  expect screen.contains("Next visit: now")
+  expect screen.contains("No cuts at suitable forks can clear the wires.")
+}
+
 test "it says so if the proposed cuts take more than the allowed share" {
   screen = screen_after("{tree_keys}Lws")
   expect screen.contains("Leaves lost: 67%") and screen.contains("allowed 25%")
