@@ -1,7 +1,8 @@
 // Finds the cuts at forks that remove some unwanted wood, and as little else as they can.
 import ./tree { Tree }
 
-// Rule 3: the cut is where its limb leaves a fork, and another limb of that fork is left growing.
+// Rule 3: the cut is where its limb leaves a fork, and another limb of that fork is left growing
+// that carries at least a ninth as many leaves. Both are measured as drawn, before any cuts.
 pub spec fn is_at_suitable_fork(wood: Tree, cut: Int, cuts: [Size]) -> Bool {
   0 <= cut < wood.pieces.size
     and wood.pieces[cut].parent is not none
@@ -9,6 +10,7 @@ pub spec fn is_at_suitable_fork(wood: Tree, cut: Int, cuts: [Size]) -> Bool {
       other != cut
         and wood.pieces[other].parent == wood.pieces[cut].parent
         and not wood.falls(other, cuts)
+        and 9 * wood.leaves_from(other) >= wood.leaves_from(cut)
     }
 }
 

@@ -1,5 +1,5 @@
 import ./geometry { at_feet }
-import ./samples { Branches, crosses_a_cut, forked_tree, grown_tree }
+import ./samples { Branches, crosses_a_cut, forked_tree, grown_tree, plain_leaves, uneven_tree }
 
 fn cuts_to_remove(wood: Tree, pieces: [Size]) -> List<Size>? {
   find(wood, List.filled_by(wood.size(), piece => pieces.has(piece)))
@@ -31,20 +31,31 @@ test "a bend is no place for a cut" {
   expect cuts_to_remove(wood, [44]) == some([35])
 }
 
+fn plain_carried(wood: Tree, limb: Size) -> Int {
+  var carried = 0
+  for piece, count in plain_leaves(wood) {
+    if crosses_a_cut(wood, piece, [limb]) { carried += count }
+  }
+
+  carried
+}
+
 // Returns the pieces that the cuts bring down, if they're allowed and remove all of `pieces`.
 fn felled_if_allowed(wood: Tree, cuts: [Size], pieces: [Size]) -> List<Size>? {
   all_pieces = List.filled_by(wood.size(), piece => Size(piece))
   felled = all_pieces.filter(piece => crosses_a_cut(wood, piece, cuts))
   leaves_a_limb = cuts.all(cut => all_pieces.any(other => {
-    wood.pieces[other].parent == wood.pieces[cut].parent and not felled.has(other)
+    wood.pieces[other].parent == wood.pieces[cut].parent
+      and not felled.has(other)
+      and 9 * plain_carried(wood, other) >= plain_carried(wood, cut)
   }))
 
   if leaves_a_limb and pieces.all(piece => felled.has(piece)) { felled } else { none }
 }
 
-test "no other choice of forks removes less" (branches: Branches, picks: (u8, u8, u8)) {
-  wood = grown_tree(branches.first_items(4))
-  pieces = [picks.0, picks.1, picks.2].map(pick => Size(wood.size() - 1 - pick % wood.size()))[..]
+// Tries every choice of forks, to remove the pieces that are picked.
+fn expect_best_cuts(wood: Tree, picks: [u8]) {
+  pieces = picks.map(pick => Size(wood.size() - 1 - pick % wood.size()))[..]
   found = cuts_to_remove(wood, pieces)
   least = if found is some(cuts) { felled_if_allowed(wood, cuts, pieces) } else { none }
   expect (least is none) == (found is none)
@@ -59,4 +70,15 @@ test "no other choice of forks removes less" (branches: Branches, picks: (u8, u8
     felled = felled_if_allowed(wood, other, pieces) else continue
     expect least is some(needed) and needed.all(piece => felled.has(piece))
   }
+}
+
+test "no other choice of forks removes less" (branches: Branches, picks: (u8, u8, u8)) {
+  expect_best_cuts(grown_tree(branches.first_items(4)), [picks.0, picks.1, picks.2])
+}
+
+test "however uneven the forks, each cut leaves a ninth, and it gives up only if it must" (
+  branches: Branches,
+  picks: (u8, u8),
+) {
+  expect_best_cuts(uneven_tree(branches.first_items(4)), [picks.0, picks.1][..each(1, 2)])
 }

@@ -33,6 +33,25 @@ pub fn grown_tree(branches: Branches) -> Tree {
   wood
 }
 
+// Each branch is a twig of about a foot or a long limb, so that forks are often very uneven.
+pub fn uneven_tree(branches: Branches) -> Tree {
+  var wood = Tree.new()
+  wood.grow(none, at_feet(0, 20))
+  for branch in branches {
+    parent = wood.size() - 1 - branch.from % wood.size()
+    start = wood.pieces[parent].tip
+    end = if branch.up.abs() <= 3 {
+      start.stepped(branch.right.sign(), branch.up.sign())
+    } else {
+      start.stepped(2 * branch.right, 2 * branch.up)
+    }
+
+    wood.grow(parent, end)
+  }
+
+  wood
+}
+
 // A plain version of rule 1, which walks down to the ground from a piece.
 pub fn crosses_a_cut(wood: Tree, piece: Size, cuts: [Size]) -> Bool {
   var next: Size? = piece

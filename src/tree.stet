@@ -206,13 +206,21 @@ pub spec fn Tree.is_in_crown(self, piece: Int) -> Bool {
     or every fork in 0..@pieces.size { not @forks_at(fork) }
 }
 
+pub spec fn Tree.leaves_on(self, piece: Int) -> Int {
+  if @is_in_crown(piece) { @line_of(piece).length_in_mils() } else { 0 }
+}
+
+// The leaves on a piece and on all that grows from it.
+pub spec fn Tree.leaves_from(self, first: Int) -> Int {
+  range_list(0, @pieces.size)
+    .sum(piece => if @is_beyond(piece, first) { @leaves_on(piece) } else { 0 })
+}
+
 // Returns the leaves on each piece, in thousandths of an inch of the crown's wood.
 pub fn Tree.leaves(self) -> List<Size> {
   // A piece has only its own leaves, and none of those on the wood that grows from it.
   claim result.size == @pieces.size
-  claim every piece in 0..result.size {
-    result[piece] == if @is_in_crown(piece) { @line_of(piece).length_in_mils() } else { 0 }
-  }
+  claim every piece in 0..result.size { result[piece] == @leaves_on(piece) }
 
   // Wood comes after what it grows from, so the pieces up to the first fork are just the trunk.
   lowest_fork = @child_counts().find_where(count => count >= 2)
