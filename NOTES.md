@@ -6,10 +6,6 @@
   clearance. All standing wood, even the trunk, is taken to sprout straight toward the nearest wire,
   and no faster after a cut than before. A tree that's felled at the ground doesn't sprout. Gaps are
   rounded down to an inch, so at 3 in of growth a year a visit can be 0.4 years early.
-- **Which forks are suitable?** We took any fork at which another limb is left growing. A sketch has
-  no diameters, so the trade's rule that this limb be a third as thick as the cut one isn't applied.
-  Even a 1 ft twig counts, or one that's hidden because a branch was drawn along another, so a
-  proposal can top a tree. Should the limb that's left need some share of the leaves?
 - **Should a copy that only looked at a sketch protect it?** We took rule 7 to say so. If another
   copy has edited the file, quitting prints the old sketch and exits with 1, and if the file was
   renamed or removed, quitting writes it again. The alternative is to quit quietly.
@@ -18,8 +14,10 @@
 1. A cut removes exactly the wood that grows beyond it.
 2. No leaf is counted twice, however the cuts are nested, and drawing more wood beyond a cut never
    lowers the share of leaves that it takes.
-3. Proposed cuts fall only at forks, and never leave a bare stump there.
-4. After the proposed cuts, no wood is inside the clearance. If no cuts at forks can do that, I'm told.
+3. Proposed cuts fall only at suitable forks: each leaves one limb growing from its fork that has at
+   least a ninth of the cut limb's leaves.
+4. After the proposed cuts, no wood is inside the clearance. The program gives up only if no cuts at
+   suitable forks can do that, and then I'm told.
 5. If the cuts take more than the allowed share of leaves, I'm told.
 6. The next visit is never put later than the regrowth comes back.
 7. My sketch isn't lost: it opens as I left it, and a file that isn't my sketch isn't overwritten.
@@ -34,13 +32,17 @@
   is at least 6 in, and the growth at least 3 in.
 - The example gives a blank sketch a tree and wires, and leaves its settings as they are.
 - Proposed cuts leave room for the years of growth that they should last: 1 at first, and from 0 to
-  99. If no forks allow that many, it uses the most whole years that they do, and says so.
+  99. If no suitable forks allow that many, it uses the most whole years that they do, and says so.
+  Of the cuts that last that long, it takes those that remove the least wood.
+- To judge a fork, both limbs are measured as drawn, before any cuts. Exactly a ninth will do. Small
+  limbs aren't added together, and a limb drawn along another counts like any other.
 - Proposed cuts aren't scaled back to meet the leaf limit, since the clearance comes first.
-- If no cuts at forks can clear the wires, nothing is proposed and the trial cuts stay.
+- If no cuts at suitable forks can clear the wires, nothing is proposed and the trial cuts stay.
 - Drawings show leaves only on wood that has no fork beyond it. A limb's drawn thickness follows all
   the leaves that it carries. The clearance is measured to the wood.
 - The share of leaves lost is rounded up. A loss exactly at the limit is allowed.
-- The count of cuts leaves out those on wood that falls anyway.
+- The count of cuts leaves out those on wood that falls anyway. "Not at a fork" counts those at a
+  joint with no other limb, and not those at a fork whose other limbs are too small.
 - With no wires, or no wood left standing, no visit is needed.
 - The sheet shows the cuts as they are, whether proposed or trial. It goes in the working folder,
   and replaces an earlier sheet of the same name.

@@ -39,6 +39,9 @@ The share is an estimate by length. The crown is all the wood beyond the tree's 
 whole tree if it has no fork. Every foot of it stands for the same amount of leaves, and the trunk
 below it has none. So a twig low on the trunk makes the trunk above it count.
 
+A cut is proposed only where the limb that's left is a third as thick as the one that's cut, which
+is a ninth of the leaves. If the nearest fork has only a twig, the cut goes back to a lower one.
+
 ## What's proved
 - A cut removes exactly the wood that grows beyond it. In the list of lines that a drawing is made
   from, just that wood is faded, "after" leaves just that out, and "before" has it all. In each,
@@ -51,7 +54,8 @@ below it has none. So a twig low on the trunk makes the trunk above it count.
 - The cuts that are counted are those that aren't on wood that falls anyway, each once. They bring
   down the same wood as all the cuts do.
 - The distance from wood to a wire is that of its nearest part, rounded down to an inch.
-- Every proposed cut is at a fork that keeps another limb, and the foot of the trunk never falls.
+- Every proposed cut is at a fork that keeps another limb with at least a ninth of the cut limb's
+  leaves, both as drawn. The foot of the trunk never falls.
 - After the proposed cuts, no wood is inside the clearance. The program gives up only if no cuts at
   such forks could do that, and then it keeps the trial cuts and sets a notice that says so.
 - A proposal lasts as many of the wanted years as any cuts at such forks could. Of all those that

@@ -128,8 +128,8 @@ pub fn App.toggle_cut(edit self) {
 
 pub fn App.clear_cuts(edit self) { @change((edit draft) => draft.clear_cuts()) }
 
-const no_cuts_will_do =
-  "No cuts at forks can clear the wires. The trunk or every limb is too close."
+const no_cuts_will_do = "No cuts at suitable forks can clear the wires. "
+  + "The trunk is too close, or no limb that's big enough would be left."
 
 pub fn App.propose_cuts(edit self) {
   // Rules 3 and 4 hold for the key: the sketch gets just the proposed cuts, or the foreman is told.
@@ -153,7 +153,8 @@ pub fn App.propose_cuts(edit self) {
   }
 
   @notice = if years < @sketch.settings.years_wanted {
-    "No forks give {@sketch.settings.value_text(:years_wanted)}, so these cuts will need an earlier visit."
+    wanted = @sketch.settings.value_text(:years_wanted)
+    "No suitable forks give {wanted}, so the tree will need an earlier visit."
   } else if @sketch.cuts.is_empty() {
     "No cuts are needed."
   } else {

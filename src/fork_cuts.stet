@@ -51,7 +51,7 @@ pub fn find(wood: Tree, unwanted: [Bool]) -> List<Size>? {
 
   cuts = lowest_cuts(wood, doomed)
 
-  // The piece below a lowest cut isn't doomed, so it has another child that isn't either.
+  // The piece below a lowest cut isn't doomed, so it keeps a limb that's big enough.
   prove every cut in cuts { is_at_suitable_fork(wood, cut, cuts) }
 
   prove every other: [Size] {
@@ -103,45 +103,46 @@ fn lowest_cuts(wood: Tree, doomed: [Bool]) -> List<Size> {
   cuts
 }
 
-// A piece has to go if it's unwanted, or if all that grows from it goes, which would leave a stub.
+// A piece has to go if it's unwanted, or if a limb of it goes and none that's big enough is left.
 spec fn is_doomed_list(wood: Tree, unwanted: [Bool], doomed: [Bool], from: Int) -> Bool {
   unwanted.size == wood.pieces.size
     and doomed.size == wood.pieces.size
     and 0 <= from
     and every piece in from..doomed.size {
-      doomed[piece]
-        == (unwanted[piece]
-          or (has_child(wood, doomed, piece, from, true)
-            and not has_child(wood, doomed, piece, from, false)))
+      doomed[piece] == (unwanted[piece] or loses_too_much(wood, doomed, piece))
     }
 }
 
-spec fn has_child(wood: Tree, doomed: [Bool], piece: Int, from: Int, is_doomed: Bool) -> Bool {
-  any child in 0..min(doomed.size, wood.pieces.size) {
-    child >= from
-      and wood.pieces[child].parent is some(parent)
-      and parent == piece
-      and doomed[child] == is_doomed
+spec fn loses_too_much(wood: Tree, doomed: [Bool], piece: Int) -> Bool {
+  any lost in 0..doomed.size {
+    wood.parent_of(lost) == piece and doomed[lost] and every kept in 0..doomed.size {
+      wood.parent_of(kept) != piece
+        or doomed[kept]
+        or 9 * wood.leaves_from(kept) < wood.leaves_from(lost)
+    }
   }
 }
+
+// A limb that's a third as thick as another carries a ninth of the leaves.
+fn is_big_enough(kept: Size?, lost: Size) -> Bool { kept is some(leaves) and 9 * leaves >= lost }
 
 fn doomed_pieces(wood: Tree, unwanted: [Bool]) -> List<Bool> {
   require unwanted.size == wood.pieces.size
 
   claim is_doomed_list(wood, unwanted, result, 0)
 
+  carried = wood.leaves_carried()
   var doomed = List.filled(wood.size(), false)
-  var loses_a_child = List.filled(wood.size(), false)
-  var keeps_a_child = List.filled(wood.size(), false)
-  for at, piece in reverse wood.pieces {
-    invariant every each_piece in 0..doomed.size {
-      loses_a_child[each_piece] == has_child(wood, doomed, each_piece, at, true)
-        and keeps_a_child[each_piece] == has_child(wood, doomed, each_piece, at, false)
-    }
 
-    doomed[at] = unwanted[at] or (loses_a_child[at] and not keeps_a_child[at])
+  // For each piece, the leaves on the largest of its limbs that go, and of those that stay.
+  var largest_lost = List<Size?>.filled(wood.size(), none)
+  var largest_kept = List<Size?>.filled(wood.size(), none)
+  for at, piece in reverse wood.pieces {
+    doomed[at] =
+      unwanted[at] or (largest_lost[at] is some(lost) and not is_big_enough(largest_kept[at], lost))
     parent = piece.parent else continue
-    if doomed[at] { loses_a_child[parent] = true } else { keeps_a_child[parent] = true }
+    edit largest = if doomed[at] { largest_lost[parent] } else { largest_kept[parent] }
+    largest = max(largest else 0, carried[at])
   }
 
   doomed

@@ -1,4 +1,4 @@
-import ./geometry { at_feet }
+import ./geometry { Point, at_feet }
 import ./samples { Branches, crosses_a_cut, forked_tree, grown_tree, plain_leaves, uneven_tree }
 
 fn cuts_to_remove(wood: Tree, pieces: [Size]) -> List<Size>? {
@@ -29,6 +29,28 @@ test "a bend is no place for a cut" {
   var wood = forked_tree()
   wood.grow(39, at_feet(15, 15))
   expect cuts_to_remove(wood, [44]) == some([35])
+}
+
+// Pieces 10 to 28 are a 19 ft stem, and two side limbs leave it at its foot.
+fn stem_with_limbs(first: Point, second: Point) -> Tree {
+  var wood = Tree.new()
+  wood.grow(none, at_feet(0, 10))
+  for end in [at_feet(0, 29), first, second] { wood.grow(9, end) }
+  wood
+}
+
+test "small limbs aren't added together, and one that goes too doesn't count" {
+  expect cuts_to_remove(stem_with_limbs(at_feet(2, 10), at_feet(-2, 10)), [28]) is none
+
+  wood = stem_with_limbs(at_feet(3, 10), at_feet(-2, 10))
+  expect cuts_to_remove(wood, [28]) == some([10])
+  expect cuts_to_remove(wood, [28, 33]) == some([10, 32])
+  expect cuts_to_remove(wood, [28, 31]) is none
+}
+
+test "a limb that's drawn along another counts like any other" {
+  expect cuts_to_remove(stem_with_limbs(at_feet(0, 13), at_feet(1, 10)), [28]) == some([10])
+  expect cuts_to_remove(stem_with_limbs(at_feet(0, 12), at_feet(1, 10)), [28]) is none
 }
 
 fn plain_carried(wood: Tree, limb: Size) -> Int {

@@ -25,8 +25,8 @@ pub spec fn keeps_clear(
     }
 }
 
-// Aims for the years that the foreman wants, and settles for fewer if no forks allow that many.
-// Returns none if no cuts at forks can even clear the wires for today.
+// Aims for the years that the foreman wants, and settles for fewer if no suitable forks allow that
+// many. Returns none if no cuts at suitable forks can even clear the wires for today.
 pub fn propose(wood: Tree, wires: [Point], settings: Settings) -> Proposal? {
   // Rule 3.
   claim if result is some(plan) {
@@ -54,7 +54,7 @@ pub fn propose(wood: Tree, wires: [Point], settings: Settings) -> Proposal? {
     }
   }
 
-  // It lasts as many of the wanted years as any cuts at forks could, and aims for no more.
+  // It lasts as many of the wanted years as any suitable cuts could, and aims for no more.
   claim if result is some(plan) {
     plan.years <= settings.years_wanted
       and keeps_clear(wood, wires, settings, plan.cuts, plan.years)

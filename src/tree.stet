@@ -265,6 +265,9 @@ pub fn Tree.bare_pieces(self) -> List<Bool> {
 
 // Returns the leaves on each piece and on all that grows from it.
 pub fn Tree.leaves_carried(self) -> List<Size> {
+  claim result.size == @pieces.size
+  claim every piece in 0..result.size { result[piece] == @leaves_from(piece) }
+
   var carried = @leaves()
   for at, piece in reverse @pieces {
     if piece.parent is some(parent) { carried[parent] += carried[at] }

@@ -232,6 +232,51 @@ test "s doesn't top a stem back to a twig" {
   expect screen.contains("No cuts at suitable forks can clear the wires.")
 }
 
+test "if a small limb is the reason, the notices say so, and the trial cuts stay" {
+  expect screen_after("{twig_keys}s").contains("big enough would be left.")
+  expect app_after("{twig_keys}xs").sketch.cuts == [29]
+
+  // With 3 ft of clearance, the wire is clear for one year and no more.
+  screen = screen_after("{twig_keys}{"c".repeat(14)}Ys")
+  expect screen.contains("Cuts: 0") and screen.contains("Next visit: 1.0 years")
+  expect screen.contains("No suitable forks give 2 years, so the tree will need an earlier visit.")
+}
+
+test "a trial cut back to a twig is still at a fork" {
+  screen = screen_after("{twig_keys}\tx")
+  expect screen.contains("Cuts: 1") and screen.contains("Leaves lost: 96%")
+  expect not screen.contains("not at a fork")
+}
+
+// Checks where the cuts are, in feet, and the figures and the warning that go with them.
+fn expect_proposal(keys: Str, places: [(Int, Int)], percent: Int, years: Str) {
+  (job, screen) = (app_after(keys).sketch, screen_after(keys))
+  expect job.cuts.map(cut => job.wood.base(cut)) == places.map(((x, y)) => at_feet(x, y))
+  expect screen.contains("Cuts: {places.size}") and screen.contains("Leaves lost: {percent}%")
+  expect screen.contains("Next visit: {years} years")
+  expect screen.contains("allowed 25%") == (percent > 25)
+}
+
+test "the example is cut in three places, for one year or for two" {
+  expect_proposal("es", [(4, 28), (8, 20), (11, 12)], 13, "1.2")
+  expect_proposal("esYs", [(0, 24), (5, 16), (6, 10)], 28, "2.0")
+}
+
+test "a limb with exactly a ninth of the leaves will do, and one with less won't" {
+  expect_proposal("KKKKKkkk\rJJJjjj\rll\rhhKKKKKws", [(0, 10)], 90, "7.5")
+  screen = screen_after("KKKKKkkkk\rJJJjjjj\rll\rhhKKKKKws")
+  expect screen.contains("Cuts: 0") and screen.contains("No cuts at suitable forks")
+}
+
+test "s goes back to a lower fork if the nearest has only a twig" {
+  expect_proposal("KKKKKK\rJJ\rl\rhJJ\rHhhh\rLlllKKKKKws", [(0, 10)], 73, "7.5")
+}
+
+test "the limb that's left counts as it was drawn, though it's cut too" {
+  keys = "KKKKKK\rJJJJ\rHH\rLllll\rj\rkHHHwLLLlKKKKKws"
+  expect_proposal(keys, [(0, 10), (-1, 10)], 94, "2.5")
+}
+
 test "it says so if the proposed cuts take more than the allowed share" {
   screen = screen_after("{tree_keys}Lws")
   expect screen.contains("Leaves lost: 67%") and screen.contains("allowed 25%")
@@ -240,8 +285,8 @@ test "it says so if the proposed cuts take more than the allowed share" {
 test "it says so if no cuts are needed, or none will do" {
   expect screen_after("{tree_keys}s").contains("Place a wire first")
   expect screen_after("{tree_keys}LLLws").contains("No cuts are needed.")
-  expect screen_after("{tree_keys}LwYYYYYs").contains("No forks give 6 years")
-  expect screen_after("{tree_keys}xHHws").contains("No cuts at forks can clear the wires.")
+  expect screen_after("{tree_keys}LwYYYYYs").contains("No suitable forks give 6 years")
+  expect screen_after("{tree_keys}xHHws").contains("No cuts at suitable forks can clear the wires.")
   expect app_after("{tree_keys}xHHws").sketch.cuts == [39]
 }
 
