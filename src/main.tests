@@ -125,6 +125,36 @@ test "a sketch that's only looked at isn't written again" {
   expect main() == 0 and Fs.files["oak.json"] == cut_twice
 }
 
+fn save_example() {
+  Fs.files["oak.json"] = json.encode(example.street_tree()).into_bytes()
+}
+
+test "a copy that only looked quits quietly, though another copy has changed the sketch" {
+  run_as_written()
+  save_example()
+  var pruned = example.street_tree()
+  _ = pruned.propose_cuts()
+
+  Stdin.after(3s, "v")
+  Stdin.after(4s, "\x1b")
+  Stdin.after(5s, "q")
+  expect run_with_meddling(() => {
+    var other = SketchFile.open("oak.json")
+    other.save_finally("oak.json", pruned)
+  }) == 0
+
+  expect not Stdout.out.contains("pieces") and Log.lines.is_empty()
+  expect saved_sketch() == pruned and pruned.cuts.size == 3
+}
+
+test "a sketch that's renamed while it's only looked at doesn't come back under its old name" {
+  run_as_written()
+  save_example()
+  Stdin.after(3s, "q")
+  expect run_with_meddling(() => io.rename("oak.json", "elm.json")) == 0
+  expect Fs.files.keys() == ["elm.json"]
+}
+
 test "a file that isn't a sketch is left alone" {
   run_as_written()
   contents = each(
