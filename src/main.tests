@@ -155,6 +155,68 @@ test "a sketch that's renamed while it's only looked at doesn't come back under 
   expect Fs.files.keys() == ["elm.json"]
 }
 
+// Keys that leave the example as it is, though some of them would change another sketch.
+table Look      | keys: Str {
+  move          | "Kl"
+  hop           | "\t]"
+  compare       | "vv"
+  help          | "??"
+  drop_a_branch | "\rk\x1b"
+  no_undo       | "u"
+  no_example    | "e"
+  no_cuts       | "X"
+}
+
+type Looks = List<Look> where it.size <= 4
+
+type Meddling = nothing | remove | overwrite | deny
+
+// These go behind the disk's back, so any change that it counts is the program's.
+fn Meddling.apply(self) {
+  match self {
+    :nothing => {}
+    :remove => Fs.files.clear()
+    :overwrite => Fs.files["oak.json"] = copy cut_twice.bytes
+    :deny => Fs.denied.push("oak.json")
+  }
+}
+
+test "only looking writes nothing and says nothing, whatever happens to the file" (
+  looks: Looks,
+  meddling: Meddling,
+  is_interrupted: Bool,
+) {
+  run_as_written()
+  save_example()
+  for at, look in looks { Stdin.after(700ms * (at + 1), look.keys) }
+  Stdin.after(4s, if is_interrupted { "\x03" } else { "q" })
+
+  expect run_with_meddling(() => meddling.apply()) == if is_interrupted { 130 } else { 0 }
+  expect Fs.changes_tried == 0 and Fs.files.has("oak.json") == (meddling is not :remove)
+  expect Log.lines.is_empty()
+  expect not Stdout.out.contains("pieces") and not Stdout.out.contains("saved:")
+}
+
+test "a copy protects a sketch that it has changed, even if that was undone" {
+  run_as_written()
+  save_example()
+  (change, undo) =
+    each(("C", "u"), ("C", "c"), ("s", "u"), ("w", "w"), ("\td", "u"), ("\rk\r", "u"))
+
+  // An undo that comes at once leaves nothing to be saved on the way.
+  Stdin.after(1s, change)
+  Stdin.after(each(1s, 1500ms), undo)
+  Stdin.after(3s, "q")
+  meddling = each(Meddling.all)
+  code = run_with_meddling(() => meddling.apply())
+
+  is_refused = meddling is :overwrite | :deny
+  expect code == if is_refused { 1 } else { 0 }
+  expect Stdout.out.contains(json.encode(example.street_tree())) == is_refused
+  expect Fs.files["oak.json"]
+    == if meddling is :overwrite { copy cut_twice } else { json.encode(example.street_tree()) }
+}
+
 test "a file that isn't a sketch is left alone" {
   run_as_written()
   contents = each(
