@@ -1,14 +1,7 @@
 # Notes
 
 ## Open questions
-- **When is the next visit due?** The spec doesn't say whether regrowth may go as far as the wire,
-  or only as far as the clearance. We took the safer reading: the visit is due when it reaches the
-  clearance. All standing wood, even the trunk, is taken to sprout straight toward the nearest wire,
-  and no faster after a cut than before. A tree that's felled at the ground doesn't sprout. Gaps are
-  rounded down to an inch, so at 3 in of growth a year a visit can be 0.4 years early.
-- **Should a copy that only looked at a sketch protect it?** We took rule 7 to say so. If another
-  copy has edited the file, quitting prints the old sketch and exits with 1, and if the file was
-  renamed or removed, quitting writes it again. The alternative is to quit quietly.
+None.
 
 ## Rules that always hold
 1. A cut removes exactly the wood that grows beyond it.
@@ -21,6 +14,7 @@
 5. If the cuts take more than the allowed share of leaves, I'm told.
 6. The next visit is never put later than the regrowth comes back.
 7. My sketch isn't lost: it opens as I left it, and a file that isn't my sketch isn't overwritten.
+8. Only looking at a sketch never changes its file.
 
 ## Other rules
 - The view looks along the line, so a wire is a point and its clearance is a circle. Wood exactly at
@@ -43,11 +37,17 @@
 - The share of leaves lost is rounded up. A loss exactly at the limit is allowed.
 - The count of cuts leaves out those on wood that falls anyway. "Not at a fork" counts those at a
   joint with no other limb, and not those at a fork whose other limbs are too small.
+- The next visit is due when regrowth reaches the clearance, and not the wire. All standing wood,
+  even the trunk, is taken to sprout straight toward the nearest wire, and no faster after a cut than
+  before. A tree that's felled at the ground doesn't sprout.
+- Gaps are rounded down to an inch, so at 3 in of growth a year a visit can be 0.4 years early.
 - With no wires, or no wood left standing, no visit is needed.
 - The sheet shows the cuts as they are, whether proposed or trial. It goes in the working folder,
   and replaces an earlier sheet of the same name.
 - Undo goes back as far as when the sketch was opened.
 - If the file can't be saved, or another program has changed it, the screen says so and drawing goes
   on. If that's still so at the end, the sketch is printed as JSON and the exit code is 1.
-- The file is looked at with each change to the sketch, and at the end. One that has been removed is
-  written again then.
+- Once the sketch has been changed in a copy of the program, even if that was undone, that copy looks
+  at the file with each change and at the end. One that has been removed is written again then.
+- A copy in which the sketch was never changed doesn't write it, print it or complain, whatever has
+  happened to the file, and `q` exits with 0. A key that leaves the sketch as it is isn't a change.

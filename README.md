@@ -7,8 +7,9 @@ forks, and prints before and after drawings for the homeowner.
     stet build
     tmp/main oak.json
 
-The sketch is saved in that file as it changes, or in sketch.json if you name none. It's meant for a
-terminal of at least 80 by 24, with a font that has braille characters.
+The sketch is saved in that file as it changes, or in sketch.json if you name none. Only looking at
+it never writes the file. The program is meant for a terminal of at least 80 by 24, with a font that
+has braille characters.
 
 ## Try it
 Press `e` for an example tree, `s` for suggested cuts, and `p` to see before and after and write
@@ -65,6 +66,8 @@ is a ninth of the leaves. If the nearest fork has only a twig, the cut goes back
 - The next visit is when the nearest standing wood, at the yearly growth, would reach the clearance.
   The gap is rounded down to an inch, and the time to a tenth of a year, so it's never late.
 - A sketch reads back from its JSON unchanged.
+- An editor counts as changed exactly from the first edit that alters its sketch, and the code that
+  saves writes nothing for one that isn't changed.
 
 The proofs are about calls that return. The program isn't proved never to panic.
 
@@ -83,7 +86,7 @@ The proofs are about calls that return. The program isn't proved never to panic.
 - Turning the figures, the warnings and the lines into the screen and the sheet. After generated
   edits, the figures and the warnings on both are compared with a plain model's.
 - Saving, with a failing disk, power cuts, editors that save at once or in turn, and a file that's
-  replaced or removed while it's open.
+  replaced or removed while it's open. So is quitting quietly after only looking.
 
 The estimate is only as good as a flat sketch and steady growth. NOTES.md has its assumptions.
 

@@ -15,13 +15,19 @@ pub type App {
   // The piece at whose tip a branch has been started.
   anchor: Size? = none,
   earlier: List<Frozen<Sketch>> = [],
+  // Whether the sketch has been changed since it was opened, even if that was undone.
+  pub readonly has_changed: Bool = false,
   pub page: Page = :editor,
   pub save_problem: Text? = none,
   // A reply to the last key.
   pub notice: Text = "",
 }
+  claim @has_changed or @earlier.is_empty()
+  claim every method { @has_changed == (old @has_changed or @sketch != old @sketch) }
 
 pub fn App.new(take sketch: Sketch) -> App {
+  claim not result.has_changed
+
   App { selected: sketch.wood.nearest_piece(origin), sketch }
 }
 
@@ -36,7 +42,10 @@ fn App.point_at(edit self, point: Point) {
 fn App.change(edit self, apply: fn(edit Sketch)) {
   before = Frozen.of(@sketch)
   apply(edit @sketch)
-  if @sketch != before.value { @earlier.push(before) }
+  if @sketch == before.value { return }
+
+  @earlier.push(before)
+  @has_changed = true
 }
 
 pub fn App.undo(edit self) {

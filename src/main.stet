@@ -25,6 +25,9 @@ claim never uses files except [files.read, io.update, print_sheet]
 // Nothing else updates a file, since only these two check whose it is.
 claim never uses files except [files.read, SketchFile.save, SketchFile.save_finally, print_sheet]
 
+// Rule 8: nor does anything save but these two, which leave a sketch alone until it has changed.
+claim never uses files except [files.read, autosave, save_on_exit, print_sheet]
+
 // How long the program has to finish after a signal such as SIGTERM.
 const time_to_stop = 5s
 const save_interval = 250ms
@@ -33,10 +36,19 @@ type State { app: App, file: SketchFile }
 
 // Drawing goes on after a failure, and the save is tried again.
 fn autosave(path: Path, edit state: State) {
+  claim if not old state.app.has_changed { io.update never called }
+
+  if not state.app.has_changed { return }
   if not state.file.is_current(state.app.sketch) and ui.every("save", save_interval) {
     state.app.save_problem = none
     state.file.save(path, state.app.sketch) catch e { state.app.save_problem = "Not saved: {e}" }
   }
+}
+
+fn save_on_exit(path: Path, edit state: State) {
+  claim if not old state.app.has_changed { succeeds and io.update never called }
+
+  if state.app.has_changed { state.file.save_finally(path, state.app.sketch) }
 }
 
 // The sheet for jobs/oak.json is oak-sheet.svg, in the working folder.
@@ -92,7 +104,7 @@ fn main() -> u8 {
   }
 
   // The work is saved however the screen ended.
-  state.file.save_finally(path, state.app.sketch) catch e {
+  save_on_exit(path, edit state) catch e {
     Console.print(json.encode(state.app.sketch))
     return io.report(1, "pruning: can't save the sketch, so it's printed above: {e}")
   }
