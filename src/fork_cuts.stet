@@ -123,6 +123,29 @@ spec fn loses_too_much(wood: Tree, doomed: [Bool], piece: Int) -> Bool {
   }
 }
 
+// Of a piece's limbs from `from` on that are doomed, or that aren't, `largest` is the most leaves.
+spec fn is_largest(
+  wood: Tree,
+  doomed: [Bool],
+  piece: Int,
+  from: Int,
+  is_doomed: Bool,
+  largest: Size?,
+) -> Bool {
+  (every limb in max(from, 0)..doomed.size {
+    if wood.parent_of(limb) == piece and doomed[limb] == is_doomed {
+      largest is some(leaves) and wood.leaves_from(limb) <= leaves
+    }
+  })
+    and if largest is some(leaves) {
+      any limb in max(from, 0)..doomed.size {
+        wood.parent_of(limb) == piece
+          and doomed[limb] == is_doomed
+          and wood.leaves_from(limb) == leaves
+      }
+    }
+}
+
 // A limb that's a third as thick as another carries a ninth of the leaves.
 fn is_big_enough(kept: Size?, lost: Size) -> Bool { kept is some(leaves) and 9 * leaves >= lost }
 
@@ -138,6 +161,16 @@ fn doomed_pieces(wood: Tree, unwanted: [Bool]) -> List<Bool> {
   var largest_lost = List<Size?>.filled(wood.size(), none)
   var largest_kept = List<Size?>.filled(wood.size(), none)
   for at, piece in reverse wood.pieces {
+    invariant every lower in 0..doomed.size {
+      is_largest(wood, doomed, lower, at, true, largest_lost[lower])
+    }
+
+    invariant every lower in 0..doomed.size {
+      is_largest(wood, doomed, lower, at, false, largest_kept[lower])
+    }
+
+    invariant is_doomed_list(wood, unwanted, doomed, at)
+
     doomed[at] =
       unwanted[at] or (largest_lost[at] is some(lost) and not is_big_enough(largest_kept[at], lost))
     parent = piece.parent else continue

@@ -224,6 +224,12 @@ pub fn Tree.leaves(self) -> List<Size> {
 
   // Wood comes after what it grows from, so the pieces up to the first fork are just the trunk.
   lowest_fork = @child_counts().find_where(count => count >= 2)
+  prove every piece in 0..@pieces.size {
+    if lowest_fork is some(fork) { @is_in_crown(piece) == (piece > fork) }
+  } by {
+    if lowest_fork is some(top) { crown_follows_first_fork(self, top, piece) }
+  }
+
   List<Size>.filled_by(@size(), at => {
     if lowest_fork is some(fork) and at <= fork { 0 } else { @segment(at).length_in_mils() }
   })
@@ -268,8 +274,24 @@ pub fn Tree.leaves_carried(self) -> List<Size> {
   claim result.size == @pieces.size
   claim every piece in 0..result.size { result[piece] == @leaves_from(piece) }
 
+  prove every lower in 0..@pieces.size {
+    leaves_reaching(self, lower, @pieces.size) == @leaves_on(lower)
+      and leaves_reaching(self, lower, 0) == @leaves_from(lower)
+  } by {
+    first_and_last_reach(self, lower)
+  }
+
   var carried = @leaves()
   for at, piece in reverse @pieces {
+    invariant every lower in 0..carried.size { carried[lower] == leaves_reaching(self, lower, at) }
+
+    prove every lower in 0..carried.size {
+      leaves_reaching(self, lower, at)
+        == carried[lower] + if lower == @parent_of(at) { carried[at] } else { 0 }
+    } by {
+      passing_down(self, lower, at)
+    }
+
     if piece.parent is some(parent) { carried[parent] += carried[at] }
   }
 

@@ -26,6 +26,139 @@ proof fn bare_to_the_ground(wood: Tree, is_bare: [Bool], piece: Int, lower: Int)
   if wood.pieces[piece].parent is some(parent) { bare_to_the_ground(wood, is_bare, parent, lower) }
 }
 
+proof fn two_children_fork(wood: Tree, first: Int, second: Int) {
+  require 0 <= first < second < wood.pieces.size
+  require wood.parent_of(first) >= 0 and wood.parent_of(first) == wood.parent_of(second)
+
+  claim wood.forks_at(wood.parent_of(first))
+
+  spec fork = wood.parent_of(first)
+  prove wood.pieces[..second].count(child => child.parent is some(parent) and parent == fork) >= 1
+  prove wood.pieces[second..].count(child => child.parent is some(parent) and parent == fork) >= 1
+}
+
+// If there's no fork before `top`, nothing after it grows from the wood before it.
+proof fn trunk_is_a_chain(wood: Tree, top: Int) {
+  require 0 <= top < wood.pieces.size
+  require every lower in 0..top { not wood.forks_at(lower) }
+  decreases top
+
+  claim every piece in top + 1..wood.pieces.size { wood.parent_of(piece) >= top }
+
+  if top > 0 {
+    trunk_is_a_chain(wood, top - 1)
+    prove every piece in top + 1..wood.pieces.size { wood.parent_of(piece) != top - 1 } by {
+      if wood.parent_of(piece) == top - 1 { two_children_fork(wood, top, piece) }
+    }
+  }
+}
+
+proof fn beyond_the_trunk(wood: Tree, top: Int, piece: Int) {
+  require 0 <= top < wood.pieces.size
+  require every lower in 0..top { not wood.forks_at(lower) }
+  decreases max(piece, 0)
+
+  claim wood.is_beyond(piece, top) == (top <= piece < wood.pieces.size)
+
+  trunk_is_a_chain(wood, top)
+  if wood.parent_of(piece) >= 0 { beyond_the_trunk(wood, top, wood.parent_of(piece)) }
+}
+
+proof fn beyond_is_later(wood: Tree, piece: Int, lower: Int) {
+  decreases max(piece, 0)
+
+  claim if wood.is_beyond(piece, lower) { 0 <= lower <= piece }
+
+  if wood.parent_of(piece) >= 0 { beyond_is_later(wood, wood.parent_of(piece), lower) }
+}
+
+proof fn crown_follows_first_fork(wood: Tree, top: Int, piece: Int) {
+  require 0 <= top < wood.pieces.size and wood.forks_at(top)
+  require every lower in 0..top { not wood.forks_at(lower) }
+  require 0 <= piece < wood.pieces.size
+
+  claim wood.is_in_crown(piece) == (piece > top)
+
+  trunk_is_a_chain(wood, top)
+  beyond_the_trunk(wood, top, wood.parent_of(piece))
+  prove every fork in 0..wood.pieces.size {
+    if wood.is_beyond(wood.parent_of(piece), fork) { fork < piece }
+  } by {
+    beyond_is_later(wood, wood.parent_of(piece), fork)
+  }
+}
+
+// Whether a piece's leaves have reached `lower`, once those from `from` on have passed theirs down.
+spec fn has_reached(wood: Tree, piece: Int, lower: Int, from: Int) -> Bool {
+  decreases max(piece, 0)
+
+  if not 0 <= piece < wood.pieces.size { return false }
+  piece == lower
+    or (piece >= from
+      and wood.pieces[piece].parent is some(parent)
+      and parent < piece
+      and has_reached(wood, parent, lower, from))
+}
+
+spec fn leaves_reaching(wood: Tree, lower: Int, from: Int) -> Int {
+  range_list(0, wood.pieces.size)
+    .sum(piece => if has_reached(wood, piece, lower, from) { wood.leaves_on(piece) } else { 0 })
+}
+
+proof fn reach_of_one_piece(wood: Tree, piece: Int, lower: Int, at: Int) {
+  require 0 <= at < wood.pieces.size, 0 <= lower
+  decreases max(piece, 0)
+
+  claim has_reached(wood, piece, lower, at)
+    == (has_reached(wood, piece, lower, at + 1)
+      or (lower == wood.parent_of(at) and has_reached(wood, piece, at, at + 1)))
+  claim not (lower == wood.parent_of(at)
+    and has_reached(wood, piece, lower, at + 1)
+    and has_reached(wood, piece, at, at + 1))
+  claim has_reached(wood, piece, lower, 0) == wood.is_beyond(piece, lower)
+
+  if wood.parent_of(piece) >= 0 { reach_of_one_piece(wood, wood.parent_of(piece), lower, at) }
+}
+
+proof fn passing_down(wood: Tree, lower: Int, at: Int) {
+  require 0 <= at < wood.pieces.size, 0 <= lower
+
+  claim leaves_reaching(wood, lower, at)
+    == leaves_reaching(wood, lower, at + 1)
+      + if lower == wood.parent_of(at) { leaves_reaching(wood, at, at + 1) } else { 0 }
+
+  prove every piece in 0..wood.pieces.size {
+    has_reached(wood, piece, lower, at)
+        == (has_reached(wood, piece, lower, at + 1)
+          or (lower == wood.parent_of(at) and has_reached(wood, piece, at, at + 1)))
+      and not (lower == wood.parent_of(at)
+        and has_reached(wood, piece, lower, at + 1)
+        and has_reached(wood, piece, at, at + 1))
+  } by {
+    reach_of_one_piece(wood, piece, lower, at)
+  }
+}
+
+proof fn first_and_last_reach(wood: Tree, lower: Int) {
+  require 0 <= lower < wood.pieces.size
+
+  claim leaves_reaching(wood, lower, wood.pieces.size) == wood.leaves_on(lower)
+  claim leaves_reaching(wood, lower, 0) == wood.leaves_from(lower)
+
+  spec size = wood.pieces.size
+  sum_differs_at(
+    range_list(0, size),
+    lower,
+    piece => if has_reached(wood, piece, lower, size) { wood.leaves_on(piece) } else { 0 },
+    _ => 0,
+  )
+  prove every piece in 0..wood.pieces.size {
+    has_reached(wood, piece, lower, 0) == wood.is_beyond(piece, lower)
+  } by {
+    reach_of_one_piece(wood, piece, lower, 0)
+  }
+}
+
 // Leaving out the cuts on wood that falls anyway changes nothing that falls.
 pub proof fn lowest_cuts_suffice(wood: Tree, piece: Int, cuts: [Size], lowest: [Size]) {
   require every cut in lowest { cuts.has(cut) }
