@@ -52,6 +52,8 @@ is a ninth of the leaves. If the nearest fork has only a twig, the cut goes back
 - A piece of the crown has leaves for its own length, to a thousandth of an inch, and the trunk
   below it has none. The leaves lost are those on the wood that falls, each counted once, however
   the cuts are nested.
+- Drawing a branch on wood that falls never lowers the share of leaves that the cuts take, or its
+  rounded figure.
 - The cuts that are counted are those that aren't on wood that falls anyway, each once. They bring
   down the same wood as all the cuts do.
 - The distance from wood to a wire is that of its nearest part, rounded down to an inch.

@@ -1,4 +1,7 @@
 // How many of a tree's leaves a set of cuts takes.
+part proofs/leaf_loss
+
+import ./geometry { Point }
 import ./tree { Tree }
 
 pub type Percent = Int where 0 <= it <= 100
@@ -6,14 +9,19 @@ pub type Percent = Int where 0 <= it <= 100
 pub data LeafLoss { lost: Size, total: Size } where lost <= total
 
 // Each piece's leaves are counted once if it falls, however many cuts it's beyond.
-pub spec fn leaves_beyond(wood: Tree, leaves: [Size], cuts: [Size]) -> Int {
-  range_list(0, leaves.size).sum(piece => if wood.falls(piece, cuts) { leaves[piece] } else { 0 })
+pub spec fn leaves_beyond(wood: Tree, cuts: [Size]) -> Int {
+  range_list(0, wood.pieces.size)
+    .sum(piece => if wood.falls(piece, cuts) { wood.leaves_on(piece) } else { 0 })
+}
+
+pub spec fn all_leaves(wood: Tree) -> Int {
+  range_list(0, wood.pieces.size).sum(piece => wood.leaves_on(piece))
 }
 
 pub fn LeafLoss.of(wood: Tree, cuts: [Size]) -> LeafLoss {
   // Rule 2: no leaf is counted twice.
-  claim result.lost == leaves_beyond(wood, wood.leaves(), cuts)
-  claim result.total == wood.leaves().sum()
+  claim result.lost == leaves_beyond(wood, cuts)
+  claim result.total == all_leaves(wood)
 
   (leaves, has_fallen) = (wood.leaves(), wood.fallen(cuts))
   var lost: Size = 0
@@ -25,16 +33,36 @@ pub fn LeafLoss.of(wood: Tree, cuts: [Size]) -> LeafLoss {
 }
 
 // A second cut on wood that's already falling takes no more leaves.
-pub proof fn nested_cut_adds_nothing(wood: Tree, leaves: [Size], cuts: [Size], nested: Size) {
+pub proof fn nested_cut_adds_nothing(wood: Tree, cuts: [Size], nested: Size) {
   require wood.falls(nested, cuts)
 
-  claim leaves_beyond(wood, leaves, cuts + [nested]) == leaves_beyond(wood, leaves, cuts)
+  claim leaves_beyond(wood, cuts + [nested]) == leaves_beyond(wood, cuts)
 
-  prove every piece in 0..leaves.size {
+  prove every piece in 0..wood.pieces.size {
     wood.falls(piece, cuts + [nested]) == wood.falls(piece, cuts)
   } by {
     tree.falls_with(wood, piece, nested, cuts)
   }
+}
+
+// Rule 2: drawing a branch on wood that falls never lowers the share of leaves that the cuts take.
+pub proof fn more_wood_never_lowers_the_share(
+  earlier: Tree,
+  later: Tree,
+  parent: Size,
+  to: Point,
+  cuts: [Size],
+) {
+  require earlier.falls(parent, cuts) and later.has_grown_from(earlier, parent, to)
+  require to != earlier.joint(parent)
+
+  claim all_leaves(later) > 0
+  claim leaves_beyond(later, cuts) * all_leaves(earlier)
+    >= leaves_beyond(earlier, cuts) * all_leaves(later)
+
+  prove 0 <= leaves_beyond(earlier, cuts) <= all_leaves(earlier)
+
+  growth_and_the_leaves(earlier, later, parent, to, cuts)
 }
 
 // This rounds up, so a loss that's over a limit never reads as if it were at the limit.
@@ -43,6 +71,13 @@ pub fn LeafLoss.percent(self) -> Percent {
   claim result == 0 or (result - 1) * @total < @lost * 100
 
   if @total == 0 { 0 } else { (@lost * 100).ceil_div(@total) }
+}
+
+// Rounding never turns a larger share into a smaller figure.
+pub proof fn percent_keeps_the_order(less: LeafLoss, more: LeafLoss) {
+  require more.total > 0 and more.lost * less.total >= less.lost * more.total
+
+  claim more.percent() >= less.percent()
 }
 
 pub fn LeafLoss.exceeds(self, allowed: Percent) -> Bool {

@@ -94,8 +94,8 @@ pub fn Sketch.propose_cuts(edit self) -> Years? {
 }
 
 pub fn Sketch.leaf_loss(self) -> LeafLoss {
-  claim result.lost == leaf_loss.leaves_beyond(@wood, @wood.leaves(), @cuts)
-  claim result.total == @wood.leaves().sum()
+  claim result.lost == leaf_loss.leaves_beyond(@wood, @cuts)
+  claim result.total == leaf_loss.all_leaves(@wood)
 
   LeafLoss.of(@wood, @cuts)
 }

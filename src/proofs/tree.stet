@@ -53,7 +53,7 @@ proof fn trunk_is_a_chain(wood: Tree, top: Int) {
   }
 }
 
-proof fn beyond_the_trunk(wood: Tree, top: Int, piece: Int) {
+pub proof fn beyond_the_trunk(wood: Tree, top: Int, piece: Int) {
   require 0 <= top < wood.pieces.size
   require every lower in 0..top { not wood.forks_at(lower) }
   decreases max(piece, 0)
@@ -72,7 +72,7 @@ proof fn beyond_is_later(wood: Tree, piece: Int, lower: Int) {
   if wood.parent_of(piece) >= 0 { beyond_is_later(wood, wood.parent_of(piece), lower) }
 }
 
-proof fn crown_follows_first_fork(wood: Tree, top: Int, piece: Int) {
+pub proof fn crown_follows_first_fork(wood: Tree, top: Int, piece: Int) {
   require 0 <= top < wood.pieces.size and wood.forks_at(top)
   require every lower in 0..top { not wood.forks_at(lower) }
   require 0 <= piece < wood.pieces.size
