@@ -60,8 +60,6 @@ pub proof fn more_wood_never_lowers_the_share(
   claim leaves_beyond(later, cuts) * all_leaves(earlier)
     >= leaves_beyond(earlier, cuts) * all_leaves(later)
 
-  prove 0 <= leaves_beyond(earlier, cuts) <= all_leaves(earlier)
-
   growth_and_the_leaves(earlier, later, parent, to, cuts)
 }
 

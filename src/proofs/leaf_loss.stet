@@ -47,8 +47,6 @@ proof fn growth_keeps_the_forks(
 
   if count > earlier.pieces.size {
     growth_keeps_the_forks(earlier, later, parent, to, fork, count - 1)
-  } else {
-    prove later.pieces[..count] == earlier.pieces
   }
 }
 
@@ -64,7 +62,7 @@ proof fn branch_has_length(earlier: Tree, later: Tree, parent: Size, to: Point, 
   if last > earlier.pieces.size { branch_has_length(earlier, later, parent, to, last - 1) }
 }
 
-// If a fork falls and none is lower, the whole crown goes. Otherwise the crown begins where it did.
+// If the branch leaves the lowest fork, the whole crown falls. Otherwise that begins where it did.
 proof fn growth_and_the_crown(earlier: Tree, later: Tree, parent: Size, to: Point, cuts: [Size]) {
   require earlier.falls(parent, cuts) and later.has_grown_from(earlier, parent, to)
 
@@ -84,13 +82,11 @@ proof fn growth_and_the_crown(earlier: Tree, later: Tree, parent: Size, to: Poin
     }
 
   spec size = earlier.pieces.size
-  prove parent < size
   prove every piece in 0..size { later.falls(piece, cuts) == earlier.falls(piece, cuts) } by {
     growth_keeps_the_ways_down(earlier, later, parent, to, piece)
   }
 
   prove every piece in size..later.pieces.size { later.falls(piece, cuts) } by {
-    growth_keeps_the_ways_down(earlier, later, parent, to, piece)
     tree.falls_with(later, piece, parent, cuts)
   }
 
@@ -102,12 +98,12 @@ proof fn growth_and_the_crown(earlier: Tree, later: Tree, parent: Size, to: Poin
     }
   } by {
     growth_keeps_the_forks(earlier, later, parent, to, fork, later.pieces.size)
-    if fork >= size { prove earlier.child_count(fork) == 0 }
   }
 
   if range_list(0, later.pieces.size).find_where(fork => later.forks_at(fork)) is some(top) {
-    prove top < size and later.forks_at(top)
     prove every lower in 0..top { not later.forks_at(lower) }
+
+    // The crown is what comes after the lowest fork, which is the branch's joint or an old one.
     prove every piece in 0..later.pieces.size { later.is_in_crown(piece) == (piece > top) } by {
       tree.crown_follows_first_fork(later, top, piece)
     }
@@ -115,7 +111,6 @@ proof fn growth_and_the_crown(earlier: Tree, later: Tree, parent: Size, to: Poin
     if top == parent {
       prove every piece in top..later.pieces.size { later.falls(piece, cuts) } by {
         tree.beyond_the_trunk(later, top, piece)
-        tree.falls_with(later, piece, top, cuts)
       }
     } else {
       prove every piece in 0..size { earlier.is_in_crown(piece) == (piece > top) } by {
@@ -124,7 +119,6 @@ proof fn growth_and_the_crown(earlier: Tree, later: Tree, parent: Size, to: Poin
     }
   } else {
     prove every fork in 0..later.pieces.size { not later.forks_at(fork) }
-    prove every fork in 0..size { not earlier.forks_at(fork) }
   }
 }
 
@@ -149,14 +143,8 @@ proof fn growth_and_the_leaves(earlier: Tree, later: Tree, parent: Size, to: Poi
 
   growth_and_the_crown(earlier, later, parent, to, cuts)
   branch_has_length(earlier, later, parent, to, later.pieces.size - 1)
-  prove every piece in 0..size { later.line_of(piece) == earlier.line_of(piece) }
   if every piece in 0..size { later.is_in_crown(piece) == earlier.is_in_crown(piece) } {
     prove every piece in 0..size { later.leaves_on(piece) == earlier.leaves_on(piece) }
-    prove leaves_before(later, size) == total
-    prove lost_before(later, size, cuts) == lost
     prove new_total - leaves_before(later, size) == new_lost - lost_before(later, size, cuts)
-    prove new_total >= leaves_before(later, size)
-  } else {
-    prove new_lost == new_total
   }
 }

@@ -26,17 +26,6 @@ proof fn bare_to_the_ground(wood: Tree, is_bare: [Bool], piece: Int, lower: Int)
   if wood.pieces[piece].parent is some(parent) { bare_to_the_ground(wood, is_bare, parent, lower) }
 }
 
-proof fn two_children_fork(wood: Tree, first: Int, second: Int) {
-  require 0 <= first < second < wood.pieces.size
-  require wood.parent_of(first) >= 0 and wood.parent_of(first) == wood.parent_of(second)
-
-  claim wood.forks_at(wood.parent_of(first))
-
-  spec fork = wood.parent_of(first)
-  prove wood.pieces[..second].count(child => child.parent is some(parent) and parent == fork) >= 1
-  prove wood.pieces[second..].count(child => child.parent is some(parent) and parent == fork) >= 1
-}
-
 // If there's no fork before `top`, nothing after it grows from the wood before it.
 proof fn trunk_is_a_chain(wood: Tree, top: Int) {
   require 0 <= top < wood.pieces.size
@@ -45,12 +34,7 @@ proof fn trunk_is_a_chain(wood: Tree, top: Int) {
 
   claim every piece in top + 1..wood.pieces.size { wood.parent_of(piece) >= top }
 
-  if top > 0 {
-    trunk_is_a_chain(wood, top - 1)
-    prove every piece in top + 1..wood.pieces.size { wood.parent_of(piece) != top - 1 } by {
-      if wood.parent_of(piece) == top - 1 { two_children_fork(wood, top, piece) }
-    }
-  }
+  if top > 0 { trunk_is_a_chain(wood, top - 1) }
 }
 
 pub proof fn beyond_the_trunk(wood: Tree, top: Int, piece: Int) {
@@ -105,21 +89,6 @@ spec fn leaves_reaching(wood: Tree, lower: Int, from: Int) -> Int {
     .sum(piece => if has_reached(wood, piece, lower, from) { wood.leaves_on(piece) } else { 0 })
 }
 
-proof fn reach_of_one_piece(wood: Tree, piece: Int, lower: Int, at: Int) {
-  require 0 <= at < wood.pieces.size, 0 <= lower
-  decreases max(piece, 0)
-
-  claim has_reached(wood, piece, lower, at)
-    == (has_reached(wood, piece, lower, at + 1)
-      or (lower == wood.parent_of(at) and has_reached(wood, piece, at, at + 1)))
-  claim not (lower == wood.parent_of(at)
-    and has_reached(wood, piece, lower, at + 1)
-    and has_reached(wood, piece, at, at + 1))
-  claim has_reached(wood, piece, lower, 0) == wood.is_beyond(piece, lower)
-
-  if wood.parent_of(piece) >= 0 { reach_of_one_piece(wood, wood.parent_of(piece), lower, at) }
-}
-
 proof fn passing_down(wood: Tree, lower: Int, at: Int) {
   require 0 <= at < wood.pieces.size, 0 <= lower
 
@@ -134,8 +103,6 @@ proof fn passing_down(wood: Tree, lower: Int, at: Int) {
       and not (lower == wood.parent_of(at)
         and has_reached(wood, piece, lower, at + 1)
         and has_reached(wood, piece, at, at + 1))
-  } by {
-    reach_of_one_piece(wood, piece, lower, at)
   }
 }
 
@@ -154,8 +121,6 @@ proof fn first_and_last_reach(wood: Tree, lower: Int) {
   )
   prove every piece in 0..wood.pieces.size {
     has_reached(wood, piece, lower, 0) == wood.is_beyond(piece, lower)
-  } by {
-    reach_of_one_piece(wood, piece, lower, 0)
   }
 }
 
