@@ -18,6 +18,7 @@ def grow(parent, x, y, angle, depth):
 
 
 grow(None, 0, 0, 0, 11)
+trunk_top = 12
 wires = [{"x": 600, "y": y} for y in (640, 700, 760)]
 with open("giant.json", "w") as file:
     json.dump({"wood": {"pieces": pieces}, "wires": wires}, file)
@@ -56,4 +57,17 @@ for piece in standing:
     for wire in wires:
         assert math.dist(piece["tip"].values(), wire.values()) >= clearance_and_a_year
 
-assert "Next visit: 1.0 years" in xml.parse("giant-sheet.svg").getroot().itertext()
+# The length of wood from each piece on. The crown is the two limbs at the top of the trunk.
+carried = [0] * len(pieces)
+for at in range(len(pieces) - 1, 0, -1):
+    parent = pieces[at]["parent"]
+    carried[at] += math.dist(pieces[at]["tip"].values(), pieces[parent]["tip"].values())
+    carried[parent] += carried[at]
+for cut in cuts:
+    limbs = [at for at, piece in enumerate(pieces) if piece["parent"] == pieces[cut]["parent"]]
+    assert any(not fallen[limb] and 9 * carried[limb] >= carried[cut] for limb in limbs)
+crown = sum(carried[at] for at, piece in enumerate(pieces) if piece["parent"] == trunk_top)
+percent = math.ceil(100 * sum(carried[cut] for cut in cuts) / crown)
+
+lines = list(xml.parse("giant-sheet.svg").getroot().itertext())
+assert "Next visit: 1.0 years" in lines and f"Leaves lost: {percent}%" in lines
