@@ -30,6 +30,8 @@ None.
   Of the cuts that last that long, it takes those that remove the least wood.
 - To judge a fork, both limbs are measured as drawn, before any cuts. Exactly a ninth will do. Small
   limbs aren't added together, and a limb drawn along another counts like any other.
+- Wood is measured from joint to joint, and joints are rounded to an inch. So a slanting limb can be
+  a little longer than its straight line, which can tip a share of exactly a ninth either way.
 - Proposed cuts aren't scaled back to meet the leaf limit, since the clearance comes first.
 - If no cuts at suitable forks can clear the wires, nothing is proposed and the trial cuts stay.
 - Drawings show leaves only on wood that has no fork beyond it. A limb's drawn thickness follows all
@@ -38,8 +40,8 @@ None.
 - The count of cuts leaves out those on wood that falls anyway. "Not at a fork" counts those at a
   joint with no other limb, and not those at a fork whose other limbs are too small.
 - The next visit is due when regrowth reaches the clearance, and not the wire. All standing wood,
-  even the trunk, is taken to sprout straight toward the nearest wire, and no faster after a cut than
-  before. A tree that's felled at the ground doesn't sprout.
+  even the trunk, is taken to sprout straight toward the nearest wire, and no faster after a cut
+  than before. A tree that's felled at the ground doesn't sprout.
 - Gaps are rounded down to an inch, so at 3 in of growth a year a visit can be 0.4 years early.
 - With no wires, or no wood left standing, no visit is needed.
 - The sheet shows the cuts as they are, whether proposed or trial. It goes in the working folder,
@@ -47,7 +49,7 @@ None.
 - Undo goes back as far as when the sketch was opened.
 - If the file can't be saved, or another program has changed it, the screen says so and drawing goes
   on. If that's still so at the end, the sketch is printed as JSON and the exit code is 1.
-- Once the sketch has been changed in a copy of the program, even if that was undone, that copy looks
-  at the file with each change and at the end. One that has been removed is written again then.
+- Once the sketch has been changed in a copy of the program, even if that was undone, that copy
+  looks at the file with each change and at the end. One that was removed is written again then.
 - A copy in which the sketch was never changed doesn't write it, print it or complain, whatever has
   happened to the file, and `q` exits with 0. A key that leaves the sketch as it is isn't a change.

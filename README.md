@@ -68,8 +68,8 @@ is a ninth of the leaves. If the nearest fork has only a twig, the cut goes back
 - The next visit is when the nearest standing wood, at the yearly growth, would reach the clearance.
   The gap is rounded down to an inch, and the time to a tenth of a year, so it's never late.
 - A sketch reads back from its JSON unchanged.
-- An editor counts as changed exactly from the first edit that alters its sketch, and the code that
-  saves writes nothing for one that isn't changed.
+- A sketch counts as changed exactly from the first edit that alters it, even after an undo. Until
+  then, the code that saves it writes nothing.
 
 The proofs are about calls that return. The program isn't proved never to panic.
 
