@@ -112,3 +112,60 @@ fn part_way(from: Int, to: Int, part: Int, parts: Int) -> Int {
   way = (2 * (to - from).abs() * part + parts) / (2 * parts)
   if to < from { from - way } else { from + way }
 }
+
+// A line that rises straight up from `base`. If it has no height, it has no top.
+pub data Upright { base: Point, height: Height? }
+
+// Whether the place that's `part / whole` of the way along `line` is nearer than `inches` to the
+// place on the upright that's `level / whole` above the ground.
+pub spec fn Upright.is_near_at(
+  self,
+  line: Segment,
+  part: Int,
+  whole: Int,
+  level: Int,
+  inches: Int,
+) -> Bool {
+  opaque
+
+  x = line.from.x * whole + (line.to.x - line.from.x) * part
+  y = line.from.y * whole + (line.to.y - line.from.y) * part
+  0 <= part <= whole
+    and @base.y * whole <= level
+    and (if @height is some(height) { level <= (@base.y + height) * whole })
+    and inches > 0
+    and square(x - @base.x * whole) + square(y - level) < square(inches * whole)
+}
+
+// Whether any place on the upright is nearer than `inches` to any place on `line`.
+pub spec fn Upright.comes_within(self, inches: Int, line: Segment) -> Bool {
+  any part: Int {
+    any whole: Int {
+      any level: Int { @is_near_at(line, part, whole, level, inches) }
+    }
+  }
+}
+
+// Returns the distance between the nearest parts of the upright and `line`, rounded down.
+pub fn Upright.distance_to(self, line: Segment) -> Size {
+  claim every inches: Int { (result < inches) == @comes_within(inches, line) }
+
+  line.distance_to(@nearest_place(line))
+}
+
+// Returns the place on the upright that's nearest to `line`. Where they cross, that's rounded down
+// to an inch.
+pub fn Upright.nearest_place(self, line: Segment) -> Point {
+  y = max(line.level_nearest(@base.x), @base.y)
+  Point { x: @base.x, y: if @height is some(height) { min(y, @base.y + height) } else { y } }
+}
+
+// Returns how high the segment is where it passes `x`, or else at the end that's nearer to `x`.
+fn Segment.level_nearest(self, x: Across) -> Height {
+  (before, after) = ((@from.x - x).abs(), (@to.x - x).abs())
+  if @from.x < x < @to.x or @to.x < x < @from.x {
+    return (@from.y * after + @to.y * before) / (before + after)
+  }
+
+  if before <= after { @from.y } else { @to.y }
+}

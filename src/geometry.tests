@@ -67,3 +67,38 @@ test "foot marks are about a foot apart, keep to the line, and reach the end" (
     expect Segment { from, to }.distance_to(mark) == 0
   }
 }
+
+fn line_in_feet(from: (Int, Int), to: (Int, Int)) -> Segment {
+  Segment { from: at_feet(from.0, from.1), to: at_feet(to.0, to.1) }
+}
+
+test "the distance from an upright is from its base, its side or its top" {
+  upright = Upright { base: at_feet(10, 20), height: 10 * foot }
+  expect upright.distance_to(line_in_feet((0, 15), (20, 15))) == 5 * foot
+  expect upright.distance_to(line_in_feet((0, 0), (0, 50))) == 10 * foot
+  expect upright.distance_to(line_in_feet((20, 40), (13, 25))) == 3 * foot
+  expect upright.distance_to(line_in_feet((0, 34), (7, 34))) == 5 * foot
+  expect upright.distance_to(line_in_feet((0, 38), (20, 38))) == 8 * foot
+}
+
+test "a segment that crosses an upright touches it, however far off its ends are" {
+  upright = Upright { base: at_feet(10, 20), height: each(none, some(10 * foot)) }
+  expect upright.distance_to(line_in_feet((-400, 21), (500, 28))) == 0
+}
+
+test "an upright may reach past the top of the paper, or have no top" {
+  line = line_in_feet((0, 500), (7, 500))
+  expect Upright { base: at_feet(10, 490), height: 30 * foot }.distance_to(line) == 3 * foot
+  expect Upright { base: at_feet(10, 0), height: none }.distance_to(line) == 3 * foot
+}
+
+test "the distance from an upright is the least from any inch of it" (
+  line: Segment,
+  upright: Upright,
+) {
+  base = upright.base
+  top = if upright.height is some(height) { min(base.y + height, paper_size) } else { paper_size }
+  distances =
+    List.filled_by(top - base.y + 1, up => line.distance_to(Point { x: base.x, y: base.y + up }))
+  expect upright.distance_to(line) == distances.min()
+}
