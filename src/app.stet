@@ -146,7 +146,7 @@ pub fn App.propose_cuts(edit self) {
     and @sketch.wires == old @sketch.wires
     and @sketch.settings == old @sketch.settings
   claim if not @sketch.wires.is_empty() {
-    match proposal.propose(@sketch.wood, @sketch.wires, @sketch.settings) {
+    match proposal.propose(@sketch.wood, @sketch.zones(), @sketch.settings) {
       some(plan) => @sketch.cuts == plan.cuts
       none => @sketch.cuts == old @sketch.cuts and @notice == no_cuts_will_do
     }

@@ -1,7 +1,7 @@
 // Draws lines with braille characters, which have eight dots in each cell of the terminal.
 import math { tau }
 import extra/tui { Frame, Style }
-import ./viewport { Spot }
+import ./viewport { Shape, Spot }
 
 // With these, the dots are about square.
 pub const dots_across = 2
@@ -35,14 +35,16 @@ pub fn Canvas.line(edit self, from: Spot, to: Spot, style: Style, spacing: F64 =
   for step in 0..=steps { @dot(from + way * (F64(step) / F64(steps)), style) }
 }
 
-// Draws a dotted line around the area that the circles cover together.
-pub fn Canvas.outline_circles(edit self, centers: [Spot], radius: F64, style: Style) {
-  count = (tau * radius / 2.5).to_int_clamped(low: 8)
-  for center in centers {
+// Draws a dotted line around the area that the shapes cover together.
+pub fn Canvas.outline(edit self, shapes: [Shape], style: Style) {
+  for shape in shapes {
+    count = (tau * shape.radius / 2.5).to_int_clamped(low: 8)
     for index in 0..count {
       angle = tau * F64(index) / F64(count)
-      spot = center + Spot { x: angle.cos(), y: angle.sin() } * radius
-      if centers.all(other => (spot - other).length() > radius - 0.01) { @dot(spot, style) }
+      spot = shape.center + Spot { x: angle.cos(), y: angle.sin() } * shape.radius
+      if shapes.all(other => (spot - other.center).length() > other.radius - 0.01) {
+        @dot(spot, style)
+      }
     }
   }
 }

@@ -11,16 +11,18 @@ test "a line has a dot at each step, and is clipped at the edge" {
   expect painted_line(Spot { x: 0, y: -9 }, Spot { x: 0, y: 9 }) == "⡇"
 }
 
+fn circle(x: F64, y: F64, radius: F64) -> Shape { Shape { center: Spot { x, y }, radius } }
+
 test "a circle's dots surround its center" {
   var canvas = Canvas.new(3, 3), frame = Frame.new((3, 3))
-  canvas.outline_circles([Spot { x: 3, y: 5 }], 2, Style {})
+  canvas.outline([circle(3, 5, 2)], Style {})
   canvas.paint(edit frame)
   expect frame.text().lines()[1] == "⠐⢅⠕"
 }
 
 test "circles that overlap have one outline" {
   var canvas = Canvas.new(15, 5), frame = Frame.new((15, 5))
-  canvas.outline_circles([Spot { x: 10, y: 10 }, Spot { x: 18, y: 10 }], 9, Style {})
+  canvas.outline([circle(10, 10, 9), circle(18, 10, 9)], Style {})
   canvas.paint(edit frame)
   expect frame.text().lines()[2].char_list()[2..12].all(char => char == ' ')
 }

@@ -90,8 +90,7 @@ fn fit(shown: Scene, frame: Frame) -> Viewport? {
 }
 
 fn draw_guides(edit canvas: Canvas, shown: Scene, view: Viewport) {
-  radius = F64(shown.clearance) * view.scale
-  canvas.outline_circles(shown.wires.map(wire => view.spot(wire)), radius, wire_style)
+  canvas.outline(shown.zones.map(zone => view.shape(zone)), wire_style)
   for point in shown.regrowth { canvas.dot(view.spot(point), regrowth_style) }
 }
 

@@ -1,33 +1,32 @@
 // Proposes the cuts that clear the wires.
 import ./fork_cuts { is_at_suitable_fork }
-import ./geometry { Point }
 import ./job_settings { Settings, Years }
 import ./tree { Tree }
+import ./zone { Zone, any_reaches }
 
 // The cuts keep the wires clear for at least this many years.
 pub data Proposal { cuts: List<Size>, years: Years }
 
-// The cuts are all at suitable forks, and leave no wood inside the clearance for `years`.
+// The cuts are all at suitable forks, and leave no wood inside a zone for `years`.
 pub spec fn keeps_clear(
   wood: Tree,
-  wires: [Point],
+  zones: [Zone],
   settings: Settings,
   cuts: [Size],
   years: Int,
 ) -> Bool {
   (every cut in cuts { is_at_suitable_fork(wood, cut, cuts) })
     and every piece in 0..wood.pieces.size {
-      every wire in wires {
+      every zone in zones {
         wood.falls(piece, cuts)
-          or not wood.line_of(piece)
-            .comes_within(settings.clearance + years * settings.yearly_growth, wire)
+          or not zone.reaches(wood.line_of(piece), years * settings.yearly_growth)
       }
     }
 }
 
 // Aims for the years that the foreman wants, and settles for fewer if no suitable forks allow that
 // many. Returns none if no cuts at suitable forks can even clear the wires for today.
-pub fn propose(wood: Tree, wires: [Point], settings: Settings) -> Proposal? {
+pub fn propose(wood: Tree, zones: [Zone], settings: Settings) -> Proposal? {
   // Rule 3.
   claim if result is some(plan) {
     every cut in plan.cuts { is_at_suitable_fork(wood, cut, plan.cuts) }
@@ -36,10 +35,9 @@ pub fn propose(wood: Tree, wires: [Point], settings: Settings) -> Proposal? {
   // Rule 4.
   claim if result is some(plan) {
     every piece in 0..wood.pieces.size {
-      every wire in wires {
+      every zone in zones {
         wood.falls(piece, plan.cuts)
-          or wood.distance_to(piece, wire)
-            >= settings.clearance + plan.years * settings.yearly_growth
+          or zone.gap_to(wood.line_of(piece)) >= plan.years * settings.yearly_growth
       }
     }
   }
@@ -47,22 +45,22 @@ pub fn propose(wood: Tree, wires: [Point], settings: Settings) -> Proposal? {
   // The harm that a proposal must never do is to fell the tree.
   claim if result is some(plan) { not wood.falls(0, plan.cuts) }
 
-  // It gives up only if the clearance itself can't be met.
+  // It gives up only if the zones themselves can't be cleared.
   claim if result is none {
     every other: [Size] {
-      not fork_cuts.does_the_job(wood, pieces_within(wood, wires, settings.clearance), other)
+      not fork_cuts.does_the_job(wood, pieces_within(wood, zones, 0), other)
     }
   }
 
   // It lasts as many of the wanted years as any suitable cuts could, and aims for no more.
   claim if result is some(plan) {
     plan.years <= settings.years_wanted
-      and keeps_clear(wood, wires, settings, plan.cuts, plan.years)
+      and keeps_clear(wood, zones, settings, plan.cuts, plan.years)
   }
 
   claim every years in 0..=settings.years_wanted {
     every other: [Size] {
-      if keeps_clear(wood, wires, settings, other, years) {
+      if keeps_clear(wood, zones, settings, other, years) {
         result is some(plan) and plan.years >= years
       }
     }
@@ -71,7 +69,7 @@ pub fn propose(wood: Tree, wires: [Point], settings: Settings) -> Proposal? {
   // It takes no wood that other cuts would spare, if those last as long.
   claim if result is some(plan) {
     every other: [Size] {
-      if keeps_clear(wood, wires, settings, other, plan.years) {
+      if keeps_clear(wood, zones, settings, other, plan.years) {
         every piece in 0..wood.pieces.size {
           not wood.falls(piece, plan.cuts) or wood.falls(piece, other)
         }
@@ -86,30 +84,27 @@ pub fn propose(wood: Tree, wires: [Point], settings: Settings) -> Proposal? {
 
   for years in reverse 0..settings.years_wanted + 1 {
     invariant every more in years..settings.years_wanted + 1 {
-      every other: [Size] { not keeps_clear(wood, wires, settings, other, more) }
+      every other: [Size] { not keeps_clear(wood, zones, settings, other, more) }
     }
 
-    invariant years > 0
-      or fork_cuts.find(wood, pieces_within(wood, wires, settings.clearance)) is none
+    invariant years > 0 or fork_cuts.find(wood, pieces_within(wood, zones, 0)) is none
 
-    reach = settings.clearance + years * settings.yearly_growth
-    too_close = pieces_within(wood, wires, reach)
-
+    too_close = pieces_within(wood, zones, years * settings.yearly_growth)
     if fork_cuts.find(wood, too_close) is some(cuts) { return Proposal { cuts, years } }
   }
 
   none
 }
 
-fn pieces_within(wood: Tree, wires: [Point], inches: Int) -> List<Bool> {
+fn pieces_within(wood: Tree, zones: [Zone], margin: Int) -> List<Bool> {
   claim result.size == wood.pieces.size
   claim every piece in 0..result.size {
-    result[piece] == any wire in wires { wood.distance_to(piece, wire) < inches }
+    result[piece] == any zone in zones { zone.gap_to(wood.line_of(piece)) < margin }
   }
 
   claim every piece in 0..result.size {
-    result[piece] == any wire in wires { wood.line_of(piece).comes_within(inches, wire) }
+    result[piece] == any zone in zones { zone.reaches(wood.line_of(piece), margin) }
   }
 
-  List.filled_by(wood.size(), piece => wood.is_within(piece, inches, wires))
+  List.filled_by(wood.size(), piece => any_reaches(zones, wood.segment(piece), margin))
 }

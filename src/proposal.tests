@@ -1,10 +1,10 @@
-import ./geometry { at_feet, foot }
+import ./geometry { Point, at_feet, foot }
 import ./regrowth { next_visit }
-import ./samples { Branches, Step, forked_tree, grown_tree }
+import ./samples { Branches, Step, circles, forked_tree, grown_tree }
 
 // The clearance is 10 ft, and the tree grows 2 ft a year.
 fn proposal_for(wire: Point, years_wanted: Years) -> Proposal? {
-  propose(forked_tree(), [wire], Settings { years_wanted })
+  propose(forked_tree(), circles([wire], 10 * foot), Settings { years_wanted })
 }
 
 test "the more years are wanted, the further back the cuts go" {
@@ -32,9 +32,10 @@ test "a proposal lasts as long as it says, and leaves some leaves" (
 ) {
   wood = grown_tree(branches)
   wires = [at_feet(2 * places.0, 12 + places.1), at_feet(3 * places.2, 9 + places.3)]
-  settings = Settings { clearance: 2 * foot, yearly_growth: foot, years_wanted: 3 }
-  plan = propose(wood, wires, settings) else return
-  expect next_visit(wood, plan.cuts, wires, settings) is :after(tenths)
+  zones = circles(wires, 2 * foot)
+  settings = Settings { yearly_growth: foot, years_wanted: 3 }
+  plan = propose(wood, zones, settings) else return
+  expect next_visit(wood, plan.cuts, zones, settings.yearly_growth) is :after(tenths)
     and tenths >= 10 * plan.years
 
   // Some twig is still whole.

@@ -1,34 +1,34 @@
-// How soon the wood that's left standing grows back into the clearance.
-import ./geometry { Point }
-import ./job_settings { Settings }
+// How soon the wood that's left standing grows back into a zone.
+import ./job_settings { Growth }
 import ./tree { Tree }
+import ./zone { Zone }
 
-// The space between a piece of wood and a wire.
-pub data Gap { piece: Size, wire: Point, inches: Size }
+// The space between a piece of wood and the edge of a zone. It's negative if the wood is inside.
+pub data Gap { piece: Size, zone: Zone, inches: Int }
 
-// Returns none if there's no wire, or no wood left standing.
-pub fn narrowest_gap(wood: Tree, cuts: [Size], wires: [Point]) -> Gap? {
+// Returns none if there's no zone, or no wood left standing.
+pub fn narrowest_gap(wood: Tree, cuts: [Size], zones: [Zone]) -> Gap? {
   claim if result is some(gap) {
     gap.piece < wood.pieces.size
       and not wood.falls(gap.piece, cuts)
-      and wires.has(gap.wire)
-      and gap.inches == wood.distance_to(gap.piece, gap.wire)
+      and zones.has(gap.zone)
+      and gap.inches == gap.zone.gap_to(wood.line_of(gap.piece))
   }
 
   claim every piece in 0..wood.pieces.size {
-    every wire in wires {
+    every zone in zones {
       wood.falls(piece, cuts)
-        or (result is some(gap) and gap.inches <= wood.distance_to(piece, wire))
+        or (result is some(gap) and gap.inches <= zone.gap_to(wood.line_of(piece)))
     }
   }
 
   var narrowest: Gap? = none
   for piece, has_fallen in wood.fallen(cuts) {
     if has_fallen { continue }
-    for wire in wires {
-      inches = wood.distance_to(piece, wire)
+    for zone in zones {
+      inches = zone.gap_to(wood.segment(piece))
       if not (narrowest is some(gap) and gap.inches <= inches) {
-        narrowest = Gap { piece, wire, inches }
+        narrowest = Gap { piece, zone, inches }
       }
     }
   }
@@ -38,32 +38,30 @@ pub fn narrowest_gap(wood: Tree, cuts: [Size], wires: [Point]) -> Gap? {
 
 pub type Visit = not_needed | overdue | after(tenths_of_years: Size)
 
-pub fn next_visit(wood: Tree, cuts: [Size], wires: [Point], settings: Settings) -> Visit {
-  // Rule 6: until the visit, no standing wood can grow into any wire's clearance.
+pub fn next_visit(wood: Tree, cuts: [Size], zones: [Zone], yearly_growth: Growth) -> Visit {
+  // Rule 6: until the visit, no standing wood can grow into any zone.
   claim every piece in 0..wood.pieces.size {
-    every wire in wires {
+    every zone in zones {
       wood.falls(piece, cuts) or match result {
         :not_needed => false
         :overdue => true
-        :after(tenths) => tenths * settings.yearly_growth
-          <= 10 * (wood.distance_to(piece, wire) - settings.clearance)
+        :after(tenths) => tenths * yearly_growth <= 10 * zone.gap_to(wood.line_of(piece))
       }
     }
   }
 
   // Nor is the crew sent early: within a tenth of a year more, the nearest wood is inside.
-  claim if narrowest_gap(wood, cuts, wires) is some(gap) {
+  claim if narrowest_gap(wood, cuts, zones) is some(gap) {
     match result {
       :not_needed => false
-      :overdue => gap.inches < settings.clearance
-      :after(tenths) =>
-        (tenths + 1) * settings.yearly_growth > 10 * (gap.inches - settings.clearance)
+      :overdue => gap.inches < 0
+      :after(tenths) => (tenths + 1) * yearly_growth > 10 * gap.inches
     }
   } else {
     result is :not_needed
   }
 
-  gap = narrowest_gap(wood, cuts, wires) else return :not_needed
-  if gap.inches < settings.clearance { return :overdue }
-  :after(10 * (gap.inches - settings.clearance) / settings.yearly_growth)
+  gap = narrowest_gap(wood, cuts, zones) else return :not_needed
+  if gap.inches < 0 { return :overdue }
+  :after(10 * gap.inches / yearly_growth)
 }

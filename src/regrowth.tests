@@ -1,9 +1,9 @@
-import ./geometry { at_feet }
-import ./samples { forked_tree }
+import ./geometry { Point, at_feet, foot }
+import ./samples { circles, forked_tree }
 
 // The clearance is 10 ft, and the tree grows 2 ft a year.
 fn visit(cuts: [Size], wires: [Point]) -> Visit {
-  next_visit(forked_tree(), cuts, wires, Settings {})
+  next_visit(forked_tree(), cuts, circles(wires, 10 * foot), 2 * foot)
 }
 
 test "the visit is due when the nearest standing wood grows to the clearance" {
@@ -14,6 +14,11 @@ test "the visit is due when the nearest standing wood grows to the clearance" {
 
 test "the nearest wire decides, on whichever side it is" {
   expect visit([20], [at_feet(28, 10), at_feet(-12, 18), at_feet(0, 90)]) == :after(10)
+}
+
+test "the first zone to be reached needn't be the nearest wire's" {
+  zones = circles([at_feet(22, 10)], 3 * foot) + circles([at_feet(-12, 18)], 10 * foot)
+  expect next_visit(forked_tree(), [], zones, 2 * foot) == :after(10)
 }
 
 test "wood at the clearance is due now, and an inch nearer is overdue" {

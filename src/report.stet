@@ -17,7 +17,7 @@ pub fn warnings(job: Sketch) -> List<Warning> {
   claim result.has(:too_many_leaves)
     == (job.leaf_loss().lost * 100 > job.settings.allowed_percent * job.leaf_loss().total)
 
-  claim result.has(:inside_clearance) == job.stands_within(job.settings.clearance)
+  claim result.has(:inside_clearance) == job.stands_within(0)
 
   var found = List<Warning>()
   if job.leaf_loss().exceeds(job.settings.allowed_percent) { found.push(:too_many_leaves) }

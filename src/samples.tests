@@ -1,6 +1,8 @@
 // Trees for the tests of several modules.
-import ./geometry { at_feet }
+import ./geometry { Point, Upright, at_feet }
+import ./job_settings { Clearance }
 import ./tree { Tree }
+import ./zone { Zone }
 
 // Pieces 0 to 9 are the trunk. From its top, 10 to 19 go straight up, and 20 to 29 go right. That
 // limb forks in turn: 30 to 34 go up, and 35 to 39 go on to the right.
@@ -12,6 +14,10 @@ pub fn forked_tree() -> Tree {
   wood.grow(29, at_feet(10, 15))
   wood.grow(29, at_feet(15, 10))
   wood
+}
+
+pub fn circles(wires: [Point], clearance: Clearance) -> List<Zone> {
+  wires.map(wire => Zone { axis: Upright { base: wire, height: 0 }, clearance })
 }
 
 // A file that was written by hand, with one fork.

@@ -1,8 +1,9 @@
 // What a drawing of a sketch has in it, whether it's for the terminal or for paper.
-import ./geometry { Point, Segment, distance, foot, mils_per_inch }
+import ./geometry { Point, Segment, foot, mils_per_inch }
 import ./regrowth
 import ./sketch { Sketch }
 import ./viewport { Extent, Spot, Viewport }
+import ./zone { Zone, any_reaches }
 
 // Later inks are drawn over earlier ones.
 pub type Ink = fallen | leaf | wood | too_close
@@ -29,20 +30,19 @@ pub data Scene {
   strokes: List<Stroke>,
   cuts: List<CutMark>,
   wires: List<Point>,
-  clearance: Size,
-  // A trail from the standing wood that will grow back first, as far as the clearance.
+  zones: List<Zone>,
+  // A trail from the standing wood that will grow back first, as far as the zone that it reaches.
   regrowth: List<Point>,
   extent: Extent,
 }
 
 // The stroke is along the piece. It's faded just if the piece falls, and red just if the piece is
-// left inside the clearance.
+// left inside a zone.
 pub spec fn Stroke.shows(self, job: Sketch, piece: Int) -> Bool {
   (line, falls) = (job.wood.line_of(piece), job.wood.falls(piece, job.cuts))
   @line == line
     and (@ink is :fallen) == falls
-    and (@ink is :too_close)
-      == (not falls and any wire in job.wires { line.comes_within(job.settings.clearance, wire) })
+    and (@ink is :too_close) == (not falls and job.is_too_close(line, 0))
 }
 
 pub spec fn show_all_wood(drawn: [Stroke], job: Sketch) -> Bool {
@@ -59,15 +59,16 @@ pub fn Scene.new(job: Sketch) -> Scene {
   // Rule 1, as it's drawn.
   claim show_all_wood(result.strokes, job)
 
+  zones = job.zones()
   var extent = Extent.new()
   for piece in job.wood.pieces { extent.include(piece.tip, foot) }
-  for wire in job.wires { extent.include(wire, job.settings.clearance) }
+  for zone in zones { extent.include(zone.axis.base, zone.clearance) }
 
   Scene {
     strokes: strokes(job),
     cuts: cut_marks(job),
     wires: job.wires,
-    clearance: job.settings.clearance,
+    zones,
     regrowth: first_regrowth(job),
     extent,
   }
@@ -84,8 +85,7 @@ pub fn Scene.before(job: Sketch) -> Scene {
   claim every stroke in result.strokes {
     (any piece in 0..job.wood.pieces.size { stroke.line == job.wood.line_of(piece) })
       and stroke.ink is not :fallen
-      and (stroke.ink is :too_close)
-        == any wire in job.wires { stroke.line.comes_within(job.settings.clearance, wire) }
+      and (stroke.ink is :too_close) == job.is_too_close(stroke.line, 0)
   }
 
   var uncut = copy job
@@ -114,13 +114,13 @@ pub fn Scene.after(job: Sketch) -> Scene {
 fn strokes(job: Sketch) -> List<Stroke> {
   claim show_all_wood(result, job)
 
-  (is_bare, carried) = (job.wood.bare_pieces(), job.wood.leaves_carried())
+  (is_bare, carried, zones) = (job.wood.bare_pieces(), job.wood.leaves_carried(), job.zones())
   var drawn = List<Stroke>()
   for piece, has_fallen in job.wood.fallen(job.cuts) {
     invariant drawn.size == piece and every done in 0..piece { drawn[done].shows(job, done) }
 
-    is_too_close = job.wood.is_within(piece, job.settings.clearance, job.wires)
     line = job.wood.segment(piece)
+    is_too_close = any_reaches(zones, line, 0)
     has_leaves = not is_bare[piece] and line.from != line.to
     drawn.push(Stroke {
       line,
@@ -154,7 +154,9 @@ fn cut_marks(job: Sketch) -> List<CutMark> {
 }
 
 fn first_regrowth(job: Sketch) -> List<Point> {
-  gap = regrowth.narrowest_gap(job.wood, job.cuts, job.wires) else return []
-  way = Segment { from: job.wood.segment(gap.piece).nearest_place(gap.wire), to: gap.wire }
-  way.foot_marks().filter(mark => distance(mark, gap.wire) >= job.settings.clearance)
+  gap = regrowth.narrowest_gap(job.wood, job.cuts, job.zones()) else return []
+  line = job.wood.segment(gap.piece)
+  target = gap.zone.axis.nearest_place(line)
+  way = Segment { from: line.nearest_place(target), to: target }
+  way.foot_marks().filter(mark => gap.zone.gap_to(Segment { from: mark, to: mark }) >= 0)
 }

@@ -1,4 +1,5 @@
 import json
+import ./geometry { distance }
 import ./samples { forked_tree }
 
 test "leaves are drawn only on the outer twigs, and a limb is as thick as all that it carries" {
@@ -52,7 +53,7 @@ test "the regrowth takes the shortest way from the wood to the clearance" (
 }
 
 fn distance_from_wood(job: Sketch, point: Point) -> Int {
-  min(job.wood.distance_to(0, point), job.wood.distance_to(1, point))
+  min(job.wood.segment(0).distance_to(point), job.wood.segment(1).distance_to(point))
 }
 
 fn point_json(point: Point) -> Text { "\{\"x\":{point.x},\"y\":{point.y}}" }

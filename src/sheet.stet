@@ -56,8 +56,8 @@ fn text_lines(lines: [Text]) -> List<Html> {
 fn drawing(title: Str, shown: Scene) -> List<Html> {
   view = shown.extent.fit(drawing_width, drawing_height)
   var parts: List<Html> = ["<text y='-25' font-size='20' font-weight='bold'>{title}</text>\n"]
-  for wire in shown.wires {
-    parts.push(disk(view.spot(wire), F64(shown.clearance) * view.scale, "#dcebfa"))
+  for shape in shown.zones.map(zone => view.shape(zone)) {
+    parts.push(disk(shape.center, shape.radius, "#dcebfa"))
   }
 
   parts.append(ground(view))
@@ -82,7 +82,7 @@ fn drawing(title: Str, shown: Scene) -> List<Html> {
   parts
 }
 
-// The white rectangle hides any clearance that reaches below the ground.
+// The white rectangle hides any zone that reaches below the ground.
 fn ground(view: Viewport) -> List<Html> {
   (left, right) = (Spot { x: 0, y: drawing_height }, Spot { x: drawing_width, y: drawing_height })
   var parts: List<Html> = [

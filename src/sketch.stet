@@ -1,11 +1,12 @@
 // All that the foreman has drawn and chosen for one job.
 import json { Json }
-import ./geometry { Point, distance, foot }
+import ./geometry { Point, Segment, Upright, distance, foot }
 import ./job_settings { Settings, Years }
 import ./leaf_loss { LeafLoss }
 import ./proposal
 import ./regrowth { Visit }
 import ./tree { Tree }
+import ./zone { Zone }
 
 pub type Sketch {
   pub readonly wood: Tree,
@@ -58,6 +59,24 @@ pub fn Sketch.toggle_wire(edit self, point: Point) {
   if @wire_at(point) is some(at) { _ = @wires.remove(at) } else { @wires.push(point) }
 }
 
+// Rule 9: whether any part of `line` is inside some wire's own zone, or within `margin` of it.
+pub spec fn Sketch.is_too_close(self, line: Segment, margin: Int) -> Bool {
+  any wire in @wires { line.comes_within(@settings.clearance + margin, wire) }
+}
+
+pub fn Sketch.zones(self) -> List<Zone> {
+  claim every line: Segment {
+    every margin: Int {
+      (any zone in result { zone.reaches(line, margin) }) == @is_too_close(line, margin)
+    }
+  }
+
+  @wires.map(wire => Zone {
+    axis: Upright { base: wire, height: 0 },
+    clearance: @settings.clearance,
+  })
+}
+
 // Cuts at the base of a piece, or takes back the cut that's there.
 pub fn Sketch.toggle_cut(edit self, piece: Size) {
   require piece < @wood.pieces.size
@@ -74,7 +93,7 @@ pub fn Sketch.clear_cuts(edit self) { @cuts.clear() }
 // Replaces the trial cuts with proposed ones, and returns the years that those are sure to last.
 pub fn Sketch.propose_cuts(edit self) -> Years? {
   claim identical(self, Sketch { ..old self, cuts: @cuts })
-  claim match proposal.propose(@wood, @wires, @settings) {
+  claim match proposal.propose(@wood, @zones(), @settings) {
     some(plan) => @cuts == plan.cuts and result == plan.years
     none => @cuts == old @cuts and result is none
   }
@@ -88,7 +107,7 @@ pub fn Sketch.propose_cuts(edit self) -> Years? {
     }
   }
 
-  plan = try proposal.propose(@wood, @wires, @settings)
+  plan = try proposal.propose(@wood, @zones(), @settings)
   @cuts = plan.cuts
   plan.years
 }
@@ -100,30 +119,29 @@ pub fn Sketch.leaf_loss(self) -> LeafLoss {
   LeafLoss.of(@wood, @cuts)
 }
 
-// Whether any of the wood that the cuts leave is nearer to a wire than `inches`.
-pub spec fn Sketch.stands_within(self, inches: Int) -> Bool {
+// Whether any of the wood that the cuts leave is inside a zone, or within `margin` of one.
+pub spec fn Sketch.stands_within(self, margin: Int) -> Bool {
   any piece in 0..@wood.pieces.size {
-    not @wood.falls(piece, @cuts)
-      and any wire in @wires { @wood.line_of(piece).comes_within(inches, wire) }
+    not @wood.falls(piece, @cuts) and @is_too_close(@wood.line_of(piece), margin)
   }
 }
 
-// The clearance and some tenths of a year of growth, rounded up to an inch.
+// Some tenths of a year of growth, rounded up to an inch.
 pub spec fn Sketch.reach(self, tenths: Int) -> Int {
-  @settings.clearance + (tenths * @settings.yearly_growth).ceil_div(10)
+  (tenths * @settings.yearly_growth).ceil_div(10)
 }
 
 pub fn Sketch.next_visit(self) -> Visit {
-  // Rule 6. The regrowth hasn't reached the clearance by the visit, and a tenth of a year later it
+  // Rule 6. The regrowth hasn't reached a zone by the visit, and a tenth of a year later it
   // has, or is within an inch of it.
   claim match result {
     :not_needed => @wires.is_empty()
       or every piece in 0..@wood.pieces.size { @wood.falls(piece, @cuts) }
-    :overdue => @stands_within(@settings.clearance)
+    :overdue => @stands_within(0)
     :after(tenths) => not @stands_within(@reach(tenths)) and @stands_within(@reach(tenths + 1))
   }
 
-  regrowth.next_visit(@wood, @cuts, @wires, @settings)
+  regrowth.next_visit(@wood, @cuts, @zones(), @settings.yearly_growth)
 }
 
 // Returns the cuts that a crew would have to make, which leaves out those on wood that falls

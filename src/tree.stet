@@ -44,20 +44,6 @@ pub fn Tree.segment(self, piece: Size) -> Segment {
   Segment { from: @base(piece), to: @pieces[piece].tip }
 }
 
-pub fn Tree.distance_to(self, piece: Size, point: Point) -> Size {
-  claim every inches: Int {
-    (result < inches) == @line_of(piece).comes_within(inches, point)
-  }
-
-  @segment(piece).distance_to(point)
-}
-
-pub fn Tree.is_within(self, piece: Size, inches: Int, wires: [Point]) -> Bool {
-  claim result == any wire in wires { @line_of(piece).comes_within(inches, wire) }
-
-  wires.any(wire => @distance_to(piece, wire) < inches)
-}
-
 // The earlier wood is where it was, and the rest is one chain from the tip of `parent` to `to`.
 pub spec fn Tree.has_grown_from(self, earlier: Tree, parent: Size?, to: Point) -> Bool {
   first = earlier.pieces.size

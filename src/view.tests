@@ -396,7 +396,7 @@ fn plain_findings(job: Sketch) -> Findings {
   for at, leaves in plain_leaves(job.wood) {
     total += leaves
     if not crosses_a_cut(job.wood, at, job.cuts) {
-      for wire in job.wires { gaps.push(job.wood.distance_to(at, wire)) }
+      for wire in job.wires { gaps.push(job.wood.segment(at).distance_to(wire)) }
       continue
     }
 

@@ -1,5 +1,6 @@
 // Fits a sketch into a rectangle of dots or pixels, at one scale in both directions.
 import ./geometry { Point, foot }
+import ./zone { Zone }
 
 // A position in that rectangle, from its top left corner.
 pub data Spot { x: F64, y: F64 }
@@ -32,6 +33,13 @@ pub fn Extent.fit(self, width: F64, height: F64) -> Viewport {
 
 pub fn Viewport.spot(self, point: Point) -> Spot {
   @trunk + Spot { x: F64(point.x), y: -F64(point.y) } * @scale
+}
+
+// A zone as it's drawn.
+pub data Shape { center: Spot, radius: F64 }
+
+pub fn Viewport.shape(self, zone: Zone) -> Shape {
+  Shape { center: @spot(zone.axis.base), radius: F64(zone.clearance) * @scale }
 }
 
 // Returns the feet from the trunk and the x of each tick on a ruler, at least `spacing` apart.
