@@ -145,7 +145,9 @@ pub fn App.propose_cuts(edit self) {
   claim identical(@sketch.wood, old @sketch.wood)
     and @sketch.wires == old @sketch.wires
     and @sketch.settings == old @sketch.settings
-  claim if not @sketch.wires.is_empty() {
+  claim if @sketch.wires.all(wire => wire.kind is :cable) {
+    @sketch.cuts == old @sketch.cuts
+  } else {
     match proposal.propose(@sketch.wood, @sketch.zones(), @sketch.settings) {
       some(plan) => @sketch.cuts == plan.cuts
       none => @sketch.cuts == old @sketch.cuts and @notice == no_cuts_will_do
@@ -153,6 +155,9 @@ pub fn App.propose_cuts(edit self) {
   }
 
   if @sketch.wires.is_empty() { return @notice.add("Place a wire first, with w.") }
+  if @sketch.zones().is_empty() {
+    return @notice.add("Cables need no clearance, so no cuts are proposed.")
+  }
 
   var lasts: Years? = none
   @change((edit draft) => lasts = draft.propose_cuts())
@@ -174,6 +179,11 @@ pub fn App.propose_cuts(edit self) {
 pub fn App.toggle_wire(edit self) {
   point = @cursor
   @change((edit draft) => draft.toggle_wire(point))
+}
+
+pub fn App.change_kind(edit self) {
+  at = @sketch.wire_at(@cursor) else return @notice.add("Move to a wire first.")
+  @change((edit draft) => draft.change_kind(at))
 }
 
 pub fn App.adjust(edit self, setting: Setting, steps: Int) {

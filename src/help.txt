@@ -5,19 +5,19 @@ Move   arrows or h j k l  one foot, or five with Shift
 Draw   Enter              start a branch from the lit wood, then end it
        f                  end the branch, and start another from its base
        d                  rub out the wood beyond the cursor
-       w                  place or remove a wire
+       w, t               place or remove a wire, change its kind
        e                  fill a blank sketch with an example
 
 Cut    x, X               try a cut or take it back, take back all cuts
        s                  suggest cuts at forks, in place of the trial cuts
 
-Set    c C, g G           less or more clearance, yearly growth
+Set    c C, b B           less or more clearance for a primary, a secondary
+       g G                less or more yearly growth
        a A                less or more of the leaves allowed to go
        y Y                fewer or more years for suggested cuts to last
 
-Show   v, p               view before and after, write them on a sheet to print
+Also   v, p               view before and after, write them on a sheet to print
+       u, q               undo, quit
 
-Also   u undo, q quit
-
-O is a wire seen end on, and its dotted ring is the clearance. Red wood is
-inside it. X is a cut. The purple trail is the regrowth that comes back first.
+O is a primary wire, o a secondary and = a cable. A dotted ring is a zone, and
+red wood is inside one. X is a cut. The purple trail is the first regrowth.

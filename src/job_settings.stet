@@ -8,24 +8,29 @@ pub type Years = Int where 0 <= it <= 99
 
 // Lengths are in inches.
 pub data Settings {
+  // This one is for primaries.
   clearance: Clearance = 10 * foot,
+  secondary_clearance: Clearance = 3 * foot,
   yearly_growth: Growth = 2 * foot,
   allowed_percent: Percent = 25,
-  // Proposed cuts leave room for this much regrowth outside the clearance.
+  // Proposed cuts leave room for this much regrowth outside each zone.
   years_wanted: Years = 1,
 }
 
-pub table Setting | title: Str {
-  clearance       | "Clearance"
-  yearly_growth   | "Growth/year"
-  allowed_percent | "Leaf limit"
-  years_wanted    | "Should last"
+// The screen has room for only a short title.
+pub table Setting     | title: Str    | printed_title: Str {
+  clearance           | "Clearance"   | "Clearance"
+  secondary_clearance | "Secondary"   | "Secondary clearance"
+  yearly_growth       | "Growth/year" | "Growth/year"
+  allowed_percent     | "Leaf limit"  | "Leaf limit"
+  years_wanted        | "Should last" | "Should last"
 }
 
 // Moves a setting up or down by steps of its own size. It stays put at the end of its range.
 pub fn Settings.adjust(edit self, setting: Setting, steps: Int) {
   match setting {
-    :clearance => @clearance = Clearance.of(@clearance + 6 * steps) else @clearance
+    :clearance => @clearance = stepped_clearance(@clearance, steps)
+    :secondary_clearance => @secondary_clearance = stepped_clearance(@secondary_clearance, steps)
     :yearly_growth => @yearly_growth = Growth.of(@yearly_growth + 3 * steps) else @yearly_growth
     :allowed_percent =>
       @allowed_percent = Percent.of(@allowed_percent + steps) else @allowed_percent
@@ -33,9 +38,14 @@ pub fn Settings.adjust(edit self, setting: Setting, steps: Int) {
   }
 }
 
+fn stepped_clearance(inches: Clearance, steps: Int) -> Clearance {
+  Clearance.of(inches + 6 * steps) else inches
+}
+
 pub fn Settings.value_text(self, setting: Setting) -> Text {
   match setting {
     :clearance => length_text(@clearance)
+    :secondary_clearance => length_text(@secondary_clearance)
     :yearly_growth => length_text(@yearly_growth)
     :allowed_percent => "{@allowed_percent}%"
     :years_wanted => @years_wanted.with_noun("year", "years")
@@ -59,6 +69,11 @@ test "a setting stops at the end of its range" {
     for setting in Setting.all { settings.adjust(setting, -1) }
   }
 
-  expect settings
-    == Settings { clearance: 6, yearly_growth: 3, allowed_percent: 0, years_wanted: 0 }
+  expect settings == Settings {
+    clearance: 6,
+    secondary_clearance: 6,
+    yearly_growth: 3,
+    allowed_percent: 0,
+    years_wanted: 0,
+  }
 }

@@ -5,6 +5,7 @@ import ./braille { Canvas, cell_at, dots_across, dots_down }
 import ./geometry { foot }
 import ./scene { Ink, Scene }
 import ./viewport { Spot, Viewport }
+import ./wire { Kind }
 
 const pen_style = Style { color: :cyan, bold: true }
 const faded_pen_style = Style { color: :cyan, dim: true }
@@ -26,6 +27,12 @@ table style_of(ink: Ink) -> Style {
   :leaf      => Style { color: :green }
   :wood      => Style { color: :numbered(137) }
   :too_close => Style { color: :red, bold: true }
+}
+
+table symbol_of(kind: Kind) -> Char {
+  :primary   => 'O'
+  :secondary => 'o'
+  :cable     => '='
 }
 
 pub fn draw_scene(edit frame: Frame, shown: Scene) {
@@ -134,6 +141,11 @@ fn marks_of(shown: Scene, view: Viewport) -> List<Mark> {
     style: if cut.is_needed { cut_style } else { style_of(:fallen) },
   })
 
-  cuts
-    + shown.wires.map(wire => Mark { cell: cell_at(view.spot(wire)), char: 'O', style: wire_style })
+  wires = shown.wires.map(wire => Mark {
+    cell: cell_at(view.spot(wire.place())),
+    char: symbol_of(wire.kind),
+    style: wire_style,
+  })
+
+  cuts + wires
 }

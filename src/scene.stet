@@ -3,6 +3,7 @@ import ./geometry { Point, Segment, foot, mils_per_inch }
 import ./regrowth
 import ./sketch { Sketch }
 import ./viewport { Extent, Spot, Viewport }
+import ./wire { Wire }
 import ./zone { Zone, any_reaches }
 
 // Later inks are drawn over earlier ones.
@@ -29,7 +30,7 @@ pub data CutMark { piece: Segment, is_needed: Bool }
 pub data Scene {
   strokes: List<Stroke>,
   cuts: List<CutMark>,
-  wires: List<Point>,
+  wires: List<Wire>,
   zones: List<Zone>,
   // A trail from the standing wood that will grow back first, as far as the zone that it reaches.
   regrowth: List<Point>,
@@ -62,6 +63,10 @@ pub fn Scene.new(job: Sketch) -> Scene {
   zones = job.zones()
   var extent = Extent.new()
   for piece in job.wood.pieces { extent.include(piece.tip, foot) }
+  for wire in job.wires {
+    if wire.kind is :cable { extent.include(wire.place(), foot) }
+  }
+
   for zone in zones { extent.include(zone.axis.base, zone.clearance) }
 
   Scene {

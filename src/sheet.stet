@@ -26,7 +26,7 @@ pub fn svg(job: Sketch, name: Str) -> Text {
   // The years wanted are left out, so that a homeowner can't take them for the estimate.
   settings = Setting.all
     .filter(setting => setting is not :years_wanted)
-    .map(setting => "{setting.title}: {job.settings.value_text(setting)}")
+    .map(setting => "{setting.printed_title}: {job.settings.value_text(setting)}")
   warnings = report.warnings(job).map(warning => warning.sentence(job))
   page: Html = """
     <svg xmlns="http://www.w3.org/2000/svg" width="11in" height="8.5in" viewBox="0 0 1100 850" font-family="sans-serif" font-size="16" stroke-linecap="round">
@@ -78,7 +78,7 @@ fn drawing(title: Str, shown: Scene) -> List<Html> {
   }
 
   for point in shown.regrowth { parts.push(disk(view.spot(point), 2, regrowth_color)) }
-  for wire in shown.wires { parts.push(disk(view.spot(wire), 4, wire_color)) }
+  for wire in shown.wires { parts.push(disk(view.spot(wire.place()), 4, wire_color)) }
   parts
 }
 

@@ -1,18 +1,18 @@
 // All that the foreman has drawn and chosen for one job.
 import json { Json }
-import ./geometry { Point, Segment, Upright, distance, foot }
+import ./geometry { Point, Segment, distance, foot }
 import ./job_settings { Settings, Years }
 import ./leaf_loss { LeafLoss }
 import ./proposal
 import ./regrowth { Visit }
 import ./tree { Tree }
+import ./wire { Wire }
 import ./zone { Zone }
 
 pub type Sketch {
   pub readonly wood: Tree,
   pub readonly cuts: List<Size> = [],
-  // The sketch looks along the line, so each wire is a point.
-  pub readonly wires: List<Point> = [],
+  pub readonly wires: List<Wire> = [],
   pub settings: Settings = Settings {},
 }
   claim every cut in @cuts { cut < @wood.pieces.size }
@@ -51,30 +51,35 @@ pub fn Sketch.erase(edit self, first: Size) {
 }
 
 pub fn Sketch.wire_at(self, point: Point) -> Size? {
-  @wires.find_where(wire => distance(wire, point) < foot)
+  @wires.find_where(wire => distance(wire.place(), point) < foot)
 }
 
-// Places a wire, or removes the one that's there.
+// Places a primary, or removes the wire that's there.
 pub fn Sketch.toggle_wire(edit self, point: Point) {
-  if @wire_at(point) is some(at) { _ = @wires.remove(at) } else { @wires.push(point) }
+  if @wire_at(point) is some(at) {
+    _ = @wires.remove(at)
+  } else {
+    @wires.push(Wire { x: point.x, y: point.y })
+  }
 }
 
-// Rule 9: whether any part of `line` is inside some wire's own zone, or within `margin` of it.
+pub fn Sketch.change_kind(edit self, at: Size) { @wires[at].kind = @wires[at].kind.next() }
+
 pub spec fn Sketch.is_too_close(self, line: Segment, margin: Int) -> Bool {
-  any wire in @wires { line.comes_within(@settings.clearance + margin, wire) }
+  any wire in @wires { wire.is_too_close(line, margin, @settings) }
 }
 
 pub fn Sketch.zones(self) -> List<Zone> {
+  claim result.is_empty() == every wire in @wires { wire.kind is :cable }
+
+  // Rule 9. The drawings, the warning, the proposal and the next visit all go by this list.
   claim every line: Segment {
     every margin: Int {
       (any zone in result { zone.reaches(line, margin) }) == @is_too_close(line, margin)
     }
   }
 
-  @wires.map(wire => Zone {
-    axis: Upright { base: wire, height: 0 },
-    clearance: @settings.clearance,
-  })
+  @wires.filter_map(wire => wire.zone(@settings))
 }
 
 // Cuts at the base of a piece, or takes back the cut that's there.
@@ -135,7 +140,7 @@ pub fn Sketch.next_visit(self) -> Visit {
   // Rule 6. The regrowth hasn't reached a zone by the visit, and a tenth of a year later it
   // has, or is within an inch of it.
   claim match result {
-    :not_needed => @wires.is_empty()
+    :not_needed => (every wire in @wires { wire.kind is :cable })
       or every piece in 0..@wood.pieces.size { @wood.falls(piece, @cuts) }
     :overdue => @stands_within(0)
     :after(tenths) => not @stands_within(@reach(tenths)) and @stands_within(@reach(tenths + 1))

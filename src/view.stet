@@ -25,10 +25,11 @@ table Direction | arrow: Key | letter: Char | capital: Char | dx: Int | dy: Int 
 
 // The first key lowers the setting, and the second raises it.
 table keys_of(setting: Setting) -> (Char, Char) {
-  :clearance       => ('c', 'C')
-  :yearly_growth   => ('g', 'G')
-  :allowed_percent => ('a', 'A')
-  :years_wanted    => ('y', 'Y')
+  :clearance           => ('c', 'C')
+  :secondary_clearance => ('b', 'B')
+  :yearly_growth       => ('g', 'G')
+  :allowed_percent     => ('a', 'A')
+  :years_wanted        => ('y', 'Y')
 }
 
 // This runs again after every key, so it changes the state only inside a handler.
@@ -63,6 +64,7 @@ fn editor_page(edit app: App) {
   if app.branch_start() is none { wood_keys(edit app) } else { drawing_keys(edit app) }
   setting_keys(edit app)
   if is_typed('w') { app.toggle_wire() }
+  if is_typed('t') { app.change_kind() }
   if is_typed('e') { app.load_example() }
   if is_typed('u') { app.undo() }
   if is_typed('v') { app.page = :comparison }
@@ -167,9 +169,17 @@ fn hint(app: App) -> Text {
     return "Move up and press Enter for a trunk, or e for an example."
   }
 
+  if app.sketch.wire_at(app.cursor) is some(at) {
+    kind = app.sketch.wires[at].kind.title
+    if app.sketch.wood.size() > 0 and app.branch_start() is not none {
+      return "{kind}. Enter ends the branch, f forks, Esc cancels."
+    }
+
+    return "{kind}. t changes its kind, w removes this wire."
+  }
+
   if app.sketch.wood.size() == 0 { return "Move to the top of the trunk, and press Enter." }
   if app.branch_start() is not none { return "Enter ends it, f ends it and forks, Esc cancels." }
-  if app.sketch.wire_at(app.cursor) is not none { return "w removes this wire." }
 
   selected = app.selected else panic("a tree always has a selected piece")
   if app.sketch.cuts.has(selected) { return "x takes this cut back." }

@@ -1,10 +1,11 @@
 // A Session runs the view with no terminal.
 import json
-import ./geometry { at_feet }
+import ./geometry { Point, Segment, at_feet }
 import ./job_settings { Settings }
 import ./samples { Branches, Step, crosses_a_cut, cut_twice, forked_tree, grown_tree, plain_leaves }
 import ./sheet
 import ./sketch { Sketch }
+import ./wire { Wire }
 
 // These keys draw `forked_tree`, and leave the cursor at its right end.
 const tree_keys = "KK\r\rKKfLL\r\rKfL\r"
@@ -163,11 +164,13 @@ test "Tab visits the limbs of each fork and the cuts, and brackets slide along t
   expect app_after("{tree_keys}]").selected == 39
 }
 
+fn primary_at(x: Int, y: Int) -> Wire { Wire { x: 12 * x, y: 12 * y, kind: :primary } }
+
 test "w places a wire, and removes it again" {
   expect screen_after(tree_keys).contains("Next visit: not needed")
   expect screen_after("{tree_keys}LLLw").contains("Next visit: 2.5 years")
-  expect app_after("{tree_keys}LLLwlw").sketch.wires == [at_feet(30, 10), at_feet(31, 10)]
-  expect app_after("{tree_keys}LLLwlwhw").sketch.wires == [at_feet(31, 10)]
+  expect app_after("{tree_keys}LLLwlw").sketch.wires == [primary_at(30, 10), primary_at(31, 10)]
+  expect app_after("{tree_keys}LLLwlwhw").sketch.wires == [primary_at(31, 10)]
 }
 
 test "the clearance and the growth change the next visit" {
@@ -277,6 +280,79 @@ test "the limb that's left counts as it was drawn, though it's cut too" {
   expect_proposal(keys, [(0, 10), (-1, 10)], 94, "2.5")
 }
 
+// The example's tree, with a primary at (16, 35), a secondary at (16, 26) and a cable at (16, 20).
+const pole_keys = "eLLLLKKKKKwkkkkwhhhhKkwJjjjjwtJjwtt"
+
+test "each kind of wire has its own zone, so s takes less than it does for three primaries" {
+  expect_proposal("{pole_keys}s", [(0, 24), (8, 20)], 15, "1.3")
+  shown = each(screen_after("{pole_keys}s"), sheet.svg(app_after("{pole_keys}s").sketch, "oak"))
+  expect ["Cuts: 2", "Leaves lost: 15%", "1.3 years"].all(figure => shown.contains(figure))
+  expect not shown.contains("allowed") and not shown.contains("Wood is inside")
+
+  primaries = screen_after(pole_keys.replace("t", "") + "s")
+  expect ["Cuts: 3", "41%", "1.5 years", "allowed 25%"].all(figure => primaries.contains(figure))
+}
+
+// The part of the editor's screen that has the drawing.
+fn drawing_after(keys: Str) -> Text {
+  rows = screen_after(keys)
+    .lines()[..22]
+    .map(line => line.char_list().first_items(52).map(char => "{char}").join(""))
+  rows.join("\n")
+}
+
+test "t goes around the kinds, which the drawing and the status line show, and u goes back" {
+  // There's no tree yet, or there's one, or a branch is being drawn.
+  keys = each("LLKw", "K\rLLw", "K\r\rLLw")
+  (presses, name, symbol) = each(
+    ("", "Primary", "O"),
+    ("t", "Secondary", "o"),
+    ("tt", "Cable", "="),
+    ("ttt", "Primary", "O"),
+    ("ttu", "Secondary", "o"),
+  )
+  expect screen_after(keys + presses).contains("5 ft up. {name}. ")
+  drawing = drawing_after(keys + presses)
+  expect ["O", "o", "="].all(mark => drawing.contains(mark) == (mark == symbol))
+}
+
+// A 30 ft stem, with a secondary at (7, 15) and a primary at (-12, 25).
+const two_wire_keys = "KKKKKK\rLllJJJwtHHHhhhhKKw"
+
+fn expect_visit(keys: Str, visit: Str, is_inside: Bool = false) {
+  screen = screen_after(keys)
+  expect screen.contains("Next visit: {visit}") and screen.contains("Wood is inside") == is_inside
+  expect Scene.new(app_after(keys).sketch).strokes.any(stroke => stroke.ink is :too_close)
+    == is_inside
+}
+
+test "the visit and the trail are for the first zone that's reached, which may be the farther wire's" {
+  wider = "{two_wire_keys}BBBBBB"
+  expect_visit(two_wire_keys, "1.0 years")
+  expect Scene.new(app_after(two_wire_keys).sketch).regrowth.map(dot => dot.x) == [-12, -24]
+  expect_visit(wider, "0.5 years")
+  expect Scene.new(app_after(wider).sketch).regrowth.map(dot => dot.x) == [12]
+  expect_visit("{wider}BB", "now")
+  expect_visit("{wider}BBB", "now", is_inside: true)
+  expect_visit("{wider}BBB{each("b", "u")}", "now")
+}
+
+test "a cable needs no clearance, even on the stem, and s leaves the trial cuts" {
+  keys = "KK\rjjxJwtt"
+  expect screen_after(keys).contains("Leaves lost: 20%")
+  expect_visit(keys, "not needed")
+  expect screen_after("{keys}s").contains("Cables need no clearance, so no cuts are proposed.")
+  expect app_after("{keys}s").sketch.cuts == [8]
+
+  expect_visit("{keys}st", "now", is_inside: true)
+  expect app_after("{keys}stuLt").sketch == app_after(keys).sketch
+  expect screen_after("{keys}stuLt").contains("Move to a wire first.")
+}
+
+test "a cable is in the drawing, however far off it is" {
+  expect screen_after("{each("H", "K", "L").repeat(20)}wtt{each("v", "Jj")}").contains("=")
+}
+
 test "it says so if the proposed cuts take more than the allowed share" {
   screen = screen_after("{tree_keys}Lws")
   expect screen.contains("Leaves lost: 67%") and screen.contains("allowed 25%")
@@ -351,9 +427,10 @@ fn parts_for(key: Char) -> List<Text> {
     '\r' | 'f' => ["wood"]
     'd' => ["wood", "cuts"]
     'e' => ["wood", "wires"]
-    'w' => ["wires"]
+    'w' | 't' => ["wires"]
     'x' | 'X' | 's' => ["cuts"]
     'c' | 'C' => ["clearance"]
+    'b' | 'B' => ["secondary_clearance"]
     'g' | 'G' => ["yearly_growth"]
     'a' | 'A' => ["allowed_percent"]
     'y' | 'Y' => ["years_wanted"]
@@ -366,7 +443,7 @@ test "undo aside, a key changes only the parts of the sketch that it's for" (set
   job.settings = settings
   var app = App.new(job)
   _ = type_keys(edit app, each("", "Lw", "{tree_keys}Lw\tx", "{tree_keys}Lw\tx\rll"))
-  for key in "\r\t\x1b[]hjklHJKLfdewxXscCgGaAyYv?q".chars {
+  for key in "\r\t\x1b[]hjklHJKLfdewtxXscCbBgGaAyYv?q".chars {
     var pressed = copy app
     _ = type_keys(edit pressed, "{key}")
     expect changed_parts(app.sketch, pressed.sketch).all(part => parts_for(key).has(part))
@@ -391,12 +468,20 @@ test "a short screen still has the estimate and the warning" {
 // What the foreman should be told, worked out from the notes one piece at a time.
 data Findings { cuts: Text, lost: Text, visit: Text, is_over_limit: Bool, is_inside: Bool }
 
+fn plain_gap(line: Segment, wire: Wire, settings: Settings) -> Int? {
+  match wire.kind {
+    :primary => line.distance_to(Point { x: wire.x, y: wire.y }) - settings.clearance
+    :secondary => line.distance_to(Point { x: wire.x, y: wire.y }) - settings.secondary_clearance
+    :cable => none
+  }
+}
+
 fn plain_findings(job: Sketch) -> Findings {
   var cuts = 0, stubs = 0, lost = 0, total = 0, gaps = List<Int>()
   for at, leaves in plain_leaves(job.wood) {
     total += leaves
     if not crosses_a_cut(job.wood, at, job.cuts) {
-      for wire in job.wires { gaps.push(job.wood.segment(at).distance_to(wire)) }
+      gaps.append(job.wires.filter_map(wire => plain_gap(job.wood.segment(at), wire, job.settings)))
       continue
     }
 
@@ -410,7 +495,7 @@ fn plain_findings(job: Sketch) -> Findings {
   var percent = 0, visit = "not needed"
   while percent * total < 100 * lost { percent += 1 }
   if gaps.min() is some(gap) {
-    tenths = 10 * (gap - job.settings.clearance) / job.settings.yearly_growth
+    tenths = 10 * gap / job.settings.yearly_growth
     visit = if tenths <= 0 { "now" } else { "{(F64(tenths) / 10).to_fixed(1)} years" }
   }
 
@@ -419,7 +504,7 @@ fn plain_findings(job: Sketch) -> Findings {
     lost: "Leaves lost: {percent}%",
     visit: "Next visit: {visit}",
     is_over_limit: 100 * lost > job.settings.allowed_percent * total,
-    is_inside: gaps.any(gap => gap < job.settings.clearance),
+    is_inside: gaps.any(gap => gap < 0),
   }
 }
 
@@ -430,19 +515,23 @@ fn expect_told(shown: Str, job: Sketch) {
   expect shown.contains("Wood is inside") == found.is_inside
 }
 
-table Edit       | keys: Str {
-  cut_limb       | "\tx"
-  cut_further    | "\t]x"
-  cut_lower      | "[x"
-  suggest        | "s"
-  erase          | "\td"
-  branch         | "\rkll\r"
-  wire           | "Lw"
-  less_clearance | "c"
-  more_clearance | "C"
-  faster_growth  | "G"
-  lower_limit    | "a"
-  more_years     | "Y"
+table Edit        | keys: Str {
+  cut_limb        | "\tx"
+  cut_further     | "\t]x"
+  cut_lower       | "[x"
+  suggest         | "s"
+  erase           | "\td"
+  branch          | "\rkll\r"
+  wire            | "Lw"
+  secondary       | "Kwt"
+  cable           | "Hwtt"
+  next_kind       | "t"
+  wider_secondary | "B"
+  less_clearance  | "c"
+  more_clearance  | "C"
+  faster_growth   | "G"
+  lower_limit     | "a"
+  more_years      | "Y"
 }
 
 type Edits = List<Edit> where it.size <= 8
@@ -456,13 +545,17 @@ test "both screens and the sheet tell the truth after each edit, and undo retrac
   for piece in grown_tree(branches.first_items(8)).pieces { job.grow(piece.parent, piece.tip) }
   job.toggle_wire(at_feet(2 * wire.0, 8 + wire.1))
   job.settings.clearance = 36
+  job.settings.secondary_clearance = 30
 
   var app = App.new(job), history: List<Sketch> = [job]
   for change in edits {
-    expect_told(type_keys(edit app, change.keys), app.sketch)
+    for key in change.keys.chars {
+      expect_told(type_keys(edit app, "{key}"), app.sketch)
+      if history.last() != app.sketch { history.push(app.sketch) }
+    }
+
     expect_told(type_keys(edit app, "v"), app.sketch)
     _ = type_keys(edit app, "v")
-    if history.last() != app.sketch { history.push(app.sketch) }
   }
 
   expect_told(sheet.svg(app.sketch, "oak"), app.sketch)

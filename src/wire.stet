@@ -1,0 +1,43 @@
+// The wires on a pole, and the zone that each kind needs.
+import ./geometry { Across, Height, Point, Segment, Upright }
+import ./job_settings { Settings }
+import ./zone { Zone }
+
+pub table Kind | title: Str {
+  primary      | "Primary"
+  secondary    | "Secondary"
+  cable        | "Cable"
+}
+
+pub fn Kind.next(self) -> Kind { Kind.all[(Int(self) + 1) % Kind.all.size] }
+
+// The sketch looks along the line, so a wire is a point. Older files give it no kind.
+pub data Wire { x: Across, y: Height, kind: Kind = :primary }
+
+pub fn Wire.place(self) -> Point { Point { x: @x, y: @y } }
+
+// Rule 9: whether any part of `line` is inside the wire's own zone, or within `margin` of it.
+pub spec fn Wire.is_too_close(self, line: Segment, margin: Int, settings: Settings) -> Bool {
+  place = Point { x: @x, y: @y }
+  match @kind {
+    :primary => line.comes_within(settings.clearance + margin, place)
+    :secondary => line.comes_within(settings.secondary_clearance + margin, place)
+    :cable => false
+  }
+}
+
+pub fn Wire.zone(self, settings: Settings) -> Zone? {
+  claim (result is none) == (@kind is :cable)
+  claim every line: Segment {
+    every margin: Int {
+      (result is some(zone) and zone.reaches(line, margin)) == @is_too_close(line, margin, settings)
+    }
+  }
+
+  axis = Upright { base: @place(), height: 0 }
+  match @kind {
+    :primary => Zone { axis, clearance: settings.clearance }
+    :secondary => Zone { axis, clearance: settings.secondary_clearance }
+    :cable => none
+  }
+}
