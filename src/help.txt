@@ -12,7 +12,7 @@ Cut    x, X               try a cut or take it back, take back all cuts
        s                  suggest cuts at forks, in place of the trial cuts
 
 Set    c C, b B           less or more clearance for a primary, a secondary
-       g G                less or more yearly growth
+       o O, g G           less or more overhang above a primary, yearly growth
        a A                less or more of the leaves allowed to go
        y Y                fewer or more years for suggested cuts to last
 

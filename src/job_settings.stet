@@ -1,15 +1,28 @@
 // The numbers that the foreman sets for a job.
-import ./geometry { foot, paper_size }
+import ./geometry { Height, foot, paper_size }
 import ./leaf_loss { Percent }
 
 pub type Clearance = Int where 6 <= it <= paper_size
 pub type Growth = Int where 3 <= it <= paper_size
 pub type Years = Int where 0 <= it <= 99
 
+// How far a primary's zone is slid upward, since limbs fall. At `sky` it has no top.
+pub table Overhang | inches: Height? {
+  ft_0             | 0
+  ft_5             | 5 * foot
+  ft_10            | 10 * foot
+  ft_15            | 15 * foot
+  ft_20            | 20 * foot
+  ft_25            | 25 * foot
+  ft_30            | 30 * foot
+  sky              | none
+}
+
 // Lengths are in inches.
 pub data Settings {
-  // This one is for primaries.
+  // The first two are for primaries.
   clearance: Clearance = 10 * foot,
+  overhang: Overhang = :ft_0,
   secondary_clearance: Clearance = 3 * foot,
   yearly_growth: Growth = 2 * foot,
   allowed_percent: Percent = 25,
@@ -20,6 +33,7 @@ pub data Settings {
 // The screen has room for only a short title.
 pub table Setting     | title: Str    | printed_title: Str {
   clearance           | "Clearance"   | "Clearance"
+  overhang            | "Overhang"    | "Overhang"
   secondary_clearance | "Secondary"   | "Secondary clearance"
   yearly_growth       | "Growth/year" | "Growth/year"
   allowed_percent     | "Leaf limit"  | "Leaf limit"
@@ -30,6 +44,7 @@ pub table Setting     | title: Str    | printed_title: Str {
 pub fn Settings.adjust(edit self, setting: Setting, steps: Int) {
   match setting {
     :clearance => @clearance = stepped_clearance(@clearance, steps)
+    :overhang => @overhang = Overhang.all.get(Int(@overhang) + steps) else @overhang
     :secondary_clearance => @secondary_clearance = stepped_clearance(@secondary_clearance, steps)
     :yearly_growth => @yearly_growth = Growth.of(@yearly_growth + 3 * steps) else @yearly_growth
     :allowed_percent =>
@@ -45,6 +60,7 @@ fn stepped_clearance(inches: Clearance, steps: Int) -> Clearance {
 pub fn Settings.value_text(self, setting: Setting) -> Text {
   match setting {
     :clearance => length_text(@clearance)
+    :overhang => if @overhang.inches is some(inches) { "{inches / foot} ft" } else { "sky" }
     :secondary_clearance => length_text(@secondary_clearance)
     :yearly_growth => length_text(@yearly_growth)
     :allowed_percent => "{@allowed_percent}%"

@@ -68,6 +68,38 @@ test "a sketch opens as it was left" {
   expect saved_sketch() == expected
 }
 
+test "the kinds of wire, a secondary's clearance and the overhang are saved" {
+  run_as_written()
+  Stdin.after(1s, "eLLLLKKKKKwkkkkwhhhhKkwJjjjjwtJjwttsBOq")
+  expect main() == 0
+
+  job = saved_sketch()
+  expect job.wires.map(wire => wire.kind) == [:primary, :secondary, :cable]
+  expect job.settings.secondary_clearance == 42 and job.settings.overhang == :ft_5
+}
+
+// What the program saved after `es`, before wires had kinds.
+fn older_file() -> Text {
+  `{"wood":WOOD,"cuts":[148,166,209],"wires":[{"x":240,"y":348},{"x":240,"y":300}],"settings":{"clearance":120,"yearly_growth":24,"allowed_percent":25,"years_wanted":1}}`.replace(
+    "WOOD",
+    json.encode(example.street_tree().wood),
+  )
+}
+
+test "a file from before wires had kinds opens with primaries, gives the same answers and is kept" {
+  run_as_written()
+  Fs.files["oak.json"] = older_file().into_bytes()
+  Stdin.after(3s, "vq")
+  expect run_with_meddling(() => {
+    expect ["Cuts: 3", "13%", "1.2 years", "Secondary   3 ft", "Overhang    0 ft"].all(
+      text => screen().contains(text)
+    )
+  }) == 0
+
+  expect Fs.files["oak.json"] == older_file()
+  expect saved_sketch().wires.map(wire => wire.kind) == [:primary, :primary]
+}
+
 test "a change is saved without waiting for the end" {
   run_as_written()
   Stdin.after(1s, "e")
@@ -225,6 +257,8 @@ test "a file that isn't a sketch is left alone" {
     `{}`,
     `{"wood":{"pieces":[]},"color":"red"}`,
     `{"wood":{"pieces":[]},"cuts":[0]}`,
+    `{"wood":{"pieces":[]},"wires":[{"x":0,"y":12,"kind":"rope"}]}`,
+    `{"wood":{"pieces":[]},"settings":{"overhang":"ft_7"}}`,
     `{"wood":{"pieces":[]},"settings":{"yearly_growth":0}}`,
     `{"wood":{"pieces":[{"parent":0,"tip":{"x":0,"y":12}}]}}`,
     `{"wood":{"pieces":[{"tip":{"x":0,"y":12}},{"tip":{"x":0,"y":24}}]}}`,

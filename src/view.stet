@@ -26,6 +26,7 @@ table Direction | arrow: Key | letter: Char | capital: Char | dx: Int | dy: Int 
 // The first key lowers the setting, and the second raises it.
 table keys_of(setting: Setting) -> (Char, Char) {
   :clearance           => ('c', 'C')
+  :overhang            => ('o', 'O')
   :secondary_clearance => ('b', 'B')
   :yearly_growth       => ('g', 'G')
   :allowed_percent     => ('a', 'A')

@@ -1,7 +1,7 @@
 // A Session runs the view with no terminal.
 import json
 import ./geometry { Point, Segment, at_feet }
-import ./job_settings { Settings }
+import ./job_settings { Overhang, Settings }
 import ./samples { Branches, Step, crosses_a_cut, cut_twice, forked_tree, grown_tree, plain_leaves }
 import ./sheet
 import ./sketch { Sketch }
@@ -329,9 +329,9 @@ fn expect_visit(keys: Str, visit: Str, is_inside: Bool = false) {
 test "the visit and the trail are for the first zone that's reached, which may be the farther wire's" {
   wider = "{two_wire_keys}BBBBBB"
   expect_visit(two_wire_keys, "1.0 years")
-  expect Scene.new(app_after(two_wire_keys).sketch).regrowth.map(dot => dot.x) == [-12, -24]
+  expect trail_after(two_wire_keys).map(dot => dot.x) == [-12, -24]
   expect_visit(wider, "0.5 years")
-  expect Scene.new(app_after(wider).sketch).regrowth.map(dot => dot.x) == [12]
+  expect trail_after(wider).map(dot => dot.x) == [12]
   expect_visit("{wider}BB", "now")
   expect_visit("{wider}BBB", "now", is_inside: true)
   expect_visit("{wider}BBB{each("b", "u")}", "now")
@@ -351,6 +351,77 @@ test "a cable needs no clearance, even on the stem, and s leaves the trial cuts"
 
 test "a cable is in the drawing, however far off it is" {
   expect screen_after("{each("H", "K", "L").repeat(20)}wtt{each("v", "Jj")}").contains("=")
+}
+
+// A 45 ft stem with a limb from (0, 38) to (20, 38), over a primary at (15, 25).
+const overhang_keys = "KKKKKKKKK\rJjj\rLLLL\rHJJjjjw"
+
+test "a limb that hangs over a primary is too close once there's an overhang, and s cuts it" {
+  expect screen_after("{overhang_keys}s").contains("No cuts are needed.")
+  expect_visit("{overhang_keys}s{each("", "Ou", "Oo")}", "1.5 years")
+
+  keys = "{overhang_keys}sO"
+  expect_visit(keys, "now", is_inside: true)
+  red = Scene.new(app_after(keys).sketch).strokes.filter(stroke => stroke.ink is :too_close)
+  expect red.map(stroke => stroke.line.to) == List.filled_by(11, at => at_feet(10 + at, 38))
+
+  expect_proposal("{keys}s", [(0, 38)], 75, "2.5")
+  expect_visit("{keys}s", "2.5 years")
+}
+
+test "a zone's top is round" {
+  keys = "KKKKKKKKK\rJjj\rLllll\rLlJJjjjw"
+  expect_visit(keys, "2.1 years")
+  expect_visit("{keys}O", "now")
+  expect_visit("{keys}OO", "now", is_inside: true)
+}
+
+test "the overhang changes nothing below a wire" {
+  expect_visit("KK\rKKKw" + "O".repeat(each(0..=7)), "2.5 years")
+}
+
+// A 70 ft stem with a limb from (0, 65) to (20, 65), over a primary at (15, 25).
+const tall_keys = "KKKKKKKKKKKKKK\rJ\rLLLL\rHJJJJJJJJw"
+
+test "the overhang goes up to the sky, and a secondary has none" {
+  expect_visit("{tall_keys}OOOOO", "2.5 years")
+  expect_visit("{tall_keys}OOOOOO", "now")
+  expect_visit("{tall_keys}OOOOOOO", "now", is_inside: true)
+  expect screen_after("{tall_keys}OOOOOOOO") == screen_after("{tall_keys}OOOOOOO")
+  expect_visit("{tall_keys}OOOOOOOOt", "6.0 years")
+}
+
+test "O and o go through the overhang's steps, and stop at either end" {
+  steps = ["0 ft", "5 ft", "10 ft", "15 ft", "20 ft", "25 ft", "30 ft", "sky"]
+  presses = each(0..=8)
+  expect screen_after("O".repeat(presses)).contains("Overhang    {steps[min(presses, 7)]}")
+  expect screen_after("O".repeat(9) + "o".repeat(presses))
+    .contains("Overhang    {steps[max(7 - presses, 0)]}")
+}
+
+fn trail_after(keys: Str) -> List<Point> { Scene.new(app_after(keys).sketch).regrowth }
+
+test "the trail runs to the nearest part of a tall zone, and stops at its edge" {
+  // With 7 ft of clearance and 5 ft of overhang, the zone's top is a foot below the limb.
+  expect trail_after("{overhang_keys}ccccccO").map(dot => dot.y) == [37 * 12]
+
+  // This limb ends at (3, 38), which is 2 ft from the side of a zone that has no top.
+  expect trail_after("KKKKKKKKK\rJjj\rlll\rLLllJJjjjwOOOOOOO") == [at_feet(4, 38), at_feet(5, 38)]
+}
+
+test "a standard screen has the figures, both warnings and all six settings together" {
+  screen = screen_after("e\t\txBOOOOOOO")
+  expect ["Cuts: 1", "Leaves lost: ", "Next visit: now", "allowed 25%", "Wood is inside"].all(
+    text => screen.contains(text)
+  )
+  expect [
+    "c/C Clearance   10 ft",
+    "o/O Overhang    sky",
+    "b/B Secondary   3 ft 6 in",
+    "g/G Growth/year 2 ft",
+    "a/A Leaf limit  25%",
+    "y/Y Should last 1 year",
+  ].all(line => screen.contains(line))
 }
 
 test "it says so if the proposed cuts take more than the allowed share" {
@@ -386,6 +457,7 @@ test "e keeps the settings that were chosen before it" {
 
 test "the help fits a standard screen, and its keys don't edit the sketch" {
   expect screen_after("?").contains("Move") and screen_after("?").contains("dotted ring")
+  expect ["w, t", "b B", "o O", "the first regrowth."].all(text => screen_after("?").contains(text))
   expect app_after("?ew\x1bK\r").sketch == app_after("K\r").sketch
 }
 
@@ -430,6 +502,7 @@ fn parts_for(key: Char) -> List<Text> {
     'w' | 't' => ["wires"]
     'x' | 'X' | 's' => ["cuts"]
     'c' | 'C' => ["clearance"]
+    'o' | 'O' => ["overhang"]
     'b' | 'B' => ["secondary_clearance"]
     'g' | 'G' => ["yearly_growth"]
     'a' | 'A' => ["allowed_percent"]
@@ -443,7 +516,7 @@ test "undo aside, a key changes only the parts of the sketch that it's for" (set
   job.settings = settings
   var app = App.new(job)
   _ = type_keys(edit app, each("", "Lw", "{tree_keys}Lw\tx", "{tree_keys}Lw\tx\rll"))
-  for key in "\r\t\x1b[]hjklHJKLfdewtxXscCbBgGaAyYv?q".chars {
+  for key in "\r\t\x1b[]hjklHJKLfdewtxXscCoObBgGaAyYv?q".chars {
     var pressed = copy app
     _ = type_keys(edit pressed, "{key}")
     expect changed_parts(app.sketch, pressed.sketch).all(part => parts_for(key).has(part))
@@ -470,7 +543,17 @@ data Findings { cuts: Text, lost: Text, visit: Text, is_over_limit: Bool, is_ins
 
 fn plain_gap(line: Segment, wire: Wire, settings: Settings) -> Int? {
   match wire.kind {
-    :primary => line.distance_to(Point { x: wire.x, y: wire.y }) - settings.clearance
+    :primary => {
+      // The circle is slid up an inch at a time, until it's above the wood or the overhang ends.
+      var y = wire.y, nearest = line.distance_to(Point { x: wire.x, y })
+      while y < max(line.from.y, line.to.y)
+          and (settings.overhang is :sky or y < wire.y + 60 * Int(settings.overhang)) {
+        y += 1
+        nearest = min(nearest, line.distance_to(Point { x: wire.x, y }))
+      }
+
+      nearest - settings.clearance
+    }
     :secondary => line.distance_to(Point { x: wire.x, y: wire.y }) - settings.secondary_clearance
     :cable => none
   }
@@ -526,6 +609,7 @@ table Edit        | keys: Str {
   secondary       | "Kwt"
   cable           | "Hwtt"
   next_kind       | "t"
+  more_overhang   | "O"
   wider_secondary | "B"
   less_clearance  | "c"
   more_clearance  | "C"
@@ -539,6 +623,7 @@ type Edits = List<Edit> where it.size <= 8
 test "both screens and the sheet tell the truth after each edit, and undo retraces them" (
   branches: Branches,
   wire: (Step, Step),
+  overhang: Overhang,
   edits: Edits,
 ) {
   var job = Sketch.new()
@@ -546,6 +631,7 @@ test "both screens and the sheet tell the truth after each edit, and undo retrac
   job.toggle_wire(at_feet(2 * wire.0, 8 + wire.1))
   job.settings.clearance = 36
   job.settings.secondary_clearance = 30
+  job.settings.overhang = overhang
 
   var app = App.new(job), history: List<Sketch> = [job]
   for change in edits {

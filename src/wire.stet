@@ -20,7 +20,10 @@ pub fn Wire.place(self) -> Point { Point { x: @x, y: @y } }
 pub spec fn Wire.is_too_close(self, line: Segment, margin: Int, settings: Settings) -> Bool {
   place = Point { x: @x, y: @y }
   match @kind {
-    :primary => line.comes_within(settings.clearance + margin, place)
+    :primary => Upright { base: place, height: settings.overhang.inches }.comes_within(
+      settings.clearance + margin,
+      line,
+    )
     :secondary => line.comes_within(settings.secondary_clearance + margin, place)
     :cable => false
   }
@@ -34,10 +37,16 @@ pub fn Wire.zone(self, settings: Settings) -> Zone? {
     }
   }
 
-  axis = Upright { base: @place(), height: 0 }
+  base = @place()
   match @kind {
-    :primary => Zone { axis, clearance: settings.clearance }
-    :secondary => Zone { axis, clearance: settings.secondary_clearance }
+    :primary => Zone {
+      axis: Upright { base, height: settings.overhang.inches },
+      clearance: settings.clearance,
+    }
+    :secondary => Zone {
+      axis: Upright { base, height: 0 },
+      clearance: settings.secondary_clearance,
+    }
     :cable => none
   }
 }
