@@ -7,6 +7,7 @@ import ./viewport { Shape, Spot }
 pub const dots_across = 2
 pub const dots_down = 4
 
+const outline_spacing = 2.5
 const blank_braille = 0x2800
 const dot_bits: [[u8; 2]; 4] = [[0x01, 0x08], [0x02, 0x10], [0x04, 0x20], [0x40, 0x80]]
 
@@ -38,15 +39,39 @@ pub fn Canvas.line(edit self, from: Spot, to: Spot, style: Style, spacing: F64 =
 // Draws a dotted line around the area that the shapes cover together.
 pub fn Canvas.outline(edit self, shapes: [Shape], style: Style) {
   for shape in shapes {
-    count = (tau * shape.radius / 2.5).to_int_clamped(low: 8)
-    for index in 0..count {
-      angle = tau * F64(index) / F64(count)
-      spot = shape.center + Spot { x: angle.cos(), y: angle.sin() } * shape.radius
-      if shapes.all(other => (spot - other.center).length() > other.radius - 0.01) {
-        @dot(spot, style)
-      }
+    for spot in edge_of(shape) {
+      if not shapes.any(other => is_inside(spot, other)) { @dot(spot, style) }
     }
   }
+}
+
+// The straight sides stop at the top of the canvas.
+fn edge_of(shape: Shape) -> List<Spot> {
+  var spots = List<Spot>()
+  count = (tau * shape.radius / outline_spacing).to_int_clamped(low: 8)
+  for index in 0..count {
+    angle = tau * F64(index) / F64(count)
+    y = if angle.sin() < 0 { shape.top } else { shape.center.y }
+    spots.push(
+      Spot { x: shape.center.x, y } + Spot { x: angle.cos(), y: angle.sin() } * shape.radius
+    )
+  }
+
+  var level = shape.center.y - outline_spacing
+  while level >= max(shape.top, 0) {
+    for side in [-shape.radius, shape.radius] {
+      spots.push(Spot { x: shape.center.x + side, y: level })
+    }
+
+    level -= outline_spacing
+  }
+
+  spots
+}
+
+fn is_inside(spot: Spot, shape: Shape) -> Bool {
+  nearest = Spot { x: shape.center.x, y: spot.y.clamp(shape.top, shape.center.y) }
+  (spot - nearest).length() <= shape.radius - 0.01
 }
 
 pub fn Canvas.paint(self, edit frame: Frame) {

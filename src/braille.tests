@@ -11,7 +11,7 @@ test "a line has a dot at each step, and is clipped at the edge" {
   expect painted_line(Spot { x: 0, y: -9 }, Spot { x: 0, y: 9 }) == "⡇"
 }
 
-fn circle(x: F64, y: F64, radius: F64) -> Shape { Shape { center: Spot { x, y }, radius } }
+fn circle(x: F64, y: F64, radius: F64) -> Shape { Shape { center: Spot { x, y }, radius, top: y } }
 
 test "a circle's dots surround its center" {
   var canvas = Canvas.new(3, 3), frame = Frame.new((3, 3))

@@ -56,8 +56,11 @@ pub fn draw_editor(edit frame: Frame, editor: App) {
 
 fn dots_of(shown: Scene, view: Viewport, frame: Frame) -> Canvas {
   var canvas = Canvas.new(frame.columns, frame.rows - 1)
-  draw_guides(edit canvas, shown, view)
+  draw_zones(edit canvas, shown, view)
   draw_strokes(edit canvas, shown, view)
+
+  // This comes last, or a short trail would take the color of the leaves beside it.
+  for point in shown.regrowth { canvas.dot(view.spot(point), regrowth_style) }
   canvas
 }
 
@@ -96,9 +99,11 @@ fn fit(shown: Scene, frame: Frame) -> Viewport? {
   shown.extent.fit(F64(frame.columns * dots_across - 1), F64((frame.rows - 1) * dots_down - 1))
 }
 
-fn draw_guides(edit canvas: Canvas, shown: Scene, view: Viewport) {
-  canvas.outline(shown.zones.map(zone => view.shape(zone)), wire_style)
-  for point in shown.regrowth { canvas.dot(view.spot(point), regrowth_style) }
+fn draw_zones(edit canvas: Canvas, shown: Scene, view: Viewport) {
+  // Only zones of one size share an outline, so that a small one still shows inside a large one.
+  for _, alike in shown.zones.group_by(zone => (zone.clearance, zone.axis.height)) {
+    canvas.outline(alike.map(zone => view.shape(zone)), wire_style)
+  }
 }
 
 fn draw_strokes(edit canvas: Canvas, shown: Scene, view: Viewport) {

@@ -5,6 +5,7 @@ import ./job_settings { Overhang, Settings }
 import ./samples { Branches, Step, crosses_a_cut, cut_twice, forked_tree, grown_tree, plain_leaves }
 import ./sheet
 import ./sketch { Sketch }
+import ./viewport { Spot }
 import ./wire { Wire }
 
 // These keys draw `forked_tree`, and leave the cursor at its right end.
@@ -407,6 +408,61 @@ test "the trail runs to the nearest part of a tall zone, and stops at its edge" 
 
   // This limb ends at (3, 38), which is 2 ft from the side of a zone that has no top.
   expect trail_after("KKKKKKKKK\rJjj\rlll\rLLllJJjjjwOOOOOOO") == [at_feet(4, 38), at_feet(5, 38)]
+}
+
+// Returns where the dots of the zones' outlines are, in feet. A dot is half a foot across.
+fn outline_after(keys: Str, scene_of: fn(Sketch) -> Scene) -> List<(F64, F64)> {
+  shown = scene_of(app_after(keys).sketch)
+  view = shown.extent.fit(103, 83)
+  dotted_cells((edit frame) => picture.draw_scene(edit frame, shown))
+    .filter((_, style) => style.color == :numbered(39))
+    .keys()
+    .map(((column, row)) => {
+      middle = Spot { x: 2 * F64(column) + 0.5, y: 4 * F64(row) + 1.5 }
+      inches = (middle - view.trunk) / view.scale
+      (inches.x / 12, -inches.y / 12)
+    })
+}
+
+test "a primary's outline is its circle, slid up by the overhang" {
+  // The wire is at (10, 15), and the drawing ends 40 ft up.
+  presses = each(0..=7)
+  top = if presses == 7 { 1000.0 } else { 15 + 5 * F64(presses) }
+  keys = "LLKKKw" + "O".repeat(presses)
+  dots = each(outline_after(keys, Scene.before), outline_after(keys, Scene.after))
+  for (x, y) in dots {
+    expect (Spot { x: x - 10, y: y - y.clamp(15, top) }.length() - 10).abs() < 1.1
+  }
+
+  // Both sides are there all the way up, and so is the top if it's in sight.
+  for level in 6..min(top + 10, 40).to_int_clamped() {
+    for side in [-1.0, 1.0] {
+      expect dots.any(((x, y)) => (x - 10) * side > 0 and (y - F64(level)).abs() < 1.5)
+    }
+  }
+}
+
+test "a secondary's outline is a circle, even inside a primary's zone, and a cable has none" {
+  dots =
+    outline_after("LLKKKwKwtOOOOOOO", Scene.after).filter(((x, y)) => (x - 10).abs() < 8 and y > 15)
+  expect dots.size >= 8
+    and dots.all(((x, y)) => (Spot { x: x - 10, y: y - 20 }.length() - 3).abs() < 1.1)
+  expect outline_after("LLKKKwttO", Scene.after).is_empty()
+}
+
+test "the overhang never zooms a drawing out" {
+  keys = each(tall_keys, overhang_keys, "e")
+  raised = keys + "O".repeat(each(1..=7))
+  expect Scene.new(app_after(raised).sketch).extent == Scene.new(app_after(keys).sketch).extent
+}
+
+test "the trail can be seen on the screen, on the side of the first zone that's reached" {
+  // The stem is in column 23.
+  (presses, side) = each(("", -1), ("BBBBBB", 1))
+  app = app_after(two_wire_keys + presses)
+  trail = dotted_cells((edit frame) => picture.draw_editor(edit frame, app))
+    .filter((_, style) => style.color == :magenta)
+  expect not trail.is_empty() and trail.all((cell, _) => (cell.0 - 23).sign() == side)
 }
 
 test "a standard screen has the figures, both warnings and all six settings together" {

@@ -35,11 +35,14 @@ pub fn Viewport.spot(self, point: Point) -> Spot {
   @trunk + Spot { x: F64(point.x), y: -F64(point.y) } * @scale
 }
 
-// A zone as it's drawn.
-pub data Shape { center: Spot, radius: F64 }
+// A zone as it's drawn: a circle whose center slides up from `center` until its y is `top`. That
+// may be above the rectangle, and it's minus infinity for a zone that has no top.
+pub data Shape { center: Spot, radius: F64, top: F64 }
 
 pub fn Viewport.shape(self, zone: Zone) -> Shape {
-  Shape { center: @spot(zone.axis.base), radius: F64(zone.clearance) * @scale }
+  center = @spot(zone.axis.base)
+  rise = if zone.axis.height is some(height) { F64(height) * @scale } else { F64.infinity() }
+  Shape { center, radius: F64(zone.clearance) * @scale, top: center.y - rise }
 }
 
 // Returns the feet from the trunk and the x of each tick on a ruler, at least `spacing` apart.
