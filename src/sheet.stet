@@ -4,7 +4,7 @@ import ./job_settings { Setting }
 import ./report
 import ./scene { Ink, Scene }
 import ./sketch { Sketch }
-import ./viewport { Spot, Viewport }
+import ./viewport { Shape, Spot, Viewport }
 
 // The page is US Letter on its side, and lengths on it are in hundredths of an inch.
 const drawing_width = 480.0
@@ -56,10 +56,11 @@ fn text_lines(lines: [Text]) -> List<Html> {
 fn drawing(title: Str, shown: Scene) -> List<Html> {
   view = shown.extent.fit(drawing_width, drawing_height)
   var parts: List<Html> = ["<text y='-25' font-size='20' font-weight='bold'>{title}</text>\n"]
-  for shape in shown.zones.map(zone => view.shape(zone)) {
-    parts.push(disk(shape.center, shape.radius, "#dcebfa"))
-  }
 
+  // The edges come after all the shading, so that a small zone still shows inside a large one.
+  zones = shown.zones.map(zone => zone_path(view.shape(zone)))
+  parts.push("<g fill='#dcebfa'>{zones}</g>\n")
+  parts.push("<g fill='none' stroke='#8ab4e0'>{zones}</g>\n")
   parts.append(ground(view))
 
   for stroke in shown.strokes {
@@ -80,6 +81,26 @@ fn drawing(title: Str, shown: Scene) -> List<Html> {
   for point in shown.regrowth { parts.push(disk(view.spot(point), 2, regrowth_color)) }
   for wire in shown.wires { parts.push(disk(view.spot(wire.place()), 4, wire_color)) }
   parts
+}
+
+// Goes down the zone's left side and up its right. One that's too tall for the drawing is cut off
+// there, below the headings, and its edge is left open.
+fn zone_path(shape: Shape) -> Html {
+  (x, y, radius, top) = (shape.center.x, shape.center.y, shape.radius, max(shape.top, 0))
+  cap = min(top, radius)
+  opening = (radius * radius - cap * cap).sqrt()
+  arc = "A {number(radius)} {number(radius)} 0 0 0"
+  steps = [
+    ("M", x - opening, top - cap),
+    (arc, x - radius, top),
+    ("L", x - radius, y),
+    (arc, x, y + radius),
+    (arc, x + radius, y),
+    ("L", x + radius, top),
+    (arc, x + opening, top - cap),
+  ]
+  path = steps.map(((how, across, down)) => "{how} {number(across)} {number(down)}").join(" ")
+  "<path d='{path}'/>\n"
 }
 
 // The white rectangle hides any zone that reaches below the ground.

@@ -1,6 +1,7 @@
 import json
 import ./example
 import ./geometry { at_feet }
+import ./job_settings { Overhang }
 import ./samples { cut_twice }
 
 // Returns the before drawing, and the rest of the page from the after drawing on.
@@ -50,4 +51,26 @@ test "the sheet has the years until the next visit, and any warning" {
 
 test "a job's name can't add markup" {
   expect svg(Sketch.new(), "<Lee & Sons>").contains("&lt;Lee &amp; Sons&gt;")
+}
+
+// The wire is at (288, 286) on a drawing whose top is 29.8 ft above it. A foot is 9.6 long.
+fn zone_with(overhang: Overhang) -> Text {
+  var job = Sketch.new()
+  job.toggle_wire(at_feet(10, 15))
+  job.settings.overhang = overhang
+  (before, after) = halves(job)
+  path = each(before, after).cut_text("<path d='").1 else panic("the zone is drawn")
+  path.cut('\'').0.replace("A 96.0 96.0 0 0 0", "arc")
+}
+
+test "a zone is a circle that's slid up by the overhang, and is cut off at the drawing's top" {
+  bottom = "L 192.0 286.0 arc 288.0 382.0 arc 384.0 286.0"
+  (overhang, start, end) = each(
+    (Overhang.ft_0, "288.0 190.0 arc 192.0 286.0", "384.0 286.0 arc 288.0 190.0"),
+    (Overhang.ft_10, "288.0 94.0 arc 192.0 190.0", "384.0 190.0 arc 288.0 94.0"),
+    (Overhang.ft_25, "203.7 0.0 arc 192.0 46.0", "384.0 46.0 arc 372.3 0.0"),
+    (Overhang.ft_30, "192.0 0.0 arc 192.0 0.0", "384.0 0.0 arc 384.0 0.0"),
+    (Overhang.sky, "192.0 0.0 arc 192.0 0.0", "384.0 0.0 arc 384.0 0.0"),
+  )
+  expect zone_with(overhang) == "M {start} {bottom} L {end}"
 }
