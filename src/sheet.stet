@@ -5,6 +5,7 @@ import ./report
 import ./scene { Ink, Scene }
 import ./sketch { Sketch }
 import ./viewport { Shape, Spot, Viewport }
+import ./wire { Wire }
 
 // The page is US Letter on its side, and lengths on it are in hundredths of an inch.
 const drawing_width = 480.0
@@ -37,8 +38,9 @@ pub fn svg(job: Sketch, name: Str) -> Text {
     <g transform="translate(50 645)">{text_lines(settings)}</g>
     <g transform="translate(570 645)" font-weight="bold">{text_lines(report.figures(job))}</g>
     <g transform="translate(570 717)" fill="{warning_color}">{text_lines(warnings)}</g>
-    <text x="50" y="785" font-size="13">Blue dots are wires seen end on, inside their shaded clearance. Red wood is too close. Black bars are cuts.</text>
-    <text x="50" y="803" font-size="13">The next visit is an estimate of when the first regrowth (purple dots) reaches the clearance.</text>
+    <text x="50" y="772" font-size="13">Blue dots are wires seen end on. A primary carries high voltage. We keep its shaded zone clear, with any overhang above it, since limbs fall.</text>
+    <text x="50" y="790" font-size="13">A secondary carries low voltage to homes, and has a round zone. A cable is for phone or TV. It has no zone, and we don't trim for it.</text>
+    <text x="50" y="808" font-size="13">Red wood is too close. Black bars are cuts. The next visit is an estimate of when the first regrowth (purple dots) reaches a zone.</text>
     </svg>
     """
   page.xml()
@@ -80,7 +82,36 @@ fn drawing(title: Str, shown: Scene) -> List<Html> {
 
   for point in shown.regrowth { parts.push(disk(view.spot(point), 2, regrowth_color)) }
   for wire in shown.wires { parts.push(disk(view.spot(wire.place()), 4, wire_color)) }
-  parts
+  parts + wire_names(shown.wires, view)
+}
+
+// The room that a name or a dot takes up. `half` is from its middle to a corner.
+data Room { middle: Spot, half: Spot }
+
+fn Room.overlaps(self, other: Room) -> Bool {
+  (apart, reach) = (@middle - other.middle, @half + other.half)
+  apart.x.abs() < reach.x and apart.y.abs() < reach.y
+}
+
+// Wires on one pole are close together, so each name goes on the first side of its dot that's free.
+fn wire_names(wires: [Wire], view: Viewport) -> List<Html> {
+  var taken = wires.map(wire => Room { middle: view.spot(wire.place()), half: Spot { x: 4, y: 4 } })
+  var names = List<Html>()
+  for wire in wires {
+    (dot, name) = (view.spot(wire.place()), wire.kind.name)
+    half = Spot { x: 3.3 * F64(name.size), y: 6 }
+    sides = [(half.x + 7, 0.0), (-half.x - 7, 0.0), (0.0, -12.0), (0.0, 12.0)]
+      .map(((x, y)) => Room { middle: dot + Spot { x, y }, half })
+      .filter(side => half.x <= side.middle.x <= drawing_width - half.x)
+    room = sides.min_by(side => taken.count(other => side.overlaps(other)))
+      else panic("a drawing is wider than two names")
+    taken.push(room)
+    names.push(
+      "<text x='{number(room.middle.x)}' y='{number(room.middle.y + 4)}' font-size='12' text-anchor='middle' fill='{wire_color}'>{name}</text>\n"
+    )
+  }
+
+  names
 }
 
 // Goes down the zone's left side and up its right. One that's too tall for the drawing is cut off

@@ -74,3 +74,48 @@ test "a zone is a circle that's slid up by the overhang, and is cut off at the d
   )
   expect zone_with(overhang) == "M {start} {bottom} L {end}"
 }
+
+// Places a primary, a secondary and a cable.
+fn pole(places: [(Int, Int)]) -> Sketch {
+  var job = Sketch.new()
+  for at, (x, y) in places {
+    job.toggle_wire(at_feet(x, y))
+    for _ in 0..at { job.change_kind(at) }
+  }
+
+  job
+}
+
+// Returns the middle of the line that a name stands on.
+fn place_of(name: Str, drawn: Str) -> (F64, F64) {
+  element =
+    drawn.lines().first_where(row => row.ends_with(">{name}</text>")) else panic("it's named")
+  quoted = element.split('\'').filter_map(value => value.to_float())
+  (quoted[0], quoted[1])
+}
+
+test "both drawings name each wire beside it, and the key explains the kinds" {
+  // The wires are 288 across, and 142, 190 and 238 down.
+  (before, after) = halves(pole([(10, 30), (10, 25), (10, 20)]))
+  drawn = each(before, after)
+  expect ["primary", "secondary", "cable"].map(name => place_of(name, drawn))
+    == [(318.1, 146.0), (324.7, 194.0), (311.5, 242.0)]
+  expect ["high voltage", "low voltage", "we don't trim for it"].all(words => after.contains(words))
+}
+
+test "names keep clear of a wire that's next to theirs, and of the drawing's edge" {
+  (level, _) = halves(pole([(6, 20), (8, 20), (10, 20)]))
+  expect ["primary", "secondary", "cable"].map(name => place_of(name, level))
+    == [(219.5, 242.0), (268.8, 230.0), (311.5, 242.0)]
+
+  (at_edge, _) = halves(pole([(0, 30), (0, 20), (29, 20)]))
+  expect place_of("cable", at_edge) == (446.9, 242.0)
+}
+
+test "the sheet lists a secondary's clearance and the overhang" {
+  var job = Sketch.new()
+  job.settings.secondary_clearance = 42
+  job.settings.overhang = :sky
+  expect svg(job, "oak").contains(">Secondary clearance: 3 ft 6 in<")
+  expect svg(job, "oak").contains(">Overhang: sky<")
+}

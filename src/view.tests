@@ -286,9 +286,11 @@ const pole_keys = "eLLLLKKKKKwkkkkwhhhhKkwJjjjjwtJjwtt"
 
 test "each kind of wire has its own zone, so s takes less than it does for three primaries" {
   expect_proposal("{pole_keys}s", [(0, 24), (8, 20)], 15, "1.3")
-  shown = each(screen_after("{pole_keys}s"), sheet.svg(app_after("{pole_keys}s").sketch, "oak"))
+  page = sheet.svg(app_after("{pole_keys}s").sketch, "oak")
+  shown = each(screen_after("{pole_keys}s"), page)
   expect ["Cuts: 2", "Leaves lost: 15%", "1.3 years"].all(figure => shown.contains(figure))
   expect not shown.contains("allowed") and not shown.contains("Wood is inside")
+  expect ["primary", "secondary", "cable"].all(name => page.count(">{name}<") == 2)
 
   primaries = screen_after(pole_keys.replace("t", "") + "s")
   expect ["Cuts: 3", "41%", "1.5 years", "allowed 25%"].all(figure => primaries.contains(figure))
