@@ -1,5 +1,5 @@
 // Places in the side view. Lengths are in whole inches, and the trunk stands at (0, 0).
-part proofs/geometry
+part proofs/geometry, proofs/upright
 
 pub const foot = 12
 pub const mils_per_inch = 1000
@@ -117,38 +117,31 @@ fn part_way(from: Int, to: Int, part: Int, parts: Int) -> Int {
 pub data Upright { base: Point, height: Height? }
 
 // Whether the place that's `part / whole` of the way along `line` is nearer than `inches` to the
-// place on the upright that's `level / whole` above the ground.
-pub spec fn Upright.is_near_at(
-  self,
-  line: Segment,
-  part: Int,
-  whole: Int,
-  level: Int,
-  inches: Int,
-) -> Bool {
+// upright's base if it's below that, to its top if it's above that, and otherwise to its side.
+pub spec fn Upright.is_near_at(self, part: Int, whole: Int, inches: Int, line: Segment) -> Bool {
   opaque
 
   x = line.from.x * whole + (line.to.x - line.from.x) * part
   y = line.from.y * whole + (line.to.y - line.from.y) * part
+  below = @base.y * whole - y
+  above = if @height is some(height) { y - (@base.y + height) * whole } else { 0 }
   0 <= part <= whole
-    and @base.y * whole <= level
-    and (if @height is some(height) { level <= (@base.y + height) * whole })
     and inches > 0
-    and square(x - @base.x * whole) + square(y - level) < square(inches * whole)
+    and square(x - @base.x * whole) + square(max(max(below, above), 0)) < square(inches * whole)
 }
 
-// Whether any place on the upright is nearer than `inches` to any place on `line`.
+// Whether any place on `line` is nearer to the upright than `inches`.
 pub spec fn Upright.comes_within(self, inches: Int, line: Segment) -> Bool {
   any part: Int {
-    any whole: Int {
-      any level: Int { @is_near_at(line, part, whole, level, inches) }
-    }
+    any whole: Int { @is_near_at(part, whole, inches, line) }
   }
 }
 
 // Returns the distance between the nearest parts of the upright and `line`, rounded down.
 pub fn Upright.distance_to(self, line: Segment) -> Size {
-  claim every inches: Int { (result < inches) == @comes_within(inches, line) }
+  claim every inches: Int { (result < inches) == @comes_within(inches, line) } by {
+    one_place_decides(self, line, inches)
+  }
 
   line.distance_to(@nearest_place(line))
 }

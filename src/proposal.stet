@@ -96,7 +96,7 @@ pub fn propose(wood: Tree, zones: [Zone], settings: Settings) -> Proposal? {
   none
 }
 
-fn pieces_within(wood: Tree, zones: [Zone], margin: Int) -> List<Bool> {
+fn pieces_within(wood: Tree, zones: [Zone], margin: Size) -> List<Bool> {
   claim result.size == wood.pieces.size
   claim every piece in 0..result.size {
     result[piece] == any zone in zones { zone.gap_to(wood.line_of(piece)) < margin }

@@ -74,7 +74,7 @@ pub fn Sketch.zones(self) -> List<Zone> {
 
   // Rule 9. The drawings, the warning, the proposal and the next visit all go by this list.
   claim every line: Segment {
-    every margin: Int {
+    every margin: Size {
       (any zone in result { zone.reaches(line, margin) }) == @is_too_close(line, margin)
     }
   }
@@ -146,7 +146,13 @@ pub fn Sketch.next_visit(self) -> Visit {
     :after(tenths) => not @stands_within(@reach(tenths)) and @stands_within(@reach(tenths + 1))
   }
 
-  regrowth.next_visit(@wood, @cuts, @zones(), @settings.yearly_growth)
+  visit = regrowth.next_visit(@wood, @cuts, @zones(), @settings.yearly_growth)
+  prove if visit is :after(tenths) and regrowth.narrowest_gap(@wood, @cuts, @zones()) is some(gap) {
+    gap.inches < @reach(tenths + 1) <= gap.inches + @settings.yearly_growth
+      and @is_too_close(@wood.line_of(gap.piece), @reach(tenths + 1))
+  }
+
+  visit
 }
 
 // Returns the cuts that a crew would have to make, which leaves out those on wood that falls

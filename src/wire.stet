@@ -32,9 +32,11 @@ pub spec fn Wire.is_too_close(self, line: Segment, margin: Int, settings: Settin
 pub fn Wire.zone(self, settings: Settings) -> Zone? {
   claim (result is none) == (@kind is :cable)
   claim every line: Segment {
-    every margin: Int {
+    every margin: Size {
       (result is some(zone) and zone.reaches(line, margin)) == @is_too_close(line, margin, settings)
     }
+  } by {
+    geometry.no_height_is_a_point(@place(), line, settings.secondary_clearance + margin)
   }
 
   base = @place()

@@ -13,12 +13,15 @@ pub spec fn Zone.reaches(self, line: Segment, margin: Int) -> Bool {
 
 // Returns the inches from the zone's edge to `line`, rounded down. They're negative if it's inside.
 pub fn Zone.gap_to(self, line: Segment) -> Int {
-  claim every margin: Int { (result < margin) == @reaches(line, margin) }
+  claim every margin: Size { (result < margin) == @reaches(line, margin) }
+
+  // This is for the proofs that add growth to a gap, and use the sum as a margin.
+  claim result < 1 << 32
 
   @axis.distance_to(line) - @clearance
 }
 
-pub fn any_reaches(zones: [Zone], line: Segment, margin: Int) -> Bool {
+pub fn any_reaches(zones: [Zone], line: Segment, margin: Size) -> Bool {
   claim result == any zone in zones { zone.reaches(line, margin) }
 
   zones.any(zone => zone.gap_to(line) < margin)
