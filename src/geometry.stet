@@ -137,6 +137,28 @@ pub spec fn Upright.comes_within(self, inches: Int, line: Segment) -> Bool {
   }
 }
 
+pub spec fn Upright.has(self, point: Point) -> Bool {
+  point.x == @base.x
+    and point.y >= @base.y
+    and if @height is some(height) { point.y <= @base.y + height }
+}
+
+// What's near an upright is just what a circle covers as it slides from the base to the top.
+pub proof fn a_circle_slides_up(upright: Upright, line: Segment, inches: Int) {
+  claim upright.comes_within(inches, line)
+    == any center: Point { upright.has(center) and line.comes_within(inches, center) }
+
+  one_place_decides(upright, line, inches)
+  prove upright.has(upright.nearest_place(line))
+  prove every center: Point {
+    if upright.has(center) and line.comes_within(inches, center) {
+      upright.comes_within(inches, line)
+    }
+  } by {
+    near_a_place_on_it(upright, center, line, inches)
+  }
+}
+
 // Returns the distance between the nearest parts of the upright and `line`, rounded down.
 pub fn Upright.distance_to(self, line: Segment) -> Size {
   claim every inches: Int { (result < inches) == @comes_within(inches, line) } by {

@@ -30,6 +30,12 @@ pub data Settings {
   years_wanted: Years = 1,
 }
 
+pub spec fn Settings.has_zones_as_large_as(self, other: Settings) -> Bool {
+  @clearance >= other.clearance
+    and @secondary_clearance >= other.secondary_clearance
+    and Int(@overhang) >= Int(other.overhang)
+}
+
 // The screen has room for only a short title.
 pub table Setting     | title: Str    | printed_title: Str {
   clearance           | "Clearance"   | "Clearance"

@@ -25,6 +25,15 @@ pub fn warnings(job: Sketch) -> List<Warning> {
   found
 }
 
+// Rule 10, for the figures and the warnings.
+pub proof fn a_cable_changes_no_report(job: Sketch, plain: Sketch, at: Int) {
+  require job.adds_a_cable_to(plain, at)
+
+  claim figures(job) == figures(plain) and warnings(job) == warnings(plain)
+
+  sketch.a_cable_changes_no_proposal(job, plain, at)
+}
+
 pub fn Warning.sentence(self, job: Sketch) -> Text {
   match self {
     :too_many_leaves =>

@@ -161,21 +161,20 @@ proof fn near_the_upright(upright: Upright, line: Segment, inches: Int, part: In
   }
 }
 
-proof fn near_a_place_on_it(
-  upright: Upright,
-  point: Point,
-  line: Segment,
-  inches: Int,
-  part: Int,
-  whole: Int,
-) {
-  require point.x == upright.base.x, point.y >= upright.base.y
-  require if upright.height is some(height) { point.y <= upright.base.y + height }
-  require line.is_near_at(part, whole, inches, point)
+proof fn near_a_place_on_it(upright: Upright, point: Point, line: Segment, inches: Int) {
+  require upright.has(point)
 
-  claim upright.is_near_at(part, whole, inches, line)
+  claim if line.comes_within(inches, point) { upright.comes_within(inches, line) }
 
-  squares_keep_order(upright.rise_to(line, part, whole), line.above(point, part, whole))
+  prove every part: Int {
+    every whole: Int {
+      if line.is_near_at(part, whole, inches, point) {
+        upright.is_near_at(part, whole, inches, line)
+      }
+    }
+  } by {
+    squares_keep_order(upright.rise_to(line, part, whole), line.above(point, part, whole))
+  }
 }
 
 proof fn one_place_decides(upright: Upright, line: Segment, inches: Int) {
@@ -190,19 +189,43 @@ proof fn one_place_decides(upright: Upright, line: Segment, inches: Int) {
     near_the_upright(upright, line, inches, part, whole)
   }
 
-  prove every part: Int {
-    every whole: Int {
-      if line.is_near_at(part, whole, inches, point) {
-        upright.is_near_at(part, whole, inches, line)
-      }
-    }
-  } by {
-    near_a_place_on_it(upright, point, line, inches, part, whole)
-  }
+  near_a_place_on_it(upright, point, line, inches)
 }
 
 pub proof fn no_height_is_a_point(base: Point, line: Segment, inches: Int) {
   claim Upright { base, height: 0 }.comes_within(inches, line) == line.comes_within(inches, base)
 
   one_place_decides(Upright { base, height: 0 }, line, inches)
+}
+
+pub proof fn farther_takes_in_more(line: Segment, point: Point, less: Int, more: Int) {
+  require less <= more
+
+  claim if line.comes_within(less, point) { line.comes_within(more, point) }
+
+  prove every part: Int {
+    every whole: Int {
+      if line.is_near_at(part, whole, less, point) { line.is_near_at(part, whole, more, point) }
+    }
+  } by {
+    squares_keep_order(less * whole, more * whole)
+  }
+}
+
+pub proof fn taller_takes_in_more(
+  line: Segment,
+  short: Upright,
+  tall: Upright,
+  less: Int,
+  more: Int,
+) {
+  require less <= more, short.base == tall.base
+  require if tall.height is some(most) { short.height is some(height) and height <= most }
+
+  claim if short.comes_within(less, line) { tall.comes_within(more, line) }
+
+  point = short.nearest_place(line)
+  one_place_decides(short, line, less)
+  farther_takes_in_more(line, point, less, more)
+  near_a_place_on_it(tall, point, line, more)
 }
