@@ -1,6 +1,7 @@
 import json
-import ./geometry { distance }
-import ./samples { forked_tree }
+import ./geometry { at_feet, distance }
+import ./job_settings { Overhang }
+import ./samples { Branches, Step, forked_tree, grown_tree }
 
 test "leaves are drawn only on the outer twigs, and a limb is as thick as all that it carries" {
   var job = Sketch.new()
@@ -49,6 +50,29 @@ test "the regrowth takes the shortest way from the wood to the clearance" (
   for dot in trail {
     expect distance(dot, wire) >= job.settings.clearance
     expect distance_from_wood(job, dot) + distance(dot, wire) <= gap + 3
+  }
+}
+
+test "the regrowth ends within a foot or so of a zone's edge, and never enters a zone" (
+  branches: Branches,
+  wires: (Step, Step, Step),
+  overhang: Overhang,
+) {
+  var job = Sketch.new()
+  for piece in grown_tree(branches).pieces { job.grow(piece.parent, piece.tip) }
+  job.toggle_wire(at_feet(4 * wires.0, 8 + wires.1))
+  job.toggle_wire(at_feet(2 * wires.2, 16))
+  job.change_kind(1)
+  job.settings.overhang = overhang
+
+  gaps = Scene.after(job).regrowth.map(dot => {
+    job.zones().map(zone => zone.gap_to(Segment { from: dot, to: dot })).min()
+      else panic("there are two zones")
+  })
+
+  expect gaps.all(gap => gap >= 0)
+  if job.next_visit() is :after(tenths) and tenths >= 10 {
+    expect gaps.last() is some(gap) and gap <= 18
   }
 }
 

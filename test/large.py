@@ -19,7 +19,9 @@ def grow(parent, x, y, angle, depth):
 
 grow(None, 0, 0, 0, 11)
 trunk_top = 12
+# The first three have no kind, as in an older file, so they're primaries.
 wires = [{"x": 600, "y": y} for y in (640, 700, 760)]
+wires += [{"x": -600, "y": 700, "kind": "secondary"}, {"x": 0, "y": 60, "kind": "cable"}]
 with open("giant.json", "w") as file:
     json.dump({"wood": {"pieces": pieces}, "wires": wires}, file)
 
@@ -36,7 +38,7 @@ try:
         if select.select([keyboard], [], [], 0.05)[0]:
             output += os.read(keyboard, 1 << 16)
         if b"quit" in output and not has_typed:
-            os.write(keyboard, b"KKK\t\txsvpq")
+            os.write(keyboard, b"KKK\t\txOOBsvpq")
             has_typed = True
 finally:
     program.kill()
@@ -52,10 +54,14 @@ standing = [piece for piece, has_fallen in zip(pieces, fallen) if not has_fallen
 
 assert cuts
 assert {pieces[cut]["parent"] for cut in cuts} <= {piece["parent"] for piece in standing}
-clearance_and_a_year = 144
+
+# The keys gave 10 ft of overhang, and 3 ft 6 in for a secondary. A year's growth is 2 ft.
 for piece in standing:
-    for wire in wires:
-        assert math.dist(piece["tip"].values(), wire.values()) >= clearance_and_a_year
+    x, y = piece["tip"].values()
+    for wire in wires[:3]:
+        nearest = wire["x"], min(max(y, wire["y"]), wire["y"] + 120)
+        assert math.dist((x, y), nearest) >= 120 + 24
+    assert math.dist((x, y), (wires[3]["x"], wires[3]["y"])) >= 42 + 24
 
 # The length of wood from each piece on. The crown is the two limbs at the top of the trunk.
 carried = [0] * len(pieces)
@@ -71,3 +77,4 @@ percent = math.ceil(100 * sum(carried[cut] for cut in cuts) / crown)
 
 lines = list(xml.parse("giant-sheet.svg").getroot().itertext())
 assert "Next visit: 1.0 years" in lines and f"Leaves lost: {percent}%" in lines
+assert [lines.count(kind) for kind in ("primary", "secondary", "cable")] == [6, 2, 2]
