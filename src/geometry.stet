@@ -171,6 +171,8 @@ pub fn Upright.distance_to(self, line: Segment) -> Size {
 // Returns the place on the upright that's nearest to `line`. Where they cross, that's rounded down
 // to an inch.
 pub fn Upright.nearest_place(self, line: Segment) -> Point {
+  if @height == 0 { return @base }  // This only saves time, for a zone that's a circle.
+
   y = max(line.level_nearest(@base.x), @base.y)
   Point { x: @base.x, y: if @height is some(height) { min(y, @base.y + height) } else { y } }
 }

@@ -25,8 +25,9 @@ pub fn narrowest_gap(wood: Tree, cuts: [Size], zones: [Zone]) -> Gap? {
   var narrowest: Gap? = none
   for piece, has_fallen in wood.fallen(cuts) {
     if has_fallen { continue }
+    line = wood.segment(piece)
     for zone in zones {
-      inches = zone.gap_to(wood.segment(piece))
+      inches = zone.gap_to(line)
       if not (narrowest is some(gap) and gap.inches <= inches) {
         narrowest = Gap { piece, zone, inches }
       }
