@@ -30,6 +30,9 @@ None.
 - Lengths are in feet and inches. A sketch has one trunk, and reaches 500 ft up and to each side.
   The drawing zooms out to fit, but never for the overhang: a tall zone runs off the top, and on the
   sheet it stops below the headings.
+- On the screen, zones of one size that overlap share an outline, and any other has its own. The
+  purple trail is drawn over the wood and the leaves.
+- On the sheet, a wire's name goes on the side of it that's least crowded by other wires and names.
 - Branches start and cuts fall at joints about a foot apart. A trial cut may be at any joint.
 - A new sketch has 10 ft of clearance for a primary and 3 ft for a secondary, no overhang, 2 ft of
   growth a year and a leaf limit of 25%. Each clearance is at least 6 in, and either may be the

@@ -17,7 +17,8 @@ them to oak-sheet.svg, which a browser can print. The cuts take 13% of the leave
 visit is in 1.2 years. Press Esc, `Y` and `s` to ask for two years, and it warns that this takes 28%.
 
 To draw your own in a blank sketch, move up and press Enter for the trunk. Then press Enter to start
-a branch, move, and press Enter to end it. Move to where a wire passes, and press `w`.
+a branch, move, and press Enter to end it. Move to where a wire passes, and press `w`. That places a
+primary, and `t` changes its kind.
 
 | Keys | What they do |
 |-|-|
@@ -26,14 +27,24 @@ a branch, move, and press Enter to end it. Move to where a wire passes, and pres
 | `[` `]` | Slide along the wood, toward the trunk or the tip |
 | Enter, `f`, Esc | Start or end a branch, end it and start another from its base, cancel it |
 | `d` | Rub out the wood beyond the cursor |
-| `w` | Place or remove a wire |
+| `w`, `t` | Place or remove a wire, change its kind |
 | `x`, `X` | Try a cut or take it back, take back all cuts |
 | `s` | Suggest cuts at forks, in place of the trial cuts |
-| `c` `C`, `g` `G` | Less or more clearance, yearly growth |
+| `c` `C`, `b` `B` | Less or more clearance for a primary, a secondary |
+| `o` `O`, `g` `G` | Less or more overhang above a primary, yearly growth |
 | `a` `A` | Less or more of the leaves allowed to go |
 | `y` `Y` | Fewer or more years that suggested cuts should last |
 | `v`, `p` | View before and after, write the sheet to print |
 | `u`, `?`, `q` | Undo, help, quit |
+
+## Wires and their zones
+| Kind | On the screen | The zone that's kept clear |
+|-|-|-|
+| Primary, for high voltage | `O` | A circle of its clearance, slid upward by the overhang |
+| Secondary, for low voltage | `o` | A circle of its own clearance |
+| Cable, for phone or TV | `=` | None. It's drawn to show that the crew doesn't trim for it |
+
+The sheet names each wire beside it, and its key explains the kinds.
 
 ## The share of leaves
 The share is an estimate by length. The crown is all the wood beyond the tree's lowest fork, or the
@@ -46,7 +57,7 @@ is a ninth of the leaves. If the nearest fork has only a twig, the cut goes back
 ## What's proved
 - A cut removes exactly the wood that grows beyond it. In the list of lines that a drawing is made
   from, just that wood is faded, "after" leaves just that out, and "before" has it all. In each,
-  just the standing wood that's inside the clearance is red.
+  just the standing wood that's inside some wire's own zone is red.
 - Drawing a branch adds one chain of wood from its joint to its end, and erasing takes just what's
   beyond the piece. The other wood keeps its place, its joints and its cuts.
 - A piece of the crown has leaves for its own length, to a thousandth of an inch, and the trunk
@@ -56,17 +67,22 @@ is a ninth of the leaves. If the nearest fork has only a twig, the cut goes back
   rounded figure.
 - The cuts that are counted are those that aren't on wood that falls anyway, each once. They bring
   down the same wood as all the cuts do.
-- The distance from wood to a wire is that of its nearest part, rounded down to an inch.
+- A primary's zone is just what its circle covers as it slides up by the overhang, a secondary's is
+  its own circle, and a cable has none. The gap from wood to a zone is between their nearest parts,
+  rounded down to an inch.
 - Every proposed cut is at a fork that keeps another limb with at least a ninth of the cut limb's
   leaves, both as drawn. The foot of the trunk never falls.
-- After the proposed cuts, no wood is inside the clearance. The program gives up only if no cuts at
-  such forks could do that, and then it keeps the trial cuts and sets a notice that says so.
+- After the proposed cuts, no wood is inside a zone. The program gives up only if no cuts at such
+  forks could do that, and then it keeps the trial cuts and sets a notice that says so. With only
+  cables, it keeps them too.
 - A proposal lasts as many of the wanted years as any cuts at such forks could. Of all those that
   last as long, none spares any wood that the proposal takes.
 - The warning about leaves is raised exactly when the cuts take more than the allowed share, and the
-  one about the clearance exactly when standing wood is inside it.
-- The next visit is when the nearest standing wood, at the yearly growth, would reach the clearance.
-  The gap is rounded down to an inch, and the time to a tenth of a year, so it's never late.
+  one about the clearance exactly when standing wood is inside a zone.
+- The next visit is when standing wood, at the yearly growth, would first reach any zone. The gap is
+  rounded down to an inch, and the time to a tenth of a year, so it's never late.
+- With the same cuts, raising either clearance or the overhang never puts the next visit later.
+- Adding or removing a cable never changes a proposed cut, a figure or a warning.
 - A sketch reads back from its JSON unchanged.
 - A sketch counts as changed exactly from the first edit that alters it, even after an undo. Until
   then, the code that saves it writes nothing.
@@ -82,9 +98,10 @@ The proofs are about calls that return. The program isn't proved never to panic.
 
 ## What's only tested
 - Which key does what and that it changes nothing else, which piece the cursor picks, and undo.
+- How many feet each step of the overhang is, and that a file from before wires had kinds opens.
 - That a new branch is straight, with joints about a foot apart.
-- Where the leaves, the cuts and the regrowth are drawn, how thick the wood is, and that fallen wood
-  stays faded at the cursor.
+- Where the leaves, the cuts, the zones, the wires' names and the regrowth are drawn, how thick the
+  wood is, and that fallen wood stays faded at the cursor.
 - Turning the figures, the warnings and the lines into the screen and the sheet. After generated
   edits, the figures and the warnings on both are compared with a plain model's.
 - Saving, with a failing disk, power cuts, editors that save at once or in turn, and a file that's
@@ -93,6 +110,6 @@ The proofs are about calls that return. The program isn't proved never to panic.
 The estimate is only as good as a flat sketch and steady growth. NOTES.md has its assumptions.
 
 ## The code
-In src/, tree, leaf_loss, regrowth, fork_cuts and proposal have the rules, and sketch puts them
-together. app is the editor's state, and view has its keys and layout. scene says what's in a
-drawing, which picture draws on the terminal and sheet draws as SVG. src/proofs/ has lemmas.
+In src/, tree, leaf_loss, wire, zone, regrowth, fork_cuts and proposal have the rules, and sketch
+puts them together. app is the editor's state, and view has its keys and layout. scene says what's
+in a drawing, which picture draws on the terminal and sheet draws as SVG. src/proofs/ has lemmas.

@@ -157,7 +157,7 @@ pub fn Sketch.next_visit(self) -> Visit {
   visit
 }
 
-// Rule 11. It also covers a tree that's overdue, or needs no visit.
+// Rule 11: with the same cuts, larger clearances or more overhang never put the visit later.
 pub proof fn larger_zones_never_delay_the_visit(before: Sketch, after: Sketch) {
   require after.wood == before.wood, after.cuts == before.cuts, after.wires == before.wires
   require after.settings.yearly_growth == before.settings.yearly_growth
