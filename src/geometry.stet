@@ -149,7 +149,6 @@ pub proof fn a_circle_slides_up(upright: Upright, line: Segment, inches: Int) {
     == any center: Point { upright.has(center) and line.comes_within(inches, center) }
 
   one_place_decides(upright, line, inches)
-  prove upright.has(upright.nearest_place(line))
   prove every center: Point {
     if upright.has(center) and line.comes_within(inches, center) {
       upright.comes_within(inches, line)

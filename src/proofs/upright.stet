@@ -24,8 +24,6 @@ proof fn near_by_offsets(line: Segment, point: Point, inches: Int, part: Int, wh
       and inches > 0
       and square(line.right_of(point, part, whole)) + square(line.above(point, part, whole))
         < square(inches * whole))
-
-  unfold line.is_near_at(part, whole, inches, point)
 }
 
 proof fn squares_keep_order(a: Int, b: Int) {
@@ -63,6 +61,9 @@ proof fn passes_by(
   prove 0 < part < whole and line.above(point, part, whole) == 0
   prove (low * whole <= part * low_whole and part * high_whole <= high * whole)
     or (low * whole >= part * low_whole and part * high_whole >= high * whole)
+
+  // The place that's level with the point is between the two, so it's inside each edge of the
+  // strip.
   stays_positive(inches + start, run, low, low_whole, part, whole)
   stays_positive(inches + start, run, high, high_whole, part, whole)
   stays_positive(inches - start, -run, low, low_whole, part, whole)
@@ -70,7 +71,6 @@ proof fn passes_by(
   prove line.is_in_strip(point, inches, part, whole)
   squares_keep_order(line.right_of(point, part, whole), inches * whole)
   near_by_offsets(line, point, inches, part, whole)
-  prove line.is_near_at(part, whole, inches, point)
 }
 
 // The place where the segment passes `x`, or else the end that's nearer to it.
@@ -89,9 +89,6 @@ proof fn nearer_end_is_nearest(start: Int, end: Int, part: Int, whole: Int) {
   require 0 <= part <= whole, not (start < 0 < end or end < 0 < start)
 
   claim min(start.abs(), end.abs()) * whole <= (start * whole + (end - start) * part).abs()
-
-  mul_nonnegative((end - start).abs(), part)
-  mul_nonnegative((end - start).abs(), whole - part)
 }
 
 // If any of the segment is in a strip, that place is. Its level says on which side of `point` it
@@ -115,17 +112,10 @@ proof fn level_decides(line: Segment, point: Point, inches: Int, part: Int, whol
   if start < 0 < end or end < 0 < start {
     prove right == 0
     scaled_level = line.from.y * end.abs() + line.to.y * start.abs()
-    prove up == scaled_level - point.y * best.whole
     prove line.level_nearest(point.x) == scaled_level / best.whole
-    quotient_bound(scaled_level, best.whole, point.y)
-    quotient_bound(scaled_level, best.whole, point.y + 1)
-    mul_monotonic(1, inches, best.whole)
     squares_keep_order(up, inches * best.whole)
   } else {
-    prove up == line.level_nearest(point.x) - point.y
     nearer_end_is_nearest(start, end, part, whole)
-    prove right.abs() == min(start.abs(), end.abs())
-    scaling_keeps_order(right.abs(), inches, whole)
     squares_keep_order(right, inches)
   }
 }
@@ -145,10 +135,7 @@ proof fn near_the_upright(upright: Upright, line: Segment, inches: Int, part: In
 
   point = upright.nearest_place(line)
   (level, best) = (line.level_nearest(point.x), line.fraction_nearest(point.x))
-  prove square(line.right_of(point, part, whole)) + square(upright.rise_to(line, part, whole))
-    < square(inches * whole)
   squares_keep_order(inches * whole, line.right_of(point, part, whole))
-  prove line.is_in_strip(point, inches, part, whole)
   level_decides(line, point, inches, part, whole)
   if level < point.y and line.above(point, part, whole) > 0 {
     passes_by(line, point, inches, best.part, best.whole, part, whole)
@@ -157,7 +144,6 @@ proof fn near_the_upright(upright: Upright, line: Segment, inches: Int, part: In
   } else if level != point.y {
     near_by_offsets(line, point, inches, part, whole)
     prove square(line.above(point, part, whole)) == square(upright.rise_to(line, part, whole))
-    prove line.is_near_at(part, whole, inches, point)
   }
 }
 
@@ -207,8 +193,6 @@ pub proof fn farther_takes_in_more(line: Segment, point: Point, less: Int, more:
     every whole: Int {
       if line.is_near_at(part, whole, less, point) { line.is_near_at(part, whole, more, point) }
     }
-  } by {
-    squares_keep_order(less * whole, more * whole)
   }
 }
 
