@@ -329,7 +329,7 @@ fn expect_visit(keys: Str, visit: Str, is_inside: Bool = false) {
     == is_inside
 }
 
-test "the visit and the trail are for the first zone that's reached, which may be the farther wire's" {
+test "the visit and the trail are for the first zone that's reached, whichever wire is nearer" {
   wider = "{two_wire_keys}BBBBBB"
   expect_visit(two_wire_keys, "1.0 years")
   expect trail_after(two_wire_keys).map(dot => dot.x) == [-12, -24]

@@ -172,7 +172,9 @@ proof fn one_place_decides(upright: Upright, line: Segment, inches: Int) {
       if upright.is_near_at(part, whole, inches, line) { line.comes_within(inches, point) }
     }
   } by {
-    near_the_upright(upright, line, inches, part, whole)
+    if upright.is_near_at(part, whole, inches, line) {
+      near_the_upright(upright, line, inches, part, whole)
+    }
   }
 
   near_a_place_on_it(upright, point, line, inches)
