@@ -1,24 +1,27 @@
 # Notes
 
 ## Open questions
-None.
+- Should `S` cut a limb if the one that's left at its fork is only a stub, because I've cut that a
+  little further out? For now it does, since a fork is judged by its limbs as they were drawn.
 
 ## Rules that always hold
 1. A cut removes exactly the wood that grows beyond it.
 2. No leaf is counted twice, however the cuts are nested, and drawing more wood beyond a cut never
    lowers the share of leaves that it takes.
 3. Proposed cuts fall only at suitable forks: each leaves one limb growing from its fork that has at
-   least a ninth of the cut limb's leaves.
-4. After the proposed cuts, no wood is inside a zone. The program gives up only if no cuts at
-   suitable forks can do that, and then I'm told.
+   least a ninth of the cut limb's leaves. For `S`, that limb has to be left by my cuts too.
+4. After the proposed cuts, with mine if they're kept, no wood is inside a zone. The program gives
+   up only if no cuts at suitable forks can do that, and then I'm told.
 5. If the cuts take more than the allowed share of leaves, I'm told.
 6. The next visit is never put later than the regrowth comes back.
 7. My sketch isn't lost: it opens as I left it, and a file that isn't my sketch isn't overwritten.
 8. Only looking at a sketch never changes its file.
 9. Wood is too close exactly when it's inside some wire's own zone, for the drawings, the warning,
-   `s` and the next visit alike.
+   `s`, `S` and the next visit alike.
 10. Adding or removing a cable never changes a proposed cut, a figure or a warning.
 11. With the same cuts, raising a clearance or the overhang never puts the next visit later.
+12. `S` never takes back a cut, so wood that was falling still falls.
+13. In a sketch with no cuts, `S` makes just the cuts that `s` makes.
 
 ## Other rules
 - The view looks along the line, so a wire is a point. Wood is inside a zone if any part of it is,
@@ -50,6 +53,14 @@ None.
 - Proposed cuts aren't scaled back to meet the leaf limit, since the clearance comes first.
 - If no cuts at suitable forks can clear the wires, nothing is proposed and the trial cuts stay.
   The same goes if every wire is a cable, and a notice says which it was.
+- For `S`, every cut in the sketch is mine, even one from an earlier `s` or `S`. Mine may be at any
+  joint and aren't judged, so `S` never cuts further back just to tidy one, and may take the limb
+  that an earlier proposal left. So after settling for fewer years, a second `S` can add more.
+- A limb that I've cut off at its fork can't be the one that's left there, so `S` may go further
+  back than `s`, last fewer years or give up. One that I've cut further out counts as it was drawn.
+- If an added cut brings down one of mine, mine stays marked. One `u` takes back all that `S` added.
+- `S` says how many cuts it added, or "No more cuts are needed." If it settles for fewer years, even
+  with nothing added, or if it can't propose anything, it says what `s` would say in that case.
 - Drawings show leaves only on wood that has no fork beyond it. A limb's drawn thickness follows all
   the leaves that it carries. The clearance is measured to the wood.
 - The share of leaves lost is rounded up. A loss exactly at the limit is allowed.
