@@ -1,4 +1,5 @@
 // Finds the cuts at forks that remove some unwanted wood, and as little else as they can.
+// They're added to the `given` cuts, which may be at any joint.
 import ./tree { Tree }
 
 // Rule 3: the cut is where its limb leaves a fork, and another limb of that fork is left growing
@@ -14,37 +15,38 @@ pub spec fn is_at_suitable_fork(wood: Tree, cut: Int, cuts: [Size]) -> Bool {
     }
 }
 
-pub spec fn does_the_job(wood: Tree, unwanted: [Bool], cuts: [Size]) -> Bool {
+pub spec fn does_the_job(wood: Tree, given: [Size], unwanted: [Bool], cuts: [Size]) -> Bool {
   unwanted.size == wood.pieces.size
-    and (every cut in cuts { is_at_suitable_fork(wood, cut, cuts) })
-    and every piece in 0..unwanted.size { not unwanted[piece] or wood.falls(piece, cuts) }
+    and (every cut in cuts { is_at_suitable_fork(wood, cut, given + cuts) })
+    and every piece in 0..unwanted.size { not unwanted[piece] or wood.falls(piece, given + cuts) }
 }
 
-// Returns none if no cuts at suitable forks can remove all of the unwanted pieces.
-pub fn find(wood: Tree, unwanted: [Bool]) -> List<Size>? {
+// Returns the cuts to add, or none if no cuts at suitable forks can remove all of the unwanted
+// pieces that still stand.
+pub fn find(wood: Tree, given: [Size], unwanted: [Bool]) -> List<Size>? {
   require unwanted.size == wood.pieces.size
 
-  claim if result is some(cuts) { does_the_job(wood, unwanted, cuts) }
+  claim if result is some(cuts) { does_the_job(wood, given, unwanted, cuts) }
   claim if result is some(cuts) {
     every at in 1..cuts.size { cuts[at - 1] < cuts[at] }
   }
 
   // If any other cuts do the job, these are found, and they take no wood that those would spare.
   claim every other: [Size] {
-    if does_the_job(wood, unwanted, other) {
+    if does_the_job(wood, given, unwanted, other) {
       result is some(cuts) and every piece in 0..wood.pieces.size {
         not wood.falls(piece, cuts) or wood.falls(piece, other)
       }
     }
   }
 
-  doomed = doomed_pieces(wood, unwanted)
+  doomed = doomed_pieces(wood, given, unwanted)
   prove every other: [Size] {
-    if does_the_job(wood, unwanted, other) {
+    if does_the_job(wood, given, unwanted, other) {
       every piece in 0..doomed.size { not doomed[piece] or wood.falls(piece, other) }
     }
   } by {
-    doomed_wood_falls(wood, unwanted, doomed, other, 0)
+    doomed_wood_falls(wood, given, unwanted, doomed, other, 0)
   }
 
   if doomed.first() == true { return none }
@@ -52,11 +54,11 @@ pub fn find(wood: Tree, unwanted: [Bool]) -> List<Size>? {
   cuts = lowest_cuts(wood, doomed)
 
   // The piece below a lowest cut isn't doomed, so it keeps a limb that's big enough.
-  prove every cut in cuts { is_at_suitable_fork(wood, cut, cuts) }
+  prove every cut in cuts { is_at_suitable_fork(wood, cut, given + cuts) }
 
   prove every other: [Size] {
     every piece in 0..doomed.size {
-      if does_the_job(wood, unwanted, other) and wood.falls(piece, cuts) {
+      if does_the_job(wood, given, unwanted, other) and wood.falls(piece, cuts) {
         wood.falls(piece, other)
       }
     }
@@ -104,28 +106,40 @@ fn lowest_cuts(wood: Tree, doomed: [Bool]) -> List<Size> {
 }
 
 // A piece has to go if it's unwanted, or if a limb of it goes and none that's big enough is left.
-spec fn is_doomed_list(wood: Tree, unwanted: [Bool], doomed: [Bool], from: Int) -> Bool {
+// Wood that the given cuts bring down is never doomed, and nor is it left.
+spec fn is_doomed_list(
+  wood: Tree,
+  given: [Size],
+  unwanted: [Bool],
+  doomed: [Bool],
+  from: Int,
+) -> Bool {
   unwanted.size == wood.pieces.size
     and doomed.size == wood.pieces.size
     and 0 <= from
     and every piece in from..doomed.size {
-      doomed[piece] == (unwanted[piece] or loses_too_much(wood, doomed, piece))
+      doomed[piece]
+        == (not wood.falls(piece, given)
+          and (unwanted[piece] or loses_too_much(wood, given, doomed, piece)))
     }
 }
 
-spec fn loses_too_much(wood: Tree, doomed: [Bool], piece: Int) -> Bool {
+spec fn loses_too_much(wood: Tree, given: [Size], doomed: [Bool], piece: Int) -> Bool {
   any lost in 0..doomed.size {
     wood.parent_of(lost) == piece and doomed[lost] and every kept in 0..doomed.size {
       wood.parent_of(kept) != piece
         or doomed[kept]
+        or wood.falls(kept, given)
         or 9 * wood.leaves_from(kept) < wood.leaves_from(lost)
     }
   }
 }
 
-// Of a piece's limbs from `from` on that are doomed, or that aren't, `largest` is the most leaves.
+// Of a piece's standing limbs from `from` on that are doomed, or that aren't, `largest` is the most
+// leaves.
 spec fn is_largest(
   wood: Tree,
+  given: [Size],
   doomed: [Bool],
   piece: Int,
   from: Int,
@@ -133,13 +147,14 @@ spec fn is_largest(
   largest: Size?,
 ) -> Bool {
   (every limb in max(from, 0)..doomed.size {
-    if wood.parent_of(limb) == piece and doomed[limb] == is_doomed {
+    if wood.parent_of(limb) == piece and not wood.falls(limb, given) and doomed[limb] == is_doomed {
       largest is some(leaves) and wood.leaves_from(limb) <= leaves
     }
   })
     and if largest is some(leaves) {
       any limb in max(from, 0)..doomed.size {
         wood.parent_of(limb) == piece
+          and not wood.falls(limb, given)
           and doomed[limb] == is_doomed
           and wood.leaves_from(limb) == leaves
       }
@@ -149,12 +164,12 @@ spec fn is_largest(
 // A limb that's a third as thick as another carries a ninth of the leaves.
 fn is_big_enough(kept: Size?, lost: Size) -> Bool { kept is some(leaves) and 9 * leaves >= lost }
 
-fn doomed_pieces(wood: Tree, unwanted: [Bool]) -> List<Bool> {
+fn doomed_pieces(wood: Tree, given: [Size], unwanted: [Bool]) -> List<Bool> {
   require unwanted.size == wood.pieces.size
 
-  claim is_doomed_list(wood, unwanted, result, 0)
+  claim is_doomed_list(wood, given, unwanted, result, 0)
 
-  carried = wood.leaves_carried()
+  (carried, has_fallen) = (wood.leaves_carried(), wood.fallen(given))
   var doomed = List.filled(wood.size(), false)
 
   // For each piece, the leaves on the largest of its limbs that go, and of those that stay.
@@ -162,15 +177,16 @@ fn doomed_pieces(wood: Tree, unwanted: [Bool]) -> List<Bool> {
   var largest_kept = List<Size?>.filled(wood.size(), none)
   for at, piece in reverse wood.pieces {
     invariant every lower in 0..doomed.size {
-      is_largest(wood, doomed, lower, at, true, largest_lost[lower])
+      is_largest(wood, given, doomed, lower, at, true, largest_lost[lower])
     }
 
     invariant every lower in 0..doomed.size {
-      is_largest(wood, doomed, lower, at, false, largest_kept[lower])
+      is_largest(wood, given, doomed, lower, at, false, largest_kept[lower])
     }
 
-    invariant is_doomed_list(wood, unwanted, doomed, at)
+    invariant is_doomed_list(wood, given, unwanted, doomed, at)
 
+    if has_fallen[at] { continue }
     doomed[at] =
       unwanted[at] or (largest_lost[at] is some(lost) and not is_big_enough(largest_kept[at], lost))
     parent = piece.parent else continue
@@ -194,11 +210,21 @@ proof fn gone_wood_falls(wood: Tree, is_gone: [Bool], cuts: [Size], count: Size)
 }
 
 // Any cuts that do the job bring down every doomed piece. This goes from the tips to the trunk.
-proof fn doomed_wood_falls(wood: Tree, unwanted: [Bool], doomed: [Bool], cuts: [Size], from: Size) {
-  require is_doomed_list(wood, unwanted, doomed, 0) and does_the_job(wood, unwanted, cuts)
+proof fn doomed_wood_falls(
+  wood: Tree,
+  given: [Size],
+  unwanted: [Bool],
+  doomed: [Bool],
+  cuts: [Size],
+  from: Size,
+) {
+  require is_doomed_list(wood, given, unwanted, doomed, 0)
+    and does_the_job(wood, given, unwanted, cuts)
   decreases max(doomed.size - from, 0)
 
   claim every piece in from..doomed.size { not doomed[piece] or wood.falls(piece, cuts) }
 
-  if from < doomed.size { doomed_wood_falls(wood, unwanted, doomed, cuts, from + 1) }
+  if from < doomed.size {
+    doomed_wood_falls(wood, given, unwanted, doomed, cuts, from + 1)
+  }
 }

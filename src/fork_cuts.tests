@@ -1,8 +1,8 @@
 import ./geometry { Point, at_feet }
 import ./samples { Branches, crosses_a_cut, forked_tree, grown_tree, plain_leaves, uneven_tree }
 
-fn cuts_to_remove(wood: Tree, pieces: [Size]) -> List<Size>? {
-  find(wood, List.filled_by(wood.size(), piece => pieces.has(piece)))
+fn cuts_to_remove(wood: Tree, pieces: [Size], given: [Size] = []) -> List<Size>? {
+  find(wood, given, List.filled_by(wood.size(), piece => pieces.has(piece)))
 }
 
 test "a limb is cut back to the nearest fork" {
@@ -53,6 +53,28 @@ test "a limb that's drawn along another counts like any other" {
   expect cuts_to_remove(stem_with_limbs(at_feet(0, 12), at_feet(1, 10)), [28]) is none
 }
 
+test "wood that a given cut brings down needs no other cut, wherever that cut is" {
+  expect cuts_to_remove(forked_tree(), [39], given: [each(0, 5, 20, 25, 35, 39)]) == some([])
+  expect cuts_to_remove(forked_tree(), [15, 39], given: [37]) == some([10])
+}
+
+test "if a given cut doesn't go far enough, its limb is cut back to the fork" {
+  expect cuts_to_remove(forked_tree(), [36, 39], given: [37]) == some([35])
+}
+
+test "a limb that a given cut takes off isn't left at its fork, but one that it shortens is" {
+  expect cuts_to_remove(forked_tree(), [39], given: [30]) == some([20])
+  expect cuts_to_remove(forked_tree(), [39], given: [30, 10]) is none
+  expect cuts_to_remove(forked_tree(), [39], given: [31]) == some([35])
+}
+
+test "given cuts don't have to leave a limb, or one that's big enough" {
+  expect cuts_to_remove(forked_tree(), [34, 39], given: [30, 35]) == some([])
+
+  wood = stem_with_limbs(at_feet(2, 10), at_feet(-2, 10))
+  expect cuts_to_remove(wood, [28, 30], given: [10]) == some([29])
+}
+
 fn plain_carried(wood: Tree, limb: Size) -> Int {
   var carried = 0
   for piece, count in plain_leaves(wood) {
@@ -62,10 +84,10 @@ fn plain_carried(wood: Tree, limb: Size) -> Int {
   carried
 }
 
-// Returns the pieces that the cuts bring down, if they're allowed and remove all of `pieces`.
-fn felled_if_allowed(wood: Tree, cuts: [Size], pieces: [Size]) -> List<Size>? {
+// Returns the pieces that fall, if the cuts that are added are allowed and all of `pieces` go.
+fn felled_if_allowed(wood: Tree, given: [Size], cuts: [Size], pieces: [Size]) -> List<Size>? {
   all_pieces = List.filled_by(wood.size(), piece => Size(piece))
-  felled = all_pieces.filter(piece => crosses_a_cut(wood, piece, cuts))
+  felled = all_pieces.filter(piece => crosses_a_cut(wood, piece, given + cuts))
   leaves_a_limb = cuts.all(cut => all_pieces.any(other => {
     wood.pieces[other].parent == wood.pieces[cut].parent
       and not felled.has(other)
@@ -76,10 +98,10 @@ fn felled_if_allowed(wood: Tree, cuts: [Size], pieces: [Size]) -> List<Size>? {
 }
 
 // Tries every choice of forks, to remove the pieces that are picked.
-fn expect_best_cuts(wood: Tree, picks: [u8]) {
+fn expect_best_cuts(wood: Tree, picks: [u8], given: [Size] = []) {
   pieces = picks.map(pick => Size(wood.size() - 1 - pick % wood.size()))[..]
-  found = cuts_to_remove(wood, pieces)
-  least = if found is some(cuts) { felled_if_allowed(wood, cuts, pieces) } else { none }
+  found = cuts_to_remove(wood, pieces, given)
+  least = if found is some(cuts) { felled_if_allowed(wood, given, cuts, pieces) } else { none }
   expect (least is none) == (found is none)
 
   limbs = wood.limbs()
@@ -89,7 +111,7 @@ fn expect_best_cuts(wood: Tree, picks: [u8]) {
       if (choice >> bit) % 2 == 1 { other.push(limb) }
     }
 
-    felled = felled_if_allowed(wood, other, pieces) else continue
+    felled = felled_if_allowed(wood, given, other, pieces) else continue
     expect least is some(needed) and needed.all(piece => felled.has(piece))
   }
 }
@@ -103,4 +125,18 @@ test "however uneven the forks, each cut leaves a ninth, and it gives up only if
   picks: (u8, u8),
 ) {
   expect_best_cuts(uneven_tree(branches.first_items(4)), [picks.0, picks.1][..each(1, 2)])
+}
+
+test "whatever cuts are given, no other choice of forks adds less" (
+  branches: Branches,
+  picks: (u8, u8),
+  marks: (u8, u8),
+) {
+  wood = each(grown_tree(branches.first_items(4)), uneven_tree(branches.first_items(4)))
+
+  // One is at any joint, and the other is at a fork if there is one.
+  var given: List<Size> = [wood.size() - 1 - marks.0 % wood.size()]
+  limbs = wood.limbs()
+  if not limbs.is_empty() { given.push(limbs[marks.1 % limbs.size]) }
+  expect_best_cuts(wood, [picks.0, picks.1], given[each(0, 1)..])
 }

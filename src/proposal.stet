@@ -48,7 +48,7 @@ pub fn propose(wood: Tree, zones: [Zone], settings: Settings) -> Proposal? {
   // It gives up only if the zones themselves can't be cleared.
   claim if result is none {
     every other: [Size] {
-      not fork_cuts.does_the_job(wood, pieces_within(wood, zones, 0), other)
+      not fork_cuts.does_the_job(wood, [], pieces_within(wood, zones, 0), other)
     }
   }
 
@@ -87,10 +87,10 @@ pub fn propose(wood: Tree, zones: [Zone], settings: Settings) -> Proposal? {
       every other: [Size] { not keeps_clear(wood, zones, settings, other, more) }
     }
 
-    invariant years > 0 or fork_cuts.find(wood, pieces_within(wood, zones, 0)) is none
+    invariant years > 0 or fork_cuts.find(wood, [], pieces_within(wood, zones, 0)) is none
 
     too_close = pieces_within(wood, zones, years * settings.yearly_growth)
-    if fork_cuts.find(wood, too_close) is some(cuts) { return Proposal { cuts, years } }
+    if fork_cuts.find(wood, [], too_close) is some(cuts) { return Proposal { cuts, years } }
   }
 
   none
