@@ -148,7 +148,7 @@ pub fn App.propose_cuts(edit self) {
   claim if @sketch.wires.all(wire => wire.kind is :cable) {
     @sketch.cuts == old @sketch.cuts
   } else {
-    match proposal.propose(@sketch.wood, @sketch.zones(), @sketch.settings) {
+    match proposal.propose(@sketch.wood, [], @sketch.zones(), @sketch.settings) {
       some(plan) => @sketch.cuts == plan.cuts
       none => @sketch.cuts == old @sketch.cuts and @notice == no_cuts_will_do
     }

@@ -1,24 +1,25 @@
-// Proposes the cuts that clear the wires.
+// Proposes the cuts that clear the wires, along with any `given` cuts that the foreman is keeping.
 import ./fork_cuts { is_at_suitable_fork }
 import ./job_settings { Settings, Years }
 import ./tree { Tree }
 import ./zone { Zone, any_reaches }
 
-// The cuts keep the wires clear for at least this many years.
+// The cuts to add. With the given ones, they keep the wires clear for at least this many years.
 pub data Proposal { cuts: List<Size>, years: Years }
 
-// The cuts are all at suitable forks, and leave no wood inside a zone for `years`.
+// The cuts are all at suitable forks, and with the given ones leave no wood in a zone for `years`.
 pub spec fn keeps_clear(
   wood: Tree,
+  given: [Size],
   zones: [Zone],
   settings: Settings,
   cuts: [Size],
   years: Int,
 ) -> Bool {
-  (every cut in cuts { is_at_suitable_fork(wood, cut, cuts) })
+  (every cut in cuts { is_at_suitable_fork(wood, cut, given + cuts) })
     and every piece in 0..wood.pieces.size {
       every zone in zones {
-        wood.falls(piece, cuts)
+        wood.falls(piece, given + cuts)
           or not zone.reaches(wood.line_of(piece), years * settings.yearly_growth)
       }
     }
@@ -26,17 +27,17 @@ pub spec fn keeps_clear(
 
 // Aims for the years that the foreman wants, and settles for fewer if no suitable forks allow that
 // many. Returns none if no cuts at suitable forks can even clear the wires for today.
-pub fn propose(wood: Tree, zones: [Zone], settings: Settings) -> Proposal? {
+pub fn propose(wood: Tree, given: [Size], zones: [Zone], settings: Settings) -> Proposal? {
   // Rule 3.
   claim if result is some(plan) {
-    every cut in plan.cuts { is_at_suitable_fork(wood, cut, plan.cuts) }
+    every cut in plan.cuts { is_at_suitable_fork(wood, cut, given + plan.cuts) }
   }
 
   // Rule 4.
   claim if result is some(plan) {
     every piece in 0..wood.pieces.size {
       every zone in zones {
-        wood.falls(piece, plan.cuts)
+        wood.falls(piece, given + plan.cuts)
           or zone.gap_to(wood.line_of(piece)) >= plan.years * settings.yearly_growth
       }
     }
@@ -48,19 +49,19 @@ pub fn propose(wood: Tree, zones: [Zone], settings: Settings) -> Proposal? {
   // It gives up only if the zones themselves can't be cleared.
   claim if result is none {
     every other: [Size] {
-      not fork_cuts.does_the_job(wood, [], pieces_within(wood, zones, 0), other)
+      not fork_cuts.does_the_job(wood, given, pieces_within(wood, zones, 0), other)
     }
   }
 
   // It lasts as many of the wanted years as any suitable cuts could, and aims for no more.
   claim if result is some(plan) {
     plan.years <= settings.years_wanted
-      and keeps_clear(wood, zones, settings, plan.cuts, plan.years)
+      and keeps_clear(wood, given, zones, settings, plan.cuts, plan.years)
   }
 
   claim every years in 0..=settings.years_wanted {
     every other: [Size] {
-      if keeps_clear(wood, zones, settings, other, years) {
+      if keeps_clear(wood, given, zones, settings, other, years) {
         result is some(plan) and plan.years >= years
       }
     }
@@ -69,7 +70,7 @@ pub fn propose(wood: Tree, zones: [Zone], settings: Settings) -> Proposal? {
   // It takes no wood that other cuts would spare, if those last as long.
   claim if result is some(plan) {
     every other: [Size] {
-      if keeps_clear(wood, zones, settings, other, plan.years) {
+      if keeps_clear(wood, given, zones, settings, other, plan.years) {
         every piece in 0..wood.pieces.size {
           not wood.falls(piece, plan.cuts) or wood.falls(piece, other)
         }
@@ -77,20 +78,24 @@ pub fn propose(wood: Tree, zones: [Zone], settings: Settings) -> Proposal? {
     }
   }
 
-  // The crew is never sent to make a cut twice.
+  // The crew is never sent to make a cut twice, or to cut wood that the given cuts bring down.
+  claim if result is some(plan) {
+    every cut in plan.cuts { not wood.falls(cut, given) }
+  }
+
   claim if result is some(plan) {
     every at in 1..plan.cuts.size { plan.cuts[at - 1] < plan.cuts[at] }
   }
 
   for years in reverse 0..settings.years_wanted + 1 {
     invariant every more in years..settings.years_wanted + 1 {
-      every other: [Size] { not keeps_clear(wood, zones, settings, other, more) }
+      every other: [Size] { not keeps_clear(wood, given, zones, settings, other, more) }
     }
 
-    invariant years > 0 or fork_cuts.find(wood, [], pieces_within(wood, zones, 0)) is none
+    invariant years > 0 or fork_cuts.find(wood, given, pieces_within(wood, zones, 0)) is none
 
     too_close = pieces_within(wood, zones, years * settings.yearly_growth)
-    if fork_cuts.find(wood, [], too_close) is some(cuts) { return Proposal { cuts, years } }
+    if fork_cuts.find(wood, given, too_close) is some(cuts) { return Proposal { cuts, years } }
   }
 
   none

@@ -97,11 +97,19 @@ pub fn Sketch.toggle_cut(edit self, piece: Size) {
 
 pub fn Sketch.clear_cuts(edit self) { @cuts.clear() }
 
-// Replaces the trial cuts with proposed ones, and returns the years that those are sure to last.
-pub fn Sketch.propose_cuts(edit self) -> Years? {
+// The cuts that a proposal starts from.
+pub fn Sketch.given_cuts(self, keeps_cuts: Bool) -> List<Size> {
+  claim result == if keeps_cuts { @cuts } else { [] }
+
+  if keeps_cuts { @cuts } else { [] }
+}
+
+// Replaces the cuts with proposed ones, or with `keeps_cuts` adds what they lack. Returns the years
+// that the cuts are then sure to last.
+pub fn Sketch.propose_cuts(edit self, keeps_cuts: Bool = false) -> Years? {
   claim identical(self, Sketch { ..old self, cuts: @cuts })
-  claim match proposal.propose(@wood, @zones(), @settings) {
-    some(plan) => @cuts == plan.cuts and result == plan.years
+  claim match proposal.propose(@wood, (old self).given_cuts(keeps_cuts), @zones(), @settings) {
+    some(plan) => @cuts == (old self).given_cuts(keeps_cuts) + plan.cuts and result == plan.years
     none => @cuts == old @cuts and result is none
   }
 
@@ -114,8 +122,9 @@ pub fn Sketch.propose_cuts(edit self) -> Years? {
     }
   }
 
-  plan = try proposal.propose(@wood, @zones(), @settings)
-  @cuts = plan.cuts
+  given = @given_cuts(keeps_cuts)
+  plan = try proposal.propose(@wood, given, @zones(), @settings)
+  @cuts = given + plan.cuts
   plan.years
 }
 
@@ -199,8 +208,10 @@ pub proof fn a_cable_changes_no_proposal(job: Sketch, plain: Sketch, at: Int) {
   require job.adds_a_cable_to(plain, at)
 
   claim job.zones() == plain.zones()
-  claim proposal.propose(job.wood, job.zones(), job.settings)
-    == proposal.propose(plain.wood, plain.zones(), plain.settings)
+  claim every keeps_cuts: Bool {
+    proposal.propose(job.wood, job.given_cuts(keeps_cuts), job.zones(), job.settings)
+      == proposal.propose(plain.wood, plain.given_cuts(keeps_cuts), plain.zones(), plain.settings)
+  }
 }
 
 // Returns the cuts that a crew would have to make, which leaves out those on wood that falls

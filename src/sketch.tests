@@ -1,3 +1,4 @@
+import ./geometry { at_feet }
 import ./samples { Branches, crosses_a_cut, forked_tree, grown_tree }
 
 test "a nested cut isn't needed until the cut below it is taken back" {
@@ -7,6 +8,13 @@ test "a nested cut isn't needed until the cut below it is taken back" {
   expect job.needed_cuts() == [20] and job.leaf_loss().percent() == 67
   job.toggle_cut(20)
   expect job.needed_cuts() == [33] and job.leaf_loss().percent() == 7
+}
+
+test "a proposal replaces the cuts, or keeps them as they're listed and adds its own" {
+  var job = Sketch { wood: forked_tree(), cuts: [39, 15, 39] }
+  job.toggle_wire(at_feet(25, 10))
+  (keeps_cuts, expected) = each((false, [35][..]), (true, [39, 15, 39, 35][..]))
+  expect job.propose_cuts(keeps_cuts) == 1 and job.cuts == expected
 }
 
 test "erasing leaves the other wood and its cuts where they were" (
