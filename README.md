@@ -16,6 +16,9 @@ Press `e` for an example tree, `s` for suggested cuts, and `p` to see before and
 them to oak-sheet.svg, which a browser can print. The cuts take 13% of the leaves, and the next
 visit is in 1.2 years. Press Esc, `Y` and `s` to ask for two years, and it warns that this takes 28%.
 
+If a limb is to come off anyway, mark it with `x` and press `S`, which keeps your cuts and suggests
+the rest.
+
 To draw your own in a blank sketch, move up and press Enter for the trunk. Then press Enter to start
 a branch, move, and press Enter to end it. Move to where a wire passes, and press `w`. That places a
 primary, and `t` changes its kind.
@@ -30,6 +33,7 @@ primary, and `t` changes its kind.
 | `w`, `t` | Place or remove a wire, change its kind |
 | `x`, `X` | Try a cut or take it back, take back all cuts |
 | `s` | Suggest cuts at forks, in place of the trial cuts |
+| `S` | Keep the cuts that are there, and add those at forks that are still needed |
 | `c` `C`, `b` `B` | Less or more clearance for a primary, a secondary |
 | `o` `O`, `g` `G` | Less or more overhang above a primary, yearly growth |
 | `a` `A` | Less or more of the leaves allowed to go |

@@ -140,16 +140,19 @@ pub fn App.clear_cuts(edit self) { @change((edit draft) => draft.clear_cuts()) }
 const no_cuts_will_do = "No cuts at suitable forks can clear the wires. "
   + "The trunk is too close, or no limb that's big enough would be left."
 
-pub fn App.propose_cuts(edit self) {
-  // Rules 3 and 4 hold for the key: the sketch gets just the proposed cuts, or the foreman is told.
+// With `keeps_cuts`, the proposed cuts are added to those in the sketch, and don't replace them.
+pub fn App.propose_cuts(edit self, keeps_cuts: Bool) {
+  // Rules 3 and 4 hold for the keys: the sketch gets just the proposed cuts, or the foreman is
+  // told.
   claim identical(@sketch.wood, old @sketch.wood)
     and @sketch.wires == old @sketch.wires
     and @sketch.settings == old @sketch.settings
   claim if @sketch.wires.all(wire => wire.kind is :cable) {
     @sketch.cuts == old @sketch.cuts
   } else {
-    match proposal.propose(@sketch.wood, [], @sketch.zones(), @sketch.settings) {
-      some(plan) => @sketch.cuts == plan.cuts
+    given = (old @sketch).given_cuts(keeps_cuts)
+    match proposal.propose(@sketch.wood, given, @sketch.zones(), @sketch.settings) {
+      some(plan) => @sketch.cuts == given + plan.cuts
       none => @sketch.cuts == old @sketch.cuts and @notice == no_cuts_will_do
     }
   }
@@ -159,20 +162,23 @@ pub fn App.propose_cuts(edit self) {
     return @notice.add("Cables need no clearance, so no cuts are proposed.")
   }
 
+  given_count = @sketch.given_cuts(keeps_cuts).size
   var lasts: Years? = none
-  @change((edit draft) => lasts = draft.propose_cuts())
+  @change((edit draft) => lasts = draft.propose_cuts(keeps_cuts))
   years = lasts else {
     @notice = no_cuts_will_do
     return
   }
 
+  added = @sketch.cuts.size - given_count
   @notice = if years < @sketch.settings.years_wanted {
     wanted = @sketch.settings.value_text(:years_wanted)
     "No suitable forks give {wanted}, so the tree will need an earlier visit."
-  } else if @sketch.cuts.is_empty() {
-    "No cuts are needed."
+  } else if added == 0 {
+    if keeps_cuts { "No more cuts are needed." } else { "No cuts are needed." }
   } else {
-    "Proposed {@sketch.cuts.size.with_noun("cut at a fork", "cuts at forks")}."
+    verb = if keeps_cuts { "Added" } else { "Proposed" }
+    "{verb} {added.with_noun("cut at a fork", "cuts at forks")}."
   }
 }
 

@@ -9,7 +9,7 @@ Draw   Enter              start a branch from the lit wood, then end it
        e                  fill a blank sketch with an example
 
 Cut    x, X               try a cut or take it back, take back all cuts
-       s                  suggest cuts at forks, in place of the trial cuts
+       s, S               suggest cuts at forks: s replaces yours, S keeps them
 
 Set    c C, b B           less or more clearance for a primary, a secondary
        o O, g G           less or more overhang above a primary, yearly growth

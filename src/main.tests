@@ -68,6 +68,27 @@ test "a sketch opens as it was left" {
   expect saved_sketch() == expected
 }
 
+test "my cuts and those that S added are all saved" {
+  run_as_written()
+  Stdin.after(1s, "eKKkkHh[xSq")
+  expect main() == 0
+
+  Stdin.after(3s, "q")
+  expect run_with_meddling(() => {
+    expect ["Cuts: 4", "20%", "1.2 years"].all(text => screen().contains(text))
+  }) == 0
+}
+
+test "an S that adds nothing doesn't write the file" {
+  run_as_written()
+  Stdin.after(1s, "KKKKKKKKKK\rJJJJJJ\rLLLL\rLwHHhhhxSq")
+  expect main() == 0 and saved_sketch().cuts.size == 1
+
+  (contents, changes) = (copy Fs.files["oak.json"], Fs.changes_tried)
+  Stdin.after(1s, "Sq")
+  expect main() == 0 and Fs.files["oak.json"] == contents and Fs.changes_tried == changes
+}
+
 test "the kinds of wire, a secondary's clearance and the overhang are saved" {
   run_as_written()
   Stdin.after(1s, "eLLLLKKKKKwkkkkwhhhhKkwJjjjjwtJjwttsBOq")

@@ -111,7 +111,8 @@ fn wood_keys(edit app: App) {
   if is_typed('d') or ui.is_pressed(:delete) { app.erase() }
   if is_typed('x') { app.toggle_cut() }
   if is_typed('X') { app.clear_cuts() }
-  if is_typed('s') { app.propose_cuts() }
+  if is_typed('s') { app.propose_cuts(keeps_cuts: false) }
+  if is_typed('S') { app.propose_cuts(keeps_cuts: true) }
 }
 
 fn drawing_keys(edit app: App) {

@@ -495,6 +495,97 @@ test "it says so if no cuts are needed, or none will do" {
   expect app_after("{tree_keys}xHHws").sketch.cuts == [39]
 }
 
+fn cut_places(keys: Str) -> List<Point> {
+  job = app_after(keys).sketch
+  job.cuts.map(cut => job.wood.base(cut))
+}
+
+test "with no cuts, S makes those of s, a second S adds none, and one u takes them all back" {
+  expect_proposal("eS", [(4, 28), (8, 20), (11, 12)], 13, "1.2")
+  expect screen_after("eS").contains("Added 3 cuts at forks.")
+  expect screen_after("eSS").contains("No more cuts are needed.")
+  expect app_after(each("eSS", "esS")).sketch == app_after("es").sketch
+  expect app_after("eSSu").sketch == app_after("e").sketch
+}
+
+test "S keeps a cut that's away from the wires, and s still drops it" {
+  keys = "eKKkkHh[x"
+  expect screen_after(keys).contains("Leaves lost: 8%")
+    and screen_after(keys).contains("Wood is inside")
+
+  expect_proposal("{keys}S", [(-5, 12), (4, 28), (8, 20), (11, 12)], 20, "1.2")
+  expect screen_after("{keys}S").contains("Added 3 cuts at forks.")
+  shown = each(screen_after("{keys}S"), sheet.svg(app_after("{keys}S").sketch, "oak"))
+  expect ["Cuts: 4", "Leaves lost: 20%", "1.2 years"].all(figure => shown.contains(figure))
+  expect not shown.contains("allowed") and not shown.contains("Wood is inside")
+
+  expect_proposal("{keys}Ss", [(4, 28), (8, 20), (11, 12)], 13, "1.2")
+}
+
+test "S adds no cut on wood that my cut brings down, and u leaves mine" {
+  keys = "e\t\t\tx"
+  expect_proposal("{keys}S", [(0, 8), (4, 28), (8, 20)], 24, "1.2")
+  expect screen_after("{keys}S").contains("Added 2 cuts at forks.")
+  expect not screen_after("{keys}S").contains("Wood is inside")
+  expect app_after("{keys}Su").sketch == app_after(keys).sketch
+  expect cut_places(keys) == [at_feet(0, 8)]
+  expect screen_after("{keys}Su").contains("Leaves lost: 14%")
+}
+
+test "the leaf warning goes by my cuts and the added ones together" {
+  expect screen_after("e\t\tx").contains("Leaves lost: 28%")
+  expect_proposal("e\t\txS", [(0, 8), (4, 28), (8, 20), (11, 12)], 40, "1.2")
+  expect screen_after("e\t\txS").contains("Added 3 cuts at forks.")
+  expect not screen_after("e\t\txS").contains("Wood is inside")
+}
+
+// A 50 ft stem with a limb from (0, 20) to (20, 20), a primary at (25, 20) and a cut at (12, 20).
+const stub_keys = "KKKKKKKKKK\rJJJJJJ\rLLLL\rLwHHhhhx"
+
+test "if my cut does the job, S adds nothing, though it isn't at a fork" {
+  screen = screen_after("{stub_keys}S")
+  expect ["No more cuts are needed.", "Cuts: 1 (1 not at a fork)", "16%", "1.5 years"].all(
+    text => screen.contains(text)
+  )
+
+  var app = App.new(app_after(stub_keys).sketch)
+  expect type_keys(edit app, "Su").contains("nothing to undo") and not app.has_changed
+}
+
+test "if an added cut brings down mine, mine stays marked and isn't counted" {
+  (presses, notice) = each(
+    (1, "Added 1 cut at a fork."),
+    (9, "No suitable forks give 10 years, so the tree will need an earlier visit."),
+  )
+  keys = "{stub_keys}{"Y".repeat(presses)}S"
+  screen = screen_after(keys)
+  expect [notice, "Cuts: 1", "40%", "7.5 years", "allowed 25%"].all(text => screen.contains(text))
+  expect not screen.contains("not at a fork")
+  expect cut_places(keys) == [at_feet(12, 20), at_feet(0, 20)]
+  expect Scene.new(app_after(keys).sketch).cuts.map(mark => mark.is_needed) == [false, true]
+}
+
+test "if S can propose nothing, it changes nothing, and says what s says" {
+  (more_keys, notice) = each(
+    ("Hw", "No cuts at suitable forks can clear the wires."),
+    ("LLllltt", "Cables need no clearance, so no cuts are proposed."),
+    ("LLlllttSw", "Place a wire first, with w."),
+  )
+  keys = "{stub_keys}S{more_keys}"
+  expect screen_after("{keys}S").contains(notice)
+  expect screen_after("{keys}S") == screen_after("{keys}s")
+  expect app_after("{keys}S").sketch == app_after(keys).sketch
+  expect cut_places("{keys}S") == [at_feet(12, 20)]
+}
+
+test "S says that it settled for fewer years, even if it added nothing" {
+  expect screen_after("{stub_keys}YYYYYYYYYSS").contains("No suitable forks give 10 years")
+}
+
+test "like s, S does nothing while a branch is being drawn, or on another page" {
+  expect app_after("e{each("\r", "v", "?")}{each("s", "S")}").sketch.cuts.is_empty()
+}
+
 test "d rubs out the wood beyond the cursor, and a new trunk can follow the old" {
   expect app_after("{tree_keys}x\td").sketch.wood.size() == 30
   expect app_after("{tree_keys}x\td").sketch.cuts == [29]
@@ -516,6 +607,8 @@ test "e keeps the settings that were chosen before it" {
 test "the help fits a standard screen, and its keys don't edit the sketch" {
   expect screen_after("?").contains("Move") and screen_after("?").contains("dotted ring")
   expect ["w, t", "b B", "o O", "the first regrowth."].all(text => screen_after("?").contains(text))
+  expect screen_after("?")
+    .contains("s, S               suggest cuts at forks: s replaces yours, S keeps them")
   expect app_after("?ew\x1bK\r").sketch == app_after("K\r").sketch
 }
 
@@ -558,7 +651,7 @@ fn parts_for(key: Char) -> List<Text> {
     'd' => ["wood", "cuts"]
     'e' => ["wood", "wires"]
     'w' | 't' => ["wires"]
-    'x' | 'X' | 's' => ["cuts"]
+    'x' | 'X' | 's' | 'S' => ["cuts"]
     'c' | 'C' => ["clearance"]
     'o' | 'O' => ["overhang"]
     'b' | 'B' => ["secondary_clearance"]
@@ -574,7 +667,7 @@ test "undo aside, a key changes only the parts of the sketch that it's for" (set
   job.settings = settings
   var app = App.new(job)
   _ = type_keys(edit app, each("", "Lw", "{tree_keys}Lw\tx", "{tree_keys}Lw\tx\rll"))
-  for key in "\r\t\x1b[]hjklHJKLfdewtxXscCoObBgGaAyYv?q".chars {
+  for key in "\r\t\x1b[]hjklHJKLfdewtxXsScCoObBgGaAyYv?q".chars {
     var pressed = copy app
     _ = type_keys(edit pressed, "{key}")
     expect changed_parts(app.sketch, pressed.sketch).all(part => parts_for(key).has(part))
@@ -661,6 +754,7 @@ table Edit        | keys: Str {
   cut_further     | "\t]x"
   cut_lower       | "[x"
   suggest         | "s"
+  suggest_more    | "S"
   erase           | "\td"
   branch          | "\rkll\r"
   wire            | "Lw"
