@@ -582,6 +582,15 @@ test "S says that it settled for fewer years, even if it added nothing" {
   expect screen_after("{stub_keys}YYYYYYYYYSS").contains("No suitable forks give 10 years")
 }
 
+test "an earlier proposal's cuts are mine, so a second S may take the limb that the first left" {
+  // At (0, 10) are a 19 ft stem under a wire, a 3 ft limb 13 ft from another, and a 1 ft twig.
+  keys = "KKKKKkkkk\rJJJjjjj\rlllfh\rlKKKKKwJJJJJLLLlwYS"
+  expect screen_after(keys).contains("No suitable forks give 2 years")
+  expect app_after(keys).sketch.cuts == [10]
+  expect screen_after("{keys}S").contains("Added 1 cut at a fork.")
+  expect app_after("{keys}S").sketch.cuts == [10, 29]
+}
+
 test "like s, S does nothing while a branch is being drawn, or on another page" {
   expect app_after("e{each("\r", "v", "?")}{each("s", "S")}").sketch.cuts.is_empty()
 }
@@ -801,4 +810,34 @@ test "both screens and the sheet tell the truth after each edit, and undo retrac
     expect app.sketch == earlier
     _ = type_keys(edit app, "u")
   }
+}
+
+test "whatever my cuts, S keeps them, and clears the zones or changes nothing" (
+  branches: Branches,
+  wire: (Step, Step),
+  picks: List<u8>,
+) {
+  var job = Sketch.new()
+  for piece in grown_tree(branches.first_items(8)).pieces { job.grow(piece.parent, piece.tip) }
+  for pick in picks.first_items(3) { job.toggle_cut(job.wood.size() - 1 - pick % job.wood.size()) }
+  job.toggle_wire(at_feet(2 * wire.0, 8 + wire.1))
+  job.settings.clearance = 36
+
+  var app = App.new(job)
+  screen = type_keys(edit app, "S")
+  expect app.sketch.cuts.first_items(job.cuts.size) == job.cuts
+  added = app.sketch.cuts[job.cuts.size..]
+  expect added.all(cut => not crosses_a_cut(job.wood, cut, job.cuts))
+  expect app.has_changed == not added.is_empty()
+
+  has_given_up = screen.contains("No cuts at suitable forks can")
+  expect plain_findings(app.sketch).is_inside == has_given_up
+  if has_given_up {
+    expect added.is_empty()
+  } else if not screen.contains("No suitable forks give") {
+    expect screen.contains(if added.is_empty() { "No more cuts" } else { "Added {added.size} cut" })
+  }
+
+  _ = type_keys(edit app, "u")
+  expect app.sketch == job
 }
