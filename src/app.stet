@@ -150,12 +150,23 @@ pub fn App.propose_cuts(edit self, keeps_cuts: Bool) {
   claim if @sketch.wires.all(wire => wire.kind is :cable) {
     @sketch.cuts == old @sketch.cuts
   } else {
-    given = (old @sketch).given_cuts(keeps_cuts)
+    given: [Size] = if keeps_cuts { old @sketch.cuts } else { [] }
     match proposal.propose(@sketch.wood, given, @sketch.zones(), @sketch.settings) {
       some(plan) => @sketch.cuts == given + plan.cuts
       none => @sketch.cuts == old @sketch.cuts and @notice == no_cuts_will_do
     }
   }
+
+  // Rule 12.
+  claim if keeps_cuts {
+    (every cut in old @sketch.cuts { @sketch.cuts.has(cut) })
+      and every piece in 0..@sketch.wood.pieces.size {
+        not @sketch.wood.falls(piece, old @sketch.cuts) or @sketch.wood.falls(piece, @sketch.cuts)
+      }
+  }
+
+  // Nor does it reorder the cuts, so it's a change only if it adds one.
+  claim if keeps_cuts and @sketch.cuts.size == (old @sketch.cuts).size { @sketch == old @sketch }
 
   if @sketch.wires.is_empty() { return @notice.add("Place a wire first, with w.") }
   if @sketch.zones().is_empty() {
@@ -180,6 +191,18 @@ pub fn App.propose_cuts(edit self, keeps_cuts: Bool) {
     verb = if keeps_cuts { "Added" } else { "Proposed" }
     "{verb} {added.with_noun("cut at a fork", "cuts at forks")}."
   }
+}
+
+// Rule 13. A claim can't make calls that edit, so this function makes them. Nothing calls it.
+pub fn both_keys_agree_without_cuts(app: App) -> Bool {
+  require app.sketch.cuts.is_empty()
+
+  claim result
+
+  var replacing = copy app, keeping = copy app
+  replacing.propose_cuts(keeps_cuts: false)
+  keeping.propose_cuts(keeps_cuts: true)
+  keeping.sketch.cuts == replacing.sketch.cuts
 }
 
 pub fn App.toggle_wire(edit self) {

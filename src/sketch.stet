@@ -99,8 +99,6 @@ pub fn Sketch.clear_cuts(edit self) { @cuts.clear() }
 
 // The cuts that a proposal starts from.
 pub fn Sketch.given_cuts(self, keeps_cuts: Bool) -> List<Size> {
-  claim result == if keeps_cuts { @cuts } else { [] }
-
   if keeps_cuts { @cuts } else { [] }
 }
 
@@ -108,8 +106,10 @@ pub fn Sketch.given_cuts(self, keeps_cuts: Bool) -> List<Size> {
 // that the cuts are then sure to last.
 pub fn Sketch.propose_cuts(edit self, keeps_cuts: Bool = false) -> Years? {
   claim identical(self, Sketch { ..old self, cuts: @cuts })
-  claim match proposal.propose(@wood, (old self).given_cuts(keeps_cuts), @zones(), @settings) {
-    some(plan) => @cuts == (old self).given_cuts(keeps_cuts) + plan.cuts and result == plan.years
+
+  spec kept = if keeps_cuts { old @cuts } else { [] }
+  claim match proposal.propose(@wood, kept, @zones(), @settings) {
+    some(plan) => @cuts == kept + plan.cuts and result == plan.years
     none => @cuts == old @cuts and result is none
   }
 
