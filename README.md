@@ -75,12 +75,17 @@ is a ninth of the leaves. If the nearest fork has only a twig, the cut goes back
   its own circle, and a cable has none. The gap from wood to a zone is between their nearest parts,
   rounded down to an inch.
 - Every proposed cut is at a fork that keeps another limb with at least a ninth of the cut limb's
-  leaves, both as drawn. The foot of the trunk never falls.
+  leaves, both as drawn. No proposed cut brings down the foot of the trunk.
 - After the proposed cuts, no wood is inside a zone. The program gives up only if no cuts at such
   forks could do that, and then it keeps the trial cuts and sets a notice that says so. With only
   cables, it keeps them too.
 - A proposal lasts as many of the wanted years as any cuts at such forks could. Of all those that
   last as long, none spares any wood that the proposal takes.
+- Those three hold for the cuts that `S` adds, taken together with the ones that it keeps: none of
+  them brings down the limb that's left at an added cut's fork. It adds no cut on wood that was
+  already falling. The kept cuts themselves may be anywhere.
+- `S` never takes back a cut, so wood that was falling still falls. If it adds none, the sketch is
+  unchanged. In a sketch with no cuts, it makes just the cuts that `s` makes.
 - The warning about leaves is raised exactly when the cuts take more than the allowed share, and the
   one about the clearance exactly when standing wood is inside a zone.
 - The next visit is when standing wood, at the yearly growth, would first reach any zone. The gap is
@@ -102,6 +107,7 @@ The proofs are about calls that return. The program isn't proved never to panic.
 
 ## What's only tested
 - Which key does what and that it changes nothing else, which piece the cursor picks, and undo.
+- What `s` and `S` say, apart from giving up, and the number of cuts that they report.
 - How many feet each step of the overhang is, and that a file from before wires had kinds opens.
 - That a new branch is straight, with joints about a foot apart.
 - Where the leaves, the cuts, the zones, the wires' names and the regrowth are drawn, how thick the
