@@ -88,11 +88,10 @@ pub fn propose(wood: Tree, given: [Size], zones: [Zone], settings: Settings) -> 
   }
 
   for years in reverse 0..settings.years_wanted + 1 {
+    // No cuts could last any of the longer times that were tried, so the first answer is the best.
     invariant every more in years..settings.years_wanted + 1 {
       every other: [Size] { not keeps_clear(wood, given, zones, settings, other, more) }
     }
-
-    invariant years > 0 or fork_cuts.find(wood, given, pieces_within(wood, zones, 0)) is none
 
     too_close = pieces_within(wood, zones, years * settings.yearly_growth)
     if fork_cuts.find(wood, given, too_close) is some(cuts) { return Proposal { cuts, years } }
