@@ -59,42 +59,50 @@ A cut is proposed only where the limb that's left is a third as thick as the one
 is a ninth of the leaves. If the nearest fork has only a twig, the cut goes back to a lower one.
 
 ## What's proved
-- A cut removes exactly the wood that grows beyond it. In the list of lines that a drawing is made
-  from, just that wood is faded, "after" leaves just that out, and "before" has it all. In each,
-  just the standing wood that's inside some wire's own zone is red.
+Wood and cuts:
+- A cut removes exactly the wood that grows beyond it.
+- The drawings are given the right wood. What falls is faded in the editor, whole in "before" and
+  missing from "after". Wood is red exactly when it's shown standing inside a zone.
 - Drawing a branch adds one chain of wood from its joint to its end, and erasing takes just what's
-  beyond the piece. The other wood keeps its place, its joints and its cuts.
-- A piece of the crown has leaves for its own length, to a thousandth of an inch, and the trunk
-  below it has none. The leaves lost are those on the wood that falls, each counted once, however
-  the cuts are nested.
-- Drawing a branch on wood that falls never lowers the share of leaves that the cuts take, or its
-  rounded figure.
-- The cuts that are counted are those that aren't on wood that falls anyway, each once. They bring
-  down the same wood as all the cuts do.
-- A primary's zone is just what its circle covers as it slides up by the overhang, a secondary's is
-  its own circle, and a cable has none. The gap from wood to a zone is between their nearest parts,
-  rounded down to an inch.
-- Every proposed cut is at a fork that keeps another limb with at least a ninth of the cut limb's
-  leaves, both as drawn. No proposed cut brings down the foot of the trunk.
-- After the proposed cuts, no wood is inside a zone. The program gives up only if no cuts at such
-  forks could do that, and then it keeps the trial cuts and sets a notice that says so. With only
-  cables, it keeps them too.
-- A proposal lasts as many of the wanted years as any cuts at such forks could. Of all those that
-  last as long, none spares any wood that the proposal takes.
-- Those three hold for the cuts that `S` adds, taken together with the ones that it keeps: none of
-  them brings down the limb that's left at an added cut's fork. It adds no cut on wood that was
-  already falling. The kept cuts themselves may be anywhere.
-- `S` never takes back a cut, so wood that was falling still falls. If it adds none, the sketch is
-  unchanged. In a sketch with no cuts, it makes just the cuts that `s` makes.
-- The warning about leaves is raised exactly when the cuts take more than the allowed share, and the
-  one about the clearance exactly when standing wood is inside a zone.
-- The next visit is when standing wood, at the yearly growth, would first reach any zone. The gap is
-  rounded down to an inch, and the time to a tenth of a year, so it's never late.
+  beyond the chosen joint. The other wood keeps its place, its joints and its cuts.
+- The count of cuts has each cut once, and leaves out those on wood that falls anyway. The counted
+  cuts bring down the same wood as all the cuts do.
+
+Leaves:
+- Wood in the crown has leaves in proportion to its length, and the trunk below it has none. The
+  leaves lost are those on the wood that falls, each counted once, however the cuts are nested.
+- Drawing a branch on wood that falls never lowers the share of leaves lost, or its rounded figure.
+- The leaf warning is raised exactly when the cuts take more than the allowed share.
+
+Zones and the next visit:
+- Each wire's zone has the shape in the table above. The gap from wood to a zone is between their
+  nearest parts, rounded down to an inch.
+- The clearance warning is raised exactly when standing wood is inside a zone.
+- The next visit is when standing wood, at the yearly growth, would first reach any zone. It's
+  rounded down to a tenth of a year, so it's never later than that.
 - With the same cuts, raising either clearance or the overhang never puts the next visit later.
 - Adding or removing a cable never changes a proposed cut, a figure or a warning.
+
+Proposed cuts, which are those that `s` makes or `S` adds:
+- Each is at a suitable fork: another limb stays on there, and was drawn with at least a ninth of
+  the cut limb's leaves. None fells the tree at the ground.
+- After them, and any cuts that `S` kept, no wood is inside a zone.
+- They last as many of the wanted years as any cuts at suitable forks could, and take only wood that
+  has to go to last that long.
+- The program gives up only if no cuts at suitable forks could clear the zones. Then it says so and
+  leaves your cuts alone. With only cables, it leaves them alone too.
+- `S` never takes back a cut, so wood that was falling still falls. It adds no cut on that wood, and
+  if it adds none at all, the sketch is unchanged.
+- In a sketch with no cuts, `S` makes just the cuts that `s` makes.
+
+A suitable fork doesn't promise that much is left growing there. The limb that stays on may be cut
+back to a stub further out, by a proposed cut or by one of yours. And `S` doesn't judge the cuts
+that it keeps, even those proposed earlier, so it may take off the limb that one of them left.
+
+Saving:
 - A sketch reads back from its JSON unchanged.
-- A sketch counts as changed exactly from the first edit that alters it, even after an undo. Until
-  then, the code that saves it writes nothing.
+- Nothing is saved until an edit changes the sketch. From then on it counts as changed, even if
+  that's undone.
 
 The proofs are about calls that return. The program isn't proved never to panic.
 
