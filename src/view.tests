@@ -263,7 +263,7 @@ fn expect_proposal(keys: Str, places: [(Int, Int)], percent: Int, years: Str) {
 
 test "the example is cut in three places, for one year or for two" {
   expect_proposal("es", [(4, 28), (8, 20), (11, 12)], 13, "1.2")
-  expect_proposal("esYs", [(0, 24), (5, 16), (6, 10)], 28, "2.0")
+  expect_proposal(each("eYs", "esYs"), [(0, 24), (5, 16), (6, 10)], 28, "2.0")
 }
 
 test "a limb with exactly a ninth of the leaves will do, and one with less won't" {
@@ -276,9 +276,12 @@ test "s goes back to a lower fork if the nearest has only a twig" {
   expect_proposal("KKKKKK\rJJ\rl\rhJJ\rHhhh\rLlllKKKKKws", [(0, 10)], 73, "7.5")
 }
 
-test "the limb that's left counts as it was drawn, though it's cut too" {
-  keys = "KKKKKK\rJJJJ\rHH\rLllll\rj\rkHHHwLLLlKKKKKws"
-  expect_proposal(keys, [(0, 10), (-1, 10)], 94, "2.5")
+test "s gives up if the limb that's left would have to be cut back to a stub" {
+  // Clearing both wires would leave a 20 ft stem just 2 ft of a limb.
+  screen = screen_after("KKKKKK\rJJJJ\rHH\rLllll\rj\rkHHHwLLLlKKKKKws")
+  expect ["No cuts at suitable forks can", "Cuts: 0", "Leaves lost: 0%", "Wood is inside"].all(
+    text => screen.contains(text)
+  )
 }
 
 // The example's tree, with a primary at (16, 35), a secondary at (16, 26) and a cable at (16, 20).
@@ -582,13 +585,37 @@ test "S says that it settled for fewer years, even if it added nothing" {
   expect screen_after("{stub_keys}YYYYYYYYYSS").contains("No suitable forks give 10 years")
 }
 
-test "an earlier proposal's cuts are mine, so a second S may take the limb that the first left" {
+// A 50 ft stem with a limb from (0, 20) to (20, 20), a primary at (25, 20) and the cursor at the
+// fork.
+const fork_keys = "KKKKKKKKKK\rJJJJJJ\rLLLL\rLwHHHHH"
+
+test "S takes a limb only if my cut has left enough of the stem beside it" {
+  (up, lost) = each(("k", "Leaves lost: 58%"), ("kk", "Leaves lost: 56%"))
+  screen = screen_after("{fork_keys}{up}xS")
+  expect ["No cuts at suitable forks can", "Cuts: 1", lost].all(text => screen.contains(text))
+  expect app_after("{fork_keys}{up}xS").sketch == app_after("{fork_keys}{up}x").sketch
+
+  expect_proposal("{fork_keys}kkkxS", [(0, 23), (0, 20)], 94, "7.5")
+}
+
+test "S goes back to a lower fork if my cut has left a stub at the nearest" {
+  keys = "KKKKKK\rJJJJ\rHH\rLLKK\rLLLL\rLwHHHHHkxS"
+  expect cut_places(keys) == [at_feet(0, 21), at_feet(0, 10)]
+  expect ["Added 1 cut at a fork.", "Cuts: 1", "80%", "8.4 years", "allowed 25%"].all(
+    text => screen_after(keys).contains(text)
+  )
+}
+
+test "a second S doesn't take the limb that the first left, even once the sketch is reopened" {
   // At (0, 10) are a 19 ft stem under a wire, a 3 ft limb 13 ft from another, and a 1 ft twig.
   keys = "KKKKKkkkk\rJJJjjjj\rlllfh\rlKKKKKwJJJJJLLLlwYS"
-  expect screen_after(keys).contains("No suitable forks give 2 years")
-  expect app_after(keys).sketch.cuts == [10]
-  expect screen_after("{keys}S").contains("Added 1 cut at a fork.")
-  expect app_after("{keys}S").sketch.cuts == [10, 29]
+  notice = "No suitable forks give 2 years, so the tree will need an earlier visit."
+  expect_proposal(keys, [(0, 10)], 83, "1.5")
+  expect screen_after(keys).contains(notice)
+
+  first = app_after(keys)
+  var app = each(copy first, App.new(json.decode_saved<Sketch>(json.encode(first.sketch))))
+  expect type_keys(edit app, "S").contains(notice) and app.sketch == first.sketch
 }
 
 test "like s, S does nothing while a branch is being drawn, or on another page" {
