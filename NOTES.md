@@ -1,15 +1,16 @@
 # Notes
 
 ## Open questions
-- Should `S` cut a limb if the one that's left at its fork is only a stub, because I've cut that a
-  little further out? For now it does, since a fork is judged by its limbs as they were drawn.
+- Should `S` add cuts straight after an `s` that gave up? That `s` changed nothing, and my trial
+  cuts may clear wood that no proposed cut could. For now `S` adds the rest, as rule 4 asks, and
+  that's the one exception to rule 15.
 
 ## Rules that always hold
 1. A cut removes exactly the wood that grows beyond it.
 2. No leaf is counted twice, however the cuts are nested, and drawing more wood beyond a cut never
    lowers the share of leaves that it takes.
-3. Proposed cuts fall only at suitable forks: each leaves one limb growing from its fork that has at
-   least a ninth of the cut limb's leaves. For `S`, that limb has to be left by my cuts too.
+3. Proposed cuts fall only at suitable forks: each leaves one limb growing from its fork that, after
+   all the cuts, mine too, still carries at least a ninth of the cut limb's leaves.
 4. After the proposed cuts, with mine if they're kept, no wood is inside a zone. The program gives
    up only if no cuts at suitable forks can do that, and then I'm told.
 5. If the cuts take more than the allowed share of leaves, I'm told.
@@ -22,6 +23,9 @@
 11. With the same cuts, raising a clearance or the overhang never puts the next visit later.
 12. `S` never takes back a cut, so wood that was falling still falls.
 13. In a sketch with no cuts, `S` makes just the cuts that `s` makes.
+14. A cut of mine that's at a suitable fork before `S` is still at one afterwards, unless an added
+    cut brings down that fork.
+15. `S` straight after `s` or `S` adds nothing, unless that was an `s` that gave up.
 
 ## Other rules
 - The view looks along the line, so a wire is a point. Wood is inside a zone if any part of it is,
@@ -46,18 +50,17 @@
 - Proposed cuts leave room all around each zone for the years of growth that they should last: 1 at
   first, and from 0 to 99. If no suitable forks allow that many, it uses the most whole years that
   they do, and says so. Of the cuts that last that long, it takes those that remove the least wood.
-- To judge a fork, both limbs are measured as drawn, before any cuts. Exactly a ninth will do. Small
-  limbs aren't added together, and a limb drawn along another counts like any other.
+- To judge a fork, the cut limb counts as it was drawn. Exactly a ninth will do. Small limbs aren't
+  added together, and a limb drawn along another counts like any other.
 - Wood is measured from joint to joint, and joints are rounded to an inch. So a slanting limb can be
   a little longer than its straight line, which can tip a share of exactly a ninth either way.
 - Proposed cuts aren't scaled back to meet the leaf limit, since the clearance comes first.
 - If no cuts at suitable forks can clear the wires, nothing is proposed and the trial cuts stay.
   The same goes if every wire is a cable, and a notice says which it was.
 - For `S`, every cut in the sketch is mine, even one from an earlier `s` or `S`. Mine may be at any
-  joint and aren't judged, so `S` never cuts further back just to tidy one, and may take the limb
-  that an earlier proposal left. So after settling for fewer years, a second `S` can add more.
-- A limb that I've cut off at its fork can't be the one that's left there, so `S` may go further
-  back than `s`, last fewer years or give up. One that I've cut further out counts as it was drawn.
+  joint, and `S` never cuts further back just to tidy one that isn't at a suitable fork.
+- My cuts can leave too little at a fork, so `S` may go further back than `s`, last fewer years or
+  give up.
 - If an added cut brings down one of mine, mine stays marked. One `u` takes back all that `S` added.
 - `S` says how many cuts it added, or "No more cuts are needed." If it settles for fewer years, even
   with nothing added, or if it can't propose anything, it says what `s` would say in that case.

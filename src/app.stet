@@ -205,6 +205,17 @@ pub fn both_keys_agree_without_cuts(app: App) -> Bool {
   keeping.sketch.cuts == replacing.sketch.cuts
 }
 
+// Rule 15, in the same way. An `s` that gives up leaves the trial cuts, which `S` may then add to.
+pub fn a_second_proposal_adds_nothing(app: App, keeps_cuts: Bool) -> Bool {
+  claim result
+
+  var first = copy app
+  first.propose_cuts(keeps_cuts)
+  var second = copy first
+  second.propose_cuts(keeps_cuts: true)
+  second.sketch.cuts == first.sketch.cuts or (not keeps_cuts and first.notice == no_cuts_will_do)
+}
+
 pub fn App.toggle_wire(edit self) {
   point = @cursor
   @change((edit draft) => draft.toggle_wire(point))

@@ -3,7 +3,7 @@
 import ./tree { Tree }
 
 // Rule 3: the cut is where its limb leaves a fork, and another limb of that fork is left growing
-// that carries at least a ninth as many leaves. Both are measured as drawn, before any cuts.
+// that, after all the cuts, carries at least a ninth of the leaves that the cut one was drawn with.
 pub spec fn is_at_suitable_fork(wood: Tree, cut: Int, cuts: [Size]) -> Bool {
   0 <= cut < wood.pieces.size
     and wood.pieces[cut].parent is not none
@@ -11,13 +11,25 @@ pub spec fn is_at_suitable_fork(wood: Tree, cut: Int, cuts: [Size]) -> Bool {
       other != cut
         and wood.pieces[other].parent == wood.pieces[cut].parent
         and not wood.falls(other, cuts)
-        and 9 * wood.leaves_from(other) >= wood.leaves_from(cut)
+        and 9 * wood.leaves_left(other, cuts) >= wood.leaves_from(cut)
     }
+}
+
+// Each added cut ends up at a suitable fork, and so does each given one that began at one. A fork
+// that an added cut brings down isn't judged.
+pub spec fn leave_no_stub(wood: Tree, given: [Size], cuts: [Size]) -> Bool {
+  (every cut in cuts { ends_well(wood, cut, given, cuts) }) and every cut in given {
+    not is_at_suitable_fork(wood, cut, given) or ends_well(wood, cut, given, cuts)
+  }
+}
+
+pub spec fn ends_well(wood: Tree, cut: Int, given: [Size], cuts: [Size]) -> Bool {
+  is_at_suitable_fork(wood, cut, given + cuts) or wood.falls(wood.parent_of(cut), cuts)
 }
 
 pub spec fn does_the_job(wood: Tree, given: [Size], unwanted: [Bool], cuts: [Size]) -> Bool {
   unwanted.size == wood.pieces.size
-    and (every cut in cuts { is_at_suitable_fork(wood, cut, given + cuts) })
+    and leave_no_stub(wood, given, cuts)
     and every piece in 0..unwanted.size { not unwanted[piece] or wood.falls(piece, given + cuts) }
 }
 
@@ -27,6 +39,10 @@ pub fn find(wood: Tree, given: [Size], unwanted: [Bool]) -> List<Size>? {
   require unwanted.size == wood.pieces.size
 
   claim if result is some(cuts) { does_the_job(wood, given, unwanted, cuts) }
+  claim if result is some(cuts) {
+    every cut in cuts { is_at_suitable_fork(wood, cut, given + cuts) }
+  }
+
   claim if result is some(cuts) {
     every at in 1..cuts.size { cuts[at - 1] < cuts[at] }
   }

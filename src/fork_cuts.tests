@@ -75,26 +75,39 @@ test "given cuts don't have to leave a limb, or one that's big enough" {
   expect cuts_to_remove(wood, [28, 30], given: [10]) == some([29])
 }
 
-fn plain_carried(wood: Tree, limb: Size) -> Int {
+fn plain_carried(wood: Tree, limb: Size, cuts: [Size] = []) -> Int {
   var carried = 0
   for piece, count in plain_leaves(wood) {
-    if crosses_a_cut(wood, piece, [limb]) { carried += count }
+    if crosses_a_cut(wood, piece, [limb]) and not crosses_a_cut(wood, piece, cuts) {
+      carried += count
+    }
   }
 
   carried
 }
 
+fn leaves_a_limb(wood: Tree, cut: Size, cuts: [Size]) -> Bool {
+  List.filled_by(wood.size(), piece => Size(piece)).any(other => {
+    wood.pieces[other].parent == wood.pieces[cut].parent
+      and not crosses_a_cut(wood, other, cuts)
+      and 9 * plain_carried(wood, other, cuts) >= plain_carried(wood, cut)
+  })
+}
+
 // Returns the pieces that fall, if the cuts that are added are allowed and all of `pieces` go.
 fn felled_if_allowed(wood: Tree, given: [Size], cuts: [Size], pieces: [Size]) -> List<Size>? {
-  all_pieces = List.filled_by(wood.size(), piece => Size(piece))
-  felled = all_pieces.filter(piece => crosses_a_cut(wood, piece, given + cuts))
-  leaves_a_limb = cuts.all(cut => all_pieces.any(other => {
-    wood.pieces[other].parent == wood.pieces[cut].parent
-      and not felled.has(other)
-      and 9 * plain_carried(wood, other) >= plain_carried(wood, cut)
-  }))
+  all_cuts = given + cuts
+  felled = List
+    .filled_by(wood.size(), piece => Size(piece))
+    .filter(piece => crosses_a_cut(wood, piece, all_cuts))
+  if not pieces.all(piece => felled.has(piece)) { return none }
 
-  if leaves_a_limb and pieces.all(piece => felled.has(piece)) { felled } else { none }
+  still_judged = given.filter(cut => {
+    leaves_a_limb(wood, cut, given)
+      and not (wood.pieces[cut].parent is some(fork) and crosses_a_cut(wood, fork, cuts))
+  })
+
+  if (cuts + still_judged).all(cut => leaves_a_limb(wood, cut, all_cuts)) { felled } else { none }
 }
 
 // Tries every choice of forks, to remove the pieces that are picked.
@@ -139,4 +152,19 @@ test "whatever cuts are given, no other choice of forks adds less" (
   limbs = wood.limbs()
   if not limbs.is_empty() { given.push(limbs[marks.1 % limbs.size]) }
   expect_best_cuts(wood, [picks.0, picks.1], given[each(0, 1)..])
+}
+
+// Random trees seldom have a limb that's only just big enough, and this has several. A 19 ft stem,
+// a 1 ft twig and a limb leave one fork, and that limb forks again 1 or 2 ft along.
+test "on a tree of close calls, any one given cut and any wood to remove get the best cuts" {
+  var wood = Tree.new()
+  wood.grow(none, at_feet(0, 2))
+  wood.grow(0, at_feet(-3, 1))
+  for end in [at_feet(0, 21), at_feet(-1, 2), at_feet(4, 2)] { wood.grow(1, end) }
+  wood.grow(each(25, 26), at_feet(1, 3))
+
+  // Counting back from the last piece, these are the ends of the four branches above the lowest.
+  ends: List<u8> = [0, 1, 5, 6]
+  given: List<Size> = each([], [2], [5], [6], [23], [24], [25], [26], [27], [28], [29])
+  expect_best_cuts(wood, [ends[each(0..4)], ends[each(0..4)]], given)
 }

@@ -1,5 +1,5 @@
 // Proposes the cuts that clear the wires, along with any `given` cuts that the foreman is keeping.
-import ./fork_cuts { is_at_suitable_fork }
+import ./fork_cuts { is_at_suitable_fork, leave_no_stub }
 import ./job_settings { Settings, Years }
 import ./tree { Tree }
 import ./zone { Zone, any_reaches }
@@ -7,7 +7,7 @@ import ./zone { Zone, any_reaches }
 // The cuts to add. With the given ones, they keep the wires clear for at least this many years.
 pub data Proposal { cuts: List<Size>, years: Years }
 
-// The cuts are all at suitable forks, and with the given ones leave no wood in a zone for `years`.
+// The cuts leave no stub, and with the given ones leave no wood in a zone for `years`.
 pub spec fn keeps_clear(
   wood: Tree,
   given: [Size],
@@ -16,13 +16,12 @@ pub spec fn keeps_clear(
   cuts: [Size],
   years: Int,
 ) -> Bool {
-  (every cut in cuts { is_at_suitable_fork(wood, cut, given + cuts) })
-    and every piece in 0..wood.pieces.size {
-      every zone in zones {
-        wood.falls(piece, given + cuts)
-          or not zone.reaches(wood.line_of(piece), years * settings.yearly_growth)
-      }
+  leave_no_stub(wood, given, cuts) and every piece in 0..wood.pieces.size {
+    every zone in zones {
+      wood.falls(piece, given + cuts)
+        or not zone.reaches(wood.line_of(piece), years * settings.yearly_growth)
     }
+  }
 }
 
 // Aims for the years that the foreman wants, and settles for fewer if no suitable forks allow that
@@ -31,6 +30,15 @@ pub fn propose(wood: Tree, given: [Size], zones: [Zone], settings: Settings) -> 
   // Rule 3.
   claim if result is some(plan) {
     every cut in plan.cuts { is_at_suitable_fork(wood, cut, given + plan.cuts) }
+  }
+
+  // Rule 14.
+  claim if result is some(plan) {
+    every cut in given {
+      not is_at_suitable_fork(wood, cut, given)
+        or is_at_suitable_fork(wood, cut, given + plan.cuts)
+        or wood.falls(wood.parent_of(cut), plan.cuts)
+    }
   }
 
   // Rule 4.

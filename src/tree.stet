@@ -196,6 +196,13 @@ pub spec fn Tree.leaves_on(self, piece: Int) -> Int {
   if @is_in_crown(piece) { @line_of(piece).length_in_mils() } else { 0 }
 }
 
+// The leaves that the cuts leave on a piece and on all that grows from it.
+pub spec fn Tree.leaves_left(self, first: Int, cuts: [Size]) -> Int {
+  range_list(0, @pieces.size).sum(piece => {
+    if @is_beyond(piece, first) and not @falls(piece, cuts) { @leaves_on(piece) } else { 0 }
+  })
+}
+
 // The leaves on a piece and on all that grows from it.
 pub spec fn Tree.leaves_from(self, first: Int) -> Int {
   range_list(0, @pieces.size)
