@@ -56,7 +56,8 @@ whole tree if it has no fork. Every foot of it stands for the same amount of lea
 below it has none. So a twig low on the trunk makes the trunk above it count.
 
 A cut is proposed only where the limb that's left is a third as thick as the one that's cut, which
-is a ninth of the leaves. If the nearest fork has only a twig, the cut goes back to a lower one.
+is a ninth of the leaves. It has to keep that many after all the cuts, yours too. If the nearest
+fork has only a twig or a stub, the cut goes back to a lower one.
 
 ## What's proved
 Wood and cuts:
@@ -84,20 +85,19 @@ Zones and the next visit:
 - Adding or removing a cable never changes a proposed cut, a figure or a warning.
 
 Proposed cuts, which are those that `s` makes or `S` adds:
-- Each is at a suitable fork: another limb stays on there, and was drawn with at least a ninth of
-  the cut limb's leaves. None fells the tree at the ground.
+- Each is at a suitable fork: another limb stays on there, and after all the cuts it carries at
+  least a ninth of the leaves that the cut limb was drawn with. None fells the tree at the ground.
+- A cut of yours that's at a suitable fork before `S` still is afterwards, unless an added cut
+  brings down that fork.
+- They last as many of the wanted years as any cuts that keep those two rules could, and take only
+  wood that has to go to last that long.
 - After them, and any cuts that `S` kept, no wood is inside a zone.
-- They last as many of the wanted years as any cuts at suitable forks could, and take only wood that
-  has to go to last that long.
-- The program gives up only if no cuts at suitable forks could clear the zones. Then it says so and
-  leaves your cuts alone. With only cables, it leaves them alone too.
+- The program gives up only if no such cuts could clear the zones. Then it says so and leaves your
+  cuts alone. With only cables, it leaves them alone too.
 - `S` never takes back a cut, so wood that was falling still falls. It adds no cut on that wood, and
   if it adds none at all, the sketch is unchanged.
 - In a sketch with no cuts, `S` makes just the cuts that `s` makes.
-
-A suitable fork doesn't promise that much is left growing there. The limb that stays on may be cut
-back to a stub further out, by a proposed cut or by one of yours. And `S` doesn't judge the cuts
-that it keeps, even those proposed earlier, so it may take off the limb that one of them left.
+- `S` straight after `s` or `S` adds nothing, unless that was an `s` that gave up.
 
 Saving:
 - A sketch reads back from its JSON unchanged.

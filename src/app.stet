@@ -213,6 +213,14 @@ pub fn a_second_proposal_adds_nothing(app: App, keeps_cuts: Bool) -> Bool {
   first.propose_cuts(keeps_cuts)
   var second = copy first
   second.propose_cuts(keeps_cuts: true)
+  proof proposal.a_proposal_is_complete(
+    app.sketch.wood,
+    app.sketch.given_cuts(keeps_cuts),
+    app.sketch.zones(),
+    app.sketch.settings,
+    first.sketch.cuts,
+    second.sketch.cuts,
+  )
   second.sketch.cuts == first.sketch.cuts or (not keeps_cuts and first.notice == no_cuts_will_do)
 }
 

@@ -1,5 +1,7 @@
 // Finds the cuts at forks that remove some unwanted wood, and as little else as they can.
 // They're added to the `given` cuts, which may be at any joint.
+part proofs/fork_cuts
+
 import ./tree { Tree }
 
 // Rule 3: the cut is where its limb leaves a fork, and another limb of that fork is left growing
@@ -70,7 +72,15 @@ pub fn find(wood: Tree, given: [Size], unwanted: [Bool]) -> List<Size>? {
   cuts = lowest_cuts(wood, doomed)
 
   // The piece below a lowest cut isn't doomed, so it keeps a limb that's big enough.
-  prove every cut in cuts { is_at_suitable_fork(wood, cut, given + cuts) }
+  prove every cut in cuts { is_at_suitable_fork(wood, cut, given + cuts) } by {
+    a_limb_is_left(wood, given, unwanted, doomed, cuts, cut)
+  }
+
+  prove every cut in given {
+    not is_at_suitable_fork(wood, cut, given) or ends_well(wood, cut, given, cuts)
+  } by {
+    a_limb_is_left(wood, given, unwanted, doomed, cuts, cut)
+  }
 
   prove every other: [Size] {
     every piece in 0..doomed.size {
@@ -142,37 +152,56 @@ spec fn is_doomed_list(
 
 spec fn loses_too_much(wood: Tree, given: [Size], doomed: [Bool], piece: Int) -> Bool {
   any lost in 0..doomed.size {
-    wood.parent_of(lost) == piece and doomed[lost] and every kept in 0..doomed.size {
-      wood.parent_of(kept) != piece
-        or doomed[kept]
-        or wood.falls(kept, given)
-        or 9 * wood.leaves_from(kept) < wood.leaves_from(lost)
-    }
+    wood.parent_of(lost) == piece
+      and is_lost(wood, given, doomed, lost)
+      and every kept in 0..doomed.size {
+        wood.parent_of(kept) != piece
+          or not is_kept(wood, given, doomed, kept)
+          or 9 * spared(wood, given, doomed, kept, kept + 1) < wood.leaves_from(lost)
+      }
   }
 }
 
-// Of a piece's standing limbs from `from` on that are doomed, or that aren't, `largest` is the most
-// leaves.
+// A limb that goes, and needs another to be left at its fork.
+spec fn is_lost(wood: Tree, given: [Size], doomed: [Bool], limb: Int) -> Bool {
+  0 <= limb < doomed.size
+    and (doomed[limb] or (wood.falls(limb, given) and is_at_suitable_fork(wood, limb, given)))
+}
+
+spec fn is_kept(wood: Tree, given: [Size], doomed: [Bool], limb: Int) -> Bool {
+  0 <= limb < doomed.size and not doomed[limb] and not wood.falls(limb, given)
+}
+
+// The leaves on a piece, and those that are spared on its kept limbs from `from` on.
+spec fn spared(wood: Tree, given: [Size], doomed: [Bool], piece: Int, from: Int) -> Int {
+  decreases max(doomed.size - from, 0)
+
+  if from >= doomed.size { return wood.leaves_on(piece) }
+  spared(wood, given, doomed, piece, from + 1)
+    + if wood.parent_of(from) == piece and is_kept(wood, given, doomed, from) {
+      spared(wood, given, doomed, from, from + 1)
+    } else {
+      0
+    }
+}
+
+// Of a piece's limbs from `from` on that `counts`, `largest` is the most `leaves`.
 spec fn is_largest(
   wood: Tree,
-  given: [Size],
-  doomed: [Bool],
   piece: Int,
   from: Int,
-  is_doomed: Bool,
+  counts: fn(Int) -> Bool,
+  leaves: fn(Int) -> Int,
   largest: Size?,
 ) -> Bool {
-  (every limb in max(from, 0)..doomed.size {
-    if wood.parent_of(limb) == piece and not wood.falls(limb, given) and doomed[limb] == is_doomed {
-      largest is some(leaves) and wood.leaves_from(limb) <= leaves
+  (every limb in max(from, 0)..wood.pieces.size {
+    if wood.parent_of(limb) == piece and counts(limb) {
+      largest is some(most) and leaves(limb) <= most
     }
   })
-    and if largest is some(leaves) {
-      any limb in max(from, 0)..doomed.size {
-        wood.parent_of(limb) == piece
-          and not wood.falls(limb, given)
-          and doomed[limb] == is_doomed
-          and wood.leaves_from(limb) == leaves
+    and if largest is some(most) {
+      any limb in max(from, 0)..wood.pieces.size {
+        wood.parent_of(limb) == piece and counts(limb) and leaves(limb) == most
       }
     }
 }
@@ -180,67 +209,94 @@ spec fn is_largest(
 // A limb that's a third as thick as another carries a ninth of the leaves.
 fn is_big_enough(kept: Size?, lost: Size) -> Bool { kept is some(leaves) and 9 * leaves >= lost }
 
+// Returns whether each piece is severed by one of the cuts, at a suitable fork.
+fn suitable_cuts(wood: Tree, cuts: [Size]) -> List<Bool> {
+  claim result.size == wood.pieces.size
+  claim every piece in 0..result.size {
+    result[piece] == (wood.falls(piece, cuts) and is_at_suitable_fork(wood, piece, cuts))
+  }
+
+  (drawn, left, has_fallen) = (wood.leaves_carried(), wood.leaves_carried(cuts), wood.fallen(cuts))
+  var largest_kept = List<Size?>.filled(wood.size(), none)
+  for at, piece in reverse wood.pieces {
+    invariant every lower in 0..largest_kept.size {
+      is_largest(
+        wood,
+        lower,
+        at,
+        limb => not wood.falls(limb, cuts),
+        limb => wood.leaves_left(limb, cuts),
+        largest_kept[lower],
+      )
+    }
+
+    if piece.parent is some(parent) and not has_fallen[at] {
+      largest_kept[parent] = max(largest_kept[parent] else 0, left[at])
+    }
+  }
+
+  List.filled_by(wood.size(), at => {
+    has_fallen[at]
+      and wood.pieces[at].parent is some(parent)
+      and is_big_enough(largest_kept[parent], drawn[at])
+  })
+}
+
 fn doomed_pieces(wood: Tree, given: [Size], unwanted: [Bool]) -> List<Bool> {
   require unwanted.size == wood.pieces.size
 
   claim is_doomed_list(wood, given, unwanted, result, 0)
 
-  (carried, has_fallen) = (wood.leaves_carried(), wood.fallen(given))
-  var doomed = List.filled(wood.size(), false)
+  (drawn, has_fallen) = (wood.leaves_carried(), wood.fallen(given))
+  is_suitable = suitable_cuts(wood, given)
+  var doomed = List.filled(wood.size(), false), left = wood.leaves()
 
-  // For each piece, the leaves on the largest of its limbs that go, and of those that stay.
+  // For each piece, the most leaves that a limb which goes was drawn with, and the most that are
+  // left on one which stays.
   var largest_lost = List<Size?>.filled(wood.size(), none)
   var largest_kept = List<Size?>.filled(wood.size(), none)
   for at, piece in reverse wood.pieces {
     invariant every lower in 0..doomed.size {
-      is_largest(wood, given, doomed, lower, at, true, largest_lost[lower])
+      is_largest(
+        wood,
+        lower,
+        at,
+        limb => is_lost(wood, given, doomed, limb),
+        limb => wood.leaves_from(limb),
+        largest_lost[lower],
+      )
     }
 
     invariant every lower in 0..doomed.size {
-      is_largest(wood, given, doomed, lower, at, false, largest_kept[lower])
+      is_largest(
+        wood,
+        lower,
+        at,
+        limb => is_kept(wood, given, doomed, limb),
+        limb => spared(wood, given, doomed, limb, limb + 1),
+        largest_kept[lower],
+      )
+    }
+
+    invariant every lower in 0..doomed.size {
+      left[lower] == spared(wood, given, doomed, lower, at)
     }
 
     invariant is_doomed_list(wood, given, unwanted, doomed, at)
 
-    if has_fallen[at] { continue }
-    doomed[at] =
-      unwanted[at] or (largest_lost[at] is some(lost) and not is_big_enough(largest_kept[at], lost))
+    spec before = doomed
+    doomed[at] = not has_fallen[at]
+      and (unwanted[at]
+        or (largest_lost[at] is some(lost) and not is_big_enough(largest_kept[at], lost)))
+    proof spared_looks_outward(wood, given, before, doomed, at + 1)
     parent = piece.parent else continue
-    edit largest = if doomed[at] { largest_lost[parent] } else { largest_kept[parent] }
-    largest = max(largest else 0, carried[at])
+    if doomed[at] or is_suitable[at] {
+      largest_lost[parent] = max(largest_lost[parent] else 0, drawn[at])
+    } else if not has_fallen[at] {
+      largest_kept[parent] = max(largest_kept[parent] else 0, left[at])
+      left[parent] += left[at]
+    }
   }
 
   doomed
-}
-
-proof fn gone_wood_falls(wood: Tree, is_gone: [Bool], cuts: [Size], count: Size) {
-  require count <= is_gone.size and is_gone.size == wood.pieces.size
-  require every piece in 0..is_gone.size {
-    is_gone[piece]
-      == (cuts.has(piece) or (wood.pieces[piece].parent is some(below) and is_gone[below]))
-  }
-
-  claim every piece in 0..count { is_gone[piece] == wood.falls(piece, cuts) }
-
-  if count > 0 { gone_wood_falls(wood, is_gone, cuts, count - 1) }
-}
-
-// Any cuts that do the job bring down every doomed piece. This goes from the tips to the trunk.
-proof fn doomed_wood_falls(
-  wood: Tree,
-  given: [Size],
-  unwanted: [Bool],
-  doomed: [Bool],
-  cuts: [Size],
-  from: Size,
-) {
-  require is_doomed_list(wood, given, unwanted, doomed, 0)
-    and does_the_job(wood, given, unwanted, cuts)
-  decreases max(doomed.size - from, 0)
-
-  claim every piece in from..doomed.size { not doomed[piece] or wood.falls(piece, cuts) }
-
-  if from < doomed.size {
-    doomed_wood_falls(wood, given, unwanted, doomed, cuts, from + 1)
-  }
 }

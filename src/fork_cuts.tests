@@ -75,6 +75,17 @@ test "given cuts don't have to leave a limb, or one that's big enough" {
   expect cuts_to_remove(wood, [28, 30], given: [10]) == some([29])
 }
 
+test "a given cut at a suitable fork keeps its limb, or else the whole fork is brought down" {
+  // Cutting 35 would leave 15 ft of the limb that cutting 10 has left, which is enough.
+  expect cuts_to_remove(forked_tree(), [39], given: [10]) == some([35])
+
+  // Here it would leave 1 ft beside a 19 ft stem.
+  var wood = stem_with_limbs(at_feet(3, 10), at_feet(-1, 10))
+  expect cuts_to_remove(wood, [31], given: [10]) is none
+  wood.grow(4, at_feet(-4, 5))
+  expect cuts_to_remove(wood, [31], given: [10]) == some([5])
+}
+
 fn plain_carried(wood: Tree, limb: Size, cuts: [Size] = []) -> Int {
   var carried = 0
   for piece, count in plain_leaves(wood) {

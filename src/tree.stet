@@ -196,18 +196,18 @@ pub spec fn Tree.leaves_on(self, piece: Int) -> Int {
   if @is_in_crown(piece) { @line_of(piece).length_in_mils() } else { 0 }
 }
 
-// The leaves that the cuts leave on a piece and on all that grows from it.
-pub spec fn Tree.leaves_left(self, first: Int, cuts: [Size]) -> Int {
-  range_list(0, @pieces.size).sum(piece => {
-    if @is_beyond(piece, first) and not @falls(piece, cuts) { @leaves_on(piece) } else { 0 }
-  })
+pub spec fn Tree.standing_leaves(self, piece: Int, cuts: [Size]) -> Int {
+  if @falls(piece, cuts) { 0 } else { @leaves_on(piece) }
 }
 
-// The leaves on a piece and on all that grows from it.
-pub spec fn Tree.leaves_from(self, first: Int) -> Int {
+// The leaves that the cuts leave on a piece and on all that grows from it.
+pub spec fn Tree.leaves_left(self, first: Int, cuts: [Size]) -> Int {
   range_list(0, @pieces.size)
-    .sum(piece => if @is_beyond(piece, first) { @leaves_on(piece) } else { 0 })
+    .sum(piece => if @is_beyond(piece, first) { @standing_leaves(piece, cuts) } else { 0 })
 }
+
+// The leaves that it was drawn with.
+pub spec fn Tree.leaves_from(self, first: Int) -> Int { @leaves_left(first, []) }
 
 // Returns the leaves on each piece, in thousandths of an inch of the crown's wood.
 pub fn Tree.leaves(self) -> List<Size> {
@@ -262,27 +262,30 @@ pub fn Tree.bare_pieces(self) -> List<Bool> {
   is_bare
 }
 
-// Returns the leaves on each piece and on all that grows from it.
-pub fn Tree.leaves_carried(self) -> List<Size> {
+// Returns the leaves that the cuts leave on each piece and on all that grows from it.
+pub fn Tree.leaves_carried(self, cuts: [Size] = []) -> List<Size> {
   claim result.size == @pieces.size
-  claim every piece in 0..result.size { result[piece] == @leaves_from(piece) }
+  claim every piece in 0..result.size { result[piece] == @leaves_left(piece, cuts) }
 
   prove every lower in 0..@pieces.size {
-    leaves_reaching(self, lower, @pieces.size) == @leaves_on(lower)
-      and leaves_reaching(self, lower, 0) == @leaves_from(lower)
+    leaves_reaching(self, cuts, lower, @pieces.size) == @standing_leaves(lower, cuts)
+      and leaves_reaching(self, cuts, lower, 0) == @leaves_left(lower, cuts)
   } by {
-    first_and_last_reach(self, lower)
+    first_and_last_reach(self, cuts, lower)
   }
 
-  var carried = @leaves()
+  (leaves, has_fallen) = (@leaves(), @fallen(cuts))
+  var carried = List<Size>.filled_by(@size(), at => if has_fallen[at] { 0 } else { leaves[at] })
   for at, piece in reverse @pieces {
-    invariant every lower in 0..carried.size { carried[lower] == leaves_reaching(self, lower, at) }
+    invariant every lower in 0..carried.size {
+      carried[lower] == leaves_reaching(self, cuts, lower, at)
+    }
 
     prove every lower in 0..carried.size {
-      leaves_reaching(self, lower, at)
+      leaves_reaching(self, cuts, lower, at)
         == carried[lower] + if lower == @parent_of(at) { carried[at] } else { 0 }
     } by {
-      passing_down(self, lower, at)
+      passing_down(self, cuts, lower, at)
     }
 
     if piece.parent is some(parent) { carried[parent] += carried[at] }

@@ -618,6 +618,14 @@ test "a second S doesn't take the limb that the first left, even once the sketch
   expect type_keys(edit app, "S").contains(notice) and app.sketch == first.sketch
 }
 
+test "an s that gives up changes nothing, so S can still add to a cut of mine that clears the stem" {
+  // The stem under one wire has only a 2 ft limb, which is near another. My cut is at (0, 21).
+  keys = "KKKKKK\rJJJJ\rll\rhhKKKKKwJJjjjjxJJjLLlllw"
+  expect screen_after("{keys}s").contains("No cuts at suitable forks can")
+  expect app_after("{keys}sS").sketch == app_after("{keys}S").sketch
+  expect screen_after("{keys}sS").contains("Added 1 cut at a fork.")
+}
+
 test "like s, S does nothing while a branch is being drawn, or on another page" {
   expect app_after("e{each("\r", "v", "?")}{each("s", "S")}").sketch.cuts.is_empty()
 }

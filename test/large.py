@@ -70,15 +70,19 @@ def check(cuts, kept):
             assert math.dist((x, y), nearest) >= 120 + 24
         assert math.dist((x, y), (wires[3]["x"], wires[3]["y"])) >= 42 + 24
 
-    # The length of wood from each piece on. The crown is the two limbs at the top of the trunk.
-    carried = [0] * len(pieces)
+    # The length of wood from each piece on, as drawn and as it's left. The crown is the two limbs
+    # at the top of the trunk.
+    carried, left = [0] * len(pieces), [0] * len(pieces)
     for at in range(len(pieces) - 1, 0, -1):
         parent = pieces[at]["parent"]
-        carried[at] += math.dist(pieces[at]["tip"].values(), pieces[parent]["tip"].values())
+        length = math.dist(pieces[at]["tip"].values(), pieces[parent]["tip"].values())
+        carried[at] += length
         carried[parent] += carried[at]
+        left[at] += 0 if fallen[at] else length
+        left[parent] += left[at]
     for cut in cuts:
         limbs = [at for at, piece in enumerate(pieces) if piece["parent"] == pieces[cut]["parent"]]
-        assert any(not fallen[limb] and 9 * carried[limb] >= carried[cut] for limb in limbs)
+        assert any(not fallen[limb] and 9 * left[limb] >= carried[cut] for limb in limbs)
     crown = sum(carried[at] for at, piece in enumerate(pieces) if piece["parent"] == trunk_top)
     lost = sum(carried[cut] for cut in cuts | kept if not fallen[pieces[cut]["parent"]])
     percent = math.ceil(100 * lost / crown)

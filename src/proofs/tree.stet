@@ -84,17 +84,20 @@ spec fn has_reached(wood: Tree, piece: Int, lower: Int, from: Int) -> Bool {
       and has_reached(wood, parent, lower, from))
 }
 
-spec fn leaves_reaching(wood: Tree, lower: Int, from: Int) -> Int {
-  range_list(0, wood.pieces.size)
-    .sum(piece => if has_reached(wood, piece, lower, from) { wood.leaves_on(piece) } else { 0 })
+pub spec fn leaves_reaching(wood: Tree, cuts: [Size], lower: Int, from: Int) -> Int {
+  range_list(0, wood.pieces.size).sum(piece => if has_reached(wood, piece, lower, from) {
+    wood.standing_leaves(piece, cuts)
+  } else {
+    0
+  })
 }
 
-proof fn passing_down(wood: Tree, lower: Int, at: Int) {
+pub proof fn passing_down(wood: Tree, cuts: [Size], lower: Int, at: Int) {
   require 0 <= at < wood.pieces.size, 0 <= lower
 
-  claim leaves_reaching(wood, lower, at)
-    == leaves_reaching(wood, lower, at + 1)
-      + if lower == wood.parent_of(at) { leaves_reaching(wood, at, at + 1) } else { 0 }
+  claim leaves_reaching(wood, cuts, lower, at)
+    == leaves_reaching(wood, cuts, lower, at + 1)
+      + if lower == wood.parent_of(at) { leaves_reaching(wood, cuts, at, at + 1) } else { 0 }
 
   prove every piece in 0..wood.pieces.size {
     has_reached(wood, piece, lower, at)
@@ -106,21 +109,57 @@ proof fn passing_down(wood: Tree, lower: Int, at: Int) {
   }
 }
 
-proof fn first_and_last_reach(wood: Tree, lower: Int) {
+pub proof fn first_and_last_reach(wood: Tree, cuts: [Size], lower: Int) {
   require 0 <= lower < wood.pieces.size
 
-  claim leaves_reaching(wood, lower, wood.pieces.size) == wood.leaves_on(lower)
-  claim leaves_reaching(wood, lower, 0) == wood.leaves_from(lower)
+  claim leaves_reaching(wood, cuts, lower, wood.pieces.size) == wood.standing_leaves(lower, cuts)
+  claim leaves_reaching(wood, cuts, lower, 0) == wood.leaves_left(lower, cuts)
 
   spec size = wood.pieces.size
   sum_differs_at(
     range_list(0, size),
     lower,
-    piece => if has_reached(wood, piece, lower, size) { wood.leaves_on(piece) } else { 0 },
+    piece => if has_reached(wood, piece, lower, size) {
+      wood.standing_leaves(piece, cuts)
+    } else {
+      0
+    },
     _ => 0,
   )
   prove every piece in 0..wood.pieces.size {
     has_reached(wood, piece, lower, 0) == wood.is_beyond(piece, lower)
+  }
+}
+
+// A piece has all its leaves once the wood after it has passed them down.
+pub proof fn all_have_reached(wood: Tree, cuts: [Size], lower: Int) {
+  require 0 <= lower < wood.pieces.size
+
+  claim leaves_reaching(wood, cuts, lower, lower + 1) == wood.leaves_left(lower, cuts)
+
+  prove every piece in 0..wood.pieces.size {
+    has_reached(wood, piece, lower, lower + 1) == wood.is_beyond(piece, lower)
+  } by {
+    reached_from_beyond(wood, piece, lower)
+  }
+}
+
+proof fn reached_from_beyond(wood: Tree, piece: Int, lower: Int) {
+  decreases max(piece, 0)
+
+  claim has_reached(wood, piece, lower, lower + 1) == wood.is_beyond(piece, lower)
+
+  beyond_is_later(wood, piece, lower)
+  if wood.parent_of(piece) >= 0 { reached_from_beyond(wood, wood.parent_of(piece), lower) }
+}
+
+pub proof fn nothing_is_left_on_fallen_wood(wood: Tree, cuts: [Size], lower: Int) {
+  claim if wood.falls(lower, cuts) { wood.leaves_left(lower, cuts) == 0 }
+
+  prove every piece in 0..wood.pieces.size {
+    if wood.falls(lower, cuts) and wood.is_beyond(piece, lower) { wood.falls(piece, cuts) }
+  } by {
+    falls_with(wood, piece, lower, cuts)
   }
 }
 

@@ -1,0 +1,161 @@
+// Why the doomed wood is just what has to go.
+part of fork_cuts
+
+proof fn gone_wood_falls(wood: Tree, is_gone: [Bool], cuts: [Size], count: Size) {
+  require count <= is_gone.size and is_gone.size == wood.pieces.size
+  require every piece in 0..is_gone.size {
+    is_gone[piece]
+      == (cuts.has(piece) or (wood.pieces[piece].parent is some(below) and is_gone[below]))
+  }
+
+  claim every piece in 0..count { is_gone[piece] == wood.falls(piece, cuts) }
+
+  if count > 0 { gone_wood_falls(wood, is_gone, cuts, count - 1) }
+}
+
+// Dooming a piece changes nothing that was spared further out.
+proof fn spared_looks_outward(wood: Tree, given: [Size], before: [Bool], after: [Bool], from: Int) {
+  require before.size == after.size and 0 <= from
+  require every piece in from..before.size { before[piece] == after[piece] }
+  decreases max(before.size - from, 0)
+
+  claim every piece: Int {
+    every later: Int {
+      later < from
+        or spared(wood, given, before, piece, later) == spared(wood, given, after, piece, later)
+    }
+  }
+
+  if from < before.size { spared_looks_outward(wood, given, before, after, from + 1) }
+}
+
+// Cuts that bring down every limb that isn't kept leave no more than what's spared.
+proof fn at_most_spared(
+  wood: Tree,
+  given: [Size],
+  doomed: [Bool],
+  cuts: [Size],
+  piece: Int,
+  from: Int,
+) {
+  require doomed.size == wood.pieces.size and 0 <= piece < from <= doomed.size
+  require every limb in from..doomed.size {
+    is_kept(wood, given, doomed, limb) or wood.falls(limb, cuts)
+  }
+
+  decreases doomed.size - from
+
+  claim tree.leaves_reaching(wood, cuts, piece, from) <= spared(wood, given, doomed, piece, from)
+
+  if from == doomed.size {
+    tree.first_and_last_reach(wood, cuts, piece)
+  } else {
+    tree.passing_down(wood, cuts, piece, from)
+    tree.all_have_reached(wood, cuts, from)
+    tree.nothing_is_left_on_fallen_wood(wood, cuts, from)
+    at_most_spared(wood, given, doomed, cuts, piece, from + 1)
+    at_most_spared(wood, given, doomed, cuts, from, from + 1)
+  }
+}
+
+// Cuts that sever no kept limb leave all that's spared on a piece that stands.
+proof fn at_least_spared(
+  wood: Tree,
+  given: [Size],
+  doomed: [Bool],
+  cuts: [Size],
+  piece: Int,
+  from: Int,
+) {
+  require doomed.size == wood.pieces.size and 0 <= piece < from <= doomed.size
+  require every cut in cuts { not is_kept(wood, given, doomed, cut) }
+  require not wood.falls(piece, cuts)
+  decreases doomed.size - from
+
+  claim tree.leaves_reaching(wood, cuts, piece, from) >= spared(wood, given, doomed, piece, from)
+
+  if from == doomed.size {
+    tree.first_and_last_reach(wood, cuts, piece)
+  } else {
+    tree.passing_down(wood, cuts, piece, from)
+    prove tree.leaves_reaching(wood, cuts, from, from + 1) >= 0
+    at_least_spared(wood, given, doomed, cuts, piece, from + 1)
+    if wood.parent_of(from) == piece and is_kept(wood, given, doomed, from) {
+      at_least_spared(wood, given, doomed, cuts, from, from + 1)
+    }
+  }
+}
+
+// If the lowest cuts leave the fork of a lost limb standing, that's a suitable fork.
+proof fn a_limb_is_left(
+  wood: Tree,
+  given: [Size],
+  unwanted: [Bool],
+  doomed: [Bool],
+  cuts: [Size],
+  lost: Int,
+) {
+  require is_doomed_list(wood, given, unwanted, doomed, 0) and are_lowest_cuts(wood, doomed, cuts)
+
+  spec fork = wood.parent_of(lost)
+  claim if is_lost(wood, given, doomed, lost) and fork >= 0 and not wood.falls(fork, cuts) {
+    is_at_suitable_fork(wood, lost, given + cuts)
+  }
+
+  if is_lost(wood, given, doomed, lost) and fork >= 0 and not wood.falls(fork, cuts) {
+    prove not wood.falls(fork, given)
+    prove not loses_too_much(wood, given, doomed, fork)
+    prove every cut in given + cuts { not is_kept(wood, given, doomed, cut) }
+    prove every kept in 0..doomed.size {
+      if wood.parent_of(kept) == fork and is_kept(wood, given, doomed, kept) {
+        not wood.falls(kept, given + cuts)
+          and wood.leaves_left(kept, given + cuts) >= spared(wood, given, doomed, kept, kept + 1)
+      }
+    } by {
+      if wood.parent_of(kept) == fork and is_kept(wood, given, doomed, kept) {
+        at_least_spared(wood, given, doomed, given + cuts, kept, kept + 1)
+        tree.all_have_reached(wood, given + cuts, kept)
+      }
+    }
+  }
+}
+
+// Any cuts that do the job bring down every doomed piece. This goes from the tips to the trunk.
+proof fn doomed_wood_falls(
+  wood: Tree,
+  given: [Size],
+  unwanted: [Bool],
+  doomed: [Bool],
+  cuts: [Size],
+  from: Size,
+) {
+  require is_doomed_list(wood, given, unwanted, doomed, 0)
+    and does_the_job(wood, given, unwanted, cuts)
+  decreases max(doomed.size - from, 0)
+
+  claim every piece in from..doomed.size { not doomed[piece] or wood.falls(piece, cuts) }
+
+  if from < doomed.size {
+    doomed_wood_falls(wood, given, unwanted, doomed, cuts, from + 1)
+    prove every limb in from + 1..doomed.size {
+      is_kept(wood, given, doomed, limb) or wood.falls(limb, given + cuts)
+    }
+
+    prove every limb in from + 1..doomed.size {
+      wood.leaves_left(limb, given + cuts) <= spared(wood, given, doomed, limb, limb + 1)
+    } by {
+      at_most_spared(wood, given, doomed, given + cuts, limb, limb + 1)
+      tree.all_have_reached(wood, given + cuts, limb)
+    }
+
+    if not wood.falls(from, given + cuts) {
+      prove every lost in 0..doomed.size {
+        if wood.parent_of(lost) == from and is_lost(wood, given, doomed, lost) {
+          is_at_suitable_fork(wood, lost, given + cuts)
+        }
+      }
+
+      prove not loses_too_much(wood, given, doomed, from)
+    }
+  }
+}
