@@ -314,9 +314,14 @@ pub fn Tree.fallen(self, cuts: [Size]) -> List<Bool> {
   claim result.size == @pieces.size
   claim every piece in 0..@pieces.size { result[piece] == @falls(piece, cuts) }
 
-  var has_fallen = List<Bool>()
+  var is_cut = List.filled(@size(), false), has_fallen = List<Bool>()
+  for cut in cuts {
+    if cut < is_cut.size { is_cut[cut] = true }
+  }
+
+  prove every piece in 0..is_cut.size { is_cut[piece] == cuts.has(piece) }
   for at, piece in @pieces {
-    has_fallen.push(cuts.has(at) or (piece.parent is some(parent) and has_fallen[parent]))
+    has_fallen.push(is_cut[at] or (piece.parent is some(parent) and has_fallen[parent]))
   }
 
   has_fallen
