@@ -182,6 +182,14 @@ fn save_example() {
   Fs.files["oak.json"] = json.encode(example.street_tree()).into_bytes()
 }
 
+test "Delete leaves the saved tree alone" {
+  run_as_written()
+  save_example()
+  Stdin.after(1s, "\x1b[3~q")
+  expect main() == 0 and Fs.changes_tried == 0
+  expect saved_sketch() == example.street_tree()
+}
+
 test "a copy that only looked quits quietly, though another copy has changed the sketch" {
   run_as_written()
   save_example()

@@ -636,6 +636,15 @@ test "d rubs out the wood beyond the cursor, and a new trunk can follow the old"
   expect app_after("{tree_keys}HHHJJdK\r").sketch.wood.size() == 5
 }
 
+test "d says so when it takes the whole tree, and u brings that back" {
+  example = app_after("e").sketch
+  var app = App.new(example)
+  expect type_keys(edit app, "d").contains("Rubbed out the whole tree. u brings it back.")
+  expect app.sketch.wood.size() == 0
+  expect not type_keys(edit app, "u").contains("Rubbed out") and app.sketch == example
+  expect not screen_after("e\t\t\td").contains("Rubbed out")
+}
+
 test "e gives a blank sketch the example, and leaves any other alone" {
   expect screen_after("e").contains("Wood is inside")
   expect app_after("{tree_keys}e").sketch.wood == forked_tree()
