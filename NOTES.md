@@ -26,6 +26,7 @@
 14. A cut of mine that's at a suitable fork before `S` is still at one afterwards, unless an added
     cut brings down that fork.
 15. `S` straight after `s` or `S` adds nothing, unless that was an `s` that gave up.
+16. A key that the help doesn't list does nothing, and `d` says so when it takes all the wood.
 
 ## Other rules
 - The view looks along the line, so a wire is a point. Wood is inside a zone if any part of it is,

@@ -96,7 +96,16 @@ pub fn App.load_example(edit self) {
 
 pub fn App.cancel_branch(edit self) { @anchor = none }
 
+const whole_tree_is_gone = "Rubbed out the whole tree. u brings it back."
+
 pub fn App.erase(edit self) {
+  // Rule 16.
+  claim if @sketch.wood.pieces.is_empty() and not (old @sketch.wood.pieces).is_empty() {
+    @notice == whole_tree_is_gone
+  } else {
+    @notice == old @notice
+  }
+
   selected = @selected else return
   base = @sketch.wood.base(selected)
   @change((edit draft) => draft.erase(selected))

@@ -665,6 +665,37 @@ test "the help fits a standard screen, and its keys don't edit the sketch" {
   expect app_after("?ew\x1bK\r").sketch == app_after("K\r").sketch
 }
 
+// Whether the help, or the line of keys below it, names a key.
+fn is_listed(key: Key, mods: tui.Mods) -> Bool {
+  names = help.lines()[..20].flat_map(line => {
+    line.first_bytes(26).replace(",", "").words().map(word => "{word}")
+  })
+
+  match key {
+    :char(char) => mods is :plain and (names.has("{char}") or char is 'H' | 'J' | 'K' | 'L' | '?')
+    :up | :down | :left | :right | :tab => mods is :plain | :shift
+    :enter | :escape => mods is :plain
+    else => false
+  }
+}
+
+test "a key that the help doesn't list does nothing" {
+  app = app_after(each("", "e", "es\t", "e\rll", "ev", "e?"))
+  var keys: List<Key> = [:enter, :tab, :backspace, :escape, :up, :down, :left, :right]
+  keys.append([:home, :end, :page_up, :page_down, :insert, :delete])
+  for number in 1..=12 { keys.push(:function(number)) }
+  for byte in 32..127 { keys.push(:char(Char(u8(byte)))) }
+
+  mods = each(tui.Mods.plain, :shift, :ctrl)
+  var pressed = copy app, session = ui.Session.new((20, 6))
+  for key in keys.filter(key => not is_listed(key, mods)) {
+    session.send_event(:key(key, mods))
+    _ = session.render((edit provider) => with ui.View = edit provider { show(edit pressed) })
+    expect (key, pressed.sketch == app.sketch) == (key, true)
+    expect (pressed.cursor, pressed.selected, pressed.page) == (app.cursor, app.selected, app.page)
+  }
+}
+
 test "any keys leave a tree with a selection, and can all be undone" (
   choices: List<u8>,
   has_example: Bool,
