@@ -41,6 +41,8 @@ primary, and `t` changes its kind.
 | `v`, `p` | View before and after, write the sheet to print |
 | `u`, `?`, `q` | Undo, help, quit |
 
+Alt with a letter acts as Esc and then that letter, so Alt-d rubs out wood just as `d` does.
+
 ## Wires and their zones
 | Kind | On the screen | The zone that's kept clear |
 |-|-|-|

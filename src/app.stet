@@ -110,6 +110,7 @@ pub fn App.erase(edit self) {
   base = @sketch.wood.base(selected)
   @change((edit draft) => draft.erase(selected))
   @point_at(base)
+  if @sketch.wood.size() == 0 { @notice = whole_tree_is_gone }
 }
 
 fn App.select(edit self, piece: Size) {

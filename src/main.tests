@@ -190,6 +190,14 @@ test "Delete leaves the saved tree alone" {
   expect saved_sketch() == example.street_tree()
 }
 
+test "Alt with a letter acts as Esc and then that letter" {
+  run_as_written()
+  Stdin.after(1s, "e\t\t\t?")
+  Stdin.after(2s, "\x1bx")
+  Stdin.after(3s, "q")
+  expect main() == 0 and saved_sketch().cuts.size == 1
+}
+
 test "a copy that only looked quits quietly, though another copy has changed the sketch" {
   run_as_written()
   save_example()

@@ -108,7 +108,7 @@ fn wood_keys(edit app: App) {
   if ui.is_pressed(:tab, mods: :shift) { app.hop(is_backward: true) }
   if is_typed('[') { app.slide_inward() }
   if is_typed(']') { app.slide_outward() }
-  if is_typed('d') or ui.is_pressed(:delete) { app.erase() }
+  if is_typed('d') { app.erase() }
   if is_typed('x') { app.toggle_cut() }
   if is_typed('X') { app.clear_cuts() }
   if is_typed('s') { app.propose_cuts(keeps_cuts: false) }
