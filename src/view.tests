@@ -165,6 +165,36 @@ test "Tab visits the limbs of each fork and the cuts, and brackets slide along t
   expect app_after("{tree_keys}]").selected == 39
 }
 
+test "undo, or a branch that's started and canceled, leaves the chosen limb chosen" {
+  keys = "e\t\t\t{each("xu", "Cu", "\r\x1b", "\rCu")}"
+  var app = app_after(keys)
+  expect type_keys(edit app, "x").contains("Leaves lost: 14%")
+  expect app.sketch == app_after("e\t\t\tx").sketch
+  expect app_after("e\t\t\txSux").sketch.cuts.is_empty()
+}
+
+test "undoing a d chooses the limb that comes back, unless the cursor has moved" {
+  expect app_after("e\t\t\t{each("dud", "dCuud", "dduud")}").sketch == app_after("e\t\t\td").sketch
+
+  // With 10 to 19 rubbed out, piece 30 is number 20 for a while.
+  expect app_after("{tree_keys}\td\t").selected == 20
+  expect app_after("{tree_keys}\td\tu").selected == 30
+}
+
+test "moving onto an X chooses the limb that's cut there" {
+  keys = "esKKKKKkkkllll"
+  expect screen_after(keys).contains("x takes this cut back.")
+  expect ["Cuts: 2", "Leaves lost: 10%", "Wood is inside"].all(
+    text => screen_after("{keys}x").contains(text)
+  )
+}
+
+test "sliding onto an X chooses the limb that's cut there, and Tab still reaches the other" {
+  keys = "{tree_keys}\t\tx{each("kj", "[]", "kk[[")}"
+  expect app_after(keys).selected == 20 and app_after("{keys}\x1b[Z").selected == 10
+  expect app_after("{keys}\t\t\t").selected == 10
+}
+
 fn primary_at(x: Int, y: Int) -> Wire { Wire { x: 12 * x, y: 12 * y, kind: :primary } }
 
 test "w places a wire, and removes it again" {
