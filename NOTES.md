@@ -27,6 +27,10 @@
     cut brings down that fork.
 15. `S` straight after `s` or `S` adds nothing, unless that was an `s` that gave up.
 16. A key that the help doesn't list does nothing, and `d` says so when it takes all the wood.
+17. Undo leaves the chosen limb chosen, if that's still there. But undoing a `d`, with no move in
+    between, chooses the limb that comes back. Starting a branch and canceling it, with no move in
+    between, leaves the choice as it was.
+18. Moving onto a joint that has a cut chooses a limb that's cut there. Tab reaches the others.
 
 ## Other rules
 - The view looks along the line, so a wire is a point. Wood is inside a zone if any part of it is,

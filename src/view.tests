@@ -744,6 +744,113 @@ test "any keys leave a tree with a selection, and can all be undone" (
   expect app.sketch == Sketch.new()
 }
 
+table Action    | keys: Str {
+  undo          | "u"
+  erase         | "d"
+  cut           | "x"
+  hop           | "\t"
+  step_up       | "k"
+  step_right    | "l"
+  slide_in      | "["
+  slide_out     | "]"
+  branch        | "\rkkh\r"
+  drop_a_branch | "\r\x1b"
+  suggest_more  | "S"
+  adjust        | "C"
+}
+
+type Actions = List<Action> where it.size <= 10
+
+// What an undo goes back to. Unlike its number, a piece's name stays the same when wood is erased.
+data Earlier { names: List<Int>, erased: Int?, moves: Int }
+
+test "only moving chooses another limb, and undoing a d in place chooses the one that's back" (
+  branches: Branches,
+  actions: Actions,
+) {
+  var job = Sketch.new()
+  for piece in grown_tree(branches.first_items(4)).pieces { job.grow(piece.parent, piece.tip) }
+  job.toggle_wire(at_feet(14, 8))
+  var app = App.new(job), names = List.filled_by(job.wood.size(), piece => Int(piece))
+  var history = List<Earlier>(), moves = 0, next_name = names.size
+
+  // Whatever was done is then all undone.
+  for action in [Action.hop, :hop] + actions + List.filled(actions.size, Action.undo) {
+    before = copy app
+    chosen = before.selected.map(piece => names[piece])
+    _ = type_keys(edit app, action.keys, (20, 6))
+    if action is not :undo and app.sketch != before.sketch {
+      history.push(Earlier { names, erased: if action is :erase { chosen } else { none }, moves })
+    }
+
+    var expected: Int? = none
+    match action {
+      :undo => {
+        expected = chosen
+        if history.pop() is some(earlier) {
+          names = earlier.names
+          if earlier.moves == moves { expected = earlier.erased else chosen }
+        }
+      }
+      :erase => if before.selected is some(first) {
+        names = List
+          .filled_by(names.size, piece => Size(piece))
+          .filter(piece => not crosses_a_cut(before.sketch.wood, piece, [first]))
+          .map(piece => names[piece])
+      }
+      :branch => {
+        moves += 1
+        while names.size < app.sketch.wood.size() {
+          names.push(next_name)
+          next_name += 1
+        }
+      }
+      :hop | :step_up | :step_right | :slide_in | :slide_out => if (app.cursor, app.selected)
+          != (before.cursor, before.selected) {
+        moves += 1
+      }
+      :cut | :drop_a_branch | :suggest_more | :adjust => expected = chosen
+    }
+
+    if expected is some(name) and names.has(name) { expect app.selected == names.find(name) }
+  }
+}
+
+test "wherever a cut is, stepping or sliding onto its X chooses it" (branches: Branches, pick: u8) {
+  var job = Sketch.new()
+  for piece in grown_tree(branches.first_items(6)).pieces { job.grow(piece.parent, piece.tip) }
+  limbs = job.wood.limbs()
+  cut = if each(true, false) and not limbs.is_empty() {
+    limbs[pick % limbs.size]
+  } else {
+    pick % job.wood.size()
+  }
+
+  job.toggle_cut(cut)
+  joint = job.wood.base(cut)
+
+  // The joints of slanting wood are between the whole feet that the cursor steps to.
+  var app = App.new(job)
+  app.move_cursor(nearest_foot(joint.x), nearest_foot(joint.y))
+  expect app.selected == cut
+
+  // This slides both ways from the start of each limb.
+  for _ in limbs {
+    app.hop(is_backward: false)
+    for is_inward in [true, false] {
+      var sliding = copy app
+      for _ in 0..9 {
+        from = sliding.selected
+        if is_inward { sliding.slide_inward() } else { sliding.slide_outward() }
+        to = sliding.selected else panic("there's a tree")
+        if from != to and job.wood.pieces[to].parent == job.wood.pieces[cut].parent {
+          expect to == cut
+        }
+      }
+    }
+  }
+}
+
 // Each setting counts as a part of its own.
 fn changed_parts(before: Sketch, after: Sketch) -> List<Text> {
   var parts = List<Text>()
