@@ -82,6 +82,8 @@
 - With no wires, only cables, or no wood left standing, no visit is needed.
 - The sheet shows the cuts as they are, whether proposed or trial. It goes in the working folder,
   and replaces an earlier sheet of the same name.
+- The cursor steps by whole feet, so it's on a cut's joint when it's at the foot nearest to that.
+  Sliding onto a fork with `[` or `]` chooses a limb that's cut there too.
 - Undo goes back as far as when the sketch was opened.
 - If the file can't be saved, or another program has changed it, the screen says so and drawing goes
   on. If that's still so at the end, the sketch is printed as JSON and the exit code is 1.

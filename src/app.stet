@@ -7,6 +7,9 @@ import ./sketch { Sketch }
 
 pub type Page = editor | comparison | help
 
+// The sketch before a change, and the piece that the change rubbed out, if it did.
+data Earlier { sketch: Frozen<Sketch>, erased: Size? }
+
 pub type App {
   pub readonly sketch: Sketch,
   pub readonly cursor: Point = origin,
@@ -14,7 +17,9 @@ pub type App {
   pub readonly selected: Size? = none,
   // The piece at whose tip a branch has been started.
   anchor: Size? = none,
-  earlier: List<Frozen<Sketch>> = [],
+  earlier: List<Earlier> = [],
+  // How many of those changes were made since the foreman last moved the cursor.
+  changes_since_move: Size = 0,
   // Whether the sketch has been changed since it was opened, even if that was undone.
   pub readonly has_changed: Bool = false,
   pub page: Page = :editor,
@@ -28,31 +33,50 @@ pub type App {
 pub fn App.new(take sketch: Sketch) -> App {
   claim not result.has_changed
 
-  App { selected: sketch.wood.nearest_piece(origin), sketch }
+  App { selected: sketch.piece_at(origin), sketch }
 }
 
-pub fn App.move_cursor(edit self, right: Int, up: Int) { @point_at(@cursor.stepped(right, up)) }
+pub fn App.move_cursor(edit self, right: Int, up: Int) {
+  point = @cursor.stepped(right, up)
+  @move_to(point, @sketch.piece_at(point))
+}
+
+// Every key that only moves goes through here. An edit may shift the cursor, but that's no move.
+fn App.move_to(edit self, point: Point, piece: Size?) {
+  if point != @cursor or piece != @selected { @changes_since_move = 0 }
+  @cursor = point
+  @selected = piece
+}
 
 fn App.point_at(edit self, point: Point) {
   @cursor = point
-  @selected = @sketch.wood.nearest_piece(point)
+  @selected = @sketch.piece_at(point)
 }
 
 // Every edit of the sketch goes through here, so that it can be undone.
-fn App.change(edit self, apply: fn(edit Sketch)) {
+fn App.change(edit self, apply: fn(edit Sketch), erased: Size? = none) {
   before = Frozen.of(@sketch)
   apply(edit @sketch)
   if @sketch == before.value { return }
 
-  @earlier.push(before)
+  @earlier.push(Earlier { sketch: before, erased })
+  @changes_since_move += 1
   @has_changed = true
 }
 
 pub fn App.undo(edit self) {
   before = @earlier.pop() else return @notice.add("There's nothing to undo.")
-  @sketch = before.value
+  @sketch = before.sketch.value
   @anchor = none
-  @point_at(@cursor)
+  has_moved = @changes_since_move == 0
+  if not has_moved { @changes_since_move -= 1 }
+
+  if before.erased is some(limb) {
+    if not has_moved { return @select(limb) }
+    @selected = @selected.map(piece => @sketch.wood.left_after_erasing(limb)[piece])
+  }
+
+  if not (@selected is some(piece) and piece < @sketch.wood.size()) { @point_at(@cursor) }
 }
 
 // Returns where the branch that's being drawn begins. Until there's a trunk, that's the ground.
@@ -61,14 +85,15 @@ pub fn App.branch_start(self) -> Point? {
   @sketch.wood.pieces[try @anchor].tip
 }
 
-// Starts a branch at the nearer end of the selected piece, but not on the ground.
+// Starts a branch at the nearer end of the selected piece, but not on the ground. That piece stays
+// selected, in case the branch is canceled.
 pub fn App.start_branch(edit self) {
   selected = @selected else return
   piece = @sketch.wood.pieces[selected]
   is_base_nearer = distance(@sketch.wood.base(selected), @cursor) < distance(piece.tip, @cursor)
   anchor = if is_base_nearer { piece.parent else selected } else { selected }
   @anchor = anchor
-  @point_at(@sketch.wood.pieces[anchor].tip)
+  @cursor = @sketch.wood.pieces[anchor].tip
 }
 
 // Ends the branch at the cursor. With `forks`, another one is started from the same joint.
@@ -108,7 +133,7 @@ pub fn App.erase(edit self) {
 
   selected = @selected else return
   base = @sketch.wood.base(selected)
-  @change((edit draft) => draft.erase(selected))
+  @change((edit draft) => draft.erase(selected), erased: selected)
   @point_at(base)
   if @sketch.wood.size() == 0 { @notice = whole_tree_is_gone }
 }
@@ -120,12 +145,18 @@ fn App.select(edit self, piece: Size) {
 
 pub fn App.slide_inward(edit self) {
   selected = @selected else return
-  @select(@sketch.wood.pieces[selected].parent else selected)
+  @slide_to(@sketch.wood.pieces[selected].parent else selected)
 }
 
 pub fn App.slide_outward(edit self) {
   selected = @selected else return
-  @select(@sketch.wood.first_child(selected) else selected)
+  @slide_to(@sketch.wood.first_child(selected) else selected)
+}
+
+fn App.slide_to(edit self, piece: Size) {
+  joint = @sketch.wood.base(piece)
+  if piece == @selected and joint == @cursor { return }
+  @move_to(joint, @sketch.cut_beside(piece) else piece)
 }
 
 // Goes around the limbs at every fork and the cuts between them. A fork's limbs come together.
@@ -136,7 +167,8 @@ pub fn App.hop(edit self, is_backward: Bool) {
   stops.sort_by(piece => (wood.pieces[piece].parent else 0, piece))
   stops.dedup()
   here = stops.find(selected) else panic("the selected piece was added to the stops")
-  @select(stops[(here + if is_backward { -1 } else { 1 }).floor_mod(stops.size)])
+  next = stops[(here + if is_backward { -1 } else { 1 }).floor_mod(stops.size)]
+  @move_to(wood.base(next), next)
 }
 
 pub fn App.toggle_cut(edit self) {
