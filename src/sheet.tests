@@ -39,6 +39,45 @@ test "after leaves out just the wood that falls" {
   expect (before.count(color_of(:leaf)), after.count(color_of(:leaf))) == (20, 14)
 }
 
+// A 10 ft trunk, with a stem to (2, 30) from piece 10 and one to (-2, 30) from piece 30.
+fn narrow_fork(cut: Size) -> Sketch {
+  var job = Sketch.new()
+  job.grow(none, at_feet(0, 10))
+  for x in [2, -2] { job.grow(9, at_feet(x, 30)) }
+  job.toggle_cut(cut)
+  job
+}
+
+// Returns the width and the color of each line that's drawn along a piece, from the bottom up.
+fn lines_along(drawn: Str, job: Sketch, piece: Size) -> List<(F64, Text)> {
+  view = Scene.new(job).extent.fit(drawing_width, drawing_height)
+  (from, to) = (view.spot(job.wood.base(piece)), view.spot(job.wood.pieces[piece].tip))
+  start =
+    "<line x1='{number(from.x)}' y1='{number(from.y)}' x2='{number(to.x)}' y2='{number(to.y)}' "
+  drawn.lines().filter(row => row.starts_with(start)).map(row => {
+    quoted = row.split('\'').list()
+    (quoted[9].to_float() else panic("a line has a width"), "{quoted[11]}")
+  })
+}
+
+// Whether the piece has a white middle between two edges, which needs no color to be seen.
+fn is_hollow(lines: [(F64, Text)]) -> Bool {
+  [(outer, edge), (inner, middle)] = lines else return false
+  edge != "#ffffff" and middle == "#ffffff" and inner >= 1 and outer - inner >= 1.5
+}
+
+test "at a narrow fork, before shows which stem comes off, and the key explains it" {
+  cut = each(10, 30)
+  job = narrow_fork(cut)
+  (before, after) = halves(job)
+  for piece in 0..job.wood.size() {
+    expect is_hollow(lines_along(before, job, piece)) == (cut <= piece < cut + 20)
+  }
+
+  expect before.count("stroke='#000000'") == 1
+  expect after.contains("wood that's drawn hollow comes off, and solid wood stays")
+}
+
 test "the sheet has the years until the next visit, and any warning" {
   var job = pruned_example()
   expect svg(job, "oak").contains("Next visit: 1.2 years")
