@@ -31,6 +31,7 @@
     between, chooses the limb that comes back. Starting a branch and canceling it, with no move in
     between, leaves the choice as it was.
 18. Moving onto a joint that has a cut chooses a limb that's cut there. Tab reaches the others.
+19. In the sheet's "Before", just the wood that comes off is hollow, so it shows without color.
 
 ## Other rules
 - The view looks along the line, so a wire is a point. Wood is inside a zone if any part of it is,

@@ -9,8 +9,8 @@ import ./zone { Zone, any_reaches }
 // Later inks are drawn over earlier ones.
 pub type Ink = fallen | leaf | wood | too_close
 
-// The width is in inches.
-pub data Stroke { line: Segment, width: F64, ink: Ink, leaf: Side? }
+// The width is in inches. Wood that `comes_off` is shown standing, but a planned cut will take it.
+pub data Stroke { line: Segment, width: F64, ink: Ink, leaf: Side?, comes_off: Bool = false }
 pub type Side = left | right
 
 const leaf_inches = 11.0
@@ -79,16 +79,21 @@ pub fn Scene.new(job: Sketch) -> Scene {
   }
 }
 
-// The tree as it stands today, with marks where the cuts will go.
+// The tree as it stands today, with marks where the cuts will go and on the wood that they'll take.
 pub fn Scene.before(job: Sketch) -> Scene {
+  // Rule 19.
   claim every piece in 0..job.wood.pieces.size {
     any stroke in result.strokes {
-      stroke.line == job.wood.line_of(piece) and stroke.ink is not :fallen
+      stroke.line == job.wood.line_of(piece)
+        and stroke.ink is not :fallen
+        and stroke.comes_off == job.wood.falls(piece, job.cuts)
     }
   }
 
   claim every stroke in result.strokes {
-    (any piece in 0..job.wood.pieces.size { stroke.line == job.wood.line_of(piece) })
+    (any piece in 0..job.wood.pieces.size {
+      stroke.line == job.wood.line_of(piece) and stroke.comes_off == job.wood.falls(piece, job.cuts)
+    })
       and stroke.ink is not :fallen
       and (stroke.ink is :too_close) == job.is_too_close(stroke.line, 0)
   }

@@ -2,7 +2,7 @@ import json
 import ./example
 import ./geometry { at_feet }
 import ./job_settings { Overhang }
-import ./samples { cut_twice }
+import ./samples { Branches, Step, crosses_a_cut, cut_twice, grown_tree }
 
 // Returns the before drawing, and the rest of the page from the after drawing on.
 fn halves(job: Sketch) -> (Text, Text) {
@@ -76,6 +76,46 @@ test "at a narrow fork, before shows which stem comes off, and the key explains 
 
   expect before.count("stroke='#000000'") == 1
   expect after.contains("wood that's drawn hollow comes off, and solid wood stays")
+}
+
+// Checks that before has all the wood, red where it's too close and hollow just where after lacks
+// it.
+fn expect_hollow_wood_goes(job: Sketch) {
+  (before, after) = halves(job)
+  for piece in 0..job.wood.size() {
+    // Wood that's drawn along other wood can't be told from it.
+    line = job.wood.segment(piece)
+    if List
+          .filled_by(job.wood.size(), other => job.wood.segment(other))
+          .count(other => other == line)
+        > 1 {
+      continue
+    }
+
+    (today, later) = (lines_along(before, job, piece), lines_along(after, job, piece))
+    falls = crosses_a_cut(job.wood, piece, job.cuts)
+    expect is_hollow(today) == falls and later.is_empty() == falls
+    expect falls or (today.size == 1 and later == today)
+    expect (today[0].1 == warning_color) == job.zones().any(zone => zone.gap_to(line) < 0)
+  }
+}
+
+test "on the example, just the wood that's missing from after is hollow in before" {
+  expect_hollow_wood_goes(pruned_example())
+}
+
+test "whatever the cuts and the scale, just the wood that comes off is hollow" (
+  branches: Branches,
+  picks: List<u8>,
+  wire: (Step, Step),
+  is_zoomed_out: Bool,
+) {
+  var job = Sketch.new()
+  for piece in grown_tree(branches.first_items(4)).pieces { job.grow(piece.parent, piece.tip) }
+  for pick in picks.first_items(3) { job.toggle_cut(pick % job.wood.size()) }
+  job.toggle_wire(at_feet(2 * wire.0, 8 + wire.1))
+  if is_zoomed_out { job.toggle_wire(at_feet(200, 20)) }
+  expect_hollow_wood_goes(job)
 }
 
 test "the sheet has the years until the next visit, and any warning" {
