@@ -15,6 +15,7 @@ has braille characters.
 Press `e` for an example tree, `s` for suggested cuts, and `p` to see before and after and write
 them to oak-sheet.svg, which a browser can print. The cuts take 13% of the leaves, and the next
 visit is in 1.2 years. Press Esc, `Y` and `s` to ask for two years, and it warns that this takes 28%.
+In the sheet's "Before", the wood that comes off is hollow, so it shows in black and white too.
 
 If a limb is to come off anyway, mark it with `x` and press `S`, which keeps your cuts and suggests
 the rest.
@@ -65,7 +66,8 @@ fork has only a twig or a stub, the cut goes back to a lower one.
 Wood and cuts:
 - A cut removes exactly the wood that grows beyond it.
 - The drawings are given the right wood. What falls is faded in the editor, whole in "before" and
-  missing from "after". Wood is red exactly when it's shown standing inside a zone.
+  missing from "after". Wood is red exactly when it's shown standing inside a zone. In "before",
+  just the wood that falls is marked as coming off. Drawing that hollow on the sheet is only tested.
 - Drawing a branch adds one chain of wood from its joint to its end, and erasing takes just what's
   beyond the chosen joint. The other wood keeps its place, its joints and its cuts.
 - The count of cuts has each cut once, and leaves out those on wood that falls anyway. The counted

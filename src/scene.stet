@@ -10,7 +10,7 @@ import ./zone { Zone, any_reaches }
 pub type Ink = fallen | leaf | wood | too_close
 
 // The width is in inches. Wood that `comes_off` is shown standing, but a planned cut will take it.
-pub data Stroke { line: Segment, width: F64, ink: Ink, leaf: Side?, comes_off: Bool = false }
+pub data Stroke { line: Segment, width: F64, ink: Ink, leaf: Side?, comes_off: Bool }
 pub type Side = left | right
 
 const leaf_inches = 11.0
@@ -37,28 +37,30 @@ pub data Scene {
   extent: Extent,
 }
 
-// The stroke is along the piece. It's faded just if the piece falls, and red just if the piece is
-// left inside a zone.
-pub spec fn Stroke.shows(self, job: Sketch, piece: Int) -> Bool {
+// The stroke is along the piece. It's faded just if the piece falls, red just if the piece is left
+// inside a zone, and comes off just if the `planned` cuts take the piece.
+pub spec fn Stroke.shows(self, job: Sketch, piece: Int, planned: [Size]) -> Bool {
   (line, falls) = (job.wood.line_of(piece), job.wood.falls(piece, job.cuts))
   @line == line
     and (@ink is :fallen) == falls
     and (@ink is :too_close) == (not falls and job.is_too_close(line, 0))
+    and @comes_off == job.wood.falls(piece, planned)
 }
 
-pub spec fn show_all_wood(drawn: [Stroke], job: Sketch) -> Bool {
+pub spec fn show_all_wood(drawn: [Stroke], job: Sketch, planned: [Size]) -> Bool {
   drawn.size == job.wood.pieces.size
     and (every piece in 0..drawn.size {
-      any stroke in drawn { stroke.shows(job, piece) }
+      any stroke in drawn { stroke.shows(job, piece, planned) }
     })
     and every stroke in drawn {
-      any piece in 0..drawn.size { stroke.shows(job, piece) }
+      any piece in 0..drawn.size { stroke.shows(job, piece, planned) }
     }
 }
 
-pub fn Scene.new(job: Sketch) -> Scene {
+// The sketch's own cuts are shown as made, and the `planned` ones as still to come.
+pub fn Scene.new(job: Sketch, planned: [Size] = []) -> Scene {
   // Rule 1, as it's drawn.
-  claim show_all_wood(result.strokes, job)
+  claim show_all_wood(result.strokes, job, planned)
 
   zones = job.zones()
   var extent = Extent.new()
@@ -70,7 +72,7 @@ pub fn Scene.new(job: Sketch) -> Scene {
   for zone in zones { extent.include(zone.axis.base, zone.clearance) }
 
   Scene {
-    strokes: strokes(job),
+    strokes: strokes(job, planned),
     cuts: cut_marks(job),
     wires: job.wires,
     zones,
@@ -100,18 +102,18 @@ pub fn Scene.before(job: Sketch) -> Scene {
 
   var uncut = copy job
   uncut.clear_cuts()
-  Scene { ..Scene.new(uncut), cuts: cut_marks(job) }
+  Scene { ..Scene.new(uncut, planned: job.cuts), cuts: cut_marks(job) }
 }
 
 // The tree as the crew will leave it, at the same scale.
 pub fn Scene.after(job: Sketch) -> Scene {
   claim every piece in 0..job.wood.pieces.size {
-    job.wood.falls(piece, job.cuts) or any stroke in result.strokes { stroke.shows(job, piece) }
+    job.wood.falls(piece, job.cuts) or any stroke in result.strokes { stroke.shows(job, piece, []) }
   }
 
   claim every stroke in result.strokes {
     any piece in 0..job.wood.pieces.size {
-      stroke.shows(job, piece) and not job.wood.falls(piece, job.cuts)
+      stroke.shows(job, piece, []) and not job.wood.falls(piece, job.cuts)
     }
   }
 
@@ -121,13 +123,15 @@ pub fn Scene.after(job: Sketch) -> Scene {
   shown
 }
 
-fn strokes(job: Sketch) -> List<Stroke> {
-  claim show_all_wood(result, job)
+fn strokes(job: Sketch, planned: [Size]) -> List<Stroke> {
+  claim show_all_wood(result, job, planned)
 
   (is_bare, carried, zones) = (job.wood.bare_pieces(), job.wood.leaves_carried(), job.zones())
+  comes_off = job.wood.fallen(planned)
   var drawn = List<Stroke>()
   for piece, has_fallen in job.wood.fallen(job.cuts) {
-    invariant drawn.size == piece and every done in 0..piece { drawn[done].shows(job, done) }
+    invariant drawn.size == piece
+      and every done in 0..piece { drawn[done].shows(job, done, planned) }
 
     line = job.wood.segment(piece)
     is_too_close = any_reaches(zones, line, 0)
@@ -137,6 +141,7 @@ fn strokes(job: Sketch) -> List<Stroke> {
       width: thickness(carried[piece]),
       ink: ink(has_fallen, is_too_close, has_leaves),
       leaf: if not has_leaves { none } else if piece % 2 == 0 { :left } else { :right },
+      comes_off: comes_off[piece],
     })
   }
 

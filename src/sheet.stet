@@ -2,7 +2,7 @@
 import markup
 import ./job_settings { Setting }
 import ./report
-import ./scene { Ink, Scene }
+import ./scene { Ink, Scene, Stroke }
 import ./sketch { Sketch }
 import ./viewport { Shape, Spot, Viewport }
 import ./wire { Wire }
@@ -11,6 +11,10 @@ import ./wire { Wire }
 const drawing_width = 480.0
 const drawing_height = 430.0
 const line_height = 24
+
+// Wood that comes off is hollow. Even a twig has a white middle between two edges.
+const hollow_edge = 1.0
+const least_hollow_middle = 1.4
 
 const wire_color = "#1565c0"
 const regrowth_color = "#8e24aa"
@@ -38,9 +42,10 @@ pub fn svg(job: Sketch, name: Str) -> Text {
     <g transform="translate(50 645)">{text_lines(settings)}</g>
     <g transform="translate(570 645)" font-weight="bold">{text_lines(report.figures(job))}</g>
     <g transform="translate(570 717)" fill="{warning_color}">{text_lines(warnings)}</g>
-    <text x="50" y="772" font-size="13">Blue dots are wires seen end on. A primary carries high voltage. We keep its shaded zone clear, with any overhang above it, since limbs fall.</text>
-    <text x="50" y="790" font-size="13">A secondary carries low voltage to homes, and has a round zone. A cable is for phone or TV. It has no zone, and we don't trim for it.</text>
-    <text x="50" y="808" font-size="13">Red wood is too close. Black bars are cuts. The next visit is an estimate of when the first regrowth (purple dots) reaches a zone.</text>
+    <text x="50" y="764" font-size="13">Blue dots are wires seen end on. A primary carries high voltage. We keep its shaded zone clear, with any overhang above it, since limbs fall.</text>
+    <text x="50" y="780" font-size="13">A secondary carries low voltage to homes, and has a round zone. A cable is for phone or TV. It has no zone, and we don't trim for it.</text>
+    <text x="50" y="796" font-size="13">Red wood is too close. Black bars are cuts. The next visit is an estimate of when the first regrowth (purple dots) reaches a zone.</text>
+    <text x="50" y="812" font-size="13">In Before, wood that's drawn hollow comes off, and solid wood stays.</text>
     </svg>
     """
   page.xml()
@@ -65,14 +70,7 @@ fn drawing(title: Str, shown: Scene) -> List<Html> {
   parts.push("<g fill='none' stroke='#8ab4e0'>{zones}</g>\n")
   parts.append(ground(view))
 
-  for stroke in shown.strokes {
-    (from, color) = (view.spot(stroke.line.from), color_of(stroke.ink))
-    if stroke.leaf_tip(view) is some(tip) {
-      parts.push(line((from + tip) / 2, tip, 5 * view.scale, color))
-    }
-
-    parts.push(line(from, view.spot(stroke.line.to), max(stroke.width * view.scale, 1), color))
-  }
+  parts.append(wood(shown.strokes, view))
 
   for cut in shown.cuts {
     if cut.is_needed {
@@ -83,6 +81,35 @@ fn drawing(title: Str, shown: Scene) -> List<Html> {
   for point in shown.regrowth { parts.push(disk(view.spot(point), 2, regrowth_color)) }
   for wire in shown.wires { parts.push(disk(view.spot(wire.place()), 4, wire_color)) }
   parts + wire_names(shown.wires, view)
+}
+
+// All the edges of hollow wood come before its middles, so that no joint shows. The wood that stays
+// comes last, so that a middle can't break it.
+fn wood(strokes: [Stroke], view: Viewport) -> List<Html> {
+  var edges = List<Html>(), middles = List<Html>(), solid = List<Html>()
+  for stroke in strokes {
+    color = color_of(stroke.ink)
+    for (from, to, width) in lines_of(stroke, view) {
+      if stroke.comes_off {
+        middle = max(width - 2 * hollow_edge, least_hollow_middle)
+        edges.push(line(from, to, middle + 2 * hollow_edge, color))
+        middles.push(line(from, to, middle, "#ffffff"))
+      } else {
+        solid.push(line(from, to, width, color))
+      }
+    }
+  }
+
+  edges + middles + solid
+}
+
+// Returns the ends and the width of a stroke's leaf, if it has one, and then of its wood.
+fn lines_of(stroke: Stroke, view: Viewport) -> List<(Spot, Spot, F64)> {
+  from = view.spot(stroke.line.from)
+  var lines = List<(Spot, Spot, F64)>()
+  if stroke.leaf_tip(view) is some(tip) { lines.push(((from + tip) / 2, tip, 5 * view.scale)) }
+  lines.push((from, view.spot(stroke.line.to), max(stroke.width * view.scale, 1)))
+  lines
 }
 
 // The room that a name or a dot takes up. `half` is from its middle to a corner.
