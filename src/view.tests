@@ -352,6 +352,21 @@ test "t goes around the kinds, which the drawing and the status line show, and u
   expect ["O", "o", "="].all(mark => drawing.contains(mark) == (mark == symbol))
 }
 
+test "of two wires in one cell, the more dangerous shows, and the status line names the cursor's" {
+  // The wires are at (25, 20) and a foot below it.
+  (wires, symbol, lower) =
+    each(("wjwtt", "O", "Cable."), ("wtjwtt", "o", "Cable."), ("wttjw", "O", "Primary."))
+  keys = "KKKKKKKKKK\rJJJJJJ\rLLLL\rL{wires}"
+  drawing = drawing_after(keys + each("", "HH"))
+  expect ["O", "o", "="].all(mark => drawing.contains(mark) == (mark == symbol))
+  expect screen_after(keys).contains("19 ft up. {lower}")
+}
+
+test "a cable doesn't hide a primary in before or after" {
+  screen = screen_after("eLLLLKKKKKjwttv")
+  expect screen.count("O") == 4 and not screen.contains("=")
+}
+
 // A 30 ft stem, with a secondary at (7, 15) and a primary at (-12, 25).
 const two_wire_keys = "KKKKKK\rLllJJJwtHHHhhhhKKw"
 
