@@ -32,6 +32,8 @@
     between, leaves the choice as it was.
 18. Moving onto a joint that has a cut chooses a limb that's cut there. Tab reaches the others.
 19. In the sheet's "Before", just the wood that comes off is hollow, so it shows without color.
+20. A wire never hides a more dangerous one. Where they share a cell, a primary shows before a
+    secondary, and a secondary before a cable.
 
 ## Other rules
 - The view looks along the line, so a wire is a point. Wood is inside a zone if any part of it is,

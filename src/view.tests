@@ -6,7 +6,7 @@ import ./samples { Branches, Step, crosses_a_cut, cut_twice, forked_tree, grown_
 import ./sheet
 import ./sketch { Sketch }
 import ./viewport { Spot }
-import ./wire { Wire }
+import ./wire { Kind, Wire }
 
 // These keys draw `forked_tree`, and leave the cursor at its right end.
 const tree_keys = "KK\r\rKKfLL\r\rKfL\r"
@@ -365,6 +365,47 @@ test "of two wires in one cell, the more dangerous shows, and the status line na
 test "a cable doesn't hide a primary in before or after" {
   screen = screen_after("eLLLLKKKKKjwttv")
   expect screen.count("O") == 4 and not screen.contains("=")
+}
+
+// Returns the wires' symbols in a drawing, by column and row.
+fn wire_cells(draw: fn(edit tui.Frame)) -> Map<(Int, Int), Char> {
+  var frame = tui.Frame.new((26, 11)), cells = Map<(Int, Int), Char>()
+  draw(edit frame)
+  for row, line in frame.text().lines() {
+    for column, char in line.char_list() {
+      if char is 'O' | 'o' | '=' { cells[(column, row)] = char }
+    }
+  }
+
+  cells
+}
+
+test "however wires crowd, each cell shows the most dangerous of those in it" (
+  wires: List<(Step, Step, Kind)>,
+) {
+  var app = app_after("KK\r")
+  for (right, up, kind) in wires.first_items(8) {
+    app.move_cursor(10 + right / 2 - app.cursor.x / 12, 15 + up / 2 - app.cursor.y / 12)
+    if app.sketch.wire_at(app.cursor) is not none { continue }
+    app.toggle_wire()
+    for _ in 0..Int(kind) { app.change_kind() }
+  }
+
+  // This draws the wires one at a time, at the same scale, and ends with the most dangerous.
+  var expected = Map<(Int, Int), Char>(), shown = Scene.new(app.sketch)
+  for kind in [Kind.cable, :secondary, :primary] {
+    for wire in app.sketch.wires.filter(wire => wire.kind == kind) {
+      shown.wires = [wire]
+      for cell, char in wire_cells((edit frame) => picture.draw_scene(edit frame, shown)) {
+        expected[cell] = char
+      }
+    }
+  }
+
+  expect wire_cells((edit frame) => picture.draw_editor(edit frame, app)) == expected
+  for scene in [Scene.before(app.sketch), Scene.after(app.sketch)] {
+    expect wire_cells((edit frame) => picture.draw_scene(edit frame, scene)) == expected
+  }
 }
 
 // A 30 ft stem, with a secondary at (7, 15) and a primary at (-12, 25).
