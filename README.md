@@ -51,7 +51,8 @@ Alt with a letter acts as Esc and then that letter, so Alt-d rubs out wood just 
 | Secondary, for low voltage | `o` | A circle of its own clearance |
 | Cable, for phone or TV | `=` | None. It's drawn to show that the crew doesn't trim for it |
 
-The sheet names each wire beside it, and its key explains the kinds.
+Where wires share a cell of the screen, the most dangerous one shows. The sheet names each wire
+beside it, and its key explains the kinds.
 
 ## The share of leaves
 The share is an estimate by length. The crown is all the wood beyond the tree's lowest fork, or the

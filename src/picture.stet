@@ -146,7 +146,8 @@ fn marks_of(shown: Scene, view: Viewport) -> List<Mark> {
     style: if cut.is_needed { cut_style } else { style_of(:fallen) },
   })
 
-  wires = shown.wires.map(wire => Mark {
+  // Rule 20: of the marks in one cell, the last is the one that shows.
+  wires = shown.wires.sorted_by(wire => wire.kind.danger).map(wire => Mark {
     cell: cell_at(view.spot(wire.place())),
     char: symbol_of(wire.kind),
     style: wire_style,

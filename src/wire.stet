@@ -3,10 +3,10 @@ import ./geometry { Across, Height, Point, Segment, Upright }
 import ./job_settings { Settings }
 import ./zone { Zone }
 
-pub table Kind | title: Str {
-  primary      | "Primary"
-  secondary    | "Secondary"
-  cable        | "Cable"
+pub table Kind | title: Str  | danger: Int {
+  primary      | "Primary"   | 2
+  secondary    | "Secondary" | 1
+  cable        | "Cable"     | 0
 }
 
 pub fn Kind.next(self) -> Kind { Kind.all[(Int(self) + 1) % Kind.all.size] }
