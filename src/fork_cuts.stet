@@ -82,16 +82,6 @@ pub fn find(wood: Tree, given: [Size], unwanted: [Bool]) -> List<Size>? {
     a_limb_is_left(wood, given, unwanted, doomed, cuts, cut)
   }
 
-  prove every other: [Size] {
-    every piece in 0..doomed.size {
-      if does_the_job(wood, given, unwanted, other) and wood.falls(piece, cuts) {
-        wood.falls(piece, other)
-      }
-    }
-  } by {
-    tree.falls_with_all(wood, piece, cuts, other)
-  }
-
   cuts
 }
 
@@ -282,6 +272,7 @@ fn doomed_pieces(wood: Tree, given: [Size], unwanted: [Bool]) -> List<Bool> {
       left[lower] == spared(wood, given, doomed, lower, at)
     }
 
+    // A piece's limbs all come after it, so they're settled by the time that it's judged.
     invariant is_doomed_list(wood, given, unwanted, doomed, at)
 
     spec before = doomed

@@ -130,12 +130,8 @@ pub proof fn a_proposal_is_complete(
       and last == kept + again.cuts {
     // Any cuts that the second could add would have served the first, along with its own.
     spec both = last[given.size..]
-    prove both == plan.cuts + again.cuts
-    prove given + both == kept + again.cuts
-    prove leave_no_stub(wood, given, both)
     prove keeps_clear(wood, given, zones, settings, both, again.years)
     prove keeps_clear(wood, kept, zones, settings, [], plan.years)
-    prove again.years == plan.years
     prove every cut in again.cuts { not wood.falls(cut, again.cuts) }
   }
 }

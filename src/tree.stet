@@ -343,10 +343,3 @@ pub proof fn falls_with(wood: Tree, piece: Int, lower: Int, cuts: [Size]) {
     falls_with(wood, parent, lower, cuts)
   }
 }
-
-// If other cuts bring down each piece that these sever, they bring down all that these do.
-pub proof fn falls_with_all(wood: Tree, piece: Int, cuts: [Size], other: [Size]) {
-  claim if wood.falls(piece, cuts) and (every cut in cuts { wood.falls(cut, other) }) {
-    wood.falls(piece, other)
-  }
-}

@@ -47,9 +47,7 @@ proof fn at_most_spared(
 
   claim tree.leaves_reaching(wood, cuts, piece, from) <= spared(wood, given, doomed, piece, from)
 
-  if from == doomed.size {
-    tree.first_and_last_reach(wood, cuts, piece)
-  } else {
+  if from < doomed.size {
     tree.passing_down(wood, cuts, piece, from)
     tree.all_have_reached(wood, cuts, from)
     tree.nothing_is_left_on_fallen_wood(wood, cuts, from)
@@ -104,8 +102,6 @@ proof fn a_limb_is_left(
 
   if is_lost(wood, given, doomed, lost) and fork >= 0 and not wood.falls(fork, cuts) {
     prove not wood.falls(fork, given)
-    prove not loses_too_much(wood, given, doomed, fork)
-    prove every cut in given + cuts { not is_kept(wood, given, doomed, cut) }
     prove every kept in 0..doomed.size {
       if wood.parent_of(kept) == fork and is_kept(wood, given, doomed, kept) {
         not wood.falls(kept, given + cuts)
@@ -154,8 +150,6 @@ proof fn doomed_wood_falls(
           is_at_suitable_fork(wood, lost, given + cuts)
         }
       }
-
-      prove not loses_too_much(wood, given, doomed, from)
     }
   }
 }

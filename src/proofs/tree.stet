@@ -139,18 +139,7 @@ pub proof fn all_have_reached(wood: Tree, cuts: [Size], lower: Int) {
 
   prove every piece in 0..wood.pieces.size {
     has_reached(wood, piece, lower, lower + 1) == wood.is_beyond(piece, lower)
-  } by {
-    reached_from_beyond(wood, piece, lower)
   }
-}
-
-proof fn reached_from_beyond(wood: Tree, piece: Int, lower: Int) {
-  decreases max(piece, 0)
-
-  claim has_reached(wood, piece, lower, lower + 1) == wood.is_beyond(piece, lower)
-
-  beyond_is_later(wood, piece, lower)
-  if wood.parent_of(piece) >= 0 { reached_from_beyond(wood, wood.parent_of(piece), lower) }
 }
 
 pub proof fn nothing_is_left_on_fallen_wood(wood: Tree, cuts: [Size], lower: Int) {
