@@ -26,7 +26,8 @@
 14. A cut of mine that's at a suitable fork before `S` is still at one afterwards, unless an added
     cut brings down that fork.
 15. `S` straight after `s` or `S` adds nothing, unless that was an `s` that gave up.
-16. A key that the help doesn't list does nothing, and `d` says so when it takes all the wood.
+16. A key that the help doesn't list never changes the sketch, and `d` says so when it takes all
+    the wood.
 17. Undo leaves the chosen limb chosen, if that's still there. But undoing a `d`, with no move in
     between, chooses the limb that comes back. Starting a branch and canceling it, with no move in
     between, leaves the choice as it was.
@@ -83,6 +84,7 @@
   tree that's felled at the ground doesn't sprout.
 - Gaps are rounded down to an inch, so at 3 in of growth a year a visit can be 0.4 years early.
 - With no wires, only cables, or no wood left standing, no visit is needed.
+- On the sheet, wood that stays is drawn over hollow wood where they cross or overlap.
 - The sheet shows the cuts as they are, whether proposed or trial. It goes in the working folder,
   and replaces an earlier sheet of the same name.
 - The cursor steps by whole feet, so it's on a cut's joint when it's at the foot nearest to that.

@@ -42,7 +42,8 @@ primary, and `t` changes its kind.
 | `v`, `p` | View before and after, write the sheet to print |
 | `u`, `?`, `q` | Undo, help, quit |
 
-Alt with a letter acts as Esc and then that letter, so Alt-d rubs out wood just as `d` does.
+Alt with a letter acts as Esc and then that letter, so Alt-d rubs out wood just as `d` does. The
+exception is a capital `O`, which then does nothing, since terminals begin other keys that way.
 
 ## Wires and their zones
 | Kind | On the screen | The zone that's kept clear |
@@ -70,7 +71,8 @@ Wood and cuts:
   missing from "after". Wood is red exactly when it's shown standing inside a zone. In "before",
   just the wood that falls is marked as coming off. Drawing that hollow on the sheet is only tested.
 - Drawing a branch adds one chain of wood from its joint to its end, and erasing takes just what's
-  beyond the chosen joint. The other wood keeps its place, its joints and its cuts.
+  beyond the chosen joint. The other wood keeps its place, its joints and its cuts. If erasing
+  leaves no wood, a notice says so.
 - The count of cuts has each cut once, and leaves out those on wood that falls anyway. The counted
   cuts bring down the same wood as all the cuts do.
 
@@ -119,7 +121,10 @@ The proofs are about calls that return. The program isn't proved never to panic.
   be lost.
 
 ## What's only tested
-- Which key does what and that it changes nothing else, which piece the cursor picks, and undo.
+- Which key does what and that it changes nothing else, and that unlisted keys such as Delete do
+  nothing.
+- Undo, and which limb is chosen after a move, an undo or a canceled branch.
+- That the most dangerous wire in a cell is the one that shows.
 - What `s` and `S` say, apart from giving up, and the number of cuts that they report.
 - How many feet each step of the overhang is, and that a file from before wires had kinds opens.
 - That a new branch is straight, with joints about a foot apart.
