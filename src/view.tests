@@ -181,6 +181,11 @@ test "undoing a d chooses the limb that comes back, unless the cursor has moved"
   expect app_after("{tree_keys}\td\tu").selected == 30
 }
 
+test "once the whole tree is rubbed out, Enter draws a trunk that Esc doesn't cancel" {
+  app = app_after("K\rJdl\r\x1b")
+  expect app.sketch.wood.size() == 1 and app.selected == 0
+}
+
 test "moving onto an X chooses the limb that's cut there" {
   keys = "esKKKKKkkkllll"
   expect screen_after(keys).contains("x takes this cut back.")
@@ -704,7 +709,7 @@ test "a second S doesn't take the limb that the first left, even once the sketch
   expect type_keys(edit app, "S").contains(notice) and app.sketch == first.sketch
 }
 
-test "an s that gives up changes nothing, so S can still add to a cut of mine that clears the stem" {
+test "an s that gives up changes nothing, so S can still add to my cut of the stem" {
   // The stem under one wire has only a 2 ft limb, which is near another. My cut is at (0, 21).
   keys = "KKKKKK\rJJJJ\rll\rhhKKKKKwJJjjjjxJJjLLlllw"
   expect screen_after("{keys}s").contains("No cuts at suitable forks can")
@@ -854,18 +859,18 @@ test "only moving chooses another limb, and undoing a d in place chooses the one
           .filter(piece => not crosses_a_cut(before.sketch.wood, piece, [first]))
           .map(piece => names[piece])
       }
-      :branch => {
-        moves += 1
-        while names.size < app.sketch.wood.size() {
-          names.push(next_name)
-          next_name += 1
-        }
-      }
+      :branch => moves += 1
       :hop | :step_up | :step_right | :slide_in | :slide_out => if (app.cursor, app.selected)
           != (before.cursor, before.selected) {
         moves += 1
       }
       :cut | :drop_a_branch | :suggest_more | :adjust => expected = chosen
+    }
+
+    // With no tree, any Enter can draw a trunk.
+    while names.size < app.sketch.wood.size() {
+      names.push(next_name)
+      next_name += 1
     }
 
     if expected is some(name) and names.has(name) { expect app.selected == names.find(name) }
