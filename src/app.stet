@@ -124,7 +124,7 @@ pub fn App.cancel_branch(edit self) { @anchor = none }
 const whole_tree_is_gone = "Rubbed out the whole tree. u brings it back."
 
 pub fn App.erase(edit self) {
-  // Rule 16.
+  // The whole tree never goes without a word.
   claim if @sketch.wood.pieces.is_empty() and not (old @sketch.wood.pieces).is_empty() {
     @notice == whole_tree_is_gone
   } else {
@@ -184,8 +184,7 @@ const no_cuts_will_do = "No cuts at suitable forks can clear the wires. "
 
 // With `keeps_cuts`, the proposed cuts are added to those in the sketch, and don't replace them.
 pub fn App.propose_cuts(edit self, keeps_cuts: Bool) {
-  // Rules 3 and 4 hold for the keys: the sketch gets just the proposed cuts, or the foreman is
-  // told.
+  // The sketch gets just the proposed cuts, or else the foreman is told that none will do.
   claim identical(@sketch.wood, old @sketch.wood)
     and @sketch.wires == old @sketch.wires
     and @sketch.settings == old @sketch.settings
@@ -199,7 +198,7 @@ pub fn App.propose_cuts(edit self, keeps_cuts: Bool) {
     }
   }
 
-  // Rule 12.
+  // `S` never takes back a cut, so wood that was falling still falls.
   claim if keeps_cuts {
     (every cut in old @sketch.cuts { @sketch.cuts.has(cut) })
       and every piece in 0..@sketch.wood.pieces.size {
@@ -235,7 +234,8 @@ pub fn App.propose_cuts(edit self, keeps_cuts: Bool) {
   }
 }
 
-// Rule 13. A claim can't make calls that edit, so this function makes them. Nothing calls it.
+// In a sketch with no cuts, `S` makes just the cuts that `s` makes. A claim can't make calls that
+// edit, so this function makes them. Nothing calls it.
 pub fn both_keys_agree_without_cuts(app: App) -> Bool {
   require app.sketch.cuts.is_empty()
 
@@ -247,7 +247,8 @@ pub fn both_keys_agree_without_cuts(app: App) -> Bool {
   keeping.sketch.cuts == replacing.sketch.cuts
 }
 
-// Rule 15, in the same way. An `s` that gives up leaves the trial cuts, which `S` may then add to.
+// `S` straight after `s` or `S` adds nothing. The exception is an `s` that gave up, since that
+// leaves the trial cuts, which `S` may then add to.
 pub fn a_second_proposal_adds_nothing(app: App, keeps_cuts: Bool) -> Bool {
   claim result
 

@@ -4,7 +4,7 @@ part proofs/fork_cuts
 
 import ./tree { Tree }
 
-// Rule 3: the cut is where its limb leaves a fork, and another limb of that fork is left growing
+// The cut is where its limb leaves a fork, and another limb of that fork is left growing
 // that, after all the cuts, carries at least a ninth of the leaves that the cut one was drawn with.
 pub spec fn is_at_suitable_fork(wood: Tree, cut: Int, cuts: [Size]) -> Bool {
   0 <= cut < wood.pieces.size

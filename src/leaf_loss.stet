@@ -19,7 +19,7 @@ pub spec fn all_leaves(wood: Tree) -> Int {
 }
 
 pub fn LeafLoss.of(wood: Tree, cuts: [Size]) -> LeafLoss {
-  // Rule 2: no leaf is counted twice.
+  // No leaf is counted twice.
   claim result.lost == leaves_beyond(wood, cuts)
   claim result.total == all_leaves(wood)
 
@@ -45,7 +45,7 @@ pub proof fn nested_cut_adds_nothing(wood: Tree, cuts: [Size], nested: Size) {
   }
 }
 
-// Rule 2: drawing a branch on wood that falls never lowers the share of leaves that the cuts take.
+// Drawing a branch on wood that falls never lowers the share of leaves that the cuts take.
 pub proof fn more_wood_never_lowers_the_share(
   earlier: Tree,
   later: Tree,
@@ -79,7 +79,7 @@ pub proof fn percent_keeps_the_order(less: LeafLoss, more: LeafLoss) {
 }
 
 pub fn LeafLoss.exceeds(self, allowed: Percent) -> Bool {
-  // Rule 5, on the exact count.
+  // The limit is judged on the exact count, though the figure is rounded.
   claim result == (@lost * 100 > allowed * @total)
 
   @percent() > allowed

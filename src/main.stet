@@ -19,13 +19,13 @@ data Options {
 
 Options is cli.Cli { file as "FILE" }
 
-// Rule 7: the sheet aside, files are only written by an update, which first looks at what's there.
+// The sheet aside, files are only written by an update, which first looks at what's there.
 claim never uses files except [files.read, io.update, print_sheet]
 
 // Nothing else updates a file, since only these two check whose it is.
 claim never uses files except [files.read, SketchFile.save, SketchFile.save_finally, print_sheet]
 
-// Rule 8: nor does anything save but these two, which leave a sketch alone until it has changed.
+// Nor does anything save but these two, which leave a sketch alone until it has changed.
 claim never uses files except [files.read, autosave, save_on_exit, print_sheet]
 
 // How long the program has to finish after a signal such as SIGTERM.

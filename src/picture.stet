@@ -146,7 +146,7 @@ fn marks_of(shown: Scene, view: Viewport) -> List<Mark> {
     style: if cut.is_needed { cut_style } else { style_of(:fallen) },
   })
 
-  // Rule 20: of the marks in one cell, the last is the one that shows.
+  // Of the marks in one cell the last shows, so a wire never hides a more dangerous one.
   wires = shown.wires.sorted_by(wire => wire.kind.danger).map(wire => Mark {
     cell: cell_at(view.spot(wire.place())),
     char: symbol_of(wire.kind),

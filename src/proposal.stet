@@ -27,12 +27,12 @@ pub spec fn keeps_clear(
 // Aims for the years that the foreman wants, and settles for fewer if no suitable forks allow that
 // many. Returns none if no cuts at suitable forks can even clear the wires for today.
 pub fn propose(wood: Tree, given: [Size], zones: [Zone], settings: Settings) -> Proposal? {
-  // Rule 3.
+  // Each proposed cut is at a suitable fork, once all the cuts are made.
   claim if result is some(plan) {
     every cut in plan.cuts { is_at_suitable_fork(wood, cut, given + plan.cuts) }
   }
 
-  // Rule 14.
+  // A given cut that was at a suitable fork still is, unless that fork is brought down.
   claim if result is some(plan) {
     every cut in given {
       not is_at_suitable_fork(wood, cut, given)
@@ -41,7 +41,7 @@ pub fn propose(wood: Tree, given: [Size], zones: [Zone], settings: Settings) -> 
     }
   }
 
-  // Rule 4.
+  // The wood that stands is outside every zone, with room for the years of growth.
   claim if result is some(plan) {
     every piece in 0..wood.pieces.size {
       every zone in zones {
@@ -108,7 +108,7 @@ pub fn propose(wood: Tree, given: [Size], zones: [Zone], settings: Settings) -> 
   none
 }
 
-// Rule 15: once a proposal's cuts are among the `kept` ones, another has nothing to add.
+// Once a proposal's cuts are among the `kept` ones, another has nothing to add.
 pub proof fn a_proposal_is_complete(
   wood: Tree,
   given: [Size],

@@ -40,7 +40,7 @@ pub fn narrowest_gap(wood: Tree, cuts: [Size], zones: [Zone]) -> Gap? {
 pub type Visit = not_needed | overdue | after(tenths_of_years: Size)
 
 pub fn next_visit(wood: Tree, cuts: [Size], zones: [Zone], yearly_growth: Growth) -> Visit {
-  // Rule 6: until the visit, no standing wood can grow into any zone.
+  // Until the visit, no standing wood can grow into any zone.
   claim every piece in 0..wood.pieces.size {
     every zone in zones {
       wood.falls(piece, cuts) or match result {

@@ -13,7 +13,7 @@ pub fn figures(job: Sketch) -> List<Text> {
 pub type Warning = too_many_leaves | inside_clearance
 
 pub fn warnings(job: Sketch) -> List<Warning> {
-  // Rule 5.
+  // The foreman is told just when the cuts take more than the allowed share of the leaves.
   claim result.has(:too_many_leaves)
     == (job.leaf_loss().lost * 100 > job.settings.allowed_percent * job.leaf_loss().total)
 
@@ -25,7 +25,7 @@ pub fn warnings(job: Sketch) -> List<Warning> {
   found
 }
 
-// Rule 10, for the figures and the warnings.
+// Adding or removing a cable never changes a figure or a warning.
 pub proof fn a_cable_changes_no_report(job: Sketch, plain: Sketch, at: Int) {
   require job.adds_a_cable_to(plain, at)
 

@@ -58,7 +58,7 @@ pub fn uneven_tree(branches: Branches) -> Tree {
   wood
 }
 
-// A plain version of rule 1, which walks down to the ground from a piece.
+// A plain version of whether a piece falls, which walks down from it to the ground.
 pub fn crosses_a_cut(wood: Tree, piece: Size, cuts: [Size]) -> Bool {
   var next: Size? = piece
   while next is some(below) {

@@ -59,7 +59,7 @@ pub spec fn show_all_wood(drawn: [Stroke], job: Sketch, planned: [Size]) -> Bool
 
 // The sketch's own cuts are shown as made, and the `planned` ones as still to come.
 pub fn Scene.new(job: Sketch, planned: [Size] = []) -> Scene {
-  // Rule 1, as it's drawn.
+  // All the wood is drawn, and just what grows beyond a cut is faded.
   claim show_all_wood(result.strokes, job, planned)
 
   zones = job.zones()
@@ -83,7 +83,7 @@ pub fn Scene.new(job: Sketch, planned: [Size] = []) -> Scene {
 
 // The tree as it stands today, with marks where the cuts will go and on the wood that they'll take.
 pub fn Scene.before(job: Sketch) -> Scene {
-  // Rule 19.
+  // All the wood is whole, and just what the cuts take is marked as coming off.
   claim every piece in 0..job.wood.pieces.size {
     any stroke in result.strokes {
       stroke.line == job.wood.line_of(piece)

@@ -87,7 +87,8 @@ pub spec fn Sketch.is_too_close(self, line: Segment, margin: Int) -> Bool {
 pub fn Sketch.zones(self) -> List<Zone> {
   claim result.is_empty() == every wire in @wires { wire.kind is :cable }
 
-  // Rule 9. The drawings, the warning, the proposal and the next visit all go by this list.
+  // Wood is too close exactly when it's inside some wire's own zone. The drawings, the warning, the
+  // proposal and the next visit all go by this list.
   claim every line: Segment {
     every margin: Size {
       (any zone in result { zone.reaches(line, margin) }) == @is_too_close(line, margin)
@@ -161,8 +162,8 @@ pub spec fn Sketch.reach(self, tenths: Int) -> Int {
 }
 
 pub fn Sketch.next_visit(self) -> Visit {
-  // Rule 6. The regrowth hasn't reached a zone by the visit, and a tenth of a year later it
-  // has, or is within an inch of it.
+  // The regrowth hasn't reached a zone by the visit, and a tenth of a year later it has, or is
+  // within an inch of it.
   claim match result {
     :not_needed => (every wire in @wires { wire.kind is :cable })
       or every piece in 0..@wood.pieces.size { @wood.falls(piece, @cuts) }
@@ -179,7 +180,7 @@ pub fn Sketch.next_visit(self) -> Visit {
   visit
 }
 
-// Rule 11: with the same cuts, larger clearances or more overhang never put the visit later.
+// With the same cuts, larger clearances or more overhang never put the visit later.
 pub proof fn larger_zones_never_delay_the_visit(before: Sketch, after: Sketch) {
   require after.wood == before.wood, after.cuts == before.cuts, after.wires == before.wires
   require after.settings.yearly_growth == before.settings.yearly_growth
@@ -216,7 +217,7 @@ pub spec fn Sketch.adds_a_cable_to(self, other: Sketch, at: Int) -> Bool {
     and other.settings == @settings
 }
 
-// Rule 10, for the proposed cuts.
+// Adding or removing a cable never changes a proposed cut.
 pub proof fn a_cable_changes_no_proposal(job: Sketch, plain: Sketch, at: Int) {
   require job.adds_a_cable_to(plain, at)
 
@@ -263,7 +264,7 @@ pub fn Sketch.needed_cuts(self) -> List<Size> {
   needed
 }
 
-// Rule 7, as far as the file's format goes.
+// A sketch reads back from its JSON unchanged.
 claim every job: Sketch { json.try_decode<Sketch>(json.encode(job)) == job }
 
 // That's also so for the stricter reader that opens the file.

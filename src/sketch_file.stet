@@ -59,7 +59,7 @@ fn SketchFile.write(edit self, path: Path, job: Sketch) {
 
 // Fails unless `contents` may replace what was found in the file.
 fn SketchFile.begin_write(edit self, found: [u8]?, contents: [u8]) {
-  // Rule 7: the file is changed only if it's missing, or holds what this editor read or wrote.
+  // The file is changed only if it's missing, or holds what this editor read or wrote.
   claim succeeds
     == (found is none or found == old @known or found == old @attempted or found == contents)
 

@@ -316,7 +316,7 @@ pub spec fn Tree.falls(self, piece: Int, cuts: [Size]) -> Bool {
 
 // Returns whether each piece falls.
 pub fn Tree.fallen(self, cuts: [Size]) -> List<Bool> {
-  // Rule 1: a cut removes exactly the wood that grows beyond it.
+  // A cut removes exactly the wood that grows beyond it.
   claim result.size == @pieces.size
   claim every piece in 0..@pieces.size { result[piece] == @falls(piece, cuts) }
 

@@ -16,7 +16,7 @@ pub data Wire { x: Across, y: Height, kind: Kind = :primary }
 
 pub fn Wire.place(self) -> Point { Point { x: @x, y: @y } }
 
-// Rule 9: whether any part of `line` is inside the wire's own zone, or within `margin` of it.
+// Whether any part of `line` is inside the wire's own zone, or within `margin` of it.
 pub spec fn Wire.is_too_close(self, line: Segment, margin: Int, settings: Settings) -> Bool {
   place = Point { x: @x, y: @y }
   match @kind {
