@@ -1,5 +1,6 @@
 import ./geometry { Point, at_feet }
-import ./samples { Branches, crosses_a_cut, forked_tree, grown_tree, plain_leaves, uneven_tree }
+import ./plain_model { crosses_a_cut, falling_pieces, plain_leaves }
+import ./samples { Branches, forked_tree, grown_tree, piece_numbers, uneven_tree }
 
 fn cuts_to_remove(wood: Tree, pieces: [Size], given: [Size] = []) -> List<Size>? {
   find(wood, given, List.filled_by(wood.size(), piece => pieces.has(piece)))
@@ -98,7 +99,7 @@ fn plain_carried(wood: Tree, limb: Size, cuts: [Size] = []) -> Int {
 }
 
 fn leaves_a_limb(wood: Tree, cut: Size, cuts: [Size]) -> Bool {
-  List.filled_by(wood.size(), piece => Size(piece)).any(other => {
+  piece_numbers(wood).any(other => {
     wood.pieces[other].parent == wood.pieces[cut].parent
       and not crosses_a_cut(wood, other, cuts)
       and 9 * plain_carried(wood, other, cuts) >= plain_carried(wood, cut)
@@ -108,9 +109,7 @@ fn leaves_a_limb(wood: Tree, cut: Size, cuts: [Size]) -> Bool {
 // Returns the pieces that fall, if the cuts that are added are allowed and all of `pieces` go.
 fn felled_if_allowed(wood: Tree, given: [Size], cuts: [Size], pieces: [Size]) -> List<Size>? {
   all_cuts = given + cuts
-  felled = List
-    .filled_by(wood.size(), piece => Size(piece))
-    .filter(piece => crosses_a_cut(wood, piece, all_cuts))
+  felled = falling_pieces(wood, all_cuts)
   if not pieces.all(piece => felled.has(piece)) { return none }
 
   still_judged = given.filter(cut => {

@@ -1,4 +1,5 @@
-import ./samples { Branch, Branches, crosses_a_cut, forked_tree, grown_tree, plain_leaves }
+import ./plain_model { crosses_a_cut, falling_pieces, plain_leaves }
+import ./samples { Branch, Branches, forked_tree, grown_tree }
 
 test "nested and repeated cuts count their leaves once" {
   expect LeafLoss.of(forked_tree(), [30]).percent() == 17
@@ -35,9 +36,7 @@ test "drawing more wood beyond a cut never lowers the share that it takes" (
   cuts = ([picks.0] + picks.1.first_items(2)).map(pick => Size(pick % wood.size()))
   before = LeafLoss.of(wood, cuts)
 
-  falling = List
-    .filled_by(wood.size(), piece => Size(piece))
-    .filter(piece => crosses_a_cut(wood, piece, cuts))
+  falling = falling_pieces(wood, cuts)
   parent = falling[added.from % falling.size]
   start = wood.pieces[parent].tip
   end = start.stepped(added.right, added.up)

@@ -1,6 +1,6 @@
 import ./geometry { Point, at_feet, foot }
 import ./regrowth { next_visit }
-import ./samples { Branches, Step, circles, forked_tree, grown_tree }
+import ./samples { Branches, Step, circles, forked_tree, grown_tree, piece_numbers }
 
 // The clearance is 10 ft, and the tree grows 2 ft a year.
 fn proposal_for(wire: Point, years_wanted: Years, given: [Size] = []) -> Proposal? {
@@ -56,7 +56,5 @@ test "a proposal lasts as long as it says, and leaves some leaves" (
 
   // Some twig is still whole.
   (has_fallen, child_counts) = (wood.fallen(plan.cuts), wood.child_counts())
-  expect List
-    .filled_by(wood.size(), piece => child_counts[piece] == 0 and not has_fallen[piece])
-    .has(true)
+  expect piece_numbers(wood).any(piece => child_counts[piece] == 0 and not has_fallen[piece])
 }

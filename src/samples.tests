@@ -1,6 +1,7 @@
-// Trees for the tests of several modules.
+// Trees and sketches for the tests of several modules.
 import ./geometry { Point, Upright, at_feet }
 import ./job_settings { Clearance }
+import ./sketch { Sketch }
 import ./tree { Tree }
 import ./zone { Zone }
 
@@ -58,24 +59,11 @@ pub fn uneven_tree(branches: Branches) -> Tree {
   wood
 }
 
-// A plain version of whether a piece falls, which walks down from it to the ground.
-pub fn crosses_a_cut(wood: Tree, piece: Size, cuts: [Size]) -> Bool {
-  var next: Size? = piece
-  while next is some(below) {
-    if cuts.has(below) { return true }
-    next = wood.pieces[below].parent
-  }
-
-  false
+// A sketch that has just this wood.
+pub fn sketch_of(wood: Tree) -> Sketch {
+  var job = Sketch.new()
+  for piece in wood.pieces { job.grow(piece.parent, piece.tip) }
+  job
 }
 
-// A plain version of the leaves on each piece. The crown's wood has a fork on its way to the
-// ground, unless there's no fork at all.
-pub fn plain_leaves(wood: Tree) -> List<Size> {
-  pieces = List.filled_by(wood.size(), piece => Size(piece))
-  forks = pieces.filter(fork => wood.pieces.count(child => child.parent == some(fork)) >= 2)
-  pieces.map(piece => {
-    is_past_a_fork = wood.pieces[piece].parent is some(below) and crosses_a_cut(wood, below, forks)
-    if is_past_a_fork or forks.is_empty() { wood.segment(piece).length_in_mils() } else { 0 }
-  })
-}
+pub fn piece_numbers(wood: Tree) -> List<Size> { List.filled_by(wood.size(), piece => Size(piece)) }

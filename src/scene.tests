@@ -1,11 +1,10 @@
 import json
 import ./geometry { at_feet, distance }
 import ./job_settings { Overhang }
-import ./samples { Branches, Step, forked_tree, grown_tree }
+import ./samples { Branches, Step, forked_tree, grown_tree, sketch_of }
 
 test "leaves are drawn only on the outer twigs, and a limb is as thick as all that it carries" {
-  var job = Sketch.new()
-  for piece in forked_tree().pieces { job.grow(piece.parent, piece.tip) }
+  job = sketch_of(forked_tree())
   drawn = Scene.new(job).strokes
   by_piece = List.filled_by(job.wood.size(), piece => {
     drawn.first_where(stroke => stroke.line == job.wood.segment(piece)) else panic("it's drawn")
@@ -58,8 +57,7 @@ test "the regrowth ends within a foot or so of a zone's edge, and never enters a
   wires: (Step, Step, Step),
   overhang: Overhang,
 ) {
-  var job = Sketch.new()
-  for piece in grown_tree(branches).pieces { job.grow(piece.parent, piece.tip) }
+  var job = sketch_of(grown_tree(branches))
   job.toggle_wire(at_feet(4 * wires.0, 8 + wires.1))
   job.toggle_wire(at_feet(2 * wires.2, 16))
   job.change_kind(1)

@@ -2,7 +2,8 @@ import json
 import ./example
 import ./geometry { at_feet }
 import ./job_settings { Overhang }
-import ./samples { Branches, Step, crosses_a_cut, cut_twice, grown_tree }
+import ./plain_model { crosses_a_cut }
+import ./samples { Branches, Step, cut_twice, grown_tree, piece_numbers, sketch_of }
 
 // Returns the before drawing, and the rest of the page from the after drawing on.
 fn halves(job: Sketch) -> (Text, Text) {
@@ -85,12 +86,7 @@ fn expect_hollow_wood_goes(job: Sketch) {
   for piece in 0..job.wood.size() {
     // Wood that's drawn along other wood can't be told from it.
     line = job.wood.segment(piece)
-    if List
-          .filled_by(job.wood.size(), other => job.wood.segment(other))
-          .count(other => other == line)
-        > 1 {
-      continue
-    }
+    if piece_numbers(job.wood).count(other => job.wood.segment(other) == line) > 1 { continue }
 
     (today, later) = (lines_along(before, job, piece), lines_along(after, job, piece))
     falls = crosses_a_cut(job.wood, piece, job.cuts)
@@ -110,8 +106,7 @@ test "whatever the cuts and the scale, just the wood that comes off is hollow" (
   wire: (Step, Step),
   is_zoomed_out: Bool,
 ) {
-  var job = Sketch.new()
-  for piece in grown_tree(branches.first_items(4)).pieces { job.grow(piece.parent, piece.tip) }
+  var job = sketch_of(grown_tree(branches.first_items(4)))
   for pick in picks.first_items(3) { job.toggle_cut(pick % job.wood.size()) }
   job.toggle_wire(at_feet(2 * wire.0, 8 + wire.1))
   if is_zoomed_out { job.toggle_wire(at_feet(200, 20)) }

@@ -1,5 +1,6 @@
 import ./geometry { at_feet }
-import ./samples { Branches, crosses_a_cut, forked_tree, grown_tree }
+import ./plain_model { standing_pieces }
+import ./samples { Branches, forked_tree, grown_tree }
 
 test "a nested cut isn't needed until the cut below it is taken back" {
   var job = Sketch { wood: forked_tree() }
@@ -28,9 +29,7 @@ test "erasing leaves the other wood and its cuts where they were" (
   var job = Sketch { wood, cuts }
   job.erase(first)
 
-  left = List
-    .filled_by(wood.size(), piece => Size(piece))
-    .filter(piece => not crosses_a_cut(wood, piece, [first]))
+  left = standing_pieces(wood, [first])
   expect List.filled_by(job.wood.size(), piece => job.wood.segment(piece))
     == left.map(piece => wood.segment(piece))
   expect job.cuts.map(cut => left[cut]) == cuts.filter(cut => left.has(cut))

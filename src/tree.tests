@@ -1,5 +1,5 @@
 import ./geometry { at_feet, foot, mils_per_inch }
-import ./samples { Branches, forked_tree, grown_tree }
+import ./samples { Branches, forked_tree, grown_tree, piece_numbers }
 
 const leafy_foot = foot * mils_per_inch
 
@@ -60,15 +60,15 @@ test "a bend isn't a fork" {
   expect wood.leaves() == List.filled(4, leafy_foot)
 }
 
-fn fallen_pieces(wood: Tree, cuts: [Size]) -> List<Int> {
+fn fallen_pieces(wood: Tree, cuts: [Size]) -> List<Size> {
   has_fallen = wood.fallen(cuts)
-  List.filled_by(wood.size(), piece => Int(piece)).filter(piece => has_fallen[piece])
+  piece_numbers(wood).filter(piece => has_fallen[piece])
 }
 
 test "a cut takes what's beyond it, and not the other limb of its fork" {
   expect fallen_pieces(forked_tree(), []).is_empty()
   expect fallen_pieces(forked_tree(), [30]) == [30, 31, 32, 33, 34]
   expect fallen_pieces(forked_tree(), [18, 38]) == [18, 19, 38, 39]
-  expect fallen_pieces(forked_tree(), [20]) == List.filled_by(20, piece => 20 + piece)
+  expect fallen_pieces(forked_tree(), [20]) == List.filled_by(20, piece => Size(20 + piece))
   expect fallen_pieces(forked_tree(), [0]).size == 40
 }

@@ -1,8 +1,9 @@
 // A Session runs the view with no terminal.
 import json
-import ./geometry { Point, Segment, at_feet }
+import ./geometry { Point, at_feet }
 import ./job_settings { Overhang, Settings }
-import ./samples { Branches, Step, crosses_a_cut, cut_twice, forked_tree, grown_tree, plain_leaves }
+import ./plain_model { crosses_a_cut, plain_findings, standing_pieces }
+import ./samples { Branches, Step, cut_twice, forked_tree, grown_tree, piece_numbers, sketch_of }
 import ./sheet
 import ./sketch { Sketch }
 import ./viewport { Spot }
@@ -137,8 +138,7 @@ test "wherever the cursor is on the tree, only the wood that stands is bright" (
   branches: Branches,
   picks: (u8, u8),
 ) {
-  var job = Sketch.new()
-  for piece in grown_tree(branches.first_items(4)).pieces { job.grow(piece.parent, piece.tip) }
+  var job = sketch_of(grown_tree(branches.first_items(4)))
   for pick in [picks.0, picks.1] { job.toggle_cut(pick % job.wood.size()) }
   standing = dotted_cells((edit frame) => picture.draw_scene(edit frame, Scene.after(job)))
 
@@ -823,16 +823,15 @@ table Action    | keys: Str {
 type Actions = List<Action> where it.size <= 10
 
 // What an undo goes back to. Unlike its number, a piece's name stays the same when wood is erased.
-data Earlier { names: List<Int>, erased: Int?, moves: Int }
+data Earlier { names: List<Size>, erased: Size?, moves: Int }
 
 test "only moving chooses another limb, and undoing a d in place chooses the one that's back" (
   branches: Branches,
   actions: Actions,
 ) {
-  var job = Sketch.new()
-  for piece in grown_tree(branches.first_items(4)).pieces { job.grow(piece.parent, piece.tip) }
+  var job = sketch_of(grown_tree(branches.first_items(4)))
   job.toggle_wire(at_feet(14, 8))
-  var app = App.new(job), names = List.filled_by(job.wood.size(), piece => Int(piece))
+  var app = App.new(job), names = piece_numbers(job.wood)
   var history = List<Earlier>(), moves = 0, next_name = names.size
 
   // Whatever was done is then all undone.
@@ -844,7 +843,7 @@ test "only moving chooses another limb, and undoing a d in place chooses the one
       history.push(Earlier { names, erased: if action is :erase { chosen } else { none }, moves })
     }
 
-    var expected: Int? = none
+    var expected: Size? = none
     match action {
       :undo => {
         expected = chosen
@@ -854,10 +853,7 @@ test "only moving chooses another limb, and undoing a d in place chooses the one
         }
       }
       :erase => if before.selected is some(first) {
-        names = List
-          .filled_by(names.size, piece => Size(piece))
-          .filter(piece => not crosses_a_cut(before.sketch.wood, piece, [first]))
-          .map(piece => names[piece])
+        names = standing_pieces(before.sketch.wood, [first]).map(piece => names[piece])
       }
       :branch => moves += 1
       :hop | :step_up | :step_right | :slide_in | :slide_out => if (app.cursor, app.selected)
@@ -878,8 +874,7 @@ test "only moving chooses another limb, and undoing a d in place chooses the one
 }
 
 test "wherever a cut is, stepping or sliding onto its X chooses it" (branches: Branches, pick: u8) {
-  var job = Sketch.new()
-  for piece in grown_tree(branches.first_items(6)).pieces { job.grow(piece.parent, piece.tip) }
+  var job = sketch_of(grown_tree(branches.first_items(6)))
   limbs = job.wood.limbs()
   cut = if each(true, false) and not limbs.is_empty() {
     limbs[pick % limbs.size]
@@ -971,59 +966,6 @@ test "a short screen still has the estimate and the warning" {
   expect screen.contains("Next visit: 2.0 years") and screen.contains("allowed 25%")
 }
 
-// What the foreman should be told, worked out from the notes one piece at a time.
-data Findings { cuts: Text, lost: Text, visit: Text, is_over_limit: Bool, is_inside: Bool }
-
-fn plain_gap(line: Segment, wire: Wire, settings: Settings) -> Int? {
-  match wire.kind {
-    :primary => {
-      // The circle is slid up an inch at a time, until it's above the wood or the overhang ends.
-      var y = wire.y, nearest = line.distance_to(Point { x: wire.x, y })
-      while y < max(line.from.y, line.to.y)
-          and (settings.overhang is :sky or y < wire.y + 60 * Int(settings.overhang)) {
-        y += 1
-        nearest = min(nearest, line.distance_to(Point { x: wire.x, y }))
-      }
-
-      nearest - settings.clearance
-    }
-    :secondary => line.distance_to(Point { x: wire.x, y: wire.y }) - settings.secondary_clearance
-    :cable => none
-  }
-}
-
-fn plain_findings(job: Sketch) -> Findings {
-  var cuts = 0, stubs = 0, lost = 0, total = 0, gaps = List<Int>()
-  for at, leaves in plain_leaves(job.wood) {
-    total += leaves
-    if not crosses_a_cut(job.wood, at, job.cuts) {
-      gaps.append(job.wires.filter_map(wire => plain_gap(job.wood.segment(at), wire, job.settings)))
-      continue
-    }
-
-    lost += leaves
-    parent = job.wood.pieces[at].parent
-    if parent is some(below) and crosses_a_cut(job.wood, below, job.cuts) { continue }
-    cuts += 1
-    if job.wood.pieces.count(piece => piece.parent == parent) == 1 { stubs += 1 }
-  }
-
-  var percent = 0, visit = "not needed"
-  while percent * total < 100 * lost { percent += 1 }
-  if gaps.min() is some(gap) {
-    tenths = 10 * gap / job.settings.yearly_growth
-    visit = if tenths <= 0 { "now" } else { "{(F64(tenths) / 10).to_fixed(1)} years" }
-  }
-
-  Findings {
-    cuts: if stubs == 0 { "Cuts: {cuts}" } else { "Cuts: {cuts} ({stubs} not at a fork)" },
-    lost: "Leaves lost: {percent}%",
-    visit: "Next visit: {visit}",
-    is_over_limit: 100 * lost > job.settings.allowed_percent * total,
-    is_inside: gaps.any(gap => gap < 0),
-  }
-}
-
 fn expect_told(shown: Str, job: Sketch) {
   found = plain_findings(job)
   expect shown.contains(found.cuts) and shown.contains(found.lost) and shown.contains(found.visit)
@@ -1060,8 +1002,7 @@ test "both screens and the sheet tell the truth after each edit, and undo retrac
   overhang: Overhang,
   edits: Edits,
 ) {
-  var job = Sketch.new()
-  for piece in grown_tree(branches.first_items(8)).pieces { job.grow(piece.parent, piece.tip) }
+  var job = sketch_of(grown_tree(branches.first_items(8)))
   job.toggle_wire(at_feet(2 * wire.0, 8 + wire.1))
   job.settings.clearance = 36
   job.settings.secondary_clearance = 30
@@ -1090,8 +1031,7 @@ test "whatever my cuts, S keeps them, and clears the zones or changes nothing" (
   wire: (Step, Step),
   picks: List<u8>,
 ) {
-  var job = Sketch.new()
-  for piece in grown_tree(branches.first_items(8)).pieces { job.grow(piece.parent, piece.tip) }
+  var job = sketch_of(grown_tree(branches.first_items(8)))
   for pick in picks.first_items(3) { job.toggle_cut(job.wood.size() - 1 - pick % job.wood.size()) }
   job.toggle_wire(at_feet(2 * wire.0, 8 + wire.1))
   job.settings.clearance = 36
