@@ -1,4 +1,3 @@
-// A Session runs the view with no terminal.
 import json
 import ./geometry { Point, at_feet }
 import ./job_settings { Overhang, Settings }
@@ -6,29 +5,9 @@ import ./plain_model { crosses_a_cut, plain_findings, standing_pieces }
 import ./samples { Branches, Step, cut_twice, forked_tree, grown_tree, piece_numbers, sketch_of }
 import ./sheet
 import ./sketch { Sketch }
+import ./typing { app_after, render, screen_after, tree_keys, type_keys }
 import ./viewport { Spot }
 import ./wire { Kind, Wire }
-
-// These keys draw `forked_tree`, and leave the cursor at its right end.
-const tree_keys = "KK\r\rKKfLL\r\rKfL\r"
-
-// Types the keys, and returns the text that's then on the screen.
-fn type_keys(edit app: App, keys: Str, size: (Int, Int) = (80, 24)) -> Text {
-  var session = ui.Session.new(size)
-  session.send_keys(keys, uses_alt: false)
-  session.render((edit provider) => with ui.View = edit provider { show(edit app) }).text()
-}
-
-fn app_after(keys: Str) -> App {
-  var app = App.new(Sketch.new())
-  _ = type_keys(edit app, keys)
-  app
-}
-
-fn screen_after(keys: Str) -> Text {
-  var app = App.new(Sketch.new())
-  type_keys(edit app, keys)
-}
 
 test "arrows and letters move a foot, and five with Shift" {
   expect screen_after("\x1b[A\x1b[A\x1b[D").contains("1 ft left, 2 ft up")
@@ -86,44 +65,41 @@ test "a cut that a file lists twice is one cut, and x takes it back" {
 
 test "a cut fades the wood beyond it" {
   var app = app_after("{tree_keys}\t\txJJ"), session = ui.Session.new((80, 24))
-  frame = session.render((edit provider) => with ui.View = edit provider { show(edit app) })
+  frame = render(edit session, edit app)
   expect app.sketch.cuts == [20]
 
   // Right of the cut, there's only the wood that fell.
   column = frame.text().lines().filter_map(line => line.char_list().find('X'))[0]
-  var faded = 0
-  for runs in frame.runs()[..21] {
-    var at = 0
-    for run in runs {
-      for char in run.text.chars {
-        if at > column + 1 and char is '⠁'..='⣿' {
-          expect run.style.dim
-          faded += 1
-        }
-
-        at += 1
-      }
-    }
-  }
-
-  expect faded >= 10
+  fallen =
+    cells_of(frame).filter(cell => cell.has_dots() and cell.column > column + 1 and cell.row < 21)
+  expect fallen.size >= 10 and fallen.all(cell => cell.style.dim)
 }
 
-// Returns the style of each cell of the drawing that has dots in it, by its column and row.
-fn dotted_cells(draw: fn(edit tui.Frame)) -> Map<(Int, Int), Style> {
-  var frame = tui.Frame.new((52, 22)), cells = Map<(Int, Int), Style>()
-  draw(edit frame)
+data Cell { column: Int, row: Int, char: Char, style: Style }
+
+fn Cell.has_dots(self) -> Bool { @char is '⠁'..='⣿' }
+
+fn cells_of(frame: tui.Frame) -> List<Cell> {
+  var cells = List<Cell>()
   for row, runs in frame.runs() {
     var column = 0
     for run in runs {
       for char in run.text.chars {
-        if char is '⠁'..='⣿' { cells[(column, row)] = run.style }
+        cells.push(Cell { column, row, char, style: run.style })
         column += 1
       }
     }
   }
 
   cells
+}
+
+// Returns the style of each cell of the drawing that has dots in it, by its column and row.
+fn dotted_cells(draw: fn(edit tui.Frame)) -> Map<(Int, Int), Style> {
+  var frame = tui.Frame.new((52, 22))
+  draw(edit frame)
+  dotted = cells_of(frame).filter(cell => cell.has_dots())
+  Map.of(dotted, cell => ((cell.column, cell.row), cell.style))
 }
 
 test "a cut fades the wood at once, while the cursor is still on it" {
@@ -374,15 +350,10 @@ test "a cable doesn't hide a primary in before or after" {
 
 // Returns the wires' symbols in a drawing, by column and row.
 fn wire_cells(draw: fn(edit tui.Frame)) -> Map<(Int, Int), Char> {
-  var frame = tui.Frame.new((26, 11)), cells = Map<(Int, Int), Char>()
+  var frame = tui.Frame.new((26, 11))
   draw(edit frame)
-  for row, line in frame.text().lines() {
-    for column, char in line.char_list() {
-      if char is 'O' | 'o' | '=' { cells[(column, row)] = char }
-    }
-  }
-
-  cells
+  wires = cells_of(frame).filter(cell => cell.char is 'O' | 'o' | '=')
+  Map.of(wires, cell => ((cell.column, cell.row), cell.char))
 }
 
 test "however wires crowd, each cell shows the most dangerous of those in it" (
@@ -633,16 +604,20 @@ test "the leaf warning goes by my cuts and the added ones together" {
   expect not screen_after("e\t\txS").contains("Wood is inside")
 }
 
-// A 50 ft stem with a limb from (0, 20) to (20, 20), a primary at (25, 20) and a cut at (12, 20).
-const stub_keys = "KKKKKKKKKK\rJJJJJJ\rLLLL\rLwHHhhhx"
+// A 50 ft stem with a limb from (0, 20) to (20, 20), and the cursor on a primary at (25, 20).
+const one_limb_keys = "KKKKKKKKKK\rJJJJJJ\rLLLL\rLw"
+
+// These go on to cut the limb at (12, 20), or to move to its fork.
+const mid_limb_cut_keys = one_limb_keys + "HHhhhx"
+const fork_keys = one_limb_keys + "HHHHH"
 
 test "if my cut does the job, S adds nothing, though it isn't at a fork" {
-  screen = screen_after("{stub_keys}S")
+  screen = screen_after("{mid_limb_cut_keys}S")
   expect ["No more cuts are needed.", "Cuts: 1 (1 not at a fork)", "16%", "1.5 years"].all(
     text => screen.contains(text)
   )
 
-  var app = App.new(app_after(stub_keys).sketch)
+  var app = App.new(app_after(mid_limb_cut_keys).sketch)
   expect type_keys(edit app, "Su").contains("nothing to undo") and not app.has_changed
 }
 
@@ -651,7 +626,7 @@ test "if an added cut brings down mine, mine stays marked and isn't counted" {
     (1, "Added 1 cut at a fork."),
     (9, "No suitable forks give 10 years, so the tree will need an earlier visit."),
   )
-  keys = "{stub_keys}{"Y".repeat(presses)}S"
+  keys = "{mid_limb_cut_keys}{"Y".repeat(presses)}S"
   screen = screen_after(keys)
   expect [notice, "Cuts: 1", "40%", "7.5 years", "allowed 25%"].all(text => screen.contains(text))
   expect not screen.contains("not at a fork")
@@ -665,7 +640,7 @@ test "if S can propose nothing, it changes nothing, and says what s says" {
     ("LLllltt", "Cables need no clearance, so no cuts are proposed."),
     ("LLlllttSw", "Place a wire first, with w."),
   )
-  keys = "{stub_keys}S{more_keys}"
+  keys = "{mid_limb_cut_keys}S{more_keys}"
   expect screen_after("{keys}S").contains(notice)
   expect screen_after("{keys}S") == screen_after("{keys}s")
   expect app_after("{keys}S").sketch == app_after(keys).sketch
@@ -673,12 +648,8 @@ test "if S can propose nothing, it changes nothing, and says what s says" {
 }
 
 test "S says that it settled for fewer years, even if it added nothing" {
-  expect screen_after("{stub_keys}YYYYYYYYYSS").contains("No suitable forks give 10 years")
+  expect screen_after("{mid_limb_cut_keys}YYYYYYYYYSS").contains("No suitable forks give 10 years")
 }
-
-// A 50 ft stem with a limb from (0, 20) to (20, 20), a primary at (25, 20) and the cursor at the
-// fork.
-const fork_keys = "KKKKKKKKKK\rJJJJJJ\rLLLL\rLwHHHHH"
 
 test "S takes a limb only if my cut has left enough of the stem beside it" {
   (up, lost) = each(("k", "Leaves lost: 58%"), ("kk", "Leaves lost: 56%"))
@@ -781,7 +752,7 @@ test "a key that the help doesn't list does nothing" {
   var pressed = copy app, session = ui.Session.new((20, 6))
   for key in keys.filter(key => not is_listed(key, mods)) {
     session.send_event(:key(key, mods))
-    _ = session.render((edit provider) => with ui.View = edit provider { show(edit pressed) })
+    _ = render(edit session, edit pressed)
     expect (key, pressed.sketch == app.sketch) == (key, true)
     expect (pressed.cursor, pressed.selected, pressed.page) == (app.cursor, app.selected, app.page)
   }
@@ -792,11 +763,11 @@ test "any keys leave a tree with a selection, and can all be undone" (
   has_example: Bool,
 ) {
   var app = app_after(if has_example { "e" } else { "" }), session = ui.Session.new((60, 16))
-  _ = session.render((edit provider) => with ui.View = edit provider { show(edit app) })
+  _ = render(edit session, edit app)
   for choice in choices.first_items(60) {
     events = session.active_events()
     session.send_event(events[choice % events.size])
-    _ = session.render((edit provider) => with ui.View = edit provider { show(edit app) })
+    _ = render(edit session, edit app)
     size = app.sketch.wood.size()
     expect if app.selected is some(piece) { piece < size } else { size == 0 }
   }

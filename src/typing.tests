@@ -1,0 +1,32 @@
+// Types keys into the program with no terminal, for the tests that go through the screen.
+import extra/term_ui as ui
+import extra/tui { Frame }
+import ./app { App }
+import ./sketch { Sketch }
+import ./view
+
+// These keys draw `forked_tree`, and leave the cursor at its right end.
+pub const tree_keys = "KK\r\rKKfLL\r\rKfL\r"
+
+// Handles the keys that were sent to the session, and returns what's then on the screen.
+pub fn render(edit session: ui.Session, edit app: App) -> Frame {
+  session.render((edit provider) => with ui.View = edit provider { view.show(edit app) })
+}
+
+// Types the keys, and returns the text that's then on the screen.
+pub fn type_keys(edit app: App, keys: Str, size: (Int, Int) = (80, 24)) -> Text {
+  var session = ui.Session.new(size)
+  session.send_keys(keys, uses_alt: false)
+  render(edit session, edit app).text()
+}
+
+pub fn app_after(keys: Str) -> App {
+  var app = App.new(Sketch.new())
+  _ = type_keys(edit app, keys)
+  app
+}
+
+pub fn screen_after(keys: Str) -> Text {
+  var app = App.new(Sketch.new())
+  type_keys(edit app, keys)
+}
