@@ -8,6 +8,9 @@ import ./view
 // These keys draw `forked_tree`, and leave the cursor at its right end.
 pub const tree_keys = "KK\r\rKKfLL\r\rKfL\r"
 
+// A 30 ft stem, with a secondary at (7, 15) and a primary at (-12, 25).
+pub const two_wire_keys = "KKKKKK\rLllJJJwtHHHhhhhKKw"
+
 // Handles the keys that were sent to the session, and returns what's then on the screen.
 pub fn render(edit session: ui.Session, edit app: App) -> Frame {
   session.render((edit provider) => with ui.View = edit provider { view.show(edit app) })
