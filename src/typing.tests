@@ -2,6 +2,7 @@
 import extra/term_ui as ui
 import extra/tui { Frame }
 import ./app { App }
+import ./geometry { at_feet }
 import ./sketch { Sketch }
 import ./view
 
@@ -32,4 +33,13 @@ pub fn app_after(keys: Str) -> App {
 pub fn screen_after(keys: Str) -> Text {
   var app = App.new(Sketch.new())
   type_keys(edit app, keys)
+}
+
+// Checks where the cuts are, in feet, and the figures and the warning that go with them.
+pub fn expect_proposal(keys: Str, places: [(Int, Int)], percent: Int, years: Str) {
+  (job, screen) = (app_after(keys).sketch, screen_after(keys))
+  expect job.cuts.map(cut => job.wood.base(cut)) == places.map(((x, y)) => at_feet(x, y))
+  expect screen.contains("Cuts: {places.size}") and screen.contains("Leaves lost: {percent}%")
+  expect screen.contains("Next visit: {years} years")
+  expect screen.contains("allowed 25%") == (percent > 25)
 }
