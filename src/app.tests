@@ -17,6 +17,12 @@ test "a branch can start from the middle of another" {
   expect wood.base(10) == at_feet(0, 5) and wood.pieces.last()?.tip == at_feet(5, 10)
 }
 
+test "f ends a trunk, and starts no branch" {
+  (job, screen) = (app_after("KKfLx").sketch, screen_after("KKfLx"))
+  expect job.wood.size() == 10 and job.cuts.map(cut => job.wood.base(cut)) == [at_feet(0, 9)]
+  expect screen.contains("Cuts: 1 (1 not at a fork)") and screen.contains("Leaves lost: 10%")
+}
+
 test "a branch needs a length, and Esc drops it" {
   expect screen_after("\r").contains("Move to where the branch ends first.")
   expect not screen_after("\rk").contains("Move to where")

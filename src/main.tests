@@ -5,8 +5,10 @@ import tasks
 import unix { FakeTerminal }
 import extra/tui
 import ./example
+import ./geometry { at_feet }
 import ./samples { cut_twice }
 import ./sketch { Sketch }
+import ./wire { Wire }
 
 with Env = FakeEnv { vars: Map(), arguments: ["oak.json"] },
   Fs, Disk, FileInfo, FileControl = FakeDisk.new(),
@@ -370,6 +372,36 @@ test "p writes the sheet, named after the sketch" {
   Stdin.after(1s, "espq")
   expect main() == 0
   expect Fs.files["oak-sheet.svg"] == sheet.svg(saved_sketch(), "oak")
+}
+
+test "with only a wire, p asks for a tree, stays in the editor and writes no sheet" {
+  run_as_written()
+  Stdin.after(1s, "wep")
+  Stdin.after(3s, "q")
+  expect run_with_meddling(() => {
+    expect screen().contains("Draw a tree first.") and screen().contains("Enter draw")
+  }) == 0
+
+  job = saved_sketch()
+  expect job.wood.size() == 0 and job.wires == [Wire { x: 0, y: 0, kind: :primary }]
+  expect Fs.files.keys() == ["oak.json"]
+}
+
+test "p writes the same sheet with a branch begun, or from the help" {
+  run_as_written()
+  Stdin.after(1s, each("epq", "e\rLLpq", "e?pq"))
+  expect main() == 0
+  expect Fs.files["oak-sheet.svg"] == sheet.svg(example.street_tree(), "oak")
+}
+
+test "Esc after p goes back to the branch that was being drawn" {
+  run_as_written()
+  Stdin.after(500ms, "e\rLLp")
+  Stdin.after(1s, "\x1b")
+  Stdin.after(3s, "\rq")
+  expect run_with_meddling(() => { expect screen().contains("Enter ends it") }) == 0
+
+  expect saved_sketch().wood.pieces.last()?.tip == at_feet(10, 1)
 }
 
 test "it says so if the sheet can't be written" {

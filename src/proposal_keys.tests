@@ -23,6 +23,22 @@ test "the example is cut in three places, for one year or for two" {
   expect_proposal(each("eYs", "esYs"), [(0, 24), (5, 16), (6, 10)], 28, "2.0")
 }
 
+test "the years wanted stop at 99 and at 0, and s settles for those that the forks give" {
+  keys = "e" + "Y".repeat(120)
+  expect screen_after(keys).contains("Should last 99 years")
+  expect_proposal("{keys}s", [(0, 8), (0, 8)], 73, "8.0")
+  expect screen_after("{keys}s")
+    .contains("No suitable forks give 99 years, so the tree will need an earlier visit.")
+  expect screen_after("eyy").contains("Should last 0 years")
+}
+
+test "X takes back all the proposed cuts, and one u brings them back" {
+  expect ["Cuts: 0", "Leaves lost: 0%", "Next visit: now", "Wood is inside"].all(
+    text => screen_after("esX").contains(text)
+  )
+  expect_proposal("esXu", [(4, 28), (8, 20), (11, 12)], 13, "1.2")
+}
+
 test "it says so if the proposed cuts take more than the allowed share" {
   screen = screen_after("{tree_keys}Lws")
   expect screen.contains("Leaves lost: 67%") and screen.contains("allowed 25%")

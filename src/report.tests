@@ -31,6 +31,16 @@ test "trial cuts that take too many leaves bring a warning" {
   expect screen_after("{keys}a").contains("allowed 24%")
 }
 
+test "a felled tree needs no visit, and brings the leaf warning until the limit is 100%" {
+  expect ["Cuts: 1 (1 not at a fork)", "lost: 100%", "Next visit: not needed", "allowed 25%"].all(
+    text => screen_after("ex").contains(text)
+  )
+  expect screen_after("ex" + "A".repeat(74)).contains("allowed 99%")
+
+  screen = screen_after("ex" + "A".repeat(80))
+  expect screen.contains("Leaf limit  100%") and not screen.contains("allowed")
+}
+
 test "a slanting twig's leaves count in full toward the limit" {
   // The twigs are 21 ft straight up and 7.07 ft on a slant, so the second has 25.2% of the leaves.
   screen = screen_after("KK\r\rKKKKkfKL\r\x1b[Zx")

@@ -1,5 +1,5 @@
 // The layout of the pages, and which keys do anything.
-import ./job_settings { Overhang, Settings }
+import ./job_settings { Settings }
 import ./typing { app_after, render, screen_after, tree_keys, type_keys }
 
 test "a screen of any size can be drawn" (columns: u8, rows: u8) {
