@@ -1,4 +1,5 @@
 // The state of the editor, and what the foreman can do to it. It knows nothing about the screen.
+import ./cursor { Cursor }
 import ./example
 import ./geometry { Point, distance, origin }
 import ./job_settings { Setting, Years }
@@ -12,9 +13,7 @@ data Earlier { sketch: Frozen<Sketch>, erased: Size? }
 
 pub type App {
   pub readonly sketch: Sketch,
-  pub readonly cursor: Point = origin,
-  // The piece of wood that the cursor points to. It's none only if there's no tree.
-  pub readonly selected: Size? = none,
+  pub readonly cursor: Cursor,
   // The piece at whose tip a branch has been started.
   anchor: Size? = none,
   earlier: List<Earlier> = [],
@@ -33,24 +32,21 @@ pub type App {
 pub fn App.new(take sketch: Sketch) -> App {
   claim not result.has_changed
 
-  App { selected: sketch.piece_at(origin), sketch }
+  App { cursor: Cursor.at_point(sketch, origin), sketch }
 }
 
-pub fn App.move_cursor(edit self, right: Int, up: Int) {
-  point = @cursor.stepped(right, up)
-  @move_to(point, @sketch.piece_at(point))
-}
+pub fn App.step(edit self, right: Int, up: Int) { @move(@cursor.stepped(@sketch, right, up)) }
+
+pub fn App.slide_inward(edit self) { @move(@cursor.slid_inward(@sketch)) }
+
+pub fn App.slide_outward(edit self) { @move(@cursor.slid_outward(@sketch)) }
+
+pub fn App.hop(edit self, is_backward: Bool) { @move(@cursor.hopped(@sketch, is_backward)) }
 
 // Every key that only moves goes through here. An edit may shift the cursor, but that's no move.
-fn App.move_to(edit self, point: Point, piece: Size?) {
-  if point != @cursor or piece != @selected { @changes_since_move = 0 }
-  @cursor = point
-  @selected = piece
-}
-
-fn App.point_at(edit self, point: Point) {
-  @cursor = point
-  @selected = @sketch.piece_at(point)
+fn App.move(edit self, to: Cursor) {
+  if to != @cursor { @changes_since_move = 0 }
+  @cursor = to
 }
 
 // Every edit of the sketch goes through here, so that it can be undone.
@@ -72,11 +68,17 @@ pub fn App.undo(edit self) {
   if not has_moved { @changes_since_move -= 1 }
 
   if before.erased is some(limb) {
-    if not has_moved { return @select(limb) }
-    @selected = @selected.map(piece => @sketch.wood.left_after_erasing(limb)[piece])
+    if not has_moved {
+      @cursor = Cursor.on_piece(@sketch.wood, limb)
+      return
+    }
+
+    @cursor.chosen = @cursor.chosen.map(piece => @sketch.wood.left_after_erasing(limb)[piece])
   }
 
-  if not (@selected is some(piece) and piece < @sketch.wood.size()) { @point_at(@cursor) }
+  if not (@cursor.chosen is some(piece) and piece < @sketch.wood.size()) {
+    @cursor = Cursor.at_point(@sketch, @cursor.point)
+  }
 }
 
 // Returns where the branch that's being drawn begins. Until there's a trunk, that's the ground.
@@ -85,28 +87,30 @@ pub fn App.branch_start(self) -> Point? {
   @sketch.wood.pieces[try @anchor].tip
 }
 
-// Starts a branch at the nearer end of the selected piece, but not on the ground. That piece stays
-// selected, in case the branch is canceled.
+// Starts a branch at the nearer end of the chosen piece, but not on the ground. That piece stays
+// chosen, in case the branch is canceled.
 pub fn App.start_branch(edit self) {
-  selected = @selected else return
-  piece = @sketch.wood.pieces[selected]
-  is_base_nearer = distance(@sketch.wood.base(selected), @cursor) < distance(piece.tip, @cursor)
-  anchor = if is_base_nearer { piece.parent else selected } else { selected }
+  chosen = @cursor.chosen else return
+  (piece, point) = (@sketch.wood.pieces[chosen], @cursor.point)
+  is_base_nearer = distance(@sketch.wood.base(chosen), point) < distance(piece.tip, point)
+  anchor = if is_base_nearer { piece.parent else chosen } else { chosen }
   @anchor = anchor
-  @cursor = @sketch.wood.pieces[anchor].tip
+  @cursor.point = @sketch.wood.pieces[anchor].tip
 }
 
 // Ends the branch at the cursor. With `forks`, another one is started from the same joint.
 pub fn App.end_branch(edit self, forks: Bool) {
   start = @branch_start() else return
-  if start == @cursor { return @notice.add("Move to where the branch ends first.") }
+  if start == @cursor.point { return @notice.add("Move to where the branch ends first.") }
 
-  (anchor, end) = (@anchor, @cursor)
+  (anchor, end) = (@anchor, @cursor.point)
   @change((edit draft) => draft.grow(anchor, end))
-  if forks and anchor is not none { return @point_at(start) }
-
-  @anchor = none
-  @selected = @sketch.wood.size() - 1
+  if forks and anchor is not none {
+    @cursor = Cursor.at_point(@sketch, start)
+  } else {
+    @anchor = none
+    @cursor.chosen = @sketch.wood.size() - 1
+  }
 }
 
 // This does nothing once there's a tree, or wires, that it would replace.
@@ -116,7 +120,7 @@ pub fn App.load_example(edit self) {
   var job = example.street_tree()
   job.settings = @sketch.settings
   @change((edit draft) => draft = copy job)
-  @point_at(@cursor)
+  @cursor = Cursor.at_point(@sketch, @cursor.point)
 }
 
 pub fn App.cancel_branch(edit self) { @anchor = none }
@@ -131,50 +135,17 @@ pub fn App.erase(edit self) {
     @notice == old @notice
   }
 
-  selected = @selected else return
-  base = @sketch.wood.base(selected)
-  @change((edit draft) => draft.erase(selected), erased: selected)
-  @point_at(base)
+  chosen = @cursor.chosen else return
+  base = @sketch.wood.base(chosen)
+  @change((edit draft) => draft.erase(chosen), erased: chosen)
+  @cursor = Cursor.at_point(@sketch, base)
   if @sketch.wood.size() == 0 { @notice = whole_tree_is_gone }
 }
 
-fn App.select(edit self, piece: Size) {
-  @selected = piece
-  @cursor = @sketch.wood.base(piece)
-}
-
-pub fn App.slide_inward(edit self) {
-  selected = @selected else return
-  @slide_to(@sketch.wood.pieces[selected].parent else selected)
-}
-
-pub fn App.slide_outward(edit self) {
-  selected = @selected else return
-  @slide_to(@sketch.wood.first_child(selected) else selected)
-}
-
-fn App.slide_to(edit self, piece: Size) {
-  joint = @sketch.wood.base(piece)
-  if piece == @selected and joint == @cursor { return }
-  @move_to(joint, @sketch.cut_beside(piece) else piece)
-}
-
-// Goes around the limbs at every fork and the cuts between them. A fork's limbs come together.
-pub fn App.hop(edit self, is_backward: Bool) {
-  selected = @selected else return
-  wood = @sketch.wood
-  var stops = wood.limbs() + @sketch.cuts + [selected]
-  stops.sort_by(piece => (wood.pieces[piece].parent else 0, piece))
-  stops.dedup()
-  here = stops.find(selected) else panic("the selected piece was added to the stops")
-  next = stops[(here + if is_backward { -1 } else { 1 }).floor_mod(stops.size)]
-  @move_to(wood.base(next), next)
-}
-
 pub fn App.toggle_cut(edit self) {
-  selected = @selected else return
-  @change((edit draft) => draft.toggle_cut(selected))
-  @select(selected)
+  chosen = @cursor.chosen else return
+  @change((edit draft) => draft.toggle_cut(chosen))
+  @cursor = Cursor.on_piece(@sketch.wood, chosen)
 }
 
 pub fn App.clear_cuts(edit self) { @change((edit draft) => draft.clear_cuts()) }
@@ -268,12 +239,12 @@ pub fn a_second_proposal_adds_nothing(app: App, keeps_cuts: Bool) -> Bool {
 }
 
 pub fn App.toggle_wire(edit self) {
-  point = @cursor
+  point = @cursor.point
   @change((edit draft) => draft.toggle_wire(point))
 }
 
 pub fn App.change_kind(edit self) {
-  at = @sketch.wire_at(@cursor) else return @notice.add("Move to a wire first.")
+  at = @sketch.wire_at(@cursor.point) else return @notice.add("Move to a wire first.")
   @change((edit draft) => draft.change_kind(at))
 }
 

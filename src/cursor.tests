@@ -4,7 +4,6 @@ import ./app { App }
 import ./geometry { at_feet, nearest_foot }
 import ./plain_model { standing_pieces }
 import ./samples { Branches, grown_tree, piece_numbers, sketch_of }
-import ./sketch { Sketch }
 import ./typing { app_after, render, screen_after, tree_keys, type_keys }
 
 test "arrows and letters move a foot, and five with Shift" {
@@ -13,12 +12,12 @@ test "arrows and letters move a foot, and five with Shift" {
 }
 
 test "Tab visits the limbs of each fork and the cuts, and brackets slide along the wood" {
-  expect [1, 2, 3, 4, 5].map(tabs => app_after(tree_keys + "\t".repeat(tabs)).selected)
+  expect [1, 2, 3, 4, 5].map(tabs => app_after(tree_keys + "\t".repeat(tabs)).cursor.chosen)
     == [10, 20, 30, 35, 10]
-  expect app_after("{tree_keys}\x1b[Z").selected == 35
-  expect app_after("{tree_keys}\t]]]x\t\x1b[Z").selected == 13
-  expect app_after("{tree_keys}\t\t[[").selected == 8
-  expect app_after("{tree_keys}]").selected == 39
+  expect app_after("{tree_keys}\x1b[Z").cursor.chosen == 35
+  expect app_after("{tree_keys}\t]]]x\t\x1b[Z").cursor.chosen == 13
+  expect app_after("{tree_keys}\t\t[[").cursor.chosen == 8
+  expect app_after("{tree_keys}]").cursor.chosen == 39
 }
 
 test "moving onto an X chooses the limb that's cut there" {
@@ -31,8 +30,8 @@ test "moving onto an X chooses the limb that's cut there" {
 
 test "sliding onto an X chooses the limb that's cut there, and Tab still reaches the other" {
   keys = "{tree_keys}\t\tx{each("kj", "[]", "kk[[")}"
-  expect app_after(keys).selected == 20 and app_after("{keys}\x1b[Z").selected == 10
-  expect app_after("{keys}\t\t\t").selected == 10
+  expect app_after(keys).cursor.chosen == 20 and app_after("{keys}\x1b[Z").cursor.chosen == 10
+  expect app_after("{keys}\t\t\t").cursor.chosen == 10
 }
 
 test "wherever a cut is, stepping or sliding onto its X chooses it" (branches: Branches, pick: u8) {
@@ -49,8 +48,8 @@ test "wherever a cut is, stepping or sliding onto its X chooses it" (branches: B
 
   // The joints of slanting wood are between the whole feet that the cursor steps to.
   var app = App.new(job)
-  app.move_cursor(nearest_foot(joint.x), nearest_foot(joint.y))
-  expect app.selected == cut
+  app.step(nearest_foot(joint.x), nearest_foot(joint.y))
+  expect app.cursor.chosen == cut
 
   // This slides both ways from the start of each limb.
   for _ in limbs {
@@ -58,9 +57,9 @@ test "wherever a cut is, stepping or sliding onto its X chooses it" (branches: B
     for is_inward in [true, false] {
       var sliding = copy app
       for _ in 0..9 {
-        from = sliding.selected
+        from = sliding.cursor.chosen
         if is_inward { sliding.slide_inward() } else { sliding.slide_outward() }
-        to = sliding.selected else panic("there's a tree")
+        to = sliding.cursor.chosen else panic("there's a tree")
         if from != to and job.wood.pieces[to].parent == job.wood.pieces[cut].parent {
           expect to == cut
         }
@@ -81,13 +80,13 @@ test "undoing a d chooses the limb that comes back, unless the cursor has moved"
   expect app_after("e\t\t\t{each("dud", "dCuud", "dduud")}").sketch == app_after("e\t\t\td").sketch
 
   // With 10 to 19 rubbed out, piece 30 is number 20 for a while.
-  expect app_after("{tree_keys}\td\t").selected == 20
-  expect app_after("{tree_keys}\td\tu").selected == 30
+  expect app_after("{tree_keys}\td\t").cursor.chosen == 20
+  expect app_after("{tree_keys}\td\tu").cursor.chosen == 30
 }
 
 test "once the whole tree is rubbed out, Enter draws a trunk that Esc doesn't cancel" {
   app = app_after("K\rJdl\r\x1b")
-  expect app.sketch.wood.size() == 1 and app.selected == 0
+  expect app.sketch.wood.size() == 1 and app.cursor.chosen == 0
 }
 
 test "any keys leave a tree with a selection, and can all be undone" (
@@ -101,7 +100,7 @@ test "any keys leave a tree with a selection, and can all be undone" (
     session.send_event(events[choice % events.size])
     _ = render(edit session, edit app)
     size = app.sketch.wood.size()
-    expect if app.selected is some(piece) { piece < size } else { size == 0 }
+    expect if app.cursor.chosen is some(piece) { piece < size } else { size == 0 }
   }
 
   for _ in 0..=choices.size { app.undo() }
@@ -140,7 +139,7 @@ test "only moving chooses another limb, and undoing a d in place chooses the one
   // Whatever was done is then all undone.
   for action in [Action.hop, :hop] + actions + List.filled(actions.size, Action.undo) {
     before = copy app
-    chosen = before.selected.map(piece => names[piece])
+    chosen = before.cursor.chosen.map(piece => names[piece])
     _ = type_keys(edit app, action.keys, (20, 6))
     if action is not :undo and app.sketch != before.sketch {
       history.push(Earlier { names, erased: if action is :erase { chosen } else { none }, moves })
@@ -155,12 +154,11 @@ test "only moving chooses another limb, and undoing a d in place chooses the one
           if earlier.moves == moves { expected = earlier.erased else chosen }
         }
       }
-      :erase => if before.selected is some(first) {
+      :erase => if before.cursor.chosen is some(first) {
         names = standing_pieces(before.sketch.wood, [first]).map(piece => names[piece])
       }
       :branch => moves += 1
-      :hop | :step_up | :step_right | :slide_in | :slide_out => if (app.cursor, app.selected)
-          != (before.cursor, before.selected) {
+      :hop | :step_up | :step_right | :slide_in | :slide_out => if app.cursor != before.cursor {
         moves += 1
       }
       :cut | :drop_a_branch | :suggest_more | :adjust => expected = chosen
@@ -172,6 +170,6 @@ test "only moving chooses another limb, and undoing a d in place chooses the one
       next_name += 1
     }
 
-    if expected is some(name) and names.has(name) { expect app.selected == names.find(name) }
+    if expected is some(name) and names.has(name) { expect app.cursor.chosen == names.find(name) }
   }
 }

@@ -25,6 +25,10 @@ pub fn Point.stepped(self, right: Int, up: Int) -> Point {
 
 pub fn nearest_foot(inches: Int) -> Int { (inches + foot / 2).floor_div(foot) }
 
+pub fn round_to_the_same_foot(a: Point, b: Point) -> Bool {
+  nearest_foot(a.x) == nearest_foot(b.x) and nearest_foot(a.y) == nearest_foot(b.y)
+}
+
 fn squared_distance(a: Point, b: Point) -> Size { (a.x - b.x).pow(2) + (a.y - b.y).pow(2) }
 
 // Distances are rounded down, so one is under a whole number of inches just when the true one is.

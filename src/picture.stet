@@ -43,12 +43,12 @@ pub fn draw_scene(edit frame: Frame, shown: Scene) {
 // Draws the sketch with the cursor, and with the branch or the wood that the next key will affect.
 pub fn draw_editor(edit frame: Frame, editor: App) {
   var shown = Scene.new(editor.sketch)
-  shown.extent.include(editor.cursor, foot)
+  shown.extent.include(editor.cursor.point, foot)
   view = fit(shown, frame) else return
   var canvas = dots_of(shown, view, frame), marks = marks_of(shown, view)
   draw_pen(edit canvas, editor, view)
 
-  cell = cell_at(view.spot(editor.cursor))
+  cell = cell_at(view.spot(editor.cursor.point))
   char = marks.last_where(mark => mark.cell == cell)?.char else '+'
   marks.push(Mark { cell, char, style: Style { ..pen_style, reverse: true } })
   paint(edit frame, canvas, marks, view)
@@ -74,11 +74,11 @@ fn paint(edit frame: Frame, canvas: Canvas, marks: [Mark], view: Viewport) {
 
 fn draw_pen(edit canvas: Canvas, editor: App, view: Viewport) {
   if editor.branch_start() is some(start) {
-    return canvas.line(view.spot(start), view.spot(editor.cursor), pen_style)
+    return canvas.line(view.spot(start), view.spot(editor.cursor.point), pen_style)
   }
 
   has_fallen = editor.sketch.wood.fallen(editor.sketch.cuts)
-  var next = editor.selected
+  var next = editor.cursor.chosen
   for _ in 0..lit_pieces {
     piece = next else return
     line = editor.sketch.wood.segment(piece)

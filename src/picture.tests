@@ -131,8 +131,8 @@ test "however wires crowd, each cell shows the most dangerous of those in it" (
 ) {
   var app = app_after("KK\r")
   for (right, up, kind) in wires.first_items(8) {
-    app.move_cursor(10 + right / 2 - app.cursor.x / 12, 15 + up / 2 - app.cursor.y / 12)
-    if app.sketch.wire_at(app.cursor) is not none { continue }
+    app.step(10 + right / 2 - app.cursor.point.x / 12, 15 + up / 2 - app.cursor.point.y / 12)
+    if app.sketch.wire_at(app.cursor.point) is not none { continue }
     app.toggle_wire()
     for _ in 0..Int(kind) { app.change_kind() }
   }

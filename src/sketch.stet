@@ -52,19 +52,6 @@ pub fn Sketch.erase(edit self, first: Size) {
   @cuts = @cuts.filter_map(cut => numbers[cut])
 }
 
-// Returns the piece that a cursor at `point` chooses, which is a cut one if it's on a cut's joint.
-// The cursor steps by whole feet, so it's on a joint if both round to the same foot.
-pub fn Sketch.piece_at(self, point: Point) -> Size? {
-  cuts_here = @cuts.filter(cut => @wood.base(cut).stepped(0, 0) == point.stepped(0, 0))
-  cuts_here.min_by(cut => (distance(@wood.base(cut), point), cut)) else @wood.nearest_piece(point)
-}
-
-// Returns a cut at the joint where a piece begins: its own if it has one, or else another limb's.
-pub fn Sketch.cut_beside(self, piece: Size) -> Size? {
-  if @cuts.has(piece) { return piece }
-  @cuts.filter(cut => @wood.pieces[cut].parent == @wood.pieces[piece].parent).min()
-}
-
 pub fn Sketch.wire_at(self, point: Point) -> Size? {
   @wires.find_where(wire => distance(wire.place(), point) < foot)
 }

@@ -55,7 +55,7 @@ fn editor_page(edit app: App) {
     sidebar(app.sketch)
   })
 
-  status_line(app, "{position(app.cursor)}. {hint(app)}")
+  status_line(app, "{position(app.cursor.point)}. {hint(app)}")
   ui.label(
     "? help  Enter draw  w wire  Tab fork  x cut  s suggest  v view  p print  q quit",
     style: key_style,
@@ -123,10 +123,10 @@ fn drawing_keys(edit app: App) {
 
 fn movement_keys(edit app: App) {
   for way in Direction.all {
-    if ui.is_pressed(way.arrow) or is_typed(way.letter) { app.move_cursor(way.dx, way.dy) }
+    if ui.is_pressed(way.arrow) or is_typed(way.letter) { app.step(way.dx, way.dy) }
 
     if ui.is_pressed(way.arrow, mods: :shift) or is_typed(way.capital) {
-      app.move_cursor(way.dx * long_step_feet, way.dy * long_step_feet)
+      app.step(way.dx * long_step_feet, way.dy * long_step_feet)
     }
   }
 }
@@ -171,7 +171,7 @@ fn hint(app: App) -> Text {
     return "Move up and press Enter for a trunk, or e for an example."
   }
 
-  if app.sketch.wire_at(app.cursor) is some(at) {
+  if app.sketch.wire_at(app.cursor.point) is some(at) {
     kind = app.sketch.wires[at].kind.title
     if app.sketch.wood.size() > 0 and app.branch_start() is not none {
       return "{kind}. Enter ends the branch, f forks, Esc cancels."
@@ -183,9 +183,9 @@ fn hint(app: App) -> Text {
   if app.sketch.wood.size() == 0 { return "Move to the top of the trunk, and press Enter." }
   if app.branch_start() is not none { return "Enter ends it, f ends it and forks, Esc cancels." }
 
-  selected = app.selected else panic("a tree always has a selected piece")
-  if app.sketch.cuts.has(selected) { return "x takes this cut back." }
-  "{LeafLoss.of(app.sketch.wood, [selected]).percent()}% of the leaves grow beyond here."
+  chosen = app.cursor.chosen else panic("a tree always has a chosen piece")
+  if app.sketch.cuts.has(chosen) { return "x takes this cut back." }
+  "{LeafLoss.of(app.sketch.wood, [chosen]).percent()}% of the leaves grow beyond here."
 }
 
 fn position(point: Point) -> Text {

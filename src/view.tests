@@ -72,7 +72,7 @@ test "a key that the help doesn't list does nothing" {
     session.send_event(:key(key, mods))
     _ = render(edit session, edit pressed)
     expect (key, pressed.sketch == app.sketch) == (key, true)
-    expect (pressed.cursor, pressed.selected, pressed.page) == (app.cursor, app.selected, app.page)
+    expect (pressed.cursor, pressed.page) == (app.cursor, app.page)
   }
 }
 
