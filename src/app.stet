@@ -8,8 +8,11 @@ import ./sketch { Sketch }
 
 pub type Page = editor | comparison | help
 
-// The sketch before a change, and the piece that the change rubbed out, if it did.
-data Earlier { sketch: Frozen<Sketch>, erased: Size? }
+// What an undo goes back to: the sketch before a change, and how many moves had been made by then.
+data Earlier { sketch: Frozen<Sketch>, move_count: Size, erasure: Erasure? = none }
+
+// The limb that a change rubbed out, and the number that each other piece was given.
+data Erasure { limb: Size, new_numbers: List<Size?> }
 
 pub type App {
   pub readonly sketch: Sketch,
@@ -17,8 +20,8 @@ pub type App {
   // The piece at whose tip a branch has been started.
   anchor: Size? = none,
   earlier: List<Earlier> = [],
-  // How many of those changes were made since the foreman last moved the cursor.
-  changes_since_move: Size = 0,
+  // How many times the foreman has moved the cursor.
+  move_count: Size = 0,
   // Whether the sketch has been changed since it was opened, even if that was undone.
   pub readonly has_changed: Bool = false,
   pub page: Page = :editor,
@@ -45,18 +48,17 @@ pub fn App.hop(edit self, is_backward: Bool) { @move(@cursor.hopped(@sketch, is_
 
 // Every key that only moves goes through here. An edit may shift the cursor, but that's no move.
 fn App.move(edit self, to: Cursor) {
-  if to != @cursor { @changes_since_move = 0 }
+  if to != @cursor { @move_count += 1 }
   @cursor = to
 }
 
 // Every edit of the sketch goes through here, so that it can be undone.
-fn App.change(edit self, apply: fn(edit Sketch), erased: Size? = none) {
+fn App.change(edit self, apply: fn(edit Sketch)) {
   before = Frozen.of(@sketch)
   apply(edit @sketch)
   if @sketch == before.value { return }
 
-  @earlier.push(Earlier { sketch: before, erased })
-  @changes_since_move += 1
+  @earlier.push(Earlier { sketch: before, move_count: @move_count })
   @has_changed = true
 }
 
@@ -64,21 +66,21 @@ pub fn App.undo(edit self) {
   before = @earlier.pop() else return @notice.add("There's nothing to undo.")
   @sketch = before.sketch.value
   @anchor = none
-  has_moved = @changes_since_move == 0
-  if not has_moved { @changes_since_move -= 1 }
 
-  if before.erased is some(limb) {
-    if not has_moved {
-      @cursor = Cursor.on_piece(@sketch.wood, limb)
-      return
-    }
-
-    @cursor.chosen = @cursor.chosen.map(piece => @sketch.wood.left_after_erasing(limb)[piece])
-  }
-
-  if not (@cursor.chosen is some(piece) and piece < @sketch.wood.size()) {
+  has_moved = @move_count != before.move_count
+  if before.erasure is some(erasure) and not has_moved {
+    @cursor = Cursor.on_piece(@sketch.wood, erasure.limb)
+  } else if @cursor.chosen is some(chosen) and before.number_of(chosen) is some(piece) {
+    @cursor.chosen = piece
+  } else {
     @cursor = Cursor.at_point(@sketch, @cursor.point)
   }
+}
+
+// Returns the number that a piece had before the change, or none if the change drew it.
+fn Earlier.number_of(self, piece: Size) -> Size? {
+  if @erasure is some(erasure) { return erasure.new_numbers.find(some(piece)) }
+  if piece < @sketch.wood.size() { piece } else { none }
 }
 
 // Returns where the branch that's being drawn begins. Until there's a trunk, that's the ground.
@@ -137,7 +139,9 @@ pub fn App.erase(edit self) {
 
   chosen = @cursor.chosen else return
   base = @sketch.wood.base(chosen)
-  @change((edit draft) => draft.erase(chosen), erased: chosen)
+  var new_numbers = List<Size?>()
+  @change((edit draft) => new_numbers = draft.erase(chosen))
+  @earlier[@earlier.size - 1].erasure = Erasure { limb: chosen, new_numbers }
   @cursor = Cursor.at_point(@sketch, base)
   if @sketch.wood.size() == 0 { @notice = whole_tree_is_gone }
 }

@@ -32,7 +32,8 @@ pub fn Sketch.grow(edit self, parent: Size?, to: Point) {
   @wood.grow(parent, to)
 }
 
-pub fn Sketch.erase(edit self, first: Size) {
+// Returns the new number of each piece that's left.
+pub fn Sketch.erase(edit self, first: Size) -> List<Size?> {
   claim @wood.remains_of(old @wood, first)
   claim @wires == old @wires and @settings == old @settings
 
@@ -50,6 +51,7 @@ pub fn Sketch.erase(edit self, first: Size) {
 
   numbers = @wood.erase(first)
   @cuts = @cuts.filter_map(cut => numbers[cut])
+  numbers
 }
 
 pub fn Sketch.wire_at(self, point: Point) -> Size? {

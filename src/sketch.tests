@@ -27,7 +27,7 @@ test "erasing leaves the other wood and its cuts where they were" (
   cuts = picks.map(each_pick => Size(each_pick % wood.size()))
   first = pick % wood.size()
   var job = Sketch { wood, cuts }
-  job.erase(first)
+  _ = job.erase(first)
 
   left = standing_pieces(wood, [first])
   expect List.filled_by(job.wood.size(), piece => job.wood.segment(piece))

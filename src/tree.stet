@@ -135,12 +135,6 @@ pub fn Tree.erase(edit self, first: Size) -> List<Size?> {
   numbers
 }
 
-// Returns the pieces that `erase` would leave, so a piece's place in the list is its new number.
-pub fn Tree.left_after_erasing(self, first: Size) -> List<Size> {
-  is_erased = @fallen([first])
-  List.filled_by(@size(), piece => Size(piece)).filter(piece => not is_erased[piece])
-}
-
 // At a joint this picks the piece that begins there, which is the one that a cut there would sever.
 pub fn Tree.nearest_piece(self, point: Point) -> Size? {
   List
