@@ -1,5 +1,5 @@
 // Places in the side view. Lengths are in whole inches, and the trunk stands at (0, 0).
-part proofs/geometry, proofs/upright
+part theorems/geometry, proofs/geometry, proofs/upright
 
 pub const foot = 12
 pub const mils_per_inch = 1000
@@ -145,21 +145,6 @@ pub spec fn Upright.has(self, point: Point) -> Bool {
   point.x == @base.x
     and point.y >= @base.y
     and if @height is some(height) { point.y <= @base.y + height }
-}
-
-// What's near an upright is just what a circle covers as it slides from the base to the top.
-pub proof fn a_circle_slides_up(upright: Upright, line: Segment, inches: Int) {
-  claim upright.comes_within(inches, line)
-    == any center: Point { upright.has(center) and line.comes_within(inches, center) }
-
-  one_place_decides(upright, line, inches)
-  prove every center: Point {
-    if upright.has(center) and line.comes_within(inches, center) {
-      upright.comes_within(inches, line)
-    }
-  } by {
-    near_a_place_on_it(upright, center, line, inches)
-  }
 }
 
 // Returns the distance between the nearest parts of the upright and `line`, rounded down.

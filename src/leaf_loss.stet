@@ -1,5 +1,5 @@
 // How many of a tree's leaves a set of cuts takes.
-part proofs/leaf_loss
+part theorems/leaf_loss, proofs/leaf_loss
 
 import ./geometry { Point }
 import ./tree { Tree }
@@ -32,50 +32,12 @@ pub fn LeafLoss.of(wood: Tree, cuts: [Size]) -> LeafLoss {
   LeafLoss { lost, total: leaves.sum() }
 }
 
-// A second cut on wood that's already falling takes no more leaves.
-pub proof fn nested_cut_adds_nothing(wood: Tree, cuts: [Size], nested: Size) {
-  require wood.falls(nested, cuts)
-
-  claim leaves_beyond(wood, cuts + [nested]) == leaves_beyond(wood, cuts)
-
-  prove every piece in 0..wood.pieces.size {
-    wood.falls(piece, cuts + [nested]) == wood.falls(piece, cuts)
-  } by {
-    tree.falls_with(wood, piece, nested, cuts)
-  }
-}
-
-// Drawing a branch on wood that falls never lowers the share of leaves that the cuts take.
-pub proof fn more_wood_never_lowers_the_share(
-  earlier: Tree,
-  later: Tree,
-  parent: Size,
-  to: Point,
-  cuts: [Size],
-) {
-  require earlier.falls(parent, cuts) and later.has_grown_from(earlier, parent, to)
-  require to != earlier.joint(parent)
-
-  claim all_leaves(later) > 0
-  claim leaves_beyond(later, cuts) * all_leaves(earlier)
-    >= leaves_beyond(earlier, cuts) * all_leaves(later)
-
-  growth_and_the_leaves(earlier, later, parent, to, cuts)
-}
-
 // This rounds up, so a loss that's over a limit never reads as if it were at the limit.
 pub fn LeafLoss.percent(self) -> Percent {
   claim result * @total >= @lost * 100
   claim result == 0 or (result - 1) * @total < @lost * 100
 
   if @total == 0 { 0 } else { (@lost * 100).ceil_div(@total) }
-}
-
-// Rounding never turns a larger share into a smaller figure.
-pub proof fn percent_keeps_the_order(less: LeafLoss, more: LeafLoss) {
-  require more.total > 0 and more.lost * less.total >= less.lost * more.total
-
-  claim more.percent() >= less.percent()
 }
 
 pub fn LeafLoss.exceeds(self, allowed: Percent) -> Bool {

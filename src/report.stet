@@ -1,4 +1,6 @@
 // Puts the result of a sketch's cuts into words.
+part theorems/report
+
 import ./regrowth { Visit }
 import ./sketch { Sketch }
 
@@ -23,15 +25,6 @@ pub fn warnings(job: Sketch) -> List<Warning> {
   if job.leaf_loss().exceeds(job.settings.allowed_percent) { found.push(:too_many_leaves) }
   if job.next_visit() is :overdue { found.push(:inside_clearance) }
   found
-}
-
-// Adding or removing a cable never changes a figure or a warning.
-pub proof fn a_cable_changes_no_report(job: Sketch, plain: Sketch, at: Int) {
-  require job.adds_a_cable_to(plain, at)
-
-  claim figures(job) == figures(plain) and warnings(job) == warnings(plain)
-
-  sketch.a_cable_changes_no_proposal(job, plain, at)
 }
 
 pub fn Warning.sentence(self, job: Sketch) -> Text {

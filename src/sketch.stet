@@ -1,5 +1,5 @@
 // All that the foreman has drawn and chosen for one job.
-part proofs/sketch
+part theorems/sketch, proofs/sketch
 
 import json { Json }
 import ./geometry { Point, Segment, distance, foot }
@@ -20,6 +20,14 @@ pub type Sketch {
   claim every cut in @cuts { cut < @wood.pieces.size }
 
 pub Sketch is Json { is_saved = true }
+
+// A sketch reads back from its JSON unchanged.
+claim every job: Sketch { json.try_decode<Sketch>(json.encode(job)) == job }
+
+// That's also so for the stricter reader that opens the file.
+claim every job: Sketch {
+  (json.decode_saved<Sketch>(json.encode(job)) == job) catch _ { false }
+}
 
 pub fn Sketch.new() -> Sketch { Sketch { wood: Tree.new() } }
 
@@ -100,6 +108,42 @@ pub fn Sketch.toggle_cut(edit self, piece: Size) {
 
 pub fn Sketch.clear_cuts(edit self) { @cuts.clear() }
 
+// Returns the cuts that a crew would have to make, which leaves out those on wood that falls
+// anyway.
+pub fn Sketch.needed_cuts(self) -> List<Size> {
+  claim every piece: Size {
+    result.has(piece) == (@cuts.has(piece) and not @wood.falls(@wood.parent_of(piece), @cuts))
+  }
+
+  // Each is given once, though a file that was written by hand may list it twice.
+  claim every at in 1..result.size { result[at - 1] < result[at] }
+
+  // A crew that makes just these brings down the same wood as the sketch shows.
+  claim every piece in 0..@wood.pieces.size {
+    @wood.falls(piece, result) == @wood.falls(piece, @cuts)
+  } by {
+    tree.lowest_cuts_suffice(@wood, piece, @cuts, result)
+  }
+
+  has_fallen = @wood.fallen(@cuts)
+  var needed = List<Size>()
+  for at, piece in @wood.pieces {
+    invariant every cut in needed {
+      cut < at and @cuts.has(cut) and not @wood.falls(@wood.parent_of(cut), @cuts)
+    }
+
+    invariant every cut in @cuts {
+      cut >= at or @wood.falls(@wood.parent_of(cut), @cuts) or needed.has(cut)
+    }
+
+    if has_fallen[at] and not (piece.parent is some(parent) and has_fallen[parent]) {
+      needed.push(at)
+    }
+  }
+
+  needed
+}
+
 // The cuts that a proposal starts from.
 pub fn Sketch.given_cuts(self, keeps_cuts: Bool) -> List<Size> {
   if keeps_cuts { @cuts } else { [] }
@@ -167,96 +211,4 @@ pub fn Sketch.next_visit(self) -> Visit {
   }
 
   visit
-}
-
-// With the same cuts, larger clearances or more overhang never put the visit later.
-pub proof fn larger_zones_never_delay_the_visit(before: Sketch, after: Sketch) {
-  require after.wood == before.wood, after.cuts == before.cuts, after.wires == before.wires
-  require after.settings.yearly_growth == before.settings.yearly_growth
-  require after.settings.has_zones_as_large_as(before.settings)
-
-  claim match before.next_visit() {
-    :not_needed => after.next_visit() is :not_needed
-    :overdue => after.next_visit() is :overdue
-    :after(tenths) =>
-      after.next_visit() is :overdue or (after.next_visit() is :after(sooner) and sooner <= tenths)
-  }
-
-  if before.next_visit() is :overdue {
-    still_stands_within(before, after, 0, 0)
-    if after.next_visit() is :after(sooner) {
-      still_stands_within(before, after, 0, after.reach(sooner))
-    }
-  }
-
-  if before.next_visit() is :after(tenths)
-      and after.next_visit() is :after(sooner)
-      and sooner > tenths {
-    still_stands_within(before, after, before.reach(tenths + 1), after.reach(sooner))
-  }
-}
-
-// The two sketches are the same, except that the first has a cable somewhere among its wires.
-pub spec fn Sketch.adds_a_cable_to(self, other: Sketch, at: Int) -> Bool {
-  0 <= at < @wires.size
-    and @wires[at].kind is :cable
-    and other.wires == @wires[..at] + @wires[at + 1..]
-    and other.wood == @wood
-    and other.cuts == @cuts
-    and other.settings == @settings
-}
-
-// Adding or removing a cable never changes a proposed cut.
-pub proof fn a_cable_changes_no_proposal(job: Sketch, plain: Sketch, at: Int) {
-  require job.adds_a_cable_to(plain, at)
-
-  claim job.zones() == plain.zones()
-  claim every keeps_cuts: Bool {
-    proposal.propose(job.wood, job.given_cuts(keeps_cuts), job.zones(), job.settings)
-      == proposal.propose(plain.wood, plain.given_cuts(keeps_cuts), plain.zones(), plain.settings)
-  }
-}
-
-// Returns the cuts that a crew would have to make, which leaves out those on wood that falls
-// anyway.
-pub fn Sketch.needed_cuts(self) -> List<Size> {
-  claim every piece: Size {
-    result.has(piece) == (@cuts.has(piece) and not @wood.falls(@wood.parent_of(piece), @cuts))
-  }
-
-  // Each is given once, though a file that was written by hand may list it twice.
-  claim every at in 1..result.size { result[at - 1] < result[at] }
-
-  // A crew that makes just these brings down the same wood as the sketch shows.
-  claim every piece in 0..@wood.pieces.size {
-    @wood.falls(piece, result) == @wood.falls(piece, @cuts)
-  } by {
-    tree.lowest_cuts_suffice(@wood, piece, @cuts, result)
-  }
-
-  has_fallen = @wood.fallen(@cuts)
-  var needed = List<Size>()
-  for at, piece in @wood.pieces {
-    invariant every cut in needed {
-      cut < at and @cuts.has(cut) and not @wood.falls(@wood.parent_of(cut), @cuts)
-    }
-
-    invariant every cut in @cuts {
-      cut >= at or @wood.falls(@wood.parent_of(cut), @cuts) or needed.has(cut)
-    }
-
-    if has_fallen[at] and not (piece.parent is some(parent) and has_fallen[parent]) {
-      needed.push(at)
-    }
-  }
-
-  needed
-}
-
-// A sketch reads back from its JSON unchanged.
-claim every job: Sketch { json.try_decode<Sketch>(json.encode(job)) == job }
-
-// That's also so for the stricter reader that opens the file.
-claim every job: Sketch {
-  (json.decode_saved<Sketch>(json.encode(job)) == job) catch _ { false }
 }

@@ -326,14 +326,3 @@ pub fn Tree.fallen(self, cuts: [Size]) -> List<Bool> {
 
   has_fallen
 }
-
-// What's beyond a falling piece falls too.
-pub proof fn falls_with(wood: Tree, piece: Int, lower: Int, cuts: [Size]) {
-  decreases max(piece, 0)
-
-  claim if wood.is_beyond(piece, lower) and wood.falls(lower, cuts) { wood.falls(piece, cuts) }
-
-  if 0 <= piece < wood.pieces.size and wood.pieces[piece].parent is some(parent) {
-    falls_with(wood, parent, lower, cuts)
-  }
-}

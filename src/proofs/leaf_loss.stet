@@ -1,4 +1,4 @@
-// The steps behind the claim in leaf_loss.stet about drawing more wood.
+// The steps behind the theorem about drawing more wood.
 part of leaf_loss
 
 // The earlier wood is beyond what it was, and the new branch is beyond its joint.

@@ -1,6 +1,17 @@
 // The inductions behind the claims in tree.stet.
 part of tree
 
+// What's beyond a falling piece falls too.
+pub proof fn falls_with(wood: Tree, piece: Int, lower: Int, cuts: [Size]) {
+  decreases max(piece, 0)
+
+  claim if wood.is_beyond(piece, lower) and wood.falls(lower, cuts) { wood.falls(piece, cuts) }
+
+  if 0 <= piece < wood.pieces.size and wood.pieces[piece].parent is some(parent) {
+    falls_with(wood, parent, lower, cuts)
+  }
+}
+
 proof fn fork_beyond_parent(wood: Tree, piece: Int) {
   claim if wood.has_fork_beyond(piece) and wood.parent_of(piece) >= 0 {
     wood.has_fork_beyond(wood.parent_of(piece))
