@@ -2,6 +2,7 @@
 // They're added to the `given` cuts, which may be at any joint.
 part proofs/fork_cuts
 
+import ./leaves
 import ./tree { Tree }
 
 // The cut is where its limb leaves a fork, and another limb of that fork is left growing
@@ -13,7 +14,7 @@ pub spec fn is_at_suitable_fork(wood: Tree, cut: Int, cuts: [Size]) -> Bool {
       other != cut
         and wood.pieces[other].parent == wood.pieces[cut].parent
         and not wood.falls(other, cuts)
-        and 9 * wood.leaves_left(other, cuts) >= wood.leaves_from(cut)
+        and 9 * leaves.left_on_limb(wood, other, cuts) >= leaves.on_limb(wood, cut)
     }
 }
 
@@ -147,7 +148,7 @@ spec fn loses_too_much(wood: Tree, given: [Size], doomed: [Bool], piece: Int) ->
       and every kept in 0..doomed.size {
         wood.parent_of(kept) != piece
           or not is_kept(wood, given, doomed, kept)
-          or 9 * spared(wood, given, doomed, kept, kept + 1) < wood.leaves_from(lost)
+          or 9 * spared(wood, given, doomed, kept, kept + 1) < leaves.on_limb(wood, lost)
       }
   }
 }
@@ -166,7 +167,7 @@ spec fn is_kept(wood: Tree, given: [Size], doomed: [Bool], limb: Int) -> Bool {
 spec fn spared(wood: Tree, given: [Size], doomed: [Bool], piece: Int, from: Int) -> Int {
   decreases max(doomed.size - from, 0)
 
-  if from >= doomed.size { return wood.leaves_on(piece) }
+  if from >= doomed.size { return leaves.on_piece(wood, piece) }
   spared(wood, given, doomed, piece, from + 1)
     + if wood.parent_of(from) == piece and is_kept(wood, given, doomed, from) {
       spared(wood, given, doomed, from, from + 1)
@@ -175,29 +176,29 @@ spec fn spared(wood: Tree, given: [Size], doomed: [Bool], piece: Int, from: Int)
     }
 }
 
-// Of a piece's limbs from `from` on that `counts`, `largest` is the most `leaves`.
+// Of a piece's limbs from `from` on that `counts`, `largest` is the greatest `amount`.
 spec fn is_largest(
   wood: Tree,
   piece: Int,
   from: Int,
   counts: fn(Int) -> Bool,
-  leaves: fn(Int) -> Int,
+  amount: fn(Int) -> Int,
   largest: Size?,
 ) -> Bool {
   (every limb in max(from, 0)..wood.pieces.size {
     if wood.parent_of(limb) == piece and counts(limb) {
-      largest is some(most) and leaves(limb) <= most
+      largest is some(most) and amount(limb) <= most
     }
   })
     and if largest is some(most) {
       any limb in max(from, 0)..wood.pieces.size {
-        wood.parent_of(limb) == piece and counts(limb) and leaves(limb) == most
+        wood.parent_of(limb) == piece and counts(limb) and amount(limb) == most
       }
     }
 }
 
 // A limb that's a third as thick as another carries a ninth of the leaves.
-fn is_big_enough(kept: Size?, lost: Size) -> Bool { kept is some(leaves) and 9 * leaves >= lost }
+fn is_big_enough(kept: Size?, lost: Size) -> Bool { kept is some(left) and 9 * left >= lost }
 
 // Returns whether each piece is severed by one of the cuts, at a suitable fork.
 fn suitable_cuts(wood: Tree, cuts: [Size]) -> List<Bool> {
@@ -206,7 +207,8 @@ fn suitable_cuts(wood: Tree, cuts: [Size]) -> List<Bool> {
     result[piece] == (wood.falls(piece, cuts) and is_at_suitable_fork(wood, piece, cuts))
   }
 
-  (drawn, left, has_fallen) = (wood.leaves_carried(), wood.leaves_carried(cuts), wood.fallen(cuts))
+  (drawn, left, has_fallen) =
+    (leaves.on_each_limb(wood), leaves.left_on_each_limb(wood, cuts), wood.fallen(cuts))
   var largest_kept = List<Size?>.filled(wood.size(), none)
   for at, piece in reverse wood.pieces {
     invariant every lower in 0..largest_kept.size {
@@ -215,7 +217,7 @@ fn suitable_cuts(wood: Tree, cuts: [Size]) -> List<Bool> {
         lower,
         at,
         limb => not wood.falls(limb, cuts),
-        limb => wood.leaves_left(limb, cuts),
+        limb => leaves.left_on_limb(wood, limb, cuts),
         largest_kept[lower],
       )
     }
@@ -237,9 +239,9 @@ fn doomed_pieces(wood: Tree, given: [Size], unwanted: [Bool]) -> List<Bool> {
 
   claim is_doomed_list(wood, given, unwanted, result, 0)
 
-  (drawn, has_fallen) = (wood.leaves_carried(), wood.fallen(given))
+  (drawn, has_fallen) = (leaves.on_each_limb(wood), wood.fallen(given))
   is_suitable = suitable_cuts(wood, given)
-  var doomed = List.filled(wood.size(), false), left = wood.leaves()
+  var doomed = List.filled(wood.size(), false), left = leaves.on_each_piece(wood)
 
   // For each piece, the most leaves that a limb which goes was drawn with, and the most that are
   // left on one which stays.
@@ -252,7 +254,7 @@ fn doomed_pieces(wood: Tree, given: [Size], unwanted: [Bool]) -> List<Bool> {
         lower,
         at,
         limb => is_lost(wood, given, doomed, limb),
-        limb => wood.leaves_from(limb),
+        limb => leaves.on_limb(wood, limb),
         largest_lost[lower],
       )
     }

@@ -1,35 +1,26 @@
-// How many of a tree's leaves a set of cuts takes.
+// The share of a tree's leaves that a set of cuts takes, and whether that's allowed.
 part theorems/leaf_loss, proofs/leaf_loss
 
 import ./geometry { Point }
+import ./leaves
 import ./tree { Tree }
 
 pub type Percent = Int where 0 <= it <= 100
 
 pub data LeafLoss { lost: Size, total: Size } where lost <= total
 
-// Each piece's leaves are counted once if it falls, however many cuts it's beyond.
-pub spec fn leaves_beyond(wood: Tree, cuts: [Size]) -> Int {
-  range_list(0, wood.pieces.size)
-    .sum(piece => if wood.falls(piece, cuts) { wood.leaves_on(piece) } else { 0 })
-}
-
-pub spec fn all_leaves(wood: Tree) -> Int {
-  range_list(0, wood.pieces.size).sum(piece => wood.leaves_on(piece))
-}
-
 pub fn LeafLoss.of(wood: Tree, cuts: [Size]) -> LeafLoss {
   // No leaf is counted twice.
-  claim result.lost == leaves_beyond(wood, cuts)
-  claim result.total == all_leaves(wood)
+  claim result.lost == leaves.lost_from_tree(wood, cuts)
+  claim result.total == leaves.on_tree(wood)
 
-  (leaves, has_fallen) = (wood.leaves(), wood.fallen(cuts))
+  (counts, has_fallen) = (leaves.on_each_piece(wood), wood.fallen(cuts))
   var lost: Size = 0
-  for piece, count in leaves {
+  for piece, count in counts {
     if has_fallen[piece] { lost += count }
   }
 
-  LeafLoss { lost, total: leaves.sum() }
+  LeafLoss { lost, total: counts.sum() }
 }
 
 // This rounds up, so a loss that's over a limit never reads as if it were at the limit.

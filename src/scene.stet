@@ -1,5 +1,6 @@
 // What a drawing of a sketch has in it, whether it's for the terminal or for paper.
 import ./geometry { Point, Segment, foot, mils_per_inch }
+import ./leaves
 import ./regrowth
 import ./sketch { Sketch }
 import ./viewport { Extent, Spot, Viewport }
@@ -126,7 +127,7 @@ pub fn Scene.after(job: Sketch) -> Scene {
 fn strokes(job: Sketch, planned: [Size]) -> List<Stroke> {
   claim show_all_wood(result, job, planned)
 
-  (is_bare, carried, zones) = (job.wood.bare_pieces(), job.wood.leaves_carried(), job.zones())
+  (is_bare, carried, zones) = (job.wood.bare_pieces(), leaves.on_each_limb(job.wood), job.zones())
   comes_off = job.wood.fallen(planned)
   var drawn = List<Stroke>()
   for piece, has_fallen in job.wood.fallen(job.cuts) {

@@ -5,6 +5,7 @@ import json { Json }
 import ./geometry { Point, Segment, distance, foot }
 import ./job_settings { Settings, Years }
 import ./leaf_loss { LeafLoss }
+import ./leaves
 import ./proposal
 import ./regrowth { Visit }
 import ./tree { Tree }
@@ -176,8 +177,8 @@ pub fn Sketch.propose_cuts(edit self, keeps_cuts: Bool = false) -> Years? {
 }
 
 pub fn Sketch.leaf_loss(self) -> LeafLoss {
-  claim result.lost == leaf_loss.leaves_beyond(@wood, @cuts)
-  claim result.total == leaf_loss.all_leaves(@wood)
+  claim result.lost == leaves.lost_from_tree(@wood, @cuts)
+  claim result.total == leaves.on_tree(@wood)
 
   LeafLoss.of(@wood, @cuts)
 }

@@ -87,71 +87,3 @@ pub fn Tree.nearest_piece(self, point: Point) -> Size? {
     .filled_by(@size(), piece => @segment(piece))
     .find_min_by(segment => (segment.distance_to(point), distance(segment.from, point)))
 }
-
-pub spec fn Tree.leaves_on(self, piece: Int) -> Int {
-  if @is_in_crown(piece) { @line_of(piece).length_in_mils() } else { 0 }
-}
-
-pub spec fn Tree.standing_leaves(self, piece: Int, cuts: [Size]) -> Int {
-  if @falls(piece, cuts) { 0 } else { @leaves_on(piece) }
-}
-
-// The leaves that the cuts leave on a piece and on all that grows from it.
-pub spec fn Tree.leaves_left(self, first: Int, cuts: [Size]) -> Int {
-  range_list(0, @pieces.size)
-    .sum(piece => if @is_beyond(piece, first) { @standing_leaves(piece, cuts) } else { 0 })
-}
-
-// The leaves that it was drawn with.
-pub spec fn Tree.leaves_from(self, first: Int) -> Int { @leaves_left(first, []) }
-
-// Returns the leaves on each piece, in thousandths of an inch of the crown's wood.
-pub fn Tree.leaves(self) -> List<Size> {
-  // A piece has only its own leaves, and none of those on the wood that grows from it.
-  claim result.size == @pieces.size
-  claim every piece in 0..result.size { result[piece] == @leaves_on(piece) }
-
-  // Wood comes after what it grows from, so the pieces up to the first fork are just the trunk.
-  lowest_fork = @child_counts().find_where(count => count >= 2)
-  prove every piece in 0..@pieces.size {
-    if lowest_fork is some(fork) { @is_in_crown(piece) == (piece > fork) }
-  } by {
-    if lowest_fork is some(top) { crown_follows_first_fork(self, top, piece) }
-  }
-
-  List<Size>.filled_by(@size(), at => {
-    if lowest_fork is some(fork) and at <= fork { 0 } else { @segment(at).length_in_mils() }
-  })
-}
-
-// Returns the leaves that the cuts leave on each piece and on all that grows from it.
-pub fn Tree.leaves_carried(self, cuts: [Size] = []) -> List<Size> {
-  claim result.size == @pieces.size
-  claim every piece in 0..result.size { result[piece] == @leaves_left(piece, cuts) }
-
-  prove every lower in 0..@pieces.size {
-    leaves_reaching(self, cuts, lower, @pieces.size) == @standing_leaves(lower, cuts)
-      and leaves_reaching(self, cuts, lower, 0) == @leaves_left(lower, cuts)
-  } by {
-    first_and_last_reach(self, cuts, lower)
-  }
-
-  (leaves, has_fallen) = (@leaves(), @fallen(cuts))
-  var carried = List<Size>.filled_by(@size(), at => if has_fallen[at] { 0 } else { leaves[at] })
-  for at, piece in reverse @pieces {
-    invariant every lower in 0..carried.size {
-      carried[lower] == leaves_reaching(self, cuts, lower, at)
-    }
-
-    prove every lower in 0..carried.size {
-      leaves_reaching(self, cuts, lower, at)
-        == carried[lower] + if lower == @parent_of(at) { carried[at] } else { 0 }
-    } by {
-      passing_down(self, cuts, lower, at)
-    }
-
-    if piece.parent is some(parent) { carried[parent] += carried[at] }
-  }
-
-  carried
-}

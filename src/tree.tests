@@ -1,7 +1,5 @@
-import ./geometry { at_feet, foot, mils_per_inch }
+import ./geometry { at_feet }
 import ./samples { Branches, forked_tree, grown_tree, piece_numbers }
-
-const leafy_foot = foot * mils_per_inch
 
 test "a branch is a chain of pieces from its parent's tip" {
   wood = forked_tree()
@@ -15,16 +13,6 @@ test "the nearest piece to a joint is the one that begins there" {
   expect forked_tree().nearest_piece(at_feet(4, 9)) == 24
   expect forked_tree().nearest_piece(at_feet(0, 30)) == 19
   expect Tree.new().nearest_piece(origin) is none
-}
-
-test "every foot of the crown has the same leaves, and the trunk has none" {
-  for at, leaves in forked_tree().leaves() {
-    expect leaves == if at >= 10 { leafy_foot } else { 0 }
-  }
-
-  carried = forked_tree().leaves_carried()
-  expect (carried[0], carried[20], carried[37])
-    == (30 * leafy_foot, 20 * leafy_foot, 3 * leafy_foot)
 }
 
 test "only the wood between each twig's end and its fork is drawn with leaves" (
@@ -43,21 +31,6 @@ test "only the wood between each twig's end and its fork is drawn with leaves" (
   }
 
   expect wood.bare_pieces() == expected
-}
-
-test "a branch has as many leaves as its mirror image" {
-  (right, up) = (each(1..=15), each(1..=15))
-  var wood = Tree.new(), mirrored = Tree.new()
-  wood.grow(none, at_feet(right, up))
-  mirrored.grow(none, at_feet(-right, up))
-  expect wood.leaves() == mirrored.leaves()
-}
-
-test "a bend isn't a fork" {
-  var wood = Tree.new()
-  wood.grow(none, at_feet(0, 2))
-  wood.grow(1, at_feet(2, 2))
-  expect wood.leaves() == List.filled(4, leafy_foot)
 }
 
 fn fallen_pieces(wood: Tree, cuts: [Size]) -> List<Size> {

@@ -45,12 +45,12 @@ proof fn at_most_spared(
 
   decreases doomed.size - from
 
-  claim tree.leaves_reaching(wood, cuts, piece, from) <= spared(wood, given, doomed, piece, from)
+  claim leaves.reaching(wood, cuts, piece, from) <= spared(wood, given, doomed, piece, from)
 
   if from < doomed.size {
-    tree.passing_down(wood, cuts, piece, from)
-    tree.all_have_reached(wood, cuts, from)
-    tree.nothing_is_left_on_fallen_wood(wood, cuts, from)
+    leaves.passing_down(wood, cuts, piece, from)
+    leaves.all_have_reached(wood, cuts, from)
+    leaves.nothing_is_left_on_fallen_wood(wood, cuts, from)
     at_most_spared(wood, given, doomed, cuts, piece, from + 1)
     at_most_spared(wood, given, doomed, cuts, from, from + 1)
   }
@@ -70,13 +70,13 @@ proof fn at_least_spared(
   require not wood.falls(piece, cuts)
   decreases doomed.size - from
 
-  claim tree.leaves_reaching(wood, cuts, piece, from) >= spared(wood, given, doomed, piece, from)
+  claim leaves.reaching(wood, cuts, piece, from) >= spared(wood, given, doomed, piece, from)
 
   if from == doomed.size {
-    tree.first_and_last_reach(wood, cuts, piece)
+    leaves.first_and_last_reach(wood, cuts, piece)
   } else {
-    tree.passing_down(wood, cuts, piece, from)
-    prove tree.leaves_reaching(wood, cuts, from, from + 1) >= 0
+    leaves.passing_down(wood, cuts, piece, from)
+    prove leaves.reaching(wood, cuts, from, from + 1) >= 0
     at_least_spared(wood, given, doomed, cuts, piece, from + 1)
     if wood.parent_of(from) == piece and is_kept(wood, given, doomed, from) {
       at_least_spared(wood, given, doomed, cuts, from, from + 1)
@@ -105,12 +105,13 @@ proof fn a_limb_is_left(
     prove every kept in 0..doomed.size {
       if wood.parent_of(kept) == fork and is_kept(wood, given, doomed, kept) {
         not wood.falls(kept, given + cuts)
-          and wood.leaves_left(kept, given + cuts) >= spared(wood, given, doomed, kept, kept + 1)
+          and leaves.left_on_limb(wood, kept, given + cuts)
+            >= spared(wood, given, doomed, kept, kept + 1)
       }
     } by {
       if wood.parent_of(kept) == fork and is_kept(wood, given, doomed, kept) {
         at_least_spared(wood, given, doomed, given + cuts, kept, kept + 1)
-        tree.all_have_reached(wood, given + cuts, kept)
+        leaves.all_have_reached(wood, given + cuts, kept)
       }
     }
   }
@@ -138,10 +139,10 @@ proof fn doomed_wood_falls(
     }
 
     prove every limb in from + 1..doomed.size {
-      wood.leaves_left(limb, given + cuts) <= spared(wood, given, doomed, limb, limb + 1)
+      leaves.left_on_limb(wood, limb, given + cuts) <= spared(wood, given, doomed, limb, limb + 1)
     } by {
       at_most_spared(wood, given, doomed, given + cuts, limb, limb + 1)
-      tree.all_have_reached(wood, given + cuts, limb)
+      leaves.all_have_reached(wood, given + cuts, limb)
     }
 
     if not wood.falls(from, given + cuts) {

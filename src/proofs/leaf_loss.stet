@@ -123,11 +123,12 @@ proof fn growth_and_the_crown(earlier: Tree, later: Tree, parent: Size, to: Poin
 }
 
 spec fn leaves_before(wood: Tree, count: Int) -> Int {
-  range_list(0, count).sum(piece => wood.leaves_on(piece))
+  range_list(0, count).sum(piece => leaves.on_piece(wood, piece))
 }
 
 spec fn lost_before(wood: Tree, count: Int, cuts: [Size]) -> Int {
-  range_list(0, count).sum(piece => if wood.falls(piece, cuts) { wood.leaves_on(piece) } else { 0 })
+  range_list(0, count)
+    .sum(piece => if wood.falls(piece, cuts) { leaves.on_piece(wood, piece) } else { 0 })
 }
 
 // Either all the leaves fall, or as many stand as did, among more.
@@ -136,15 +137,18 @@ proof fn growth_and_the_leaves(earlier: Tree, later: Tree, parent: Size, to: Poi
   require to != earlier.joint(parent)
 
   spec size = earlier.pieces.size
-  spec (lost, total) = (leaves_beyond(earlier, cuts), all_leaves(earlier))
-  spec (new_lost, new_total) = (leaves_beyond(later, cuts), all_leaves(later))
+  spec (lost, total) = (leaves.lost_from_tree(earlier, cuts), leaves.on_tree(earlier))
+  spec (new_lost, new_total) = (leaves.lost_from_tree(later, cuts), leaves.on_tree(later))
   claim new_total > 0
   claim new_lost == new_total or (new_total >= total and new_total - new_lost == total - lost)
 
   growth_and_the_crown(earlier, later, parent, to, cuts)
   branch_has_length(earlier, later, parent, to, later.pieces.size - 1)
   if every piece in 0..size { later.is_in_crown(piece) == earlier.is_in_crown(piece) } {
-    prove every piece in 0..size { later.leaves_on(piece) == earlier.leaves_on(piece) }
+    prove every piece in 0..size {
+      leaves.on_piece(later, piece) == leaves.on_piece(earlier, piece)
+    }
+
     prove new_total - leaves_before(later, size) == new_lost - lost_before(later, size, cuts)
   }
 }

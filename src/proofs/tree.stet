@@ -1,4 +1,4 @@
-// The inductions behind the claims in tree.stet.
+// The inductions behind the claims about what falls, the crown and the outer twigs.
 part of tree
 
 // What's beyond a falling piece falls too.
@@ -80,86 +80,6 @@ pub proof fn crown_follows_first_fork(wood: Tree, top: Int, piece: Int) {
     if wood.is_beyond(wood.parent_of(piece), fork) { fork < piece }
   } by {
     beyond_is_later(wood, wood.parent_of(piece), fork)
-  }
-}
-
-// Whether a piece's leaves have reached `lower`, once those from `from` on have passed theirs down.
-spec fn has_reached(wood: Tree, piece: Int, lower: Int, from: Int) -> Bool {
-  decreases max(piece, 0)
-
-  if not 0 <= piece < wood.pieces.size { return false }
-  piece == lower
-    or (piece >= from
-      and wood.pieces[piece].parent is some(parent)
-      and parent < piece
-      and has_reached(wood, parent, lower, from))
-}
-
-pub spec fn leaves_reaching(wood: Tree, cuts: [Size], lower: Int, from: Int) -> Int {
-  range_list(0, wood.pieces.size).sum(piece => if has_reached(wood, piece, lower, from) {
-    wood.standing_leaves(piece, cuts)
-  } else {
-    0
-  })
-}
-
-pub proof fn passing_down(wood: Tree, cuts: [Size], lower: Int, at: Int) {
-  require 0 <= at < wood.pieces.size, 0 <= lower
-
-  claim leaves_reaching(wood, cuts, lower, at)
-    == leaves_reaching(wood, cuts, lower, at + 1)
-      + if lower == wood.parent_of(at) { leaves_reaching(wood, cuts, at, at + 1) } else { 0 }
-
-  prove every piece in 0..wood.pieces.size {
-    has_reached(wood, piece, lower, at)
-        == (has_reached(wood, piece, lower, at + 1)
-          or (lower == wood.parent_of(at) and has_reached(wood, piece, at, at + 1)))
-      and not (lower == wood.parent_of(at)
-        and has_reached(wood, piece, lower, at + 1)
-        and has_reached(wood, piece, at, at + 1))
-  }
-}
-
-pub proof fn first_and_last_reach(wood: Tree, cuts: [Size], lower: Int) {
-  require 0 <= lower < wood.pieces.size
-
-  claim leaves_reaching(wood, cuts, lower, wood.pieces.size) == wood.standing_leaves(lower, cuts)
-  claim leaves_reaching(wood, cuts, lower, 0) == wood.leaves_left(lower, cuts)
-
-  spec size = wood.pieces.size
-  sum_differs_at(
-    range_list(0, size),
-    lower,
-    piece => if has_reached(wood, piece, lower, size) {
-      wood.standing_leaves(piece, cuts)
-    } else {
-      0
-    },
-    _ => 0,
-  )
-  prove every piece in 0..wood.pieces.size {
-    has_reached(wood, piece, lower, 0) == wood.is_beyond(piece, lower)
-  }
-}
-
-// A piece has all its leaves once the wood after it has passed them down.
-pub proof fn all_have_reached(wood: Tree, cuts: [Size], lower: Int) {
-  require 0 <= lower < wood.pieces.size
-
-  claim leaves_reaching(wood, cuts, lower, lower + 1) == wood.leaves_left(lower, cuts)
-
-  prove every piece in 0..wood.pieces.size {
-    has_reached(wood, piece, lower, lower + 1) == wood.is_beyond(piece, lower)
-  }
-}
-
-pub proof fn nothing_is_left_on_fallen_wood(wood: Tree, cuts: [Size], lower: Int) {
-  claim if wood.falls(lower, cuts) { wood.leaves_left(lower, cuts) == 0 }
-
-  prove every piece in 0..wood.pieces.size {
-    if wood.falls(lower, cuts) and wood.is_beyond(piece, lower) { wood.falls(piece, cuts) }
-  } by {
-    falls_with(wood, piece, lower, cuts)
   }
 }
 

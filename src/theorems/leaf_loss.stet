@@ -5,7 +5,7 @@ part of leaf_loss
 pub proof fn nested_cut_adds_nothing(wood: Tree, cuts: [Size], nested: Size) {
   require wood.falls(nested, cuts)
 
-  claim leaves_beyond(wood, cuts + [nested]) == leaves_beyond(wood, cuts)
+  claim leaves.lost_from_tree(wood, cuts + [nested]) == leaves.lost_from_tree(wood, cuts)
 
   prove every piece in 0..wood.pieces.size {
     wood.falls(piece, cuts + [nested]) == wood.falls(piece, cuts)
@@ -25,9 +25,9 @@ pub proof fn more_wood_never_lowers_the_share(
   require earlier.falls(parent, cuts) and later.has_grown_from(earlier, parent, to)
   require to != earlier.joint(parent)
 
-  claim all_leaves(later) > 0
-  claim leaves_beyond(later, cuts) * all_leaves(earlier)
-    >= leaves_beyond(earlier, cuts) * all_leaves(later)
+  claim leaves.on_tree(later) > 0
+  claim leaves.lost_from_tree(later, cuts) * leaves.on_tree(earlier)
+    >= leaves.lost_from_tree(earlier, cuts) * leaves.on_tree(later)
 
   growth_and_the_leaves(earlier, later, parent, to, cuts)
 }
