@@ -20,19 +20,19 @@ pub spec fn is_at_suitable_fork(wood: Tree, cut: Int, cuts: [Size]) -> Bool {
 
 // Each added cut ends up at a suitable fork, and so does each given one that began at one. A fork
 // that an added cut brings down isn't judged.
-pub spec fn leave_no_stub(wood: Tree, given: [Size], cuts: [Size]) -> Bool {
-  (every cut in cuts { ends_well(wood, cut, given, cuts) }) and every cut in given {
-    not is_at_suitable_fork(wood, cut, given) or ends_well(wood, cut, given, cuts)
+pub spec fn forks_are_suitable(wood: Tree, given: [Size], cuts: [Size]) -> Bool {
+  (every cut in cuts { ends_at_suitable_fork(wood, cut, given, cuts) }) and every cut in given {
+    not is_at_suitable_fork(wood, cut, given) or ends_at_suitable_fork(wood, cut, given, cuts)
   }
 }
 
-pub spec fn ends_well(wood: Tree, cut: Int, given: [Size], cuts: [Size]) -> Bool {
+pub spec fn ends_at_suitable_fork(wood: Tree, cut: Int, given: [Size], cuts: [Size]) -> Bool {
   is_at_suitable_fork(wood, cut, given + cuts) or wood.falls(wood.parent_of(cut), cuts)
 }
 
 pub spec fn does_the_job(wood: Tree, given: [Size], unwanted: [Bool], cuts: [Size]) -> Bool {
   unwanted.size == wood.pieces.size
-    and leave_no_stub(wood, given, cuts)
+    and forks_are_suitable(wood, given, cuts)
     and every piece in 0..unwanted.size { not unwanted[piece] or wood.falls(piece, given + cuts) }
 }
 
@@ -78,7 +78,7 @@ pub fn find(wood: Tree, given: [Size], unwanted: [Bool]) -> List<Size>? {
   }
 
   prove every cut in given {
-    not is_at_suitable_fork(wood, cut, given) or ends_well(wood, cut, given, cuts)
+    not is_at_suitable_fork(wood, cut, given) or ends_at_suitable_fork(wood, cut, given, cuts)
   } by {
     a_limb_is_left(wood, given, unwanted, doomed, cuts, cut)
   }
@@ -142,34 +142,34 @@ spec fn is_doomed_list(
 }
 
 spec fn loses_too_much(wood: Tree, given: [Size], doomed: [Bool], piece: Int) -> Bool {
-  any lost in 0..doomed.size {
-    wood.parent_of(lost) == piece
-      and is_lost(wood, given, doomed, lost)
-      and every kept in 0..doomed.size {
-        wood.parent_of(kept) != piece
-          or not is_kept(wood, given, doomed, kept)
-          or 9 * spared(wood, given, doomed, kept, kept + 1) < leaves.on_limb(wood, lost)
+  any going in 0..doomed.size {
+    wood.parent_of(going) == piece
+      and goes(wood, given, doomed, going)
+      and every staying in 0..doomed.size {
+        wood.parent_of(staying) != piece
+          or not stays(wood, given, doomed, staying)
+          or 9 * spared(wood, given, doomed, staying, staying + 1) < leaves.on_limb(wood, going)
       }
   }
 }
 
 // A limb that goes, and needs another to be left at its fork.
-spec fn is_lost(wood: Tree, given: [Size], doomed: [Bool], limb: Int) -> Bool {
+spec fn goes(wood: Tree, given: [Size], doomed: [Bool], limb: Int) -> Bool {
   0 <= limb < doomed.size
     and (doomed[limb] or (wood.falls(limb, given) and is_at_suitable_fork(wood, limb, given)))
 }
 
-spec fn is_kept(wood: Tree, given: [Size], doomed: [Bool], limb: Int) -> Bool {
+spec fn stays(wood: Tree, given: [Size], doomed: [Bool], limb: Int) -> Bool {
   0 <= limb < doomed.size and not doomed[limb] and not wood.falls(limb, given)
 }
 
-// The leaves on a piece, and those that are spared on its kept limbs from `from` on.
+// The leaves on a piece, and those that are spared on its limbs from `from` on that stay.
 spec fn spared(wood: Tree, given: [Size], doomed: [Bool], piece: Int, from: Int) -> Int {
   decreases max(doomed.size - from, 0)
 
   if from >= doomed.size { return leaves.on_piece(wood, piece) }
   spared(wood, given, doomed, piece, from + 1)
-    + if wood.parent_of(from) == piece and is_kept(wood, given, doomed, from) {
+    + if wood.parent_of(from) == piece and stays(wood, given, doomed, from) {
       spared(wood, given, doomed, from, from + 1)
     } else {
       0
@@ -198,7 +198,9 @@ spec fn is_largest(
 }
 
 // A limb that's a third as thick as another carries a ninth of the leaves.
-fn is_big_enough(kept: Size?, lost: Size) -> Bool { kept is some(left) and 9 * left >= lost }
+fn is_big_enough(staying: Size?, going: Size) -> Bool {
+  staying is some(left) and 9 * left >= going
+}
 
 // Returns whether each piece is severed by one of the cuts, at a suitable fork.
 fn suitable_cuts(wood: Tree, cuts: [Size]) -> List<Bool> {
@@ -209,28 +211,28 @@ fn suitable_cuts(wood: Tree, cuts: [Size]) -> List<Bool> {
 
   (drawn, left, has_fallen) =
     (leaves.on_each_limb(wood), leaves.left_on_each_limb(wood, cuts), wood.fallen(cuts))
-  var largest_kept = List<Size?>.filled(wood.size(), none)
+  var largest_staying = List<Size?>.filled(wood.size(), none)
   for at, piece in reverse wood.pieces {
-    invariant every lower in 0..largest_kept.size {
+    invariant every lower in 0..largest_staying.size {
       is_largest(
         wood,
         lower,
         at,
         limb => not wood.falls(limb, cuts),
         limb => leaves.left_on_limb(wood, limb, cuts),
-        largest_kept[lower],
+        largest_staying[lower],
       )
     }
 
     if piece.parent is some(parent) and not has_fallen[at] {
-      largest_kept[parent] = max(largest_kept[parent] else 0, left[at])
+      largest_staying[parent] = max(largest_staying[parent] else 0, left[at])
     }
   }
 
   List.filled_by(wood.size(), at => {
     has_fallen[at]
       and wood.pieces[at].parent is some(parent)
-      and is_big_enough(largest_kept[parent], drawn[at])
+      and is_big_enough(largest_staying[parent], drawn[at])
   })
 }
 
@@ -245,17 +247,17 @@ fn doomed_pieces(wood: Tree, given: [Size], unwanted: [Bool]) -> List<Bool> {
 
   // For each piece, the most leaves that a limb which goes was drawn with, and the most that are
   // left on one which stays.
-  var largest_lost = List<Size?>.filled(wood.size(), none)
-  var largest_kept = List<Size?>.filled(wood.size(), none)
+  var largest_going = List<Size?>.filled(wood.size(), none)
+  var largest_staying = List<Size?>.filled(wood.size(), none)
   for at, piece in reverse wood.pieces {
     invariant every lower in 0..doomed.size {
       is_largest(
         wood,
         lower,
         at,
-        limb => is_lost(wood, given, doomed, limb),
+        limb => goes(wood, given, doomed, limb),
         limb => leaves.on_limb(wood, limb),
-        largest_lost[lower],
+        largest_going[lower],
       )
     }
 
@@ -264,9 +266,9 @@ fn doomed_pieces(wood: Tree, given: [Size], unwanted: [Bool]) -> List<Bool> {
         wood,
         lower,
         at,
-        limb => is_kept(wood, given, doomed, limb),
+        limb => stays(wood, given, doomed, limb),
         limb => spared(wood, given, doomed, limb, limb + 1),
-        largest_kept[lower],
+        largest_staying[lower],
       )
     }
 
@@ -280,13 +282,13 @@ fn doomed_pieces(wood: Tree, given: [Size], unwanted: [Bool]) -> List<Bool> {
     spec before = doomed
     doomed[at] = not has_fallen[at]
       and (unwanted[at]
-        or (largest_lost[at] is some(lost) and not is_big_enough(largest_kept[at], lost)))
+        or (largest_going[at] is some(going) and not is_big_enough(largest_staying[at], going)))
     proof spared_looks_outward(wood, given, before, doomed, at + 1)
     parent = piece.parent else continue
     if doomed[at] or is_suitable[at] {
-      largest_lost[parent] = max(largest_lost[parent] else 0, drawn[at])
+      largest_going[parent] = max(largest_going[parent] else 0, drawn[at])
     } else if not has_fallen[at] {
-      largest_kept[parent] = max(largest_kept[parent] else 0, left[at])
+      largest_staying[parent] = max(largest_staying[parent] else 0, left[at])
       left[parent] += left[at]
     }
   }

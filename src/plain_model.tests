@@ -59,7 +59,7 @@ fn plain_gap(line: Segment, wire: Wire, settings: Settings) -> Int? {
 }
 
 pub fn plain_findings(job: Sketch) -> Findings {
-  var cuts = 0, stubs = 0, lost = 0, total = 0, gaps = List<Int>()
+  var cuts = 0, off_fork = 0, lost = 0, total = 0, gaps = List<Int>()
   for at, leaves in plain_leaves(job.wood) {
     total += leaves
     if not crosses_a_cut(job.wood, at, job.cuts) {
@@ -71,7 +71,7 @@ pub fn plain_findings(job: Sketch) -> Findings {
     parent = job.wood.pieces[at].parent
     if parent is some(below) and crosses_a_cut(job.wood, below, job.cuts) { continue }
     cuts += 1
-    if job.wood.pieces.count(piece => piece.parent == parent) == 1 { stubs += 1 }
+    if job.wood.pieces.count(piece => piece.parent == parent) == 1 { off_fork += 1 }
   }
 
   var percent = 0, visit = "not needed"
@@ -82,7 +82,7 @@ pub fn plain_findings(job: Sketch) -> Findings {
   }
 
   Findings {
-    cuts: if stubs == 0 { "Cuts: {cuts}" } else { "Cuts: {cuts} ({stubs} not at a fork)" },
+    cuts: if off_fork == 0 { "Cuts: {cuts}" } else { "Cuts: {cuts} ({off_fork} not at a fork)" },
     lost: "Leaves lost: {percent}%",
     visit: "Next visit: {visit}",
     is_over_limit: 100 * lost > job.settings.allowed_percent * total,

@@ -1,7 +1,7 @@
 // Proposes the cuts that clear the wires, along with any `given` cuts that the foreman is keeping.
 part theorems/proposal
 
-import ./fork_cuts { is_at_suitable_fork, leave_no_stub }
+import ./fork_cuts { is_at_suitable_fork, forks_are_suitable }
 import ./job_settings { Settings, Years }
 import ./tree { Tree }
 import ./zone { Zone, any_reaches }
@@ -9,7 +9,7 @@ import ./zone { Zone, any_reaches }
 // The cuts to add. With the given ones, they keep the wires clear for at least this many years.
 pub data Proposal { cuts: List<Size>, years: Years }
 
-// The cuts leave no stub, and with the given ones leave no wood in a zone for `years`.
+// The cuts are at suitable forks, and with the given ones leave no wood in a zone for `years`.
 pub spec fn keeps_clear(
   wood: Tree,
   given: [Size],
@@ -18,7 +18,7 @@ pub spec fn keeps_clear(
   cuts: [Size],
   years: Int,
 ) -> Bool {
-  leave_no_stub(wood, given, cuts) and every piece in 0..wood.pieces.size {
+  forks_are_suitable(wood, given, cuts) and every piece in 0..wood.pieces.size {
     every zone in zones {
       wood.falls(piece, given + cuts)
         or not zone.reaches(wood.line_of(piece), years * settings.yearly_growth)

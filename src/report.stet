@@ -53,6 +53,6 @@ test visit_text {
 
 fn cut_count(job: Sketch) -> Text {
   (cuts, at_forks) = (job.needed_cuts(), job.wood.limbs())
-  stubs = cuts.count(cut => not at_forks.has(cut))
-  if stubs == 0 { "Cuts: {cuts.size}" } else { "Cuts: {cuts.size} ({stubs} not at a fork)" }
+  off_fork = cuts.count(cut => not at_forks.has(cut))
+  if off_fork == 0 { "Cuts: {cuts.size}" } else { "Cuts: {cuts.size} ({off_fork} not at a fork)" }
 }

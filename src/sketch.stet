@@ -145,7 +145,7 @@ pub fn Sketch.needed_cuts(self) -> List<Size> {
   needed
 }
 
-// The cuts that a proposal starts from.
+// The cuts that a proposal is given to start from: the foreman's for `S`, and none for `s`.
 pub fn Sketch.given_cuts(self, keeps_cuts: Bool) -> List<Size> {
   if keeps_cuts { @cuts } else { [] }
 }
@@ -155,10 +155,12 @@ pub fn Sketch.given_cuts(self, keeps_cuts: Bool) -> List<Size> {
 pub fn Sketch.propose_cuts(edit self, keeps_cuts: Bool = false) -> Years? {
   claim identical(self, Sketch { ..old self, cuts: @cuts })
 
-  spec kept = if keeps_cuts { old @cuts } else { [] }
-  claim match proposal.propose(@wood, kept, @zones(), @settings) {
-    some(plan) => @cuts == kept + plan.cuts and result == plan.years
-    none => @cuts == old @cuts and result is none
+  claim {
+    given: [Size] = if keeps_cuts { old @cuts } else { [] }
+    match proposal.propose(@wood, given, @zones(), @settings) {
+      some(plan) => @cuts == given + plan.cuts and result == plan.years
+      none => @cuts == old @cuts and result is none
+    }
   }
 
   // The estimate that's then shown is at least the years that were promised.

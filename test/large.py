@@ -52,11 +52,11 @@ def cuts_after(keys, cuts):
         return json.load(file)["cuts"]
 
 
-def check(cuts, kept):
-    """Checks the proposed cuts and the sheet, where the kept cuts fall too."""
+def check(cuts, given):
+    """Checks the proposed cuts and the sheet, where the given cuts fall too."""
     fallen = []
     for at, piece in enumerate(pieces):
-        fallen.append(at in cuts or at in kept or (at > 0 and fallen[piece["parent"]]))
+        fallen.append(at in cuts or at in given or (at > 0 and fallen[piece["parent"]]))
     standing = [piece for piece, has_fallen in zip(pieces, fallen) if not has_fallen]
 
     assert cuts
@@ -84,7 +84,7 @@ def check(cuts, kept):
         limbs = [at for at, piece in enumerate(pieces) if piece["parent"] == pieces[cut]["parent"]]
         assert any(not fallen[limb] and 9 * left[limb] >= carried[cut] for limb in limbs)
     crown = sum(carried[at] for at, piece in enumerate(pieces) if piece["parent"] == trunk_top)
-    lost = sum(carried[cut] for cut in cuts | kept if not fallen[pieces[cut]["parent"]])
+    lost = sum(carried[cut] for cut in cuts | given if not fallen[pieces[cut]["parent"]])
     percent = math.ceil(100 * lost / crown)
 
     lines = list(xml.parse("giant-sheet.svg").getroot().itertext())
@@ -92,10 +92,10 @@ def check(cuts, kept):
     assert [lines.count(kind) for kind in ("primary", "secondary", "cable")] == [6, 2, 2]
 
 
-check(set(cuts_after(b"KKK\t\txOOBsvpq", [])), kept=set())
+check(set(cuts_after(b"KKK\t\txOOBsvpq", [])), given=set())
 
 # These are all over the crown, and most aren't at forks.
 mine = list(range(1000, len(pieces), 97))
 cuts = cuts_after(b"OOBSvpq", mine)
 assert cuts[: len(mine)] == mine
-check(set(cuts[len(mine) :]), kept=set(mine))
+check(set(cuts[len(mine) :]), given=set(mine))

@@ -29,7 +29,7 @@ proof fn spared_looks_outward(wood: Tree, given: [Size], before: [Bool], after: 
   if from < before.size { spared_looks_outward(wood, given, before, after, from + 1) }
 }
 
-// Cuts that bring down every limb that isn't kept leave no more than what's spared.
+// Cuts that bring down every limb that doesn't stay leave no more than what's spared.
 proof fn at_most_spared(
   wood: Tree,
   given: [Size],
@@ -40,7 +40,7 @@ proof fn at_most_spared(
 ) {
   require doomed.size == wood.pieces.size and 0 <= piece < from <= doomed.size
   require every limb in from..doomed.size {
-    is_kept(wood, given, doomed, limb) or wood.falls(limb, cuts)
+    stays(wood, given, doomed, limb) or wood.falls(limb, cuts)
   }
 
   decreases doomed.size - from
@@ -56,7 +56,7 @@ proof fn at_most_spared(
   }
 }
 
-// Cuts that sever no kept limb leave all that's spared on a piece that stands.
+// Cuts that sever no limb that stays leave all that's spared on a piece that stands.
 proof fn at_least_spared(
   wood: Tree,
   given: [Size],
@@ -66,7 +66,7 @@ proof fn at_least_spared(
   from: Int,
 ) {
   require doomed.size == wood.pieces.size and 0 <= piece < from <= doomed.size
-  require every cut in cuts { not is_kept(wood, given, doomed, cut) }
+  require every cut in cuts { not stays(wood, given, doomed, cut) }
   require not wood.falls(piece, cuts)
   decreases doomed.size - from
 
@@ -78,40 +78,40 @@ proof fn at_least_spared(
     leaves.passing_down(wood, cuts, piece, from)
     prove leaves.reaching(wood, cuts, from, from + 1) >= 0
     at_least_spared(wood, given, doomed, cuts, piece, from + 1)
-    if wood.parent_of(from) == piece and is_kept(wood, given, doomed, from) {
+    if wood.parent_of(from) == piece and stays(wood, given, doomed, from) {
       at_least_spared(wood, given, doomed, cuts, from, from + 1)
     }
   }
 }
 
-// If the lowest cuts leave the fork of a lost limb standing, that's a suitable fork.
+// If the lowest cuts leave a limb's fork standing when the limb goes, that's a suitable fork.
 proof fn a_limb_is_left(
   wood: Tree,
   given: [Size],
   unwanted: [Bool],
   doomed: [Bool],
   cuts: [Size],
-  lost: Int,
+  going: Int,
 ) {
   require is_doomed_list(wood, given, unwanted, doomed, 0) and are_lowest_cuts(wood, doomed, cuts)
 
-  spec fork = wood.parent_of(lost)
-  claim if is_lost(wood, given, doomed, lost) and fork >= 0 and not wood.falls(fork, cuts) {
-    is_at_suitable_fork(wood, lost, given + cuts)
+  spec fork = wood.parent_of(going)
+  claim if goes(wood, given, doomed, going) and fork >= 0 and not wood.falls(fork, cuts) {
+    is_at_suitable_fork(wood, going, given + cuts)
   }
 
-  if is_lost(wood, given, doomed, lost) and fork >= 0 and not wood.falls(fork, cuts) {
+  if goes(wood, given, doomed, going) and fork >= 0 and not wood.falls(fork, cuts) {
     prove not wood.falls(fork, given)
-    prove every kept in 0..doomed.size {
-      if wood.parent_of(kept) == fork and is_kept(wood, given, doomed, kept) {
-        not wood.falls(kept, given + cuts)
-          and leaves.left_on_limb(wood, kept, given + cuts)
-            >= spared(wood, given, doomed, kept, kept + 1)
+    prove every staying in 0..doomed.size {
+      if wood.parent_of(staying) == fork and stays(wood, given, doomed, staying) {
+        not wood.falls(staying, given + cuts)
+          and leaves.left_on_limb(wood, staying, given + cuts)
+            >= spared(wood, given, doomed, staying, staying + 1)
       }
     } by {
-      if wood.parent_of(kept) == fork and is_kept(wood, given, doomed, kept) {
-        at_least_spared(wood, given, doomed, given + cuts, kept, kept + 1)
-        leaves.all_have_reached(wood, given + cuts, kept)
+      if wood.parent_of(staying) == fork and stays(wood, given, doomed, staying) {
+        at_least_spared(wood, given, doomed, given + cuts, staying, staying + 1)
+        leaves.all_have_reached(wood, given + cuts, staying)
       }
     }
   }
@@ -135,7 +135,7 @@ proof fn doomed_wood_falls(
   if from < doomed.size {
     doomed_wood_falls(wood, given, unwanted, doomed, cuts, from + 1)
     prove every limb in from + 1..doomed.size {
-      is_kept(wood, given, doomed, limb) or wood.falls(limb, given + cuts)
+      stays(wood, given, doomed, limb) or wood.falls(limb, given + cuts)
     }
 
     prove every limb in from + 1..doomed.size {
@@ -146,9 +146,9 @@ proof fn doomed_wood_falls(
     }
 
     if not wood.falls(from, given + cuts) {
-      prove every lost in 0..doomed.size {
-        if wood.parent_of(lost) == from and is_lost(wood, given, doomed, lost) {
-          is_at_suitable_fork(wood, lost, given + cuts)
+      prove every going in 0..doomed.size {
+        if wood.parent_of(going) == from and goes(wood, given, doomed, going) {
+          is_at_suitable_fork(wood, going, given + cuts)
         }
       }
     }
