@@ -70,7 +70,7 @@ pub fn find(wood: Tree, given: [Size], unwanted: [Bool]) -> List<Size>? {
 
   if doomed.first() == true { return none }
 
-  cuts = lowest_cuts(wood, doomed)
+  cuts = wood.lowest_cuts(doomed)
 
   // The piece below a lowest cut isn't doomed, so it keeps a limb that's big enough.
   prove every cut in cuts { is_at_suitable_fork(wood, cut, given + cuts) } by {
@@ -84,117 +84,6 @@ pub fn find(wood: Tree, given: [Size], unwanted: [Bool]) -> List<Size>? {
   }
 
   cuts
-}
-
-spec fn has_fallen_parent(wood: Tree, piece: Int, cuts: [Size]) -> Bool {
-  0 <= piece < wood.pieces.size
-    and wood.pieces[piece].parent is some(parent)
-    and wood.falls(parent, cuts)
-}
-
-spec fn are_lowest_cuts(wood: Tree, doomed: [Bool], cuts: [Size]) -> Bool {
-  (every cut in cuts {
-    cut < doomed.size and doomed[cut] and not has_fallen_parent(wood, cut, cuts)
-  }) and every piece in 0..doomed.size { not doomed[piece] or wood.falls(piece, cuts) }
-}
-
-// Cuts each doomed piece, unless it falls with one below it.
-fn lowest_cuts(wood: Tree, doomed: [Bool]) -> List<Size> {
-  require doomed.size == wood.pieces.size
-
-  claim are_lowest_cuts(wood, doomed, result)
-  claim every at in 1..result.size { result[at - 1] < result[at] }
-
-  var cuts = List<Size>(), is_gone = List<Bool>()
-  for at, piece in wood.pieces {
-    invariant is_gone.size == at
-
-    invariant every cut in cuts {
-      cut < at and doomed[cut] and not (wood.pieces[cut].parent is some(below) and is_gone[below])
-    }
-
-    is_parent_gone = piece.parent is some(parent) and is_gone[parent]
-    if doomed[at] and not is_parent_gone { cuts.push(at) }
-    is_gone.push(doomed[at] or is_parent_gone)
-  }
-
-  proof gone_wood_falls(wood, is_gone, cuts, is_gone.size)
-  cuts
-}
-
-// A piece has to go if it's unwanted, or if a limb of it goes and none that's big enough is left.
-// Wood that the given cuts bring down is never doomed, and nor is it left.
-spec fn is_doomed_list(
-  wood: Tree,
-  given: [Size],
-  unwanted: [Bool],
-  doomed: [Bool],
-  from: Int,
-) -> Bool {
-  unwanted.size == wood.pieces.size
-    and doomed.size == wood.pieces.size
-    and 0 <= from
-    and every piece in from..doomed.size {
-      doomed[piece]
-        == (not wood.falls(piece, given)
-          and (unwanted[piece] or loses_too_much(wood, given, doomed, piece)))
-    }
-}
-
-spec fn loses_too_much(wood: Tree, given: [Size], doomed: [Bool], piece: Int) -> Bool {
-  any going in 0..doomed.size {
-    wood.parent_of(going) == piece
-      and goes(wood, given, doomed, going)
-      and every staying in 0..doomed.size {
-        wood.parent_of(staying) != piece
-          or not stays(wood, given, doomed, staying)
-          or 9 * spared(wood, given, doomed, staying, staying + 1) < leaves.on_limb(wood, going)
-      }
-  }
-}
-
-// A limb that goes, and needs another to be left at its fork.
-spec fn goes(wood: Tree, given: [Size], doomed: [Bool], limb: Int) -> Bool {
-  0 <= limb < doomed.size
-    and (doomed[limb] or (wood.falls(limb, given) and is_at_suitable_fork(wood, limb, given)))
-}
-
-spec fn stays(wood: Tree, given: [Size], doomed: [Bool], limb: Int) -> Bool {
-  0 <= limb < doomed.size and not doomed[limb] and not wood.falls(limb, given)
-}
-
-// The leaves on a piece, and those that are spared on its limbs from `from` on that stay.
-spec fn spared(wood: Tree, given: [Size], doomed: [Bool], piece: Int, from: Int) -> Int {
-  decreases max(doomed.size - from, 0)
-
-  if from >= doomed.size { return leaves.on_piece(wood, piece) }
-  spared(wood, given, doomed, piece, from + 1)
-    + if wood.parent_of(from) == piece and stays(wood, given, doomed, from) {
-      spared(wood, given, doomed, from, from + 1)
-    } else {
-      0
-    }
-}
-
-// Of a piece's limbs from `from` on that `counts`, `largest` is the greatest `amount`.
-spec fn is_largest(
-  wood: Tree,
-  piece: Int,
-  from: Int,
-  counts: fn(Int) -> Bool,
-  amount: fn(Int) -> Int,
-  largest: Size?,
-) -> Bool {
-  (every limb in max(from, 0)..wood.pieces.size {
-    if wood.parent_of(limb) == piece and counts(limb) {
-      largest is some(most) and amount(limb) <= most
-    }
-  })
-    and if largest is some(most) {
-      any limb in max(from, 0)..wood.pieces.size {
-        wood.parent_of(limb) == piece and counts(limb) and amount(limb) == most
-      }
-    }
 }
 
 // A limb that's a third as thick as another carries a ninth of the leaves.

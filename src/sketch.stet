@@ -122,24 +122,11 @@ pub fn Sketch.needed_cuts(self) -> List<Size> {
   // A crew that makes just these brings down the same wood as the sketch shows.
   claim every piece in 0..@wood.pieces.size {
     @wood.falls(piece, result) == @wood.falls(piece, @cuts)
-  } by {
-    tree.lowest_cuts_suffice(@wood, piece, @cuts, result)
   }
 
-  has_fallen = @wood.fallen(@cuts)
-  var needed = List<Size>()
-  for at, piece in @wood.pieces {
-    invariant every cut in needed {
-      cut < at and @cuts.has(cut) and not @wood.falls(@wood.parent_of(cut), @cuts)
-    }
-
-    invariant every cut in @cuts {
-      cut >= at or @wood.falls(@wood.parent_of(cut), @cuts) or needed.has(cut)
-    }
-
-    if has_fallen[at] and not (piece.parent is some(parent) and has_fallen[parent]) {
-      needed.push(at)
-    }
+  needed = @wood.lowest_cuts(@wood.fallen(@cuts))
+  prove every piece: Int { @wood.falls(piece, needed) == @wood.falls(piece, @cuts) } by {
+    tree.lowest_cuts_suffice(@wood, piece, @cuts, needed)
   }
 
   needed

@@ -53,6 +53,37 @@ pub fn Tree.fallen(self, cuts: [Size]) -> List<Bool> {
   has_fallen
 }
 
+// The cuts are all on marked pieces and bring them all down, and none is on wood that falls anyway.
+pub spec fn Tree.are_lowest_cuts(self, is_marked: [Bool], cuts: [Size]) -> Bool {
+  (every cut in cuts {
+    cut < is_marked.size and is_marked[cut] and not @falls(@parent_of(cut), cuts)
+  }) and every piece in 0..is_marked.size { not is_marked[piece] or @falls(piece, cuts) }
+}
+
+// Cuts each marked piece, unless it falls with one below it.
+pub fn Tree.lowest_cuts(self, is_marked: [Bool]) -> List<Size> {
+  require is_marked.size == @pieces.size
+
+  claim @are_lowest_cuts(is_marked, result)
+  claim every at in 1..result.size { result[at - 1] < result[at] }
+
+  var cuts = List<Size>(), is_gone = List<Bool>()
+  for at, piece in @pieces {
+    invariant is_gone.size == at
+
+    invariant every cut in cuts {
+      cut < at and is_marked[cut] and not (@pieces[cut].parent is some(below) and is_gone[below])
+    }
+
+    is_parent_gone = piece.parent is some(parent) and is_gone[parent]
+    if is_marked[at] and not is_parent_gone { cuts.push(at) }
+    is_gone.push(is_marked[at] or is_parent_gone)
+  }
+
+  proof gone_wood_falls(self, is_gone, cuts, is_gone.size)
+  cuts
+}
+
 pub fn Tree.base(self, piece: Size) -> Point {
   if @pieces[piece].parent is some(parent) { @pieces[parent].tip } else { origin }
 }

@@ -1,16 +1,79 @@
 // Why the doomed wood is just what has to go.
 part of fork_cuts
 
-proof fn gone_wood_falls(wood: Tree, is_gone: [Bool], cuts: [Size], count: Size) {
-  require count <= is_gone.size and is_gone.size == wood.pieces.size
-  require every piece in 0..is_gone.size {
-    is_gone[piece]
-      == (cuts.has(piece) or (wood.pieces[piece].parent is some(below) and is_gone[below]))
+// A piece has to go if it's unwanted, or if a limb of it goes and none that's big enough is left.
+// Wood that the given cuts bring down is never doomed, and nor is it left.
+spec fn is_doomed_list(
+  wood: Tree,
+  given: [Size],
+  unwanted: [Bool],
+  doomed: [Bool],
+  from: Int,
+) -> Bool {
+  unwanted.size == wood.pieces.size
+    and doomed.size == wood.pieces.size
+    and 0 <= from
+    and every piece in from..doomed.size {
+      doomed[piece]
+        == (not wood.falls(piece, given)
+          and (unwanted[piece] or loses_too_much(wood, given, doomed, piece)))
+    }
+}
+
+spec fn loses_too_much(wood: Tree, given: [Size], doomed: [Bool], piece: Int) -> Bool {
+  any going in 0..doomed.size {
+    wood.parent_of(going) == piece
+      and goes(wood, given, doomed, going)
+      and every staying in 0..doomed.size {
+        wood.parent_of(staying) != piece
+          or not stays(wood, given, doomed, staying)
+          or 9 * spared(wood, given, doomed, staying, staying + 1) < leaves.on_limb(wood, going)
+      }
   }
+}
 
-  claim every piece in 0..count { is_gone[piece] == wood.falls(piece, cuts) }
+// A limb that goes, and needs another to be left at its fork.
+spec fn goes(wood: Tree, given: [Size], doomed: [Bool], limb: Int) -> Bool {
+  0 <= limb < doomed.size
+    and (doomed[limb] or (wood.falls(limb, given) and is_at_suitable_fork(wood, limb, given)))
+}
 
-  if count > 0 { gone_wood_falls(wood, is_gone, cuts, count - 1) }
+spec fn stays(wood: Tree, given: [Size], doomed: [Bool], limb: Int) -> Bool {
+  0 <= limb < doomed.size and not doomed[limb] and not wood.falls(limb, given)
+}
+
+// The leaves on a piece, and those that are spared on its limbs from `from` on that stay.
+spec fn spared(wood: Tree, given: [Size], doomed: [Bool], piece: Int, from: Int) -> Int {
+  decreases max(doomed.size - from, 0)
+
+  if from >= doomed.size { return leaves.on_piece(wood, piece) }
+  spared(wood, given, doomed, piece, from + 1)
+    + if wood.parent_of(from) == piece and stays(wood, given, doomed, from) {
+      spared(wood, given, doomed, from, from + 1)
+    } else {
+      0
+    }
+}
+
+// Of a piece's limbs from `from` on that `counts`, `largest` is the greatest `amount`.
+spec fn is_largest(
+  wood: Tree,
+  piece: Int,
+  from: Int,
+  counts: fn(Int) -> Bool,
+  amount: fn(Int) -> Int,
+  largest: Size?,
+) -> Bool {
+  (every limb in max(from, 0)..wood.pieces.size {
+    if wood.parent_of(limb) == piece and counts(limb) {
+      largest is some(most) and amount(limb) <= most
+    }
+  })
+    and if largest is some(most) {
+      any limb in max(from, 0)..wood.pieces.size {
+        wood.parent_of(limb) == piece and counts(limb) and amount(limb) == most
+      }
+    }
 }
 
 // Dooming a piece changes nothing that was spared further out.
@@ -93,7 +156,7 @@ proof fn a_limb_is_left(
   cuts: [Size],
   going: Int,
 ) {
-  require is_doomed_list(wood, given, unwanted, doomed, 0) and are_lowest_cuts(wood, doomed, cuts)
+  require is_doomed_list(wood, given, unwanted, doomed, 0) and wood.are_lowest_cuts(doomed, cuts)
 
   spec fork = wood.parent_of(going)
   claim if goes(wood, given, doomed, going) and fork >= 0 and not wood.falls(fork, cuts) {

@@ -12,6 +12,31 @@ pub proof fn falls_with(wood: Tree, piece: Int, lower: Int, cuts: [Size]) {
   }
 }
 
+proof fn gone_wood_falls(wood: Tree, is_gone: [Bool], cuts: [Size], count: Size) {
+  require count <= is_gone.size and is_gone.size == wood.pieces.size
+  require every piece in 0..is_gone.size {
+    is_gone[piece]
+      == (cuts.has(piece) or (wood.pieces[piece].parent is some(below) and is_gone[below]))
+  }
+
+  claim every piece in 0..count { is_gone[piece] == wood.falls(piece, cuts) }
+
+  if count > 0 { gone_wood_falls(wood, is_gone, cuts, count - 1) }
+}
+
+// Leaving out the cuts on wood that falls anyway changes nothing that falls.
+pub proof fn lowest_cuts_suffice(wood: Tree, piece: Int, cuts: [Size], lowest: [Size]) {
+  require every cut in lowest { wood.falls(cut, cuts) }
+  require every cut in cuts { not cut < wood.pieces.size or wood.falls(cut, lowest) }
+  decreases max(piece, 0)
+
+  claim wood.falls(piece, lowest) == wood.falls(piece, cuts)
+
+  if wood.parent_of(piece) >= 0 {
+    lowest_cuts_suffice(wood, wood.parent_of(piece), cuts, lowest)
+  }
+}
+
 proof fn fork_beyond_parent(wood: Tree, piece: Int) {
   claim if wood.has_fork_beyond(piece) and wood.parent_of(piece) >= 0 {
     wood.has_fork_beyond(wood.parent_of(piece))
@@ -80,18 +105,5 @@ pub proof fn crown_follows_first_fork(wood: Tree, top: Int, piece: Int) {
     if wood.is_beyond(wood.parent_of(piece), fork) { fork < piece }
   } by {
     beyond_is_later(wood, wood.parent_of(piece), fork)
-  }
-}
-
-// Leaving out the cuts on wood that falls anyway changes nothing that falls.
-pub proof fn lowest_cuts_suffice(wood: Tree, piece: Int, cuts: [Size], lowest: [Size]) {
-  require every cut in lowest { cuts.has(cut) }
-  require every cut in cuts { lowest.has(cut) or wood.falls(wood.parent_of(cut), cuts) }
-  decreases max(piece, 0)
-
-  claim wood.falls(piece, lowest) == wood.falls(piece, cuts)
-
-  if wood.parent_of(piece) >= 0 {
-    lowest_cuts_suffice(wood, wood.parent_of(piece), cuts, lowest)
   }
 }
