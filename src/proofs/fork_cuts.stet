@@ -76,6 +76,60 @@ spec fn is_largest(
     }
 }
 
+// For each piece, `largest` has the most leaves that the cuts leave on a limb that stands.
+spec fn are_largest_standing(wood: Tree, cuts: [Size], from: Int, largest: [Size?]) -> Bool {
+  every piece in 0..largest.size {
+    is_largest(
+      wood,
+      piece,
+      from,
+      limb => not wood.falls(limb, cuts),
+      limb => leaves.left_on_limb(wood, limb, cuts),
+      largest[piece],
+    )
+  }
+}
+
+// It has the most leaves that a limb which goes was drawn with.
+spec fn are_largest_going(
+  wood: Tree,
+  given: [Size],
+  doomed: [Bool],
+  from: Int,
+  largest: [Size?],
+) -> Bool {
+  every piece in 0..largest.size {
+    is_largest(
+      wood,
+      piece,
+      from,
+      limb => goes(wood, given, doomed, limb),
+      limb => leaves.on_limb(wood, limb),
+      largest[piece],
+    )
+  }
+}
+
+// It has the most leaves that are spared on a limb which stays.
+spec fn are_largest_staying(
+  wood: Tree,
+  given: [Size],
+  doomed: [Bool],
+  from: Int,
+  largest: [Size?],
+) -> Bool {
+  every piece in 0..largest.size {
+    is_largest(
+      wood,
+      piece,
+      from,
+      limb => stays(wood, given, doomed, limb),
+      limb => spared(wood, given, doomed, limb, limb + 1),
+      largest[piece],
+    )
+  }
+}
+
 // Dooming a piece changes nothing that was spared further out.
 proof fn spared_looks_outward(wood: Tree, given: [Size], before: [Bool], after: [Bool], from: Int) {
   require before.size == after.size and 0 <= from
