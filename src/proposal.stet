@@ -56,19 +56,14 @@ pub fn propose(wood: Tree, given: [Size], zones: [Zone], settings: Settings) -> 
   // The harm that a proposal must never do is to fell the tree.
   claim if result is some(plan) { not wood.falls(0, plan.cuts) }
 
-  // It gives up only if the zones themselves can't be cleared.
-  claim if result is none {
-    every other: [Size] {
-      not fork_cuts.does_the_job(wood, given, pieces_within(wood, zones, 0), other)
-    }
-  }
-
-  // It lasts as many of the wanted years as any suitable cuts could, and aims for no more.
+  // It lasts as long as it says, and aims for no more years than are wanted.
   claim if result is some(plan) {
     plan.years <= settings.years_wanted
       and keeps_clear(wood, given, zones, settings, plan.cuts, plan.years)
   }
 
+  // It lasts as many of those years as any suitable cuts could. With 0 years, this says that it
+  // gives up only if the zones themselves can't be cleared.
   claim every years in 0..=settings.years_wanted {
     every other: [Size] {
       if keeps_clear(wood, given, zones, settings, other, years) {
