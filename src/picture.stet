@@ -3,12 +3,13 @@ import extra/tui { Frame, Style }
 import ./app { App }
 import ./braille { Canvas, cell_at, dots_across, dots_down }
 import ./geometry { foot }
-import ./scene { Ink, Scene }
+import ./scene { Ink, Scene, Stroke }
 import ./viewport { Spot, Viewport }
 import ./wire { Kind }
 
 const pen_style = Style { color: :cyan, bold: true }
 const faded_pen_style = Style { color: :cyan, dim: true }
+const faded_style = Style { dim: true }
 const wire_style = Style { color: :numbered(39), bold: true }
 const regrowth_style = Style { color: :magenta }
 const cut_style = Style { color: :yellow, bold: true }
@@ -23,7 +24,6 @@ const fallen_spacing = 2.5
 data Mark { cell: (Int, Int), char: Char, style: Style }
 
 table style_of(ink: Ink) -> Style {
-  :fallen    => Style { dim: true }
   :leaf      => Style { color: :green }
   :wood      => Style { color: :numbered(137) }
   :too_close => Style { color: :red, bold: true }
@@ -107,25 +107,33 @@ fn draw_zones(edit canvas: Canvas, shown: Scene, view: Viewport) {
 }
 
 fn draw_strokes(edit canvas: Canvas, shown: Scene, view: Viewport) {
+  // Faded wood comes first, so that a cell which also has standing wood takes its color.
   for stroke in shown.strokes {
-    (from, to) = (view.spot(stroke.line.from), view.spot(stroke.line.to))
-    style = style_of(stroke.ink)
+    if shown.is_faded(stroke) { draw_faded(edit canvas, stroke, view) }
+  }
 
-    if stroke.ink is :fallen {
-      canvas.line(from, to, style, spacing: fallen_spacing)
-      continue
-    }
+  for stroke in shown.strokes {
+    if not shown.is_faded(stroke) { draw_whole(edit canvas, stroke, view) }
+  }
+}
 
-    if stroke.leaf_tip(view) is some(tip) { canvas.line(from, tip, style) }
+fn draw_faded(edit canvas: Canvas, stroke: Stroke, view: Viewport) {
+  (from, to) = (view.spot(stroke.line.from), view.spot(stroke.line.to))
+  canvas.line(from, to, faded_style, spacing: fallen_spacing)
+}
 
-    // Thick wood is several lines side by side.
-    way = to - from
-    side = if way.x.abs() > way.y.abs() { Spot { x: 0, y: 1 } } else { Spot { x: 1, y: 0 } }
-    lines = (stroke.width * view.scale).round().to_int_clamped(low: 1)
-    for line in 0..lines {
-      offset = side * F64(line - lines / 2)
-      canvas.line(from + offset, to + offset, style)
-    }
+fn draw_whole(edit canvas: Canvas, stroke: Stroke, view: Viewport) {
+  (from, to) = (view.spot(stroke.line.from), view.spot(stroke.line.to))
+  style = style_of(stroke.ink)
+  if stroke.leaf_tip(view) is some(tip) { canvas.line(from, tip, style) }
+
+  // Thick wood is several lines side by side.
+  way = to - from
+  side = if way.x.abs() > way.y.abs() { Spot { x: 0, y: 1 } } else { Spot { x: 1, y: 0 } }
+  lines = (stroke.width * view.scale).round().to_int_clamped(low: 1)
+  for line in 0..lines {
+    offset = side * F64(line - lines / 2)
+    canvas.line(from + offset, to + offset, style)
   }
 }
 
@@ -143,7 +151,7 @@ fn marks_of(shown: Scene, view: Viewport) -> List<Mark> {
   cuts = shown.cuts.map(cut => Mark {
     cell: cell_at(view.spot(cut.piece.from)),
     char: 'X',
-    style: if cut.is_needed { cut_style } else { style_of(:fallen) },
+    style: if cut.is_needed { cut_style } else { faded_style },
   })
 
   // Of the marks in one cell the last shows, so a wire never hides a more dangerous one.

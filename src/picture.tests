@@ -72,6 +72,14 @@ test "wherever the cursor is on the tree, only the wood that stands is bright" (
   }
 }
 
+test "wood that falls inside a zone is red in before, and faded in the editor" {
+  app = app_after("es")
+  editor = dotted_cells((edit frame) => draw_editor(edit frame, app))
+  before = dotted_cells((edit frame) => draw_scene(edit frame, Scene.before(app.sketch)))
+  expect editor.any((_, style) => style.dim) and not editor.any((_, style) => style.color == :red)
+  expect before.any((_, style) => style.color == :red) and not before.any((_, style) => style.dim)
+}
+
 test "the cursor stays in sight, however far it goes" {
   expect screen_after(each("", "K", "H", "L").repeat(120)).contains("+")
 }

@@ -8,10 +8,10 @@ import ./wire { Wire }
 import ./zone { Zone, any_reaches }
 
 // Later inks are drawn over earlier ones.
-pub type Ink = fallen | leaf | wood | too_close
+pub type Ink = leaf | wood | too_close
 
-// The width is in inches. Wood that `comes_off` is shown standing, but a planned cut will take it.
-pub data Stroke { line: Segment, width: F64, ink: Ink, leaf: Side?, comes_off: Bool }
+// A piece of wood as it stands today, and whether it `falls` to the cuts. The width is in inches.
+pub data Stroke { line: Segment, width: F64, ink: Ink, leaf: Side?, falls: Bool }
 pub type Side = left | right
 
 const leaf_inches = 11.0
@@ -30,6 +30,8 @@ pub data CutMark { piece: Segment, is_needed: Bool }
 
 pub data Scene {
   strokes: List<Stroke>,
+  // The editor fades the wood that falls. "Before" shows it whole, and "After" has none.
+  fades_what_falls: Bool,
   cuts: List<CutMark>,
   wires: List<Wire>,
   zones: List<Zone>,
@@ -38,31 +40,63 @@ pub data Scene {
   extent: Extent,
 }
 
-// The stroke is along the piece. It's faded just if the piece falls, red just if the piece is left
-// inside a zone, and comes off just if the `planned` cuts take the piece.
-pub spec fn Stroke.shows(self, job: Sketch, piece: Int, planned: [Size]) -> Bool {
-  (line, falls) = (job.wood.line_of(piece), job.wood.falls(piece, job.cuts))
-  @line == line
-    and (@ink is :fallen) == falls
-    and (@ink is :too_close) == (not falls and job.is_too_close(line, 0))
-    and @comes_off == job.wood.falls(piece, planned)
+// Faded wood has no ink of its own, so it isn't red even inside a zone.
+pub fn Scene.is_faded(self, stroke: Stroke) -> Bool { @fades_what_falls and stroke.falls }
+
+// The stroke is along the piece, falls just if the piece does, and is red just if it's in a zone.
+pub spec fn Stroke.shows(self, job: Sketch, piece: Int) -> Bool {
+  @line == job.wood.line_of(piece)
+    and @falls == job.wood.falls(piece, job.cuts)
+    and (@ink is :too_close) == job.is_too_close(@line, 0)
 }
 
-pub spec fn show_all_wood(drawn: [Stroke], job: Sketch, planned: [Size]) -> Bool {
+pub spec fn show_all_wood(drawn: [Stroke], job: Sketch) -> Bool {
   drawn.size == job.wood.pieces.size
     and (every piece in 0..drawn.size {
-      any stroke in drawn { stroke.shows(job, piece, planned) }
+      any stroke in drawn { stroke.shows(job, piece) }
     })
     and every stroke in drawn {
-      any piece in 0..drawn.size { stroke.shows(job, piece, planned) }
+      any piece in 0..drawn.size { stroke.shows(job, piece) }
     }
 }
 
-// The sketch's own cuts are shown as made, and the `planned` ones as still to come.
-pub fn Scene.new(job: Sketch, planned: [Size] = []) -> Scene {
+// The tree as the editor shows it, with the cuts made.
+pub fn Scene.new(job: Sketch) -> Scene {
   // All the wood is drawn, and just what grows beyond a cut is faded.
-  claim show_all_wood(result.strokes, job, planned)
+  claim show_all_wood(result.strokes, job)
+  claim every stroke in result.strokes { result.is_faded(stroke) == stroke.falls }
 
+  scene_of(job, fades_what_falls: true, regrowth: first_regrowth(job, job.cuts))
+}
+
+// The tree as it stands today, with marks where the cuts will go.
+pub fn Scene.before(job: Sketch) -> Scene {
+  // All the wood is drawn whole, and just what grows beyond a cut is marked as falling.
+  claim show_all_wood(result.strokes, job)
+  claim every stroke in result.strokes { not result.is_faded(stroke) }
+
+  scene_of(job, fades_what_falls: false, regrowth: first_regrowth(job, cuts: []))
+}
+
+// The tree as the crew will leave it, at the same scale.
+pub fn Scene.after(job: Sketch) -> Scene {
+  claim every piece in 0..job.wood.pieces.size {
+    job.wood.falls(piece, job.cuts) or any stroke in result.strokes { stroke.shows(job, piece) }
+  }
+
+  claim every stroke in result.strokes {
+    any piece in 0..job.wood.pieces.size {
+      stroke.shows(job, piece) and not job.wood.falls(piece, job.cuts)
+    }
+  }
+
+  var shown = Scene.new(job)
+  shown.strokes.retain(stroke => not stroke.falls)
+  shown.cuts.clear()
+  shown
+}
+
+fn scene_of(job: Sketch, fades_what_falls: Bool, take regrowth: List<Point>) -> Scene {
   zones = job.zones()
   var extent = Extent.new()
   for piece in job.wood.pieces { extent.include(piece.tip, foot) }
@@ -73,94 +107,47 @@ pub fn Scene.new(job: Sketch, planned: [Size] = []) -> Scene {
   for zone in zones { extent.include(zone.axis.base, zone.clearance) }
 
   Scene {
-    strokes: strokes(job, planned),
+    strokes: strokes(job),
+    fades_what_falls,
     cuts: cut_marks(job),
     wires: job.wires,
     zones,
-    regrowth: first_regrowth(job),
+    regrowth,
     extent,
   }
 }
 
-// The tree as it stands today, with marks where the cuts will go and on the wood that they'll take.
-pub fn Scene.before(job: Sketch) -> Scene {
-  // All the wood is whole, and just what the cuts take is marked as coming off.
-  claim every piece in 0..job.wood.pieces.size {
-    any stroke in result.strokes {
-      stroke.line == job.wood.line_of(piece)
-        and stroke.ink is not :fallen
-        and stroke.comes_off == job.wood.falls(piece, job.cuts)
-    }
-  }
-
-  claim every stroke in result.strokes {
-    (any piece in 0..job.wood.pieces.size {
-      stroke.line == job.wood.line_of(piece) and stroke.comes_off == job.wood.falls(piece, job.cuts)
-    })
-      and stroke.ink is not :fallen
-      and (stroke.ink is :too_close) == job.is_too_close(stroke.line, 0)
-  }
-
-  var uncut = copy job
-  uncut.clear_cuts()
-  Scene { ..Scene.new(uncut, planned: job.cuts), cuts: cut_marks(job) }
-}
-
-// The tree as the crew will leave it, at the same scale.
-pub fn Scene.after(job: Sketch) -> Scene {
-  claim every piece in 0..job.wood.pieces.size {
-    job.wood.falls(piece, job.cuts) or any stroke in result.strokes { stroke.shows(job, piece, []) }
-  }
-
-  claim every stroke in result.strokes {
-    any piece in 0..job.wood.pieces.size {
-      stroke.shows(job, piece, []) and not job.wood.falls(piece, job.cuts)
-    }
-  }
-
-  var shown = Scene.new(job)
-  shown.strokes.retain(stroke => stroke.ink is not :fallen)
-  shown.cuts.clear()
-  shown
-}
-
-fn strokes(job: Sketch, planned: [Size]) -> List<Stroke> {
-  claim show_all_wood(result, job, planned)
+fn strokes(job: Sketch) -> List<Stroke> {
+  claim show_all_wood(result, job)
 
   (is_bare, carried, zones) = (job.wood.bare_pieces(), leaves.on_each_limb(job.wood), job.zones())
-  comes_off = job.wood.fallen(planned)
   var drawn = List<Stroke>()
-  for piece, has_fallen in job.wood.fallen(job.cuts) {
-    invariant drawn.size == piece
-      and every done in 0..piece { drawn[done].shows(job, done, planned) }
+  for piece, falls in job.wood.fallen(job.cuts) {
+    invariant drawn.size == piece and every done in 0..piece { drawn[done].shows(job, done) }
 
     line = job.wood.segment(piece)
-    is_too_close = any_reaches(zones, line, 0)
     has_leaves = not is_bare[piece] and line.from != line.to
     drawn.push(Stroke {
       line,
       width: thickness(carried[piece]),
-      ink: ink(has_fallen, is_too_close, has_leaves),
+      ink: ink(any_reaches(zones, line, 0), has_leaves),
       leaf: if not has_leaves { none } else if piece % 2 == 0 { :left } else { :right },
-      comes_off: comes_off[piece],
+      falls,
     })
   }
 
   drawn.sorted_by(stroke => Int(stroke.ink))
 }
 
-table ink(has_fallen: Bool, is_too_close: Bool, has_leaves: Bool) -> Ink {
-  true  | _     | _     => :fallen
-  false | true  | _     => :too_close
-  false | false | true  => :leaf
-  false | false | false => :wood
+table ink(is_too_close: Bool, has_leaves: Bool) -> Ink {
+  true  | _     => :too_close
+  false | true  => :leaf
+  false | false => :wood
 }
 
 // A limb's cross-section is in proportion to the leaves that it feeds. This is only for looks, so
 // it stops at a width that still leaves room for the rest of the drawing.
-fn thickness(leaves_carried: Size) -> F64 {
-  min(0.4 * F64(leaves_carried / mils_per_inch).sqrt(), 24)
-}
+fn thickness(leaves_fed: Size) -> F64 { min(0.4 * F64(leaves_fed / mils_per_inch).sqrt(), 24) }
 
 fn cut_marks(job: Sketch) -> List<CutMark> {
   needed = job.needed_cuts()
@@ -169,8 +156,8 @@ fn cut_marks(job: Sketch) -> List<CutMark> {
   marks.sorted_by(mark => mark.is_needed)
 }
 
-fn first_regrowth(job: Sketch) -> List<Point> {
-  gap = regrowth.narrowest_gap(job.wood, job.cuts, job.zones()) else return []
+fn first_regrowth(job: Sketch, cuts: [Size]) -> List<Point> {
+  gap = regrowth.narrowest_gap(job.wood, cuts, job.zones()) else return []
   line = job.wood.segment(gap.piece)
   target = gap.zone.axis.nearest_place(line)
   way = Segment { from: line.nearest_place(target), to: target }

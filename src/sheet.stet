@@ -12,7 +12,7 @@ const drawing_width = 480.0
 const drawing_height = 430.0
 const line_height = 24
 
-// Wood that comes off is hollow. Even a twig has a white middle between two edges.
+// Wood that falls is hollow. Even a twig has a white middle between two edges.
 const hollow_edge = 1.0
 const least_hollow_middle = 1.4
 
@@ -21,7 +21,6 @@ const regrowth_color = "#8e24aa"
 const warning_color = "#c62828"
 
 table color_of(ink: Ink) -> Str {
-  :fallen    => "#cccccc"
   :leaf      => "#3f8f3a"
   :wood      => "#6d4c2f"
   :too_close => warning_color
@@ -90,7 +89,7 @@ fn wood(strokes: [Stroke], view: Viewport) -> List<Html> {
   for stroke in strokes {
     color = color_of(stroke.ink)
     for (from, to, width) in lines_of(stroke, view) {
-      if stroke.comes_off {
+      if stroke.falls {
         middle = max(width - 2 * hollow_edge, least_hollow_middle)
         edges.push(line(from, to, middle + 2 * hollow_edge, color))
         middles.push(line(from, to, middle, "#ffffff"))

@@ -1,6 +1,6 @@
 // The wires' zones and the next visit, as the keys set them and the screen shows them.
 import ./geometry { Point, at_feet }
-import ./scene { Scene }
+import ./scene { Scene, Stroke }
 import ./sheet
 import ./typing { app_after, expect_proposal, screen_after, tree_keys, two_wire_keys }
 import ./wire { Wire }
@@ -41,11 +41,15 @@ test "each kind of wire has its own zone, so s takes less than it does for three
   expect ["Cuts: 3", "41%", "1.5 years", "allowed 25%"].all(figure => primaries.contains(figure))
 }
 
+fn red_strokes_after(keys: Str) -> List<Stroke> {
+  shown = Scene.new(app_after(keys).sketch)
+  shown.strokes.filter(stroke => stroke.ink is :too_close and not shown.is_faded(stroke))
+}
+
 fn expect_visit(keys: Str, visit: Str, is_inside: Bool = false) {
   screen = screen_after(keys)
   expect screen.contains("Next visit: {visit}") and screen.contains("Wood is inside") == is_inside
-  expect Scene.new(app_after(keys).sketch).strokes.any(stroke => stroke.ink is :too_close)
-    == is_inside
+  expect red_strokes_after(keys).is_empty() != is_inside
 }
 
 fn trail_after(keys: Str) -> List<Point> { Scene.new(app_after(keys).sketch).regrowth }
@@ -82,7 +86,7 @@ test "a limb that hangs over a primary is too close once there's an overhang, an
 
   keys = "{overhang_keys}sO"
   expect_visit(keys, "now", is_inside: true)
-  red = Scene.new(app_after(keys).sketch).strokes.filter(stroke => stroke.ink is :too_close)
+  red = red_strokes_after(keys)
   expect red.map(stroke => stroke.line.to) == List.filled_by(11, at => at_feet(10 + at, 38))
 
   expect_proposal("{keys}s", [(0, 38)], 75, "2.5")
