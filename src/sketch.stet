@@ -124,7 +124,7 @@ pub fn Sketch.needed_cuts(self) -> List<Size> {
     @wood.falls(piece, result) == @wood.falls(piece, @cuts)
   }
 
-  needed = @wood.lowest_cuts(@wood.fallen(@cuts))
+  needed = @wood.lowest_cuts(@wood.mark(@cuts))
   prove every piece: Int { @wood.falls(piece, needed) == @wood.falls(piece, @cuts) } by {
     tree.lowest_cuts_suffice(@wood, piece, @cuts, needed)
   }

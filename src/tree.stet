@@ -40,17 +40,26 @@ pub fn Tree.fallen(self, cuts: [Size]) -> List<Bool> {
   claim result.size == @pieces.size
   claim every piece in 0..@pieces.size { result[piece] == @falls(piece, cuts) }
 
-  var is_cut = List.filled(@size(), false), has_fallen = List<Bool>()
-  for cut in cuts {
-    if cut < is_cut.size { is_cut[cut] = true }
-  }
-
-  prove every piece in 0..is_cut.size { is_cut[piece] == cuts.has(piece) }
+  is_cut = @mark(cuts)
+  var has_fallen = List<Bool>()
   for at, piece in @pieces {
     has_fallen.push(is_cut[at] or (piece.parent is some(parent) and has_fallen[parent]))
   }
 
   has_fallen
+}
+
+// Returns whether each piece is one of those that are listed.
+pub fn Tree.mark(self, listed: [Size]) -> List<Bool> {
+  claim result.size == @pieces.size
+  claim every piece in 0..result.size { result[piece] == listed.has(piece) }
+
+  var is_listed = List.filled(@size(), false)
+  for piece in listed {
+    if piece < is_listed.size { is_listed[piece] = true }
+  }
+
+  is_listed
 }
 
 // The cuts are all on marked pieces and bring them all down, and none is on wood that falls anyway.
