@@ -1,28 +1,36 @@
 # Pruning Near Power Lines
 
-A full-screen terminal program for tree crews. Draw a tree beside a power line, try cuts, and see
-what falls, what share of the leaves goes, and how soon the regrowth is back. It proposes cuts at
-forks, and prints before and after drawings for the homeowner.
+This is a full-screen terminal program for a tree crew's foreman, who uses it to teach new crews and
+to show homeowners what will happen. You draw a tree beside a power line and try cuts on it. The
+program shows what falls, what share of the leaves goes, and how soon the regrowth is back. It also
+proposes cuts at forks, and prints before and after drawings.
+
+## Try it
+You need Stet, and a terminal of at least 80 by 24 whose font has braille characters. Build the
+program and start a new sketch:
 
     stet build
     tmp/main oak.json
 
-The sketch is saved in that file as it changes, or in sketch.json if you name none. Only looking at
-it never writes the file. The program is meant for a terminal of at least 80 by 24, with a font that
-has braille characters.
+1. Press `e` for an example tree. Its red wood is too close to the wires.
+2. Press `s`, and the program proposes cuts. The wood that would fall fades, and the screen says:
 
-## Try it
-Press `e` for an example tree, `s` for suggested cuts, and `p` to see before and after and write
-them to oak-sheet.svg, which a browser can print. The cuts take 13% of the leaves, and the next
-visit is in 1.2 years. Press Esc, `Y` and `s` to ask for two years, and it warns that this takes 28%.
-In the sheet's "Before", the wood that comes off is hollow, so it shows in black and white too.
+       Cuts: 3
+       Leaves lost: 13%
+       Next visit: 1.2 years
 
-If a limb is to come off anyway, mark it with `x` and press `S`, which keeps your cuts and suggests
-the rest.
+3. Press `p` to see before and after. That also writes them to oak-sheet.svg, which a browser can
+   print. In the sheet's "Before", the wood that comes off is hollow.
+4. Press Esc, `Y` and `s` to ask for cuts that last two years. Those take 28% of the leaves, and the
+   program warns that this is more than the allowed 25%.
+5. Press `q` to quit.
 
-To draw your own in a blank sketch, move up and press Enter for the trunk. Then press Enter to start
-a branch, move, and press Enter to end it. Move to where a wire passes, and press `w`. That places a
-primary, and `t` changes its kind.
+The sketch is saved as it changes, in the file that you name or else in sketch.json. Only looking at
+it never writes the file.
+
+To draw your own tree in a blank sketch, move up and press Enter for the trunk. Then press Enter to
+start a branch, move, and press Enter to end it. Move to where a wire passes, and press `w`. If a
+limb is to come off anyway, mark it with `x`, and press `S` to have the rest proposed.
 
 | Keys | What they do |
 |-|-|
@@ -31,113 +39,82 @@ primary, and `t` changes its kind.
 | `[` `]` | Slide along the wood, toward the trunk or the tip |
 | Enter, `f`, Esc | Start or end a branch, end it and start another from its base, cancel it |
 | `d` | Rub out the wood beyond the cursor |
-| `w`, `t` | Place or remove a wire, change its kind |
+| `w`, `t` | Place a primary or remove a wire, change its kind |
+| `e` | Fill a blank sketch with the example |
 | `x`, `X` | Try a cut or take it back, take back all cuts |
-| `s` | Suggest cuts at forks, in place of the trial cuts |
+| `s` | Propose cuts at forks, in place of the trial cuts |
 | `S` | Keep the cuts that are there, and add those at forks that are still needed |
-| `c` `C`, `b` `B` | Less or more clearance for a primary, a secondary |
-| `o` `O`, `g` `G` | Less or more overhang above a primary, yearly growth |
-| `a` `A` | Less or more of the leaves allowed to go |
-| `y` `Y` | Fewer or more years that suggested cuts should last |
+| `c` `C`, `b` `B` | Set less or more clearance for a primary, a secondary |
+| `o` `O`, `g` `G` | Set less or more overhang above a primary, yearly growth |
+| `a` `A` | Allow less or more of the leaves to go |
+| `y` `Y` | Ask for proposed cuts to last fewer or more years |
 | `v`, `p` | View before and after, write the sheet to print |
-| `u`, `?`, `q` | Undo, help, quit |
+| `u`, `?`, `q` | Undo, show the help, quit |
 
 Alt with a letter acts as Esc and then that letter, so Alt-d rubs out wood just as `d` does. The
 exception is a capital `O`, which then does nothing, since terminals begin other keys that way.
 
-## Wires and their zones
-| Kind | On the screen | The zone that's kept clear |
+## How it judges a tree
+A wire's zone is the space that has to be kept clear of wood, and it depends on the kind of wire.
+The sheet names each wire beside it, and its key explains the kinds.
+
+| Kind | On the screen | Its zone |
 |-|-|-|
 | Primary, for high voltage | `O` | A circle of its clearance, slid upward by the overhang |
 | Secondary, for low voltage | `o` | A circle of its own clearance |
 | Cable, for phone or TV | `=` | None. It's drawn to show that the crew doesn't trim for it |
 
-Where wires share a cell of the screen, the most dangerous one shows. The sheet names each wire
-beside it, and its key explains the kinds.
+The share of leaves is an estimate by length. The crown is all the wood beyond the tree's lowest
+fork, or the whole tree if it has no fork. Every foot of it stands for the same amount of leaves,
+and the trunk below it has none. So a twig low on the trunk makes the trunk above it count.
 
-## The share of leaves
-The share is an estimate by length. The crown is all the wood beyond the tree's lowest fork, or the
-whole tree if it has no fork. Every foot of it stands for the same amount of leaves, and the trunk
-below it has none. So a twig low on the trunk makes the trunk above it count.
+A fork is suitable for a cut if another limb stays there that's a third as thick as the one that's
+cut. That means that after all the cuts, yours too, it still carries a ninth of the cut limb's
+leaves. If the nearest fork isn't suitable, a proposed cut goes back to a lower one.
 
-A cut is proposed only where the limb that's left is a third as thick as the one that's cut, which
-is a ninth of the leaves. It has to keep that many after all the cuts, yours too. If the nearest
-fork has only a twig or a stub, the cut goes back to a lower one.
+The next visit is when standing wood, at the yearly growth, would first reach a zone. That estimate
+is only as good as a flat sketch and steady growth. NOTES.md has its assumptions, and other rules.
 
 ## What's proved
-Wood and cuts:
-- A cut removes exactly the wood that grows beyond it.
-- The drawings are given the right wood. What falls is faded in the editor, whole in "before" and
-  missing from "after". Wood is red exactly when it's shown standing inside a zone. In "before",
-  just the wood that falls is marked as coming off. Drawing that hollow on the sheet is only tested.
-- Drawing a branch adds one chain of wood from its joint to its end, and erasing takes just what's
-  beyond the chosen joint. The other wood keeps its place, its joints and its cuts. If erasing
-  leaves no wood, a notice says so.
-- The count of cuts has each cut once, and leaves out those on wood that falls anyway. The counted
-  cuts bring down the same wood as all the cuts do.
+`stet prove` proves the following for every sketch. The proofs are about calls that return, and the
+program isn't proved never to panic.
 
-Leaves:
-- Wood in the crown has leaves in proportion to its length, and the trunk below it has none. The
-  leaves lost are those on the wood that falls, each counted once, however the cuts are nested.
-- Drawing a branch on wood that falls never lowers the share of leaves lost, or its rounded figure.
-- The leaf warning is raised exactly when the cuts take more than the allowed share.
+**A cut removes exactly the wood beyond it.** The drawings are given just that wood as faded in the
+editor, as whole but marked to go in "Before", and not at all in "After". The count of cuts has each
+cut once, and leaves out those on wood that falls anyway. Drawing or rubbing out wood leaves the
+rest in place with its cuts, and there's a notice if the whole tree is rubbed out.
 
-Zones and the next visit:
-- Each wire's zone has the shape in the table above. The gap from wood to a zone is between their
-  nearest parts, rounded down to an inch.
-- The clearance warning is raised exactly when standing wood is inside a zone.
-- The next visit is when standing wood, at the yearly growth, would first reach any zone. It's
-  rounded down to a tenth of a year, so it's never later than that.
-- With the same cuts, raising either clearance or the overhang never puts the next visit later.
-- Adding or removing a cable never changes a proposed cut, a figure or a warning.
+**No leaf is counted twice,** however the cuts are nested, and drawing on wood that falls never
+lowers the share. The leaf warning is raised exactly when the cuts take more than is allowed.
 
-Proposed cuts, which are those that `s` makes or `S` adds:
-- Each is at a suitable fork: another limb stays on there, and after all the cuts it carries at
-  least a ninth of the leaves that the cut limb was drawn with. None fells the tree at the ground.
-- A cut of yours that's at a suitable fork before `S` still is afterwards, unless an added cut
-  brings down that fork.
-- They last as many of the wanted years as any cuts that keep those two rules could, and take only
-  wood that has to go to last that long.
-- After them, and any cuts that `S` kept, no wood is inside a zone.
-- The program gives up only if no such cuts could clear the zones. Then it says so and leaves your
-  cuts alone. With only cables, it leaves them alone too.
-- `S` never takes back a cut, so wood that was falling still falls. It adds no cut on that wood, and
-  if it adds none at all, the sketch is unchanged.
-- In a sketch with no cuts, `S` makes just the cuts that `s` makes.
-- `S` straight after `s` or `S` adds nothing, unless that was an `s` that gave up.
+**The next visit is never late.** It's rounded down to a tenth of a year, and with the same cuts a
+larger clearance or overhang never puts it later. Wood is marked as too close exactly when it's
+inside a zone of the shape above, and the clearance warning is raised exactly when such wood is left
+standing. A cable never changes a proposed cut, a figure or a warning.
 
-Saving:
-- A sketch reads back from its JSON unchanged.
-- Nothing is saved until an edit changes the sketch. From then on it counts as changed, even if
-  that's undone.
+**Proposed cuts are at suitable forks, and clear every zone.** They never fell the tree, and a cut
+of yours that was at a suitable fork still is, unless that fork comes down. They last as many of the
+wanted years as any such cuts could, and take only wood that has to go for that. The program gives
+up only if no such cuts can clear the zones, and then it says so. Your cuts stay if it gives up, or
+if every wire is a cable.
 
-The proofs are about calls that return. The program isn't proved never to panic.
+**`S` only adds what's missing.** It takes back no cut, and adds none on wood that already falls.
+With no cuts it makes those of `s`. Straight after `s` or `S` it adds nothing, unless that was an
+`s` that gave up.
+
+**A sketch reads back from its JSON unchanged,** and nothing is saved until an edit changes it.
 
 ## What's checked as it runs
-- A file is checked when it's opened, and refused if it isn't a valid sketch.
-- A save changes the file only if that's missing, or holds what this editor read, wrote or last began
-  to write. The compiler checks that only the code for saving and for the sheet writes to files. Two
-  copies of this program take turns, but a write by another program in the instant before a save can
-  be lost.
+A file that isn't a valid sketch is refused when it's opened. Each save first checks that the file
+is missing, or holds what this editor read or wrote. Two copies of this program take turns, but a
+write by another program in the instant before a save can be lost.
 
 ## What's only tested
-- Which key does what and that it changes nothing else, and that unlisted keys such as Delete do
-  nothing.
-- Undo, and which limb is chosen after a move, an undo or a canceled branch.
-- That the most dangerous wire in a cell is the one that shows.
-- What `s` and `S` say, apart from giving up, and the number of cuts that they report.
-- How many feet each step of the overhang is, and that a file from before wires had kinds opens.
-- That a new branch is straight, with joints about a foot apart.
-- Where the leaves, the cuts, the zones, the wires' names and the regrowth are drawn, how thick the
-  wood is, and that fallen wood stays faded at the cursor.
-- Turning the figures, the warnings and the lines into the screen and the sheet. After generated
-  edits, the figures and the warnings on both are compared with a plain model's.
-- Saving, with a failing disk, power cuts, editors that save at once or in turn, and a file that's
-  replaced or removed while it's open. So is quitting quietly after only looking.
+`stet test --scripts` runs the tests, and the rest of the program has only those. That includes
+which key does what, undo, which limb is chosen, the other notices, the steps of the settings, and
+that a new branch is straight. It includes all the painting of the screen and the sheet, such as the
+faded, red and hollow wood, the purple trail and which wire shows in a shared cell. After generated
+edits, the figures and the warnings on both are compared with a plain model's. Saving is tried with
+a failing disk, power cuts, several editors at once, and files that are older, replaced or removed.
 
-The estimate is only as good as a flat sketch and steady growth. NOTES.md has its assumptions.
-
-## The code
-In src/, tree, leaf_loss, wire, zone, regrowth, fork_cuts and proposal have the rules, and sketch
-puts them together. app is the editor's state, and view has its keys and layout. scene says what's
-in a drawing, which picture draws on the terminal and sheet draws as SVG. src/proofs/ has lemmas.
+AGENTS.md says where things are in the code.
