@@ -105,6 +105,7 @@ proof fn growth_and_the_crown(earlier: Tree, later: Tree, parent: Size, to: Poin
 
     // The crown is what comes after the lowest fork, which is the branch's joint or an old one.
     prove every piece in 0..later.pieces.size { later.is_in_crown(piece) == (piece > top) } by {
+      // The wood up to the first fork is one chain, so all that comes later is beyond it.
       tree.crown_follows_first_fork(later, top, piece)
     }
 

@@ -59,15 +59,16 @@ proof fn passes_by(
   (start, run) = (line.from.x - point.x, line.to.x - line.from.x)
   (part, whole) = ((point.y - line.from.y).abs(), (line.to.y - line.from.y).abs())
   prove 0 < part < whole and line.above(point, part, whole) == 0
+
+  // The place that's level with the point is between the two.
   prove (low * whole <= part * low_whole and part * high_whole <= high * whole)
     or (low * whole >= part * low_whole and part * high_whole >= high * whole)
 
-  // The place that's level with the point is between the two, so it's inside each edge of the
-  // strip.
+  // So it's inside each edge of the strip, whichever of the two is nearer to that edge.
   stays_positive(inches + start, run, low, low_whole, part, whole)
   stays_positive(inches + start, run, high, high_whole, part, whole)
   stays_positive(inches - start, -run, low, low_whole, part, whole)
-  stays_positive(inches - start, -run, high, high_whole, part, whole)
+  stays_positive(inches - start, -run, high, high_whole, part, whole)  // Kept for symmetry.
   prove line.is_in_strip(point, inches, part, whole)
   squares_keep_order(line.right_of(point, part, whole), inches * whole)
   near_by_offsets(line, point, inches, part, whole)
